@@ -1,0 +1,3 @@
+# The Weeklong Giant
+
+An HTTP service for a guild raid whose members are never online together. SPEC.md describes it.

@@ -1,0 +1,30 @@
+// These tests break each rule in `State.rules` on purpose. The routes never do, so nothing else
+// would notice if a rule were weakened or removed.
+import ./giant { Part, Treasure }
+
+// Returns the first rule that the edit breaks when `user_id` makes it, or "" if it breaks none.
+fn broken_rule(before: State, user_id: Str, make_edit: fn(edit State), role: Int = 0) -> Text {
+  var after = copy before, tx = saved_state.fake_tx(user_id, Moment.epoch(), role: role)
+  make_edit(edit after)
+  saved_state.run_rules(before, after, edit tx)
+  if tx.broken_rule is some(rule) { "{rule.text()}" } else { "" }
+}
+
+const stump = Giant {
+  name: "Stump",
+  parts: [Part { name: "trunk", health: 1_000, low: true, vital: true }],
+  loot: [Treasure { name: "acorn", worth: 1, count: 2 }],
+}
+
+test "only a designer publishes a giant" {
+  expect broken_rule(State {}, "dee", state => state.giants.put("g", stump), designer_role) == ""
+  expect broken_rule(State {}, "ann", state => state.giants.put("g", stump))
+    == "only a designer publishes a giant"
+}
+
+test "a published giant never changes" {
+  var before = State {}
+  before.giants.put("g", stump)
+  expect broken_rule(before, "dee", state => state.giants.remove("g"), operator_role)
+    == "a published giant never changes"
+}
