@@ -35,3 +35,60 @@ pub type Parts = List<Part> where 1 <= it.size <= 64, "must have 1 to 64 parts"
 pub type Hoard = List<Treasure> where 1 <= it.size <= 100, "must have 1 to 100 entries"
 
 pub data Giant is Json { name: Name, parts: Parts, loot: Hoard }
+
+// The most actions in one visit, and so the furthest that anyone can climb without a rope.
+pub const max_actions = 6
+
+pub fn Part.is_joined_to(self, other: Part) -> Bool {
+  @joins.has(other.name) or other.joins.has(@name)
+}
+
+// Why a giant can't be published. A case's number is the position of the part at fault.
+pub type Flaw =
+  | repeated_name(Int)
+  | unknown_part(Int)
+  | detached(Int)
+  | out_of_reach(Int)
+  | no_vital_part
+  | too_much_loot
+
+// Returns none if a guild could fight this giant and fell it.
+pub fn Giant.flaw(self) -> Flaw? {
+  for at, part in @parts {
+    if @parts[..at].any(earlier => earlier.name == part.name) { return :repeated_name(at) }
+    for name in part.joins + part.guarded_by {
+      if name == part.name or not @parts.any(other => other.name == name) {
+        return :unknown_part(at)
+      }
+    }
+  }
+
+  attached = spread(@parts, List.filled_by(@parts.size, at => at == 0), @parts.size)
+  if attached.find(false) is some(at) { return :detached(at) }
+
+  // The first action reaches a low part, and each of the others crosses one joint.
+  reached = spread(@parts, @parts.map(part => part.low), max_actions - 1)
+  if reached.find(false) is some(at) { return :out_of_reach(at) }
+
+  if not @parts.any(part => part.vital) { return :no_vital_part }
+  if @loot.sum(treasure => treasure.count) > max_pieces { return :too_much_loot }
+  none
+}
+
+// Marks each part that's at most `steps` joints from one that `start` marks.
+fn spread(parts: [Part], start: [Bool], steps: Int) -> List<Bool> {
+  require start.size == parts.size
+
+  neighbors = parts.map(part => parts.map(other => part.is_joined_to(other)))
+  var marked = copy start
+  for _ in 0..steps {
+    before = copy marked
+    for at, row in neighbors {
+      for other, is_joined in row {
+        if is_joined and before[other] { marked[at] = true }
+      }
+    }
+  }
+
+  marked
+}

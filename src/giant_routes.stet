@@ -1,8 +1,9 @@
 // The routes for the giants that designers publish.
+import error
 import json { Json }
 import server/http { Created, Reply, Request, Response, Staff }
 import server/verbs { Verbs }
-import ./giant { Giant, Part, Treasure }
+import ./giant { Flaw, Giant, Part, Treasure }
 import ./state { database }
 
 pub fn add_routes(edit router: http.Router<Text>) {
@@ -17,9 +18,25 @@ fn describe(id: Str, design: Giant) -> GiantReply {
 }
 
 fn publish(designer: Staff<Text>, request: Request, design: Giant) -> Response {
+  if design.flaw() is some(flaw) { fail explain(flaw) }
   database.write(request, designer, (state, tx) => {
     id = tx.new_id()
     state.giants.insert(id, design)
     Created(describe(id, design)).respond()
   })
+}
+
+fn explain(flaw: Flaw) -> error.Error {
+  match flaw {
+    :repeated_name(at) => flawed("parts[{at}]", "has the name of an earlier part")
+    :unknown_part(at) => flawed("parts[{at}]", "can only join, or be guarded by, another part")
+    :detached(at) => flawed("parts[{at}]", "isn't connected to the rest of the body")
+    :out_of_reach(at) => flawed("parts[{at}]", "can't be reached from the ground in one visit")
+    :no_vital_part => flawed("parts", "must include a vital part")
+    :too_much_loot => flawed("loot", "can have at most {giant.max_pieces} pieces")
+  }
+}
+
+fn flawed(field: Str, take reason: error.Sentence) -> error.Error {
+  error.with_field(error.bad_request(reason, code: "flawed_giant"), field)
 }

@@ -51,6 +51,14 @@ test "a number out of range is refused, by the name of its field" with scenarios
   })
 }
 
+test "a giant that can't be fought is refused, with the part at fault" with scenarios {
+  with_server(() => {
+    refused = log_in("operator").post("/giants", troll.replace(`["leg"]`, "[]"))
+    expect refused.status() == 400 and refused.text_at("error") == "flawed_giant"
+    expect refused.text_at("field") == "parts[1]" and refused.contains("isn't connected")
+  })
+}
+
 // ## Every route
 
 fn set_up_customer(name: Str) -> Customer {

@@ -1,0 +1,51 @@
+fn with_parts(parts: Parts) -> Giant {
+  Giant { name: "Giant", parts, loot: [Treasure { name: "coin", worth: 1 }] }
+}
+
+// A column of parts named "0", "1" and so on, which only touches the ground at "0".
+fn tower(height: Int) -> Giant {
+  with_parts(List.filled_by(height, at => Part {
+    name: "{at}",
+    health: 1,
+    joins: if at == 0 { [] } else { ["{at - 1}"] },
+    low: at == 0,
+    vital: true,
+  }))
+}
+
+const foot = Part { name: "foot", health: 1, low: true, vital: true }
+const head = Part { name: "head", health: 1, joins: ["foot"] }
+
+test "a joint can be listed by either part, in any order" {
+  expect with_parts([foot, head]).flaw() is none
+  expect with_parts([head, foot]).flaw() is none
+  expect with_parts([Part { ..foot, joins: ["head"] }, Part { ..head, joins: [] }]).flaw() is none
+}
+
+test "parts have their own names, and refer only to other parts" {
+  expect with_parts([foot, head, head]).flaw() == :repeated_name(2)
+  expect with_parts([foot, Part { ..head, joins: ["neck"] }]).flaw() == :unknown_part(1)
+  expect with_parts([foot, Part { ..head, guarded_by: ["arm"] }]).flaw() == :unknown_part(1)
+  expect with_parts([foot, Part { ..head, guarded_by: ["head"] }]).flaw() == :unknown_part(1)
+}
+
+test "a giant is one body, even if each piece of it stands on the ground" {
+  expect with_parts([foot, Part { ..foot, name: "other foot" }]).flaw() == :detached(1)
+}
+
+test "every part can be reached in one visit" {
+  expect tower(6).flaw() is none
+  expect tower(7).flaw() == :out_of_reach(6)
+  expect with_parts([Part { ..foot, low: false }]).flaw() == :out_of_reach(0)
+}
+
+test "a giant has a vital part" {
+  expect with_parts([Part { ..foot, vital: false }]).flaw() == :no_vital_part
+}
+
+test "the loot has at most 1,000 pieces in all" {
+  coins = Treasure { name: "coin", worth: 1, count: 500 }
+  expect Giant { ..tower(1), loot: [coins, coins] }.flaw() is none
+  expect Giant { ..tower(1), loot: [coins, Treasure { ..coins, count: 501 }] }.flaw()
+    == :too_much_loot
+}
