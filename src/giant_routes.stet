@@ -1,12 +1,16 @@
 // The routes for the giants that designers publish.
 import error
 import json { Json }
-import server/http { Created, Reply, Request, Response, Staff }
+import server/http { Created, Reply, Request, Response, SignedIn, Staff }
 import server/verbs { Verbs }
 import ./giant { Flaw, Giant, Part, Treasure }
+import ./paging { Page, Wanted }
 import ./state { database }
 
 pub fn add_routes(edit router: http.Router<Text>) {
+  router.read("GET /giants", list)
+  router.read("GET /giants/:id", show)
+
   // allow(mass-assignment): a designer sets every field of a Giant
   router.write("POST /giants", publish)
 }
@@ -15,6 +19,22 @@ data GiantReply is Json { id: Text, name: Text, parts: List<Part>, loot: List<Tr
 
 fn describe(id: Str, design: Giant) -> GiantReply {
   GiantReply { id, name: design.name, parts: design.parts, loot: design.loot }
+}
+
+data GiantSummary is Json { id: Text, name: Text }
+
+fn list(_: SignedIn<Text>, request: Request, wanted: Wanted) -> Page<GiantSummary> {
+  database.read(request, state => {
+    page = state.giants.all()
+      .reversed()
+      .page(wanted.from, wanted.limit, (id, design) => { GiantSummary { id, name: design.name } })
+
+    Page { items: page.items, next: page.next }
+  })
+}
+
+fn show(_: SignedIn<Text>, request: Request, id: Str) -> GiantReply {
+  database.read(request, state => describe(id, error.found(state.giants.get(id))))
 }
 
 fn publish(designer: Staff<Text>, request: Request, design: Giant) -> Response {

@@ -22,7 +22,8 @@ fn log_in(name: Str) -> TestClient {
 const troll = `
   {"name": "Troll",
    "parts": [{"name": "leg", "health": 5000, "low": true},
-             {"name": "head", "health": 1000, "vital": true, "joins": ["leg"]}],
+             {"name": "head", "health": 1000, "vital": true, "joins": ["leg"],
+              "guard": 50, "guarded_by": ["leg"], "weak_to": ["rope"]}],
    "loot": [{"name": "club", "worth": 60}, {"name": "coin", "worth": 10, "count": 4}]}
   `
 
@@ -44,6 +45,32 @@ test "the operator can publish a giant, and a player can't" with scenarios {
   })
 }
 
+test "a designer publishes for as long as the operator lets them" with scenarios {
+  with_server(() => {
+    (operator, dee, ann) = (log_in("operator"), sign_up("dee"), sign_up("ann"))
+    expect ann.put("/designers/ann", "").status() == 403
+    expect operator.put("/designers/dee", "").status() == 204
+    expect dee.post("/giants", troll).status() == 201
+    expect dee.put("/designers/ann", "").status() == 403
+    expect operator.delete("/designers/operator").status() == 403
+    expect operator.delete("/designers/dee").status() == 204
+    expect dee.post("/giants", troll).status() == 403
+  })
+}
+
+test "any player can browse the giants, newest first" with scenarios {
+  with_server(() => {
+    (operator, ann) = (log_in("operator"), sign_up("ann"))
+    id = operator.post("/giants", troll).text_at("id")
+    _ = operator.post("/giants", troll.replace("Troll", "Ogre"))
+    first_page = ann.get("/giants?limit=1")
+    expect first_page.text_at("items.0.name") == "Ogre"
+    expect ann.get("/giants?from={first_page.text_at("next")}").text_at("items.0.id") == id
+    expect ann.get("/giants/{id}").int_at("loot.1.count") == 4
+    expect ann.get("/giants/nothing").status() == 404
+  })
+}
+
 test "a number out of range is refused, by the name of its field" with scenarios {
   with_server(() => {
     refused = log_in("operator").post("/giants", troll.replace("5000", "0"))
@@ -53,7 +80,7 @@ test "a number out of range is refused, by the name of its field" with scenarios
 
 test "a giant that can't be fought is refused, with the part at fault" with scenarios {
   with_server(() => {
-    refused = log_in("operator").post("/giants", troll.replace(`["leg"]`, "[]"))
+    refused = log_in("operator").post("/giants", troll.replace(`"joins": ["leg"],`, ""))
     expect refused.status() == 400 and refused.text_at("error") == "flawed_giant"
     expect refused.text_at("field") == "parts[1]" and refused.contains("isn't connected")
   })
@@ -62,15 +89,22 @@ test "a giant that can't be fought is refused, with the part at fault" with scen
 // ## Every route
 
 fn set_up_customer(name: Str) -> Customer {
-  (owner, operator) = (sign_up(name), log_in("operator"))
+  (owner, spare, operator) = (sign_up(name), log_in(name), log_in("operator"))
   _ = operator.post("/giants", troll)
-  Customer { people: [owner], staff: [operator], staff_only: ["POST /giants"] }
+  _ = operator.put("/designers/{name}", "")
+  _ = operator.delete("/designers/{name}")
+  Customer {
+    people: [owner],
+    staff: [operator],
+    staff_only: ["POST /giants", "/designers/*"],
+    leavers: [(spare, spare.new_request("POST", "/logout", ""))],
+  }
 }
 
 // This finds each route by itself, and fails if one customer can see or change another's data.
 test "each route keeps customers apart" with scenarios {
   set_time_limit(5m)
-  access_test.run(with_server, set_up_customer)
+  access_test.run(with_server, set_up_customer, [:shared("GET /giants/*")])
 }
 
 // This sends thousands of generated requests, and fails if one breaks a rule in state.stet, causes
