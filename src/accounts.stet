@@ -24,6 +24,11 @@ pub fn add_routes(edit router: http.Router<Text>) {
 // server/members limits these two itself. Give any other route that lets anyone write a rate limit
 // (`stet doc http.Limit`).
 fn join(_: Anyone<NoLimit>, request: Request) -> Response {
+  // The library takes such a name for an unconfirmed address, which nobody could then invite.
+  if account.text_in(request, "name").contains("@") {
+    fail error.with_field(error.bad_request("can't have an @", code: "bad_name"), "name")
+  }
+
   members.sign_up_by_name(request, database)
 }
 
@@ -40,6 +45,9 @@ fn leave(caller: SignedIn<Text>, request: Request) -> Response {
   password = account.password_if_sent(request)
   members.delete_account(request, caller, password, database, password_grace: 600s)
 }
+
+// Names aren't copied into other rows, so this is none once the account has been deleted.
+pub fn name_of(people: members.Members, id: Str) -> Text? { people.get(id)?.name }
 
 fn appoint_designer(caller: Staff<Text>, request: Request, name: Str) -> Response {
   set_role(caller, request, name, designer_role)

@@ -2,6 +2,8 @@
 //
 // What must never happen, and what stops it:
 // - A player makes up a giant, or its loot changes during a raid. `State.rules` refuses both.
+// - A stranger sees or changes a guild. Its rows are only given out for a Viewer (access.stet), and
+//   `State.rules` refuses the change.
 
 import cores
 import settings
@@ -13,11 +15,13 @@ import server/members
 import server/saved_state
 import ./accounts
 import ./giant_routes
+import ./guild_routes
 import ./state { database, designer_role, operator_role }
 
 fn add_routes(edit router: http.Router<Text>) {
   accounts.add_routes(edit router)
   giant_routes.add_routes(edit router)
+  guild_routes.add_routes(edit router)
   router.health("/healthz", () => true)
 }
 

@@ -1,7 +1,10 @@
 // These tests run the real server on a simulated network, disk and clock.
+import json
 import server/access_test { Customer }
 import server/request_search
-import server/scenarios { Reply, TestClient, anonymous, as_user, day, kill, start, wait }
+import server/scenarios {
+  Reply, TestClient, anonymous, as_user, becomes_true, day, kill, start, wait,
+}
 
 fn with_server(scenario: fn()) {
   settings = ["OPERATOR_NAME=operator", "OPERATOR_PASSWORD=operator password"]
@@ -33,6 +36,13 @@ test "an old session needs the password to delete the account" with scenarios {
     wait(day)
     expect ann.delete("/me").status() == 403
     expect ann.call("DELETE", "/me", `{"password":"ann password"}`).status() == 204
+  })
+}
+
+test "a name can't look like an email address" with scenarios {
+  with_server(() => {
+    refused = anonymous().post("/join", `{"name":"ann@example.com","password":"a long password"}`)
+    expect refused.status() == 400 and refused.text_at("field") == "name"
   })
 }
 
@@ -86,25 +96,80 @@ test "a giant that can't be fought is refused, with the part at fault" with scen
   })
 }
 
+// ## Guilds
+
+// The first of `people` founds a guild, and the others join it. Returns the guild's path.
+fn form_guild(people: [TestClient]) -> Text {
+  body = json.object().put("name", "{people[0].name}'s guild").put("night_hour", 4).finish()
+  path = "/guilds/{people[0].post("/guilds", body).text_at("id")}"
+  for person in people[1..] {
+    expect people[0].put("{path}/invitations/{person.name}", "").status() == 204
+    expect person.post("{path}/members", "").status() == 200
+  }
+
+  path
+}
+
+test "only the leader invites, and only the invited get in" with scenarios {
+  with_server(() => {
+    (ann, bo, cy) = (sign_up("ann"), sign_up("bo"), sign_up("cy"))
+    guild = form_guild([ann, bo])
+    expect cy.post("{guild}/members", "").status() == 404
+    expect bo.put("{guild}/invitations/cy", "").status() == 403
+    expect ann.put("{guild}/invitations/cy", "").status() == 204
+    expect cy.get("/guilds").json_at("items.0.joined") == "false"
+    expect cy.get(guild).status() == 404
+    expect cy.post("{guild}/members", "").json_at("members") == `["ann","bo","cy"]`
+  })
+}
+
+test "people leave or decline by themselves, and only the leader removes others" with scenarios {
+  with_server(() => {
+    (ann, bo, cy, di) = (sign_up("ann"), sign_up("bo"), sign_up("cy"), sign_up("di"))
+    guild = form_guild([ann, bo, cy])
+    _ = ann.put("{guild}/invitations/di", "")
+    expect di.delete("{guild}/members/di").status() == 204
+    expect di.post("{guild}/members", "").status() == 404
+    expect bo.delete("{guild}/members/cy").status() == 403
+    expect bo.delete("{guild}/members/bo").status() == 204
+    expect ann.delete("{guild}/members/cy").status() == 204
+    expect cy.get(guild).status() == 404 and ann.get(guild).json_at("members") == `["ann"]`
+  })
+}
+
+test "a leader who deletes their account hands the guild on" with scenarios {
+  with_server(() => {
+    (ann, bo) = (sign_up("ann"), sign_up("bo"))
+    guild = form_guild([ann, bo])
+    expect ann.delete("/me").status() == 204
+    expect becomes_true(10s, () => bo.get(guild).json_at("members") == `["bo"]`)
+  })
+}
+
 // ## Every route
 
 fn set_up_customer(name: Str) -> Customer {
-  (owner, spare, operator) = (sign_up(name), log_in(name), log_in("operator"))
+  (leader, member, spare) = (sign_up(name), sign_up("{name}2"), sign_up("{name}3"))
+  operator = log_in("operator")
   _ = operator.post("/giants", troll)
   _ = operator.put("/designers/{name}", "")
   _ = operator.delete("/designers/{name}")
+  guild = form_guild([leader, member, spare])
   Customer {
-    people: [owner],
+    people: [leader, member],
     staff: [operator],
     staff_only: ["POST /giants", "/designers/*"],
-    leavers: [(spare, spare.new_request("POST", "/logout", ""))],
+    leavers: [(spare, leader.new_request("DELETE", "{guild}/members/{spare.name}", ""))],
   }
 }
 
 // This finds each route by itself, and fails if one customer can see or change another's data.
 test "each route keeps customers apart" with scenarios {
   set_time_limit(5m)
-  access_test.run(with_server, set_up_customer, [:shared("GET /giants/*")])
+  access_test.run(with_server, set_up_customer, [
+    :shared("GET /giants/*"),
+    :shared_input("PUT /guilds/:guild/invitations/:name", "name"),  // Any player can be invited.
+  ])
 }
 
 // This sends thousands of generated requests, and fails if one breaks a rule in state.stet, causes

@@ -1,30 +1,68 @@
-// The stored data, and the rules that every change to it has to follow.
+// The stored data, and the rules that every change to it has to follow. access.stet says who may
+// see and do what.
+part access
+
+import error
+import json { Json }
+import server/http { SignedIn }
 import server/saved_state { Tx }
 import server/store
-import ./giant { Giant }
+import ./giant { Giant, Name }
+import ./guild { Guild, Hour, max_roster }
+import ./paging { Page, Wanted }
 
 // An account's role includes those below it, and a player's is 0.
 pub const designer_role = 1
 pub const operator_role = 2
 
-pub type State { pub giants: store.Table<Text, Giant> = store.Table() }
+const max_guilds_founded = 100  // by one account
+
+pub data GuildIndexes { listed: store.Index<Text>, founder: store.Index<Text> }
+
+pub GuildIndexes is store.Indexes<Text, Guild> {
+  fn add_keys(edit self, _id: Text, guild: Guild) {
+    for id in guild.members + guild.invited { @listed.add(id) }
+    @founder.add(guild.founder)
+  }
+}
+
+pub type State {
+  pub giants: store.Table<Text, Giant> = store.Table(),
+  guilds: store.Table<Text, Guild, store.InMemory, GuildIndexes> = store.Table(),
+}
+
 pub State is store.Tables
 
 pub const database = saved_state.Database<State>.new()
 
 // The library calls this once an account has been deleted.
-pub fn State.remove_member(edit self, edit _tx: Tx, _member_id: Str) {
-  State { giants: _ } = self  // A new table won't compile until it's listed here.
+pub fn State.remove_member(edit self, edit tx: Tx, _member_id: Str) {
+  State { giants: _, guilds: _ } = self  // A new table won't compile until it's listed here.
+  for id in @guilds.all_with_key(it => it.listed, tx.user_id).keys() {
+    _ = @guilds.update(id, guild => guild.remove(tx.user_id))
+  }
 }
 
 pub State is saved_state.Stored {
   keeps_members = true
 
   fn rules(before: State, after: State, edit tx: Tx) {
-    State { giants } = after  // A new table won't compile until it's listed here.
+    State { giants, guilds } = after  // A new table won't compile until it's listed here.
 
     by_designer = giants.all_changes(before.giants, (_, _, _) => tx.role >= designer_role)
     tx.guard_rule("only a designer publishes a giant", by_designer)
     tx.guard_rule("a published giant never changes", giants.all_old_rows(before.giants, _ => false))
+
+    by_insider = guilds.all_old_rows(before.guilds, guild => guild.lists(tx.user_id))
+    tx.guard_rule("only someone on a guild's roster changes it", by_insider)
+
+    by_consent = guilds.all_changes(before.guilds, (_, was, now) => {
+      now is not some(guild) or guild.members.all(id => match was {
+        some(earlier) => earlier.members.has(id) or (id == tx.user_id and earlier.invited.has(id))
+        none => id == tx.user_id
+      })
+    })
+
+    tx.guard_rule("people join a guild themselves, and by invitation", by_consent)
   }
 }

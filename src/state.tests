@@ -28,3 +28,38 @@ test "a published giant never changes" {
   expect broken_rule(before, "dee", state => state.giants.remove("g"), operator_role)
     == "a published giant never changes"
 }
+
+// Ann leads the guild "owls", Bo is a member, and Cy is invited.
+fn with_guild() -> State {
+  var state = State {}
+  state.guilds.put("owls", Guild {
+    name: "Owls",
+    night_hour: 0,
+    founder: "ann",
+    members: ["ann", "bo"],
+    invited: ["cy"],
+  })
+
+  state
+}
+
+test "only someone on a guild's roster changes it" {
+  expect broken_rule(with_guild(), "eve", state => state.guilds.remove("owls"))
+    == "only someone on a guild's roster changes it"
+}
+
+fn add_member(edit state: State, id: Str) {
+  _ = state.guilds.update("owls", guild => guild.members.push(id))
+}
+
+test "people join a guild themselves, and by invitation" {
+  expect broken_rule(with_guild(), "cy", state => add_member(edit state, "cy")) == ""
+  expect broken_rule(with_guild(), "ann", state => add_member(edit state, "cy"))
+    == "people join a guild themselves, and by invitation"
+}
+
+test "one account founds at most 100 guilds" {
+  var state = State {}, tx = saved_state.fake_tx("ann", Moment.epoch())
+  for _ in 0..100 { _ = state.found_guild(edit tx, "Owls", 0) }
+  expect state.found_guild(edit tx, "Owls", 0) fails error.Error { status: 409, .. }
+}

@@ -1,0 +1,72 @@
+// Who may see and do what. A guild's tables are private to this module, so handlers get their rows
+// from these functions, and don't test the caller themselves.
+part of state
+
+// A signed-in member of one guild. Only `State.viewer` makes one.
+pub check Viewer { pub readonly id: Text, pub readonly guild_id: Text, pub readonly guild: Guild }
+
+// Someone else's guild gets 404, as if it didn't exist.
+pub fn State.viewer(self, caller: SignedIn<Text>, guild_id: Str) -> Viewer {
+  claim succeeds == (@guilds.row(guild_id) is some(found) and found.members.has(caller.id))
+  claim if succeeds { result.id == caller.id and result.guild_id == guild_id }
+
+  guild = error.found(@guilds.get(guild_id))
+  if not guild.members.has(caller.id) { fail error.not_found() }
+  Viewer { id: caller.id, guild_id, guild }
+}
+
+pub fn Viewer.require_leader(self) {
+  if not @guild.is_led_by(@id) {
+    fail error.forbidden("Only the guild's leader can do that.", code: "not_leader")
+  }
+}
+
+// ## Guilds
+
+pub data GuildSummary is Json { id: Text, name: Text, joined: Bool }
+
+// The guilds that the caller belongs to or is invited to.
+pub fn State.guilds_of(self, caller: SignedIn<Text>, wanted: Wanted) -> Page<GuildSummary> {
+  rows = @guilds.all_with_key(it => it.listed, caller.id)
+  page = rows.page(wanted.from, wanted.limit, (id, guild) => {
+    GuildSummary { id, name: guild.name, joined: guild.members.has(caller.id) }
+  })
+
+  Page { items: page.items, next: page.next }
+}
+
+// Returns the new guild's id.
+pub fn State.found_guild(edit self, edit tx: Tx, name: Name, night_hour: Hour) -> Text {
+  if @guilds.count_by(it => it.founder, tx.user_id) >= max_guilds_founded {
+    fail error.conflict("You've founded {max_guilds_founded} guilds.", code: "too_many_guilds")
+  }
+
+  id = tx.new_id()
+  @guilds.insert(id, Guild { name, night_hour, founder: tx.user_id, members: [tx.user_id] })
+  id
+}
+
+pub fn State.invite(edit self, viewer: Viewer, invitee: Str) {
+  viewer.require_leader()
+  var guild = copy viewer.guild
+  if not guild.invite(invitee) {
+    fail error.conflict("A roster holds {max_roster} people.", code: "guild_full")
+  }
+
+  @guilds.put(viewer.guild_id, guild)
+}
+
+pub fn State.accept_invitation(edit self, tx: Tx, guild_id: Str) {
+  var guild = error.found(@guilds.get(guild_id))
+  if not guild.members.has(tx.user_id) and not guild.admit(tx.user_id) { fail error.not_found() }
+  @guilds.put(guild_id, guild)
+}
+
+// Anyone on the roster can take themselves off it, and the leader can take anyone off.
+pub fn State.remove_from_guild(edit self, caller: SignedIn<Text>, guild_id: Str, id: Str) {
+  if id != caller.id { @viewer(caller, guild_id).require_leader() }
+  var guild = error.found(@guilds.get(guild_id))
+  if not guild.lists(id) { fail error.not_found() }
+  guild.remove(id)
+  @guilds.put(guild_id, guild)
+}
