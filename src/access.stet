@@ -70,3 +70,47 @@ pub fn State.remove_from_guild(edit self, caller: SignedIn<Text>, guild_id: Str,
   guild.remove(id)
   @guilds.put(guild_id, guild)
 }
+
+// ## Raids
+
+fn Raid.as_of(self, now: Moment) -> Raid {
+  var raid = copy self
+  raid.fight.advance(now)
+  raid
+}
+
+pub fn State.raid(self, viewer: Viewer, id: Str, now: Moment) -> Raid {
+  error.found(@raids.get((viewer.guild_id, id))).as_of(now)
+}
+
+// The guild's raids with their ids, newest first.
+pub fn State.raids_of(self, viewer: Viewer, wanted: Wanted, now: Moment) -> Page<(Text, Raid)> {
+  rows = @raids.all().under(viewer.guild_id).reversed()
+  page =
+    rows.page<(Text, Raid)>(wanted.from, wanted.limit, ((_, id), raid) => (id, raid.as_of(now)))
+  Page { items: page.items, next: page.next }
+}
+
+// Returns the new raid's id.
+pub fn State.start_raid(edit self, edit tx: Tx, viewer: Viewer, giant_id: Str) -> Text {
+  viewer.require_leader()
+  design = error.found(@giants.get(giant_id))
+  if @raids.count_by(it => it.felled, (viewer.guild_id, giant_id)) > 0 {
+    fail error.conflict("Your guild has already felled that giant.", code: "already_felled")
+  }
+
+  for (key, stored) in @raids.all().under(viewer.guild_id).reversed().limit(1).to_list() {
+    latest = stored.as_of(tx.now)
+    if latest.fight.status() == :underway {
+      fail error.conflict("Your guild is in the middle of a raid.", code: "raid_underway")
+    }
+
+    @raids.put(key, latest)  // This makes an escape final, even if the clock is set back.
+  }
+
+  id = tx.new_id()
+  fight = Fight(design.parts, Week(tx.now, viewer.guild.night_hour))
+  raid = Raid { giant_id, giant_name: design.name, started_at: tx.now, fight }
+  @raids.insert((viewer.guild_id, id), raid)
+  id
+}

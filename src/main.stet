@@ -16,12 +16,14 @@ import server/saved_state
 import ./accounts
 import ./giant_routes
 import ./guild_routes
+import ./raid_routes
 import ./state { database, designer_role, operator_role }
 
 fn add_routes(edit router: http.Router<Text>) {
   accounts.add_routes(edit router)
   giant_routes.add_routes(edit router)
   guild_routes.add_routes(edit router)
+  raid_routes.add_routes(edit router)
   router.health("/healthz", () => true)
 }
 

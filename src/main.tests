@@ -3,7 +3,7 @@ import json
 import server/access_test { Customer }
 import server/request_search
 import server/scenarios {
-  Reply, TestClient, anonymous, as_user, becomes_true, day, kill, start, wait,
+  Reply, TestClient, anonymous, as_user, becomes_true, day, kill, move_clock, start, wait,
 }
 
 fn with_server(scenario: fn()) {
@@ -146,15 +146,54 @@ test "a leader who deletes their account hands the guild on" with scenarios {
   })
 }
 
+// ## Raids
+
+fn publish(design: Str) -> Text { log_in("operator").post("/giants", design).text_at("id") }
+
+fn try_raid(leader: TestClient, guild: Str, giant_id: Str) -> Reply {
+  leader.post("{guild}/raids", json.object().put("giant_id", giant_id).finish())
+}
+
+// Returns the raid's path.
+fn start_raid(leader: TestClient, guild: Str, giant_id: Str) -> Text {
+  "{guild}/raids/{try_raid(leader, guild, giant_id).text_at("id")}"
+}
+
+test "the leader starts one raid at a time, and the giant escapes on its seventh night"
+    with scenarios {
+  with_server(() => {
+    (ann, bo, giant_id) = (sign_up("ann"), sign_up("bo"), publish(troll))
+    guild = form_guild([ann, bo])
+    expect try_raid(bo, guild, giant_id).status() == 403
+    expect try_raid(ann, guild, "nothing").status() == 404
+
+    // It's Monday 1 March, just after 09:00.
+    raid = start_raid(ann, guild, giant_id)
+    expect bo.get(raid).text_at("next_night") == "2027-03-03T04:00:00.000Z"
+    expect bo.get(raid).text_at("escapes_at") == "2027-03-09T04:00:00.000Z"
+    expect bo.get(raid).json_at("parts.0.joins") == `["head"]`
+
+    move_clock(day * 7)
+    expect bo.get(raid).int_at("day") == 7
+    expect try_raid(ann, guild, giant_id).text_at("error") == "raid_underway"
+
+    move_clock(day)
+    expect bo.get("{guild}/raids").text_at("items.0.status") == "escaped"
+    expect try_raid(ann, guild, giant_id).status() == 201
+    move_clock(-day * 3)
+    expect bo.get(raid).text_at("status") == "escaped"
+  })
+}
+
 // ## Every route
 
 fn set_up_customer(name: Str) -> Customer {
   (leader, member, spare) = (sign_up(name), sign_up("{name}2"), sign_up("{name}3"))
   operator = log_in("operator")
-  _ = operator.post("/giants", troll)
   _ = operator.put("/designers/{name}", "")
   _ = operator.delete("/designers/{name}")
   guild = form_guild([leader, member, spare])
+  _ = start_raid(leader, guild, publish(troll))
   Customer {
     people: [leader, member],
     staff: [operator],

@@ -7,9 +7,11 @@ import json { Json }
 import server/http { SignedIn }
 import server/saved_state { Tx }
 import server/store
+import ./fight { Fight }
 import ./giant { Giant, Name }
 import ./guild { Guild, Hour, max_roster }
 import ./paging { Page, Wanted }
+import ./week { Week }
 
 // An account's role includes those below it, and a player's is 0.
 pub const designer_role = 1
@@ -26,9 +28,22 @@ pub GuildIndexes is store.Indexes<Text, Guild> {
   }
 }
 
+pub data Raid { giant_id: Text, giant_name: Text, started_at: Moment, fight: Fight }
+
+pub data RaidIndexes { felled: store.Index<(Text, Text)> }  // by guild and giant
+
+pub RaidIndexes is store.Indexes<(Text, Text), Raid> {
+  fn add_keys(edit self, key: (Text, Text), raid: Raid) {
+    if raid.fight.has_fallen() { @felled.add_unique((key.0, raid.giant_id)) }
+  }
+}
+
 pub type State {
   pub giants: store.Table<Text, Giant> = store.Table(),
   guilds: store.Table<Text, Guild, store.InMemory, GuildIndexes> = store.Table(),
+
+  // By guild and id.
+  raids: store.Table<(Text, Text), Raid, store.InMemory, RaidIndexes> = store.Table(),
 }
 
 pub State is store.Tables
@@ -37,7 +52,8 @@ pub const database = saved_state.Database<State>.new()
 
 // The library calls this once an account has been deleted.
 pub fn State.remove_member(edit self, edit tx: Tx, _member_id: Str) {
-  State { giants: _, guilds: _ } = self  // A new table won't compile until it's listed here.
+  // A new table won't compile until it's listed here.
+  State { giants: _, guilds: _, raids: _ } = self
   for id in @guilds.all_with_key(it => it.listed, tx.user_id).keys() {
     _ = @guilds.update(id, guild => guild.remove(tx.user_id))
   }
@@ -47,7 +63,7 @@ pub State is saved_state.Stored {
   keeps_members = true
 
   fn rules(before: State, after: State, edit tx: Tx) {
-    State { giants, guilds } = after  // A new table won't compile until it's listed here.
+    State { giants, guilds, raids } = after  // A new table won't compile until it's listed here.
 
     by_designer = giants.all_changes(before.giants, (_, _, _) => tx.role >= designer_role)
     tx.guard_rule("only a designer publishes a giant", by_designer)
@@ -64,5 +80,11 @@ pub State is saved_state.Stored {
     })
 
     tx.guard_rule("people join a guild themselves, and by invitation", by_consent)
+
+    by_member = raids.all_changes(before.raids, ((guild_id, _), _, _) => {
+      before.guilds.get(guild_id) is some(guild) and guild.members.has(tx.user_id)
+    })
+
+    tx.guard_rule("only a guild's members touch its raids", by_member)
   }
 }

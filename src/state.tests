@@ -63,3 +63,17 @@ test "one account founds at most 100 guilds" {
   for _ in 0..100 { _ = state.found_guild(edit tx, "Owls", 0) }
   expect state.found_guild(edit tx, "Owls", 0) fails error.Error { status: 409, .. }
 }
+
+const raid_key: (Text, Text) = ("owls", "r")
+
+fn add_raid(edit state: State) {
+  fight = Fight(stump.parts, Week(Moment.epoch(), 0))
+  raid = Raid { giant_id: "g", giant_name: stump.name, started_at: Moment.epoch(), fight }
+  state.raids.put(raid_key, raid)
+}
+
+test "only a guild's members touch its raids" {
+  expect broken_rule(with_guild(), "ann", state => add_raid(edit state)) == ""
+  expect broken_rule(with_guild(), "cy", state => add_raid(edit state))
+    == "only a guild's members touch its raids"
+}

@@ -1,0 +1,71 @@
+// What a guild's members are sent about a raid.
+import json { Json }
+import ./fight { Fight, Limb, Status }
+import ./giant { OpeningKind }
+import ./state { Raid }
+
+pub data RaidSummary is Json { id: Text, giant: Text, status: Status, started_at: Moment }
+
+pub fn summarize(id: Str, raid: Raid) -> RaidSummary {
+  RaidSummary {
+    id,
+    giant: raid.giant_name,
+    status: raid.fight.status(),
+    started_at: raid.started_at,
+  }
+}
+
+pub data RaidReply {
+  id: Text,
+  giant: Text,
+  giant_id: Text,
+  status: Status,
+  day: Int,
+  next_night: Moment?,
+  escapes_at: Moment,
+  parts: List<PartReply>,
+}
+
+pub RaidReply is Json { writes_null = true }
+
+pub data PartReply is Json {
+  name: Text,
+  health: Int,
+  health_left: Int,
+  joins: List<Text>,
+  low: Bool,
+  vital: Bool,
+  guard: Int,
+  guarded_by: List<Text>,
+  weak_to: List<OpeningKind>,
+}
+
+pub fn describe_raid(id: Str, raid: Raid) -> RaidReply {
+  fight = raid.fight
+  is_underway = fight.status() == :underway
+  RaidReply {
+    id,
+    giant: raid.giant_name,
+    giant_id: raid.giant_id,
+    status: fight.status(),
+    day: fight.week.day(),
+    next_night: if is_underway { fight.week.next_night } else { none },
+    escapes_at: fight.week.last_night(),
+    parts: fight.limbs.map(limb => describe_part(fight, limb)),
+  }
+}
+
+fn describe_part(fight: Fight, limb: Limb) -> PartReply {
+  part = limb.part
+  PartReply {
+    name: part.name,
+    health: part.health,
+    health_left: limb.health_left(),
+    joins: fight.limbs.filter(other => part.is_joined_to(other.part)).map(other => other.part.name),
+    low: part.low,
+    vital: part.vital,
+    guard: part.guard,
+    guarded_by: part.guarded_by,
+    weak_to: part.weak_to,
+  }
+}
