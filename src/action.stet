@@ -1,0 +1,34 @@
+// What a visitor asks to do, and how that turns out.
+import json { Json }
+import ./blow { Blow }
+import ./giant { max_actions, Name }
+
+// Each action first takes the visitor to its part, and a climb does nothing more.
+pub type Action = climb(Climb) | strike(Strike)
+pub Action is Json { tag = :member("do") }
+
+pub data Climb { part: Name }
+pub data Strike { part: Name }
+
+pub type Actions = List<Action> where 1 <= it.size <= max_actions, "must have 1 to 6 actions"
+
+pub fn Action.part(self) -> Name {
+  match self {
+    :climb(climb) => climb.part
+    :strike(strike) => strike.part
+  }
+}
+
+pub type Event = climbed(Text) | struck(Blow)
+
+pub table Reason  | message: Literal {
+  raid_over       | "This raid is over."
+  already_visited | "You've had today's visit. Come back after nightfall."
+  raid_full       | "This raid has as many raiders as it can hold."
+  no_such_part    | "names a part that this giant doesn't have"
+  out_of_reach    | "names a part that you can't reach from where you are"
+  part_broken     | "names a part that's already broken"
+}
+
+// `action` is the position of the action at fault, if it's one of them.
+pub data Refusal { reason: Reason, action: Int? = none }

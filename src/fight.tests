@@ -1,0 +1,83 @@
+import ./action { Climb, Strike }
+
+const dawn = Moment.epoch()
+
+// The foot is on the ground, and the arm guards the head.
+fn ogre() -> Fight {
+  parts = [
+    Part { name: "foot", health: 250, low: true },
+    Part { name: "chest", health: 9_000, joins: ["foot"], guard: 30 },
+    Part { name: "arm", health: 100, joins: ["chest"] },
+    Part {
+      name: "head",
+      health: 300,
+      joins: ["chest"],
+      vital: true,
+      guard: 80,
+      guarded_by: ["arm"],
+    },
+  ]
+
+  Fight(parts, Week(dawn, 0))
+}
+
+fn climb(part: Str) -> Action { :climb(Climb { part }) }
+
+fn strike(part: Str) -> Action { :strike(Strike { part }) }
+
+fn damages(events: [Event]) -> List<Int> {
+  events.filter_map(event => if event is :struck(blow) { Int(blow.damage) } else { none })
+}
+
+test "a visitor starts on the ground, and crosses one joint with each action" {
+  var fight = ogre()
+  expect fight.visit("ann", [strike("chest")], dawn) fails Refusal { reason: :out_of_reach, .. }
+  expect fight.visit("ann", [climb("foot"), climb("head")], dawn) fails Refusal {
+    reason: :out_of_reach,
+    action: some(1),
+  }
+
+  expect fight.visit("ann", [climb("tail")], dawn) fails Refusal { reason: :no_such_part, .. }
+  expect damages(fight.visit("ann", [strike("foot"), strike("chest"), strike("head")], dawn))
+    == [100, 70, 20]
+}
+
+test "a blow does no more than break its part, which can then only be climbed" {
+  var fight = ogre()
+  expect damages(fight.visit("ann", List.filled(3, strike("foot")), dawn)) == [100, 100, 50]
+  expect fight.credit_of("ann") == 250
+  expect fight.visit("bo", [strike("foot")], dawn) fails Refusal { reason: :part_broken, .. }
+  expect damages(fight.visit("bo", [climb("foot"), strike("chest")], dawn)) == [70]
+}
+
+test "a member gets one visit a day, and a refusal doesn't use it up" {
+  var fight = ogre()
+  expect fight.visit("ann", [strike("foot"), strike("head")], dawn) fails Refusal { .. }
+  expect fight == ogre()
+  _ = fight.visit("ann", [climb("foot")], dawn)
+  expect fight.visit("ann", [climb("foot")], dawn + 24h - 1ms) fails Refusal {
+    reason: :already_visited,
+    action: none,
+  }
+
+  _ = fight.visit("ann", [climb("foot")], dawn + 24h)
+  expect fight.visit("ann", [climb("foot")], dawn) fails Refusal { reason: :already_visited, .. }
+  expect fight.visit("ann", [climb("foot")], dawn + 168h) fails Refusal { reason: :raid_over, .. }
+}
+
+test "breaking the arm bares the head, and breaking the head fells the giant" {
+  var fight = ogre()
+  _ = fight.visit("ann", [climb("foot"), climb("chest"), strike("arm")], dawn)
+  events = fight.visit("bo", [climb("foot"), climb("chest")] + List.filled(4, strike("head")), dawn)
+  expect damages(events) == [100, 100, 100] and fight.status() == :fallen
+  expect fight.visit("cy", [climb("foot")], dawn) fails Refusal { reason: :raid_over, .. }
+  fight.advance(dawn + 1_000h)
+  expect fight.status() == :fallen and fight.week.day() == 1
+}
+
+test "a raid holds 500 raiders, who can all come back" {
+  var fight = ogre()
+  for number in 0..500 { _ = fight.visit("{number}", [climb("foot")], dawn) }
+  expect fight.visit("late", [climb("foot")], dawn) fails Refusal { reason: :raid_full, .. }
+  _ = fight.visit("499", [climb("foot")], dawn + 24h)
+}
