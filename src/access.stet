@@ -114,3 +114,29 @@ pub fn State.start_raid(edit self, edit tx: Tx, viewer: Viewer, giant_id: Str) -
   @raids.insert((viewer.guild_id, id), raid)
   id
 }
+
+// ## Visits
+
+// Fails with a Refusal if the game doesn't allow it.
+pub fn State.visit(
+  edit self,
+  edit tx: Tx,
+  viewer: Viewer,
+  raid_id: Str,
+  actions: Actions,
+) -> Visit {
+  var raid = error.found(@raids.get((viewer.guild_id, raid_id)))
+  events = raid.fight.visit(viewer.id, actions, tx.now)
+  visit = Visit { member: viewer.id, day: raid.fight.week.day(), at: raid.fight.week.now, events }
+  @raids.put((viewer.guild_id, raid_id), raid)
+  @visits.insert((viewer.guild_id, raid_id, tx.new_id()), visit)
+  visit
+}
+
+// A raid's visits, newest first.
+pub fn State.visits_to(self, viewer: Viewer, raid_id: Str, wanted: Wanted) -> Page<Visit> {
+  if not @raids.has((viewer.guild_id, raid_id)) { fail error.not_found() }
+  rows = @visits.all().under((viewer.guild_id, raid_id)).reversed()
+  page = rows.page<Visit>(wanted.from, wanted.limit, (_, visit) => visit)
+  Page { items: page.items, next: page.next }
+}

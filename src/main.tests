@@ -185,6 +185,48 @@ test "the leader starts one raid at a time, and the giant escapes on its seventh
   })
 }
 
+// ## Visits
+
+const kick = `{"do":"strike","part":"leg"}`
+
+fn visit(visitor: TestClient, raid: Str, actions: [Str]) -> Reply {
+  visitor.post("{raid}/visits", `{"actions":[` + actions.join(",") + "]}")
+}
+
+test "a visit's blows show on the giant, in the standings and in the history" with scenarios {
+  with_server(() => {
+    (ann, bo) = (sign_up("ann"), sign_up("bo"))
+    raid = start_raid(ann, form_guild([ann, bo]), publish(troll))
+    expect visit(ann, raid, [kick, `{"do":"strike","part":"head"}`]).int_at("events.1.damage") == 50
+    expect ann.get(raid).json_at("you_can_visit") == "false"
+    expect bo.get(raid).json_at("you_can_visit") == "true"
+    expect visit(bo, raid, [kick, kick]).status() == 201
+
+    kill()
+    start([])
+    seen = ann.get(raid)
+    expect seen.int_at("parts.0.health_left") == 4_700
+    expect seen.json_at("standings")
+      == `[{"member":"bo","credit":200},{"member":"ann","credit":150}]`
+    expect ann.get("{raid}/visits").text_at("items.0.member") == "bo"
+    expect visit(ann, raid, [kick]).text_at("error") == "already_visited"
+  })
+}
+
+test "a refused visit says which action is at fault, and costs nothing" with scenarios {
+  with_server(() => {
+    ann = sign_up("ann")
+    raid = start_raid(ann, form_guild([ann]), publish(troll))
+    refused = visit(ann, raid, [kick, `{"do":"climb","part":"tail"}`])
+    expect refused.status() == 409 and refused.text_at("error") == "no_such_part"
+    expect refused.text_at("field") == "actions[1]"
+    expect visit(ann, raid, []).status() == 400
+    expect visit(ann, raid, List.filled(7, kick)).status() == 400
+    expect ann.get(raid).int_at("parts.0.health_left") == 5_000
+    expect visit(ann, raid, List.filled(6, kick)).status() == 201
+  })
+}
+
 // ## Every route
 
 fn set_up_customer(name: Str) -> Customer {
@@ -193,7 +235,8 @@ fn set_up_customer(name: Str) -> Customer {
   _ = operator.put("/designers/{name}", "")
   _ = operator.delete("/designers/{name}")
   guild = form_guild([leader, member, spare])
-  _ = start_raid(leader, guild, publish(troll))
+  raid = start_raid(leader, guild, publish(troll))
+  _ = visit(spare, raid, [kick])
   Customer {
     people: [leader, member],
     staff: [operator],

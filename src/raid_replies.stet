@@ -1,8 +1,10 @@
 // What a guild's members are sent about a raid.
 import json { Json }
+import server/members { Members }
+import ./accounts { name_of }
 import ./fight { Fight, Limb, Status }
 import ./giant { OpeningKind }
-import ./state { Raid }
+import ./state { Raid, Viewer }
 
 pub data RaidSummary is Json { id: Text, giant: Text, status: Status, started_at: Moment }
 
@@ -23,7 +25,9 @@ pub data RaidReply {
   day: Int,
   next_night: Moment?,
   escapes_at: Moment,
+  you_can_visit: Bool,
   parts: List<PartReply>,
+  standings: List<Standing>,  // most credit first
 }
 
 pub RaidReply is Json { writes_null = true }
@@ -40,7 +44,10 @@ pub data PartReply is Json {
   weak_to: List<OpeningKind>,
 }
 
-pub fn describe_raid(id: Str, raid: Raid) -> RaidReply {
+pub data Standing { member: Text?, credit: Int }
+pub Standing is Json { writes_null = true }
+
+pub fn describe_raid(id: Str, raid: Raid, viewer: Viewer, people: Members) -> RaidReply {
   fight = raid.fight
   is_underway = fight.status() == :underway
   RaidReply {
@@ -51,7 +58,11 @@ pub fn describe_raid(id: Str, raid: Raid) -> RaidReply {
     day: fight.week.day(),
     next_night: if is_underway { fight.week.next_night } else { none },
     escapes_at: fight.week.last_night(),
+    you_can_visit: fight.bar_to_visit(viewer.id) is none,
     parts: fight.limbs.map(limb => describe_part(fight, limb)),
+    standings: fight.credits
+      .map((member, credit) => Standing { member: name_of(people, member), credit })
+      .sorted_by(standing => -standing.credit),
   }
 }
 
@@ -64,7 +75,7 @@ fn describe_part(fight: Fight, limb: Limb) -> PartReply {
     joins: fight.limbs.filter(other => part.is_joined_to(other.part)).map(other => other.part.name),
     low: part.low,
     vital: part.vital,
-    guard: part.guard,
+    guard: fight.guard_on(part),
     guarded_by: part.guarded_by,
     weak_to: part.weak_to,
   }

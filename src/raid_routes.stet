@@ -1,15 +1,20 @@
 // The routes for a guild's raids.
+import error
 import json { Json }
 import server/http { Created, Reply, Request, Response, SignedIn }
 import server/verbs { Verbs }
+import ./action { Actions, Refusal }
 import ./paging { Page, Wanted }
 import ./raid_replies { describe_raid, RaidReply, RaidSummary, summarize }
 import ./state { database }
+import ./visit_replies { describe_visit, VisitReply }
 
 pub fn add_routes(edit router: http.Router<Text>) {
   router.read("GET /guilds/:guild/raids", list)
   router.write("POST /guilds/:guild/raids", start)
   router.read("GET /guilds/:guild/raids/:id", show)
+  router.read("GET /guilds/:guild/raids/:id/visits", list_visits)
+  router.write("POST /guilds/:guild/raids/:id/visits", visit)
 }
 
 fn list(caller: SignedIn<Text>, request: Request, guild: Str, wanted: Wanted) -> Page<RaidSummary> {
@@ -26,13 +31,43 @@ fn start(caller: SignedIn<Text>, request: Request, guild: Str, new: NewRaid) -> 
   database.write(request, caller, (state, tx) => {
     viewer = state.viewer(caller, guild)
     id = state.start_raid(edit tx, viewer, new.giant_id)
-    Created(describe_raid(id, state.raid(viewer, id, tx.now))).respond()
+    Created(describe_raid(id, state.raid(viewer, id, tx.now), viewer, tx.members)).respond()
   })
 }
 
 fn show(caller: SignedIn<Text>, request: Request, guild: Str, id: Str) -> RaidReply {
-  now = Clock.now()
+  (now, people) = (Clock.now(), database.members())
   database.read(request, state => {
-    describe_raid(id, state.raid(state.viewer(caller, guild), id, now))
+    viewer = state.viewer(caller, guild)
+    describe_raid(id, state.raid(viewer, id, now), viewer, people)
   })
+}
+
+fn list_visits(
+  caller: SignedIn<Text>,
+  request: Request,
+  guild: Str,
+  id: Str,
+  wanted: Wanted,
+) -> Page<VisitReply> {
+  people = database.members()
+  database.read(request, state => {
+    page = state.visits_to(state.viewer(caller, guild), id, wanted)
+    Page { items: page.items.map(made => describe_visit(made, people)), next: page.next }
+  })
+}
+
+data Plan is Json { actions: Actions }
+
+fn visit(caller: SignedIn<Text>, request: Request, guild: Str, id: Str, plan: Plan) -> Response {
+  database.write(request, caller, (state, tx) => {
+    viewer = state.viewer(caller, guild)
+    made = state.visit(edit tx, viewer, id, plan.actions) catch Refusal(why) { fail explain(why) }
+    Created(describe_visit(made, tx.members)).respond()
+  })
+}
+
+fn explain(refusal: Refusal) -> error.Error {
+  conflict = error.conflict("{refusal.reason.message}", code: "{refusal.reason}")
+  if refusal.action is some(at) { error.with_field(conflict, "actions[{at}]") } else { conflict }
 }

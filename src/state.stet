@@ -7,6 +7,7 @@ import json { Json }
 import server/http { SignedIn }
 import server/saved_state { Tx }
 import server/store
+import ./action { Actions, Event }
 import ./fight { Fight }
 import ./giant { Giant, Name }
 import ./guild { Guild, Hour, max_roster }
@@ -38,12 +39,17 @@ pub RaidIndexes is store.Indexes<(Text, Text), Raid> {
   }
 }
 
+pub data Visit { member: Text, day: Int, at: Moment, events: List<Event> }
+
 pub type State {
   pub giants: store.Table<Text, Giant> = store.Table(),
   guilds: store.Table<Text, Guild, store.InMemory, GuildIndexes> = store.Table(),
 
   // By guild and id.
   raids: store.Table<(Text, Text), Raid, store.InMemory, RaidIndexes> = store.Table(),
+
+  // By guild, raid and id.
+  visits: store.Table<(Text, Text, Text), Visit> = store.Table(),
 }
 
 pub State is store.Tables
@@ -52,8 +58,9 @@ pub const database = saved_state.Database<State>.new()
 
 // The library calls this once an account has been deleted.
 pub fn State.remove_member(edit self, edit tx: Tx, _member_id: Str) {
-  // A new table won't compile until it's listed here.
-  State { giants: _, guilds: _, raids: _ } = self
+  // A new table won't compile until it's listed here. Raids and visits are the guild's history, and
+  // keep the account's id so that their credit still adds up.
+  State { giants: _, guilds: _, raids: _, visits: _ } = self
   for id in @guilds.all_with_key(it => it.listed, tx.user_id).keys() {
     _ = @guilds.update(id, guild => guild.remove(tx.user_id))
   }
@@ -63,7 +70,8 @@ pub State is saved_state.Stored {
   keeps_members = true
 
   fn rules(before: State, after: State, edit tx: Tx) {
-    State { giants, guilds, raids } = after  // A new table won't compile until it's listed here.
+    // A new table won't compile until it's listed here.
+    State { giants, guilds, raids, visits } = after
 
     by_designer = giants.all_changes(before.giants, (_, _, _) => tx.role >= designer_role)
     tx.guard_rule("only a designer publishes a giant", by_designer)
@@ -86,5 +94,11 @@ pub State is saved_state.Stored {
     })
 
     tx.guard_rule("only a guild's members touch its raids", by_member)
+
+    is_own = visits.all_changes(before.visits, (_, was, now) => {
+      was is none and now is some(visit) and visit.member == tx.user_id
+    })
+
+    tx.guard_rule("a visit is recorded under its visitor, for good", is_own)
   }
 }

@@ -77,3 +77,16 @@ test "only a guild's members touch its raids" {
   expect broken_rule(with_guild(), "cy", state => add_raid(edit state))
     == "only a guild's members touch its raids"
 }
+
+fn add_visit(edit state: State, member: Str) {
+  state.visits.put(("owls", "r", "v"), Visit { member, day: 1, at: Moment.epoch(), events: [] })
+}
+
+test "a visit is recorded under its visitor, for good" {
+  rule = "a visit is recorded under its visitor, for good"
+  var before = with_guild()
+  expect broken_rule(before, "ann", state => add_visit(edit state, "ann")) == ""
+  expect broken_rule(before, "ann", state => add_visit(edit state, "bo")) == rule
+  add_visit(edit before, "bo")
+  expect broken_rule(before, "ann", state => add_visit(edit state, "ann")) == rule
+}
