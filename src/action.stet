@@ -1,13 +1,15 @@
 // What a visitor asks to do, and how that turns out.
 import json { Json }
 import ./blow { Blow }
-import ./giant { max_actions, Name }
+import ./giant { max_actions, Name, OpeningKind }
+import ./openings { Opening }
 
 // Each action first takes the visitor to its part, and a climb does nothing more.
-pub type Action = climb(Climb) | strike(Strike)
+pub type Action = climb(Climb) | leave(Leave) | strike(Strike)
 pub Action is Json { tag = :member("do") }
 
 pub data Climb { part: Name }
+pub data Leave { part: Name, opening: OpeningKind }
 pub data Strike { part: Name }
 
 pub type Actions = List<Action> where 1 <= it.size <= max_actions, "must have 1 to 6 actions"
@@ -15,11 +17,12 @@ pub type Actions = List<Action> where 1 <= it.size <= max_actions, "must have 1 
 pub fn Action.part(self) -> Name {
   match self {
     :climb(climb) => climb.part
+    :leave(leave) => leave.part
     :strike(strike) => strike.part
   }
 }
 
-pub type Event = climbed(Text) | struck(Blow)
+pub type Event = climbed(Text) | left(Opening) | struck(Blow)
 
 pub table Reason  | message: Literal {
   raid_over       | "This raid is over."
@@ -28,6 +31,7 @@ pub table Reason  | message: Literal {
   no_such_part    | "names a part that this giant doesn't have"
   out_of_reach    | "names a part that you can't reach from where you are"
   part_broken     | "names a part that's already broken"
+  no_room         | "leaves an opening on a giant that can hold no more"
 }
 
 // `action` is the position of the action at fault, if it's one of them.

@@ -3,6 +3,7 @@ import server/store
 import ./action { Action, Actions, Event, Reason, Refusal }
 import ./blow { Blow, Target }
 import ./giant { GuardPercent, Part }
+import ./openings { Board }
 import ./week { Week }
 
 const max_raiders = 500  // A roster is smaller, but its members can come and go.
@@ -19,6 +20,7 @@ pub type Status = underway | fallen | escaped
 pub type Fight {
   pub readonly limbs: List<Limb>,
   pub readonly week: Week,
+  pub readonly board: Board,
   // by member, in the order that they first earned any
   pub readonly credits: Map<Text, Size> = Map(),
   last_visits: Map<Text, Int> = Map(),  // the day of each member's latest visit
@@ -29,7 +31,7 @@ pub type Fight {
 pub Fight is store.Row
 
 pub fn Fight.new(parts: [Part], take week: Week) -> Fight {
-  Fight { limbs: parts.map(part => Limb { part }), week }
+  Fight { limbs: parts.map(part => Limb { part }), week, board: Board() }
 }
 
 pub fn Fight.has_fallen(self) -> Bool {
@@ -42,7 +44,9 @@ pub fn Fight.status(self) -> Status {
 
 // Lets time pass. A fallen giant's calendar stays at the day that it fell.
 pub fn Fight.advance(edit self, now: Moment) {
-  if not @has_fallen() { @week.advance(now) }
+  if @has_fallen() { return }
+  @week.advance(now)
+  @board.expire(@week.now)
 }
 
 pub fn Fight.credit_of(self, member: Str) -> Size { @credits.get(member) else 0 }
@@ -93,6 +97,9 @@ fn Fight.act(edit self, member: Str, edit place: Size?, action: Action) -> Event
   place = at
   match action {
     :climb(climb) => :climbed(climb.part)
+    :leave(leave) => {
+      :left(@board.leave(leave.opening, leave.part, member, @week.now) else fail Reason.no_room)
+    }
     :strike(_) => :struck(@strike(member, at))
   }
 }
@@ -107,5 +114,6 @@ fn Fight.strike(edit self, striker: Str, at: Size) -> Blow {
   damage = blow.damage_to(Target { health_left: @limbs[at].health_left(), guard: @guard_on(part) })
   @limbs[at].damage += damage
   @credits.get_or_insert(striker, 0) += damage
+  if @limbs[at].is_broken() { @board.clear_part(part.name) }
   Blow { part: part.name, damage }
 }

@@ -1,4 +1,5 @@
-import ./action { Climb, Strike }
+import ./action { Climb, Leave, Strike }
+import ./giant { OpeningKind }
 
 const dawn = Moment.epoch()
 
@@ -22,6 +23,8 @@ fn ogre() -> Fight {
 }
 
 fn climb(part: Str) -> Action { :climb(Climb { part }) }
+
+fn leave(opening: OpeningKind, part: Str) -> Action { :leave(Leave { part, opening }) }
 
 fn strike(part: Str) -> Action { :strike(Strike { part }) }
 
@@ -80,4 +83,12 @@ test "a raid holds 500 raiders, who can all come back" {
   for number in 0..500 { _ = fight.visit("{number}", [climb("foot")], dawn) }
   expect fight.visit("late", [climb("foot")], dawn) fails Refusal { reason: :raid_full, .. }
   _ = fight.visit("499", [climb("foot")], dawn + 24h)
+}
+
+test "openings go when they expire, or when their part breaks" {
+  var fight = ogre()
+  _ = fight.visit("ann", [leave(:rope, "foot"), leave(:frost, "chest"), leave(:crack, "arm")], dawn)
+  _ = fight.visit("bo", List.filled(3, strike("foot")), dawn + 12h)
+  expect fight.board.open.map(opening => opening.kind) == [:crack]
+  expect fight.visit("cy", [leave(:rope, "foot")], dawn) fails Refusal { reason: :part_broken, .. }
 }

@@ -187,6 +187,7 @@ test "the leader starts one raid at a time, and the giant escapes on its seventh
 
 // ## Visits
 
+const climb = `{"do":"climb","part":"leg"}`
 const kick = `{"do":"strike","part":"leg"}`
 
 fn visit(visitor: TestClient, raid: Str, actions: [Str]) -> Reply {
@@ -227,6 +228,25 @@ test "a refused visit says which action is at fault, and costs nothing" with sce
   })
 }
 
+// ## Openings
+
+fn leave(opening: Str, part: Str) -> Text {
+  json.object().put("do", "leave").put("opening", opening).put("part", part).finish()
+}
+
+test "the guild sees an opening until it expires" with scenarios {
+  with_server(() => {
+    (ann, bo) = (sign_up("ann"), sign_up("bo"))
+    raid = start_raid(ann, form_guild([ann, bo]), publish(troll))
+    expect visit(ann, raid, [leave("crack", "leg")]).is_time_near("events.0.expires_at", 36h)
+    move_clock(35h)
+    seen = bo.get(raid)
+    expect seen.text_at("openings.0.by") == "ann" and seen.text_at("openings.0.kind") == "crack"
+    move_clock(1h)
+    expect bo.get(raid).json_at("openings") == "[]"
+  })
+}
+
 // ## Every route
 
 fn set_up_customer(name: Str) -> Customer {
@@ -236,7 +256,8 @@ fn set_up_customer(name: Str) -> Customer {
   _ = operator.delete("/designers/{name}")
   guild = form_guild([leader, member, spare])
   raid = start_raid(leader, guild, publish(troll))
-  _ = visit(spare, raid, [kick])
+  (rope, frost, crack) = (leave("rope", "head"), leave("frost", "head"), leave("crack", "head"))
+  _ = visit(member, raid, [climb, kick, rope, frost, crack])
   Customer {
     people: [leader, member],
     staff: [operator],

@@ -5,6 +5,7 @@ import ./accounts { name_of }
 import ./fight { Fight, Limb, Status }
 import ./giant { OpeningKind }
 import ./state { Raid, Viewer }
+import ./visit_replies { describe_opening, OpeningReply }
 
 pub data RaidSummary is Json { id: Text, giant: Text, status: Status, started_at: Moment }
 
@@ -27,7 +28,8 @@ pub data RaidReply {
   escapes_at: Moment,
   you_can_visit: Bool,
   parts: List<PartReply>,
-  standings: List<Standing>,  // most credit first
+  openings: List<OpeningReply>,  // oldest first
+  standings: List<Standing>,     // most credit first
 }
 
 pub RaidReply is Json { writes_null = true }
@@ -50,6 +52,7 @@ pub Standing is Json { writes_null = true }
 pub fn describe_raid(id: Str, raid: Raid, viewer: Viewer, people: Members) -> RaidReply {
   fight = raid.fight
   is_underway = fight.status() == :underway
+  openings = fight.board.open.filter(_ => is_underway)
   RaidReply {
     id,
     giant: raid.giant_name,
@@ -60,6 +63,7 @@ pub fn describe_raid(id: Str, raid: Raid, viewer: Viewer, people: Members) -> Ra
     escapes_at: fight.week.last_night(),
     you_can_visit: fight.bar_to_visit(viewer.id) is none,
     parts: fight.limbs.map(limb => describe_part(fight, limb)),
+    openings: openings.map(opening => describe_opening(opening, people)),
     standings: fight.credits
       .map((member, credit) => Standing { member: name_of(people, member), credit })
       .sorted_by(standing => -standing.credit),

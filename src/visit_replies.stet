@@ -3,29 +3,40 @@ import json { Json }
 import server/members { Members }
 import ./accounts { name_of }
 import ./action { Event }
+import ./giant { OpeningKind }
+import ./openings { Opening }
 import ./state { Visit }
 
 pub data VisitReply { member: Text?, day: Int, at: Moment, events: List<EventReply> }
 pub VisitReply is Json { writes_null = true }
 
-pub type EventReply = climbed(ClimbReply) | struck(BlowReply)
+pub type EventReply = climbed(ClimbReply) | left(OpeningReply) | struck(BlowReply)
 pub EventReply is Json { tag = :member("event") }
 
 pub data ClimbReply { part: Text }
 pub data BlowReply { part: Text, damage: Int }
+
+pub data OpeningReply { number: Int, kind: OpeningKind, part: Text, by: Text?, expires_at: Moment }
+pub OpeningReply is Json { writes_null = true }
 
 pub fn describe_visit(visit: Visit, people: Members) -> VisitReply {
   VisitReply {
     member: name_of(people, visit.member),
     day: visit.day,
     at: visit.at,
-    events: visit.events.map(event => describe_event(event)),
+    events: visit.events.map(event => describe_event(event, people)),
   }
 }
 
-fn describe_event(event: Event) -> EventReply {
+fn describe_event(event: Event, people: Members) -> EventReply {
   match event {
     :climbed(part) => :climbed(ClimbReply { part })
+    :left(opening) => :left(describe_opening(opening, people))
     :struck(blow) => :struck(BlowReply { part: blow.part, damage: blow.damage })
   }
+}
+
+pub fn describe_opening(opening: Opening, people: Members) -> OpeningReply {
+  Opening { number, kind, part, maker, expires_at } = opening
+  OpeningReply { number, kind, part, by: name_of(people, maker), expires_at }
 }

@@ -1,0 +1,42 @@
+// The ropes, frost and cracks that are waiting on a giant.
+import server/store
+import ./giant { OpeningKind }
+
+const max_openings = 1_000  // on one giant at one time
+
+pub data Opening { number: Size, kind: OpeningKind, part: Text, maker: Text, expires_at: Moment }
+
+pub table lifetime(kind: OpeningKind) -> Duration {
+  :rope  => 72h
+  :frost => 12h
+  :crack => 36h
+}
+
+// `open` is oldest first. `made` counts every opening there has been, and so is the next one's
+// number.
+pub type Board { pub readonly open: List<Opening> = [], pub readonly made: Size = 0 }
+  claim every opening in @open { opening.number < @made }
+  claim every method { @follows(old self) }
+
+pub Board is store.Row
+
+pub fn Board.new() -> Board { Board {} }
+
+// No opening has been altered since `earlier`, and none that was gone by then has come back.
+pub spec fn Board.follows(self, earlier: Board) -> Bool {
+  @made >= earlier.made
+    and every opening in @open { earlier.open.has(opening) or opening.number >= earlier.made }
+}
+
+// Returns none if the board is full.
+pub fn Board.leave(edit self, kind: OpeningKind, part: Str, maker: Str, now: Moment) -> Opening? {
+  if @open.size >= max_openings { return none }
+  opening = Opening { number: @made, kind, part, maker, expires_at: now + lifetime(kind) }
+  @open.push(opening)
+  @made += 1
+  opening
+}
+
+pub fn Board.expire(edit self, now: Moment) { @open.retain(opening => now < opening.expires_at) }
+
+pub fn Board.clear_part(edit self, part: Str) { @open.retain(opening => opening.part != part) }
