@@ -10,7 +10,10 @@ pub Action is Json { tag = :member("do") }
 
 pub data Climb { part: Name }
 pub data Leave { part: Name, opening: OpeningKind }
-pub data Strike { part: Name }
+pub data Strike { part: Name, using: Kinds = [] }
+
+pub type Kinds = List<OpeningKind>
+  where it.size <= 3 and Set.of(it).size == it.size, "can have each kind of opening once"
 
 pub type Actions = List<Action> where 1 <= it.size <= max_actions, "must have 1 to 6 actions"
 
@@ -22,6 +25,9 @@ pub fn Action.part(self) -> Name {
   }
 }
 
+// A rope takes a striker to its part from anywhere.
+pub fn Action.is_swing(self) -> Bool { self is :strike(strike) and strike.using.has(:rope) }
+
 pub type Event = climbed(Text) | left(Opening) | struck(Blow)
 
 pub table Reason  | message: Literal {
@@ -31,6 +37,7 @@ pub table Reason  | message: Literal {
   no_such_part    | "names a part that this giant doesn't have"
   out_of_reach    | "names a part that you can't reach from where you are"
   part_broken     | "names a part that's already broken"
+  no_opening      | "needs an opening that nobody else has left there, or that's expired or been used"
   no_room         | "leaves an opening on a giant that can hold no more"
 }
 

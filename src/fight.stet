@@ -1,9 +1,9 @@
 // One guild's fight with one giant. This is the game itself, and it uses no clock or store.
 import server/store
-import ./action { Action, Actions, Event, Reason, Refusal }
+import ./action { Action, Actions, Event, Kinds, Reason, Refusal }
 import ./blow { Blow, Target }
 import ./giant { GuardPercent, Part }
-import ./openings { Board }
+import ./openings { Board, Opening }
 import ./week { Week }
 
 const max_raiders = 500  // A roster is smaller, but its members can come and go.
@@ -91,7 +91,7 @@ pub fn Fight.visit(edit self, member: Str, actions: Actions, now: Moment) -> Lis
 
 fn Fight.act(edit self, member: Str, edit place: Size?, action: Action) -> Event {
   at = @limbs.find_where(limb => limb.part.name == action.part()) else fail Reason.no_such_part
-  if not @is_in_reach(place, at) { fail Reason.out_of_reach }
+  if not action.is_swing() and not @is_in_reach(place, at) { fail Reason.out_of_reach }
   if @limbs[at].is_broken() and action is not :climb(_) { fail Reason.part_broken }
 
   place = at
@@ -100,7 +100,7 @@ fn Fight.act(edit self, member: Str, edit place: Size?, action: Action) -> Event
     :leave(leave) => {
       :left(@board.leave(leave.opening, leave.part, member, @week.now) else fail Reason.no_room)
     }
-    :strike(_) => :struck(@strike(member, at))
+    :strike(strike) => :struck(@strike(member, at, strike.using))
   }
 }
 
@@ -109,11 +109,27 @@ fn Fight.is_in_reach(self, place: Size?, at: Size) -> Bool {
   if place is some(here) { here == at or @limbs[here].part.is_joined_to(part) } else { part.low }
 }
 
-fn Fight.strike(edit self, striker: Str, at: Size) -> Blow {
-  part = @limbs[at].part
-  damage = blow.damage_to(Target { health_left: @limbs[at].health_left(), guard: @guard_on(part) })
-  @limbs[at].damage += damage
-  @credits.get_or_insert(striker, 0) += damage
-  if @limbs[at].is_broken() { @board.clear_part(part.name) }
-  Blow { part: part.name, damage }
+fn Fight.strike(edit self, striker: Str, at: Size, using: Kinds) -> Blow {
+  target = @target(at)
+  var used = List<Opening>()
+  for kind in using {
+    used.push(@board.use(kind, target.part, striker, @week.now) else fail Reason.no_opening)
+  }
+
+  landed = blow.land(target, used)
+  @limbs[at].damage += landed.damage
+  @credits.get_or_insert(striker, 0) += landed.own_credit
+  for help in landed.helps { @credits.get_or_insert(help.opening.maker, 0) += help.credit }
+  if @limbs[at].is_broken() { @board.clear_part(target.part) }
+  landed
+}
+
+fn Fight.target(self, at: Size) -> Target {
+  limb = @limbs[at]
+  Target {
+    part: limb.part.name,
+    health_left: limb.health_left(),
+    guard: @guard_on(limb.part),
+    weak_to: limb.part.weak_to,
+  }
 }

@@ -26,7 +26,7 @@ fn climb(part: Str) -> Action { :climb(Climb { part }) }
 
 fn leave(opening: OpeningKind, part: Str) -> Action { :leave(Leave { part, opening }) }
 
-fn strike(part: Str) -> Action { :strike(Strike { part }) }
+fn strike(part: Str, using: Kinds = []) -> Action { :strike(Strike { part, using }) }
 
 fn damages(events: [Event]) -> List<Int> {
   events.filter_map(event => if event is :struck(blow) { Int(blow.damage) } else { none })
@@ -91,4 +91,32 @@ test "openings go when they expire, or when their part breaks" {
   _ = fight.visit("bo", List.filled(3, strike("foot")), dawn + 12h)
   expect fight.board.open.map(opening => opening.kind) == [:crack]
   expect fight.visit("cy", [leave(:rope, "foot")], dawn) fails Refusal { reason: :part_broken, .. }
+}
+
+test "a rope takes a later visitor straight to its part, and they go on from there" {
+  var fight = ogre()
+  _ = fight.visit("ann", [climb("foot"), leave(:rope, "chest")], dawn)
+  expect damages(fight.visit("bo", [strike("chest", [:rope]), strike("arm")], dawn)) == [196, 100]
+  expect fight.credit_of("ann") == 84 and fight.credit_of("bo") == 212
+  expect fight.visit("cy", [strike("chest", [:rope])], dawn) fails Refusal {
+    reason: :no_opening,
+    ..,
+  }
+}
+
+test "an opening is no use to its maker, and a refused visit doesn't use it up" {
+  var fight = ogre()
+  cracked = strike("chest", [:crack])
+  _ = fight.visit("ann", [climb("foot"), leave(:crack, "chest")], dawn)
+  expect fight.visit("ann", [climb("foot"), cracked], dawn + 24h) fails Refusal {
+    reason: :no_opening,
+    ..,
+  }
+
+  expect fight.visit("bo", [climb("foot"), cracked, cracked], dawn) fails Refusal {
+    reason: :no_opening,
+    action: some(2),
+  }
+
+  expect damages(fight.visit("bo", [climb("foot"), cracked], dawn)) == [280]
 }

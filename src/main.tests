@@ -1,5 +1,6 @@
 // These tests run the real server on a simulated network, disk and clock.
 import json
+import tasks
 import server/access_test { Customer }
 import server/request_search
 import server/scenarios {
@@ -247,6 +248,43 @@ test "the guild sees an opening until it expires" with scenarios {
   })
 }
 
+const cracked_kick = `{"do":"strike","part":"leg","using":["crack"]}`
+
+test "a blow names its helpers, who keep their credit after they've left the guild" with scenarios {
+  with_server(() => {
+    (ann, bo) = (sign_up("ann"), sign_up("bo"))
+    guild = form_guild([ann, bo])
+    raid = start_raid(ann, guild, publish(troll))
+    _ = visit(bo, raid, [leave("crack", "leg")])
+    _ = bo.delete("{guild}/members/bo")
+    expect visit(ann, raid, [cracked_kick.replace(`"crack"`, `"crack","crack"`)]).status() == 400
+
+    blow = visit(ann, raid, [cracked_kick, kick])
+    expect blow.int_at("events.0.damage") == 400 and blow.int_at("events.0.credit") == 200
+    expect blow.text_at("events.0.helpers.0.opening.by") == "bo"
+    expect blow.int_at("events.0.helpers.0.credit") == 200
+    expect ann.get(raid).json_at("standings.1") == `{"member":"bo","credit":200}`
+  })
+}
+
+test "when two members reach for one crack, one gets it, and the other keeps their visit"
+    with scenarios {
+  with_server(() => {
+    people = [sign_up("ann"), sign_up("bo"), sign_up("cy")]
+    raid = start_raid(people[0], form_guild(people), publish(troll))
+    _ = visit(people[2], raid, [leave("crack", "leg")])
+    statuses = simulate(only: [], () => {
+      tasks.map_index(2, at => visit(people[at], raid, [cracked_kick]).status())
+    })
+
+    expect statuses.sorted() == [201, 409]
+    expect people[0].get(raid).int_at("parts.0.health_left") == 4_600
+    for at, status in statuses {
+      expect visit(people[at], raid, [kick]).status() == if status == 409 { 201 } else { 409 }
+    }
+  })
+}
+
 // ## Every route
 
 fn set_up_customer(name: Str) -> Customer {
@@ -257,7 +295,8 @@ fn set_up_customer(name: Str) -> Customer {
   guild = form_guild([leader, member, spare])
   raid = start_raid(leader, guild, publish(troll))
   (rope, frost, crack) = (leave("rope", "head"), leave("frost", "head"), leave("crack", "head"))
-  _ = visit(member, raid, [climb, kick, rope, frost, crack])
+  _ = visit(spare, raid, [leave("crack", "leg")])
+  _ = visit(member, raid, [climb, cracked_kick, rope, frost, crack])
   Customer {
     people: [leader, member],
     staff: [operator],

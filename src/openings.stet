@@ -37,6 +37,27 @@ pub fn Board.leave(edit self, kind: OpeningKind, part: Str, maker: Str, now: Mom
   opening
 }
 
+// Uses up the oldest opening of this kind on this part. Nobody can use their own.
+pub fn Board.use(edit self, kind: OpeningKind, part: Str, user: Str, now: Moment) -> Opening? {
+  claim (result is not none) == (old @open).any(opening => opening.suits(kind, part, user, now))
+  claim if result is some(used) {
+    (old @open).has(used)
+      and now < used.expires_at
+      and used.maker != user
+      and not @holds(used.number)
+  }
+
+  opening = copy try @open.first_where(each => each.suits(kind, part, user, now))
+  @open.retain(other => other.number != opening.number)
+  opening
+}
+
+fn Opening.suits(self, kind: OpeningKind, part: Str, user: Str, now: Moment) -> Bool {
+  @kind == kind and @part == part and @maker != user and now < @expires_at
+}
+
+pub fn Board.holds(self, number: Int) -> Bool { @open.any(opening => opening.number == number) }
+
 pub fn Board.expire(edit self, now: Moment) { @open.retain(opening => now < opening.expires_at) }
 
 pub fn Board.clear_part(edit self, part: Str) { @open.retain(opening => opening.part != part) }

@@ -17,3 +17,14 @@ test "a giant holds 1,000 openings at a time" {
   board.expire(dawn + 12h)
   expect board.leave(:rope, "leg", "ann", dawn + 12h) is some(Opening { number: 1_000, .. })
 }
+
+test "the oldest opening that someone else left is used first, and only once" {
+  var board = Board {}
+  for maker in ["ann", "bo", "cy"] { _ = board.leave(:crack, "leg", maker, dawn) }
+  expect board.use(:rope, "leg", "ann", dawn) is none
+  expect board.use(:crack, "arm", "ann", dawn) is none
+  expect board.use(:crack, "leg", "ann", dawn + 36h) is none
+  expect board.use(:crack, "leg", "ann", dawn)?.maker == "bo"
+  expect board.use(:crack, "leg", "ann", dawn)?.maker == "cy"
+  expect board.use(:crack, "leg", "ann", dawn) is none
+}

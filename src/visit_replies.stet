@@ -3,6 +3,7 @@ import json { Json }
 import server/members { Members }
 import ./accounts { name_of }
 import ./action { Event }
+import ./blow { Blow }
 import ./giant { OpeningKind }
 import ./openings { Opening }
 import ./state { Visit }
@@ -14,7 +15,10 @@ pub type EventReply = climbed(ClimbReply) | left(OpeningReply) | struck(BlowRepl
 pub EventReply is Json { tag = :member("event") }
 
 pub data ClimbReply { part: Text }
-pub data BlowReply { part: Text, damage: Int }
+
+// `credit` is the striker's own, and the helpers have the rest.
+pub data BlowReply { part: Text, damage: Int, credit: Int, helpers: List<HelpReply> }
+pub data HelpReply { opening: OpeningReply, credit: Int }
 
 pub data OpeningReply { number: Int, kind: OpeningKind, part: Text, by: Text?, expires_at: Moment }
 pub OpeningReply is Json { writes_null = true }
@@ -32,8 +36,20 @@ fn describe_event(event: Event, people: Members) -> EventReply {
   match event {
     :climbed(part) => :climbed(ClimbReply { part })
     :left(opening) => :left(describe_opening(opening, people))
-    :struck(blow) => :struck(BlowReply { part: blow.part, damage: blow.damage })
+    :struck(blow) => :struck(describe_blow(blow, people))
   }
+}
+
+fn describe_blow(blow: Blow, people: Members) -> BlowReply {
+  claim result.credit + result.helpers.sum(helper => helper.credit)
+    == blow.own_credit + blow.helps.sum(help => help.credit)
+  claim result.damage == blow.damage
+
+  helpers = blow.helps.map(help => {
+    HelpReply { opening: describe_opening(help.opening, people), credit: help.credit }
+  })
+
+  BlowReply { part: blow.part, damage: blow.damage, credit: blow.own_credit, helpers }
 }
 
 pub fn describe_opening(opening: Opening, people: Members) -> OpeningReply {
