@@ -1,9 +1,16 @@
 // How hard a blow lands, and who gets the credit for it.
 import ./giant { GuardPercent, OpeningKind, WeakPoints }
 import ./openings { Opening }
+import ./tactics { Tactic, tactic_of }
 
 // What a blow is up against.
-pub data Target { part: Text, health_left: Size, guard: GuardPercent, weak_to: WeakPoints = [] }
+pub data Target {
+  part: Text,
+  health_left: Size,
+  guard: GuardPercent,
+  weak_to: WeakPoints = [],
+  braced_against: Tactic? = none,
+}
 
 // An opening that a blow used, and the credit that goes to its maker.
 pub data Help { opening: Opening, credit: Size }
@@ -24,10 +31,14 @@ pub fn land(target: Target, used: [Opening]) -> Blow {
   claim result.damage <= target.health_left
   claim result.helps.map(help => help.opening) == used
 
+  // No guard or brace makes a part impossible to break.
+  claim if target.health_left > 0 { result.damage > 0 }
+
   // Using someone's opening never leaves the striker with next to nothing.
   claim result.own_credit * 3 >= result.damage
 
-  own_force = target.past_guard(strength)
+  own_force =
+    target.past_guard(if used.is_empty() { target.past_brace(:bare, strength) } else { strength })
   forces = used.map(opening => target.force_of(opening.kind, used))
   whole = own_force + forces.sum()
   damage = min(whole, target.health_left)
@@ -50,11 +61,16 @@ pub fn land(target: Target, used: [Opening]) -> Blow {
 fn Target.force_of(self, kind: OpeningKind, used: [Opening]) -> Size {
   if kind != :frost { return @past_guard(@power_of(kind)) }
   rest = used.filter(opening => opening.kind != :frost).map(opening => @power_of(opening.kind))
-  @power_of(:frost) + @absorbed(strength) + rest.sum(force => @absorbed(force))
+  won_back = @absorbed(strength) + rest.sum(force => @absorbed(force))
+  @power_of(:frost) + @past_brace(:frost, won_back)
 }
 
 fn Target.power_of(self, kind: OpeningKind) -> Size {
-  if @weak_to.has(kind) { power(kind) * 2 } else { power(kind) }
+  @past_brace(tactic_of(kind), if @weak_to.has(kind) { power(kind) * 2 } else { power(kind) })
+}
+
+fn Target.past_brace(self, tactic: Tactic, force: Size) -> Size {
+  if @braced_against == tactic { force / 4 } else { force }
 }
 
 fn Target.past_guard(self, force: Size) -> Size { force - @absorbed(force) }

@@ -32,3 +32,11 @@ test "a finishing blow shares only the damage that was left to do" {
   expect outcome(Target { ..bare, health_left: 41 }, [:crack]) == [41, 21, 20]
   expect outcome(Target { ..bare, health_left: 1 }, [:rope, :frost, :crack]) == [1, 1, 0, 0, 0]
 }
+
+test "a brace leaves a quarter of one tactic, and all of the others" {
+  expect outcome(Target { ..bare, braced_against: :crack }, [:crack, :rope]) == [355, 185, 50, 120]
+  expect outcome(Target { ..bare, braced_against: :bare }, []) == [25, 25]
+  expect outcome(Target { ..bare, braced_against: :bare }, [:crack]) == [400, 200, 200]
+  expect outcome(Target { ..bare, braced_against: :bare, guard: 90 }, []) == [3, 3]
+  expect outcome(Target { ..bare, braced_against: :frost, guard: 80 }, [:frost]) == [77, 39, 38]
+}

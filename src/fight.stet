@@ -120,6 +120,7 @@ fn Fight.strike(edit self, striker: Str, at: Size, using: Kinds) -> Blow {
   @limbs[at].damage += landed.damage
   @credits.get_or_insert(striker, 0) += landed.own_credit
   for help in landed.helps { @credits.get_or_insert(help.opening.maker, 0) += help.credit }
+  @week.note_blow(using)
   if @limbs[at].is_broken() { @board.clear_part(target.part) }
   landed
 }
@@ -131,5 +132,6 @@ fn Fight.target(self, at: Size) -> Target {
     health_left: limb.health_left(),
     guard: @guard_on(limb.part),
     weak_to: limb.part.weak_to,
+    braced_against: @week.braced_against(),
   }
 }

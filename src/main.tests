@@ -285,6 +285,28 @@ test "when two members reach for one crack, one gets it, and the other keeps the
   })
 }
 
+// ## Nights
+
+test "the giant adapts overnight, even if the server is down" with scenarios {
+  with_server(() => {
+    (ann, bo) = (sign_up("ann"), sign_up("bo"))
+    raid = start_raid(ann, form_guild([ann, bo]), publish(troll))
+    _ = visit(ann, raid, [kick, kick, leave("crack", "leg")])
+    _ = visit(bo, raid, [cracked_kick])
+    today = ann.get(raid)
+    expect today.json_at("blows_today") == `{"crack":1,"rope":0,"frost":0,"bare":2}`
+    expect today.json_at("braced_against") == "null" and today.text_at("braces_tonight") == "bare"
+
+    kill()
+    move_clock(day * 2)
+    start([])
+    tomorrow = ann.get(raid)
+    expect tomorrow.text_at("braced_against") == "bare"
+    expect tomorrow.int_at("nights.0.blows.bare") == 2 and tomorrow.int_at("blows_today.bare") == 0
+    expect visit(ann, raid, [kick]).int_at("events.0.damage") == 25
+  })
+}
+
 // ## Every route
 
 fn set_up_customer(name: Str) -> Customer {

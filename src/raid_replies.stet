@@ -5,6 +5,7 @@ import ./accounts { name_of }
 import ./fight { Fight, Limb, Status }
 import ./giant { OpeningKind }
 import ./state { Raid, Viewer }
+import ./tactics { Tactic, Tally }
 import ./visit_replies { describe_opening, OpeningReply }
 
 pub data RaidSummary is Json { id: Text, giant: Text, status: Status, started_at: Moment }
@@ -26,10 +27,14 @@ pub data RaidReply {
   day: Int,
   next_night: Moment?,
   escapes_at: Moment,
+  braced_against: Tactic?,
+  blows_today: Tally,
+  braces_tonight: Tactic?,  // unless more blows change its mind
   you_can_visit: Bool,
   parts: List<PartReply>,
   openings: List<OpeningReply>,  // oldest first
   standings: List<Standing>,     // most credit first
+  nights: List<NightReply>,
 }
 
 pub RaidReply is Json { writes_null = true }
@@ -46,6 +51,9 @@ pub data PartReply is Json {
   weak_to: List<OpeningKind>,
 }
 
+pub data NightReply { at: Moment, blows: Tally, braced_against: Tactic? }
+pub NightReply is Json { writes_null = true }
+
 pub data Standing { member: Text?, credit: Int }
 pub Standing is Json { writes_null = true }
 
@@ -61,12 +69,18 @@ pub fn describe_raid(id: Str, raid: Raid, viewer: Viewer, people: Members) -> Ra
     day: fight.week.day(),
     next_night: if is_underway { fight.week.next_night } else { none },
     escapes_at: fight.week.last_night(),
+    braced_against: fight.week.braced_against(),
+    blows_today: fight.week.today,
+    braces_tonight: if is_underway { fight.week.brace_tonight() } else { none },
     you_can_visit: fight.bar_to_visit(viewer.id) is none,
     parts: fight.limbs.map(limb => describe_part(fight, limb)),
     openings: openings.map(opening => describe_opening(opening, people)),
     standings: fight.credits
       .map((member, credit) => Standing { member: name_of(people, member), credit })
       .sorted_by(standing => -standing.credit),
+    nights: fight.week.nights.map(night => {
+      NightReply { at: night.at, blows: night.blows, braced_against: night.braced_against }
+    }),
   }
 }
 

@@ -1,17 +1,25 @@
-// A raid's calendar. Nothing runs at nightfall: whoever next looks at the raid brings its Week up
-// to date, so no night is missed while the server is down.
+// A raid's calendar, and what the giant learns each night. Nothing runs at nightfall: whoever next
+// looks at the raid brings its Week up to date, so no night is missed while the server is down.
 import server/store
+import ./giant { OpeningKind }
 import ./guild { Hour }
+import ./tactics { Tactic, Tally }
 
 pub const days_in_raid = 7
 
-pub data Night { at: Moment }
+// `blows` are those of the day that it ended.
+pub data Night { at: Moment, blows: Tally, braced_against: Tactic? }
 
 pub type Week {
   pub readonly now: Moment,  // the latest time seen, so that setting the clock back undoes nothing
   pub readonly next_night: Moment,
   pub readonly nights: List<Night> = [],  // those that have passed
+  pub readonly today: Tally = Tally {},
 }
+  // Every night that followed a blow left the giant braced against that day's commonest tactic.
+  claim every night in @nights {
+    if night.blows.commonest() is some(tactic) { night.braced_against == tactic }
+  }
 
 pub Week is store.Row
 
@@ -28,10 +36,21 @@ pub fn Week.day(self) -> Int { min(@nights.size + 1, days_in_raid) }
 
 pub fn Week.last_night(self) -> Moment { @next_night + 24h * (days_in_raid - 1 - @nights.size) }
 
+pub fn Week.braced_against(self) -> Tactic? { (try @nights.last()).braced_against }
+
+// After a day without a blow, the giant stays as it was.
+pub fn Week.brace_tonight(self) -> Tactic? { @today.commonest() else @braced_against() }
+
+pub fn Week.note_blow(edit self, using: [OpeningKind]) { @today.add_blow(using) }
+
 pub fn Week.advance(edit self, now: Moment) {
+  // No night that's due is left out.
+  claim @now == max(old @now, now) and (@is_over() or @now < @next_night)
+
   @now = max(@now, now)
   while not @is_over() and @next_night <= @now {
-    @nights.push(Night { at: @next_night })
+    @nights.push(Night { at: @next_night, blows: @today, braced_against: @brace_tonight() })
+    @today = Tally {}
     @next_night += 24h
   }
 }

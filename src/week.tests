@@ -26,3 +26,15 @@ test "setting the clock back undoes no night" {
   week.advance(midnight + 1h)
   expect week.day() == 2 and week.now == midnight + 30h
 }
+
+test "the giant braces against the day before alone, and stays braced through a quiet day" {
+  var week = Week(midnight, 0)
+  for _ in 0..3 { week.note_blow([:rope]) }
+  expect week.braced_against() is none and week.brace_tonight() == :rope
+  week.advance(midnight + 72h)
+  expect week.braced_against() == :rope and week.nights.map(night => night.blows.rope) == [3, 0, 0]
+  week.note_blow([])
+  expect week.braced_against() == :rope
+  week.advance(midnight + 96h)
+  expect week.braced_against() == :bare
+}
