@@ -1,0 +1,94 @@
+// Divides a fallen giant's loot. Pieces can't be cut, so a share is measured by their total worth.
+import ./giant { Treasure, Worth }
+
+// `number` tells a piece from others like it.
+pub data Piece { number: Size, name: Text, worth: Worth }
+
+pub data Share { member: Text, credit: Size, pieces: List<Piece> }
+
+pub fn worth_of(pieces: [Piece]) -> Int { pieces.sum(piece => piece.worth) }
+
+// Numbers the pieces from 1, in the designer's order.
+pub fn pieces_of(hoard: [Treasure]) -> List<Piece> {
+  claim result.size == hoard.sum(treasure => treasure.count)
+  claim every at, piece in result { piece.number == at + 1 }
+
+  var pieces = List<Piece>()
+  for treasure in hoard {
+    for _ in 0..treasure.count {
+      pieces.push(Piece { number: pieces.size + 1, name: treasure.name, worth: treasure.worth })
+    }
+  }
+
+  pieces
+}
+
+// Returns a share for each member, most credit first. A tie goes to whoever is first in `credits`.
+pub fn divide(pieces: [Piece], credits: Map<Text, Size>) -> List<Share> {
+  require not credits.is_empty()
+
+  // Each member has one share, which is for their own credit.
+  claim is_permutation(result.map(share => share.member), credits.keys())
+  claim every share in result { credits.get(share.member) == share.credit }
+
+  // No piece is lost, given twice or made up.
+  claim every piece: Piece {
+    result.sum(share => share.pieces.count(held => held == piece))
+      == pieces.count(held => held == piece)
+  }
+
+  // Greater credit never earns a smaller share.
+  claim every one in result {
+    every other in result {
+      if one.credit > other.credit {
+        one.pieces.sum(piece => piece.worth) >= other.pieces.sum(piece => piece.worth)
+      }
+    }
+  }
+
+  // Dealing comes close to everyone's due, but can leave two hands the wrong way round. So the
+  // hands are then ranked, and the best goes to the most credit.
+  ranked = credits.entry_list().sorted_by(entry => -entry.value)
+  hands = deal(pieces, ranked.map(entry => entry.value)).sorted_by(hand => -worth_of(hand))
+  shares = List.filled_by(ranked.size, at => {
+    Share { member: ranked[at].key, credit: ranked[at].value, pieces: hands[at] }
+  })
+
+  prove shares.map(share => share.member) == ranked.map(entry => entry.key)
+  prove credits.keys() == credits.entry_list().map(entry => entry.key)
+  proof permutation_map(ranked, credits.entry_list(), entry => entry.key)
+  prove shares.map(share => share.pieces) == hands
+  prove every piece: Piece {
+    shares.sum(share => share.pieces.count(held => held == piece))
+      == hands.sum(hand => hand.count(held => held == piece))
+  }
+
+  shares
+}
+
+// Deals the best piece first, and each to the hand that's furthest short of its due.
+fn deal(pieces: [Piece], credits: [Size]) -> List<List<Piece>> {
+  require not credits.is_empty()
+  claim result.size == credits.size
+  claim every piece: Piece {
+    result.sum(hand => hand.count(held => held == piece)) == pieces.count(held => held == piece)
+  }
+
+  // What each is owed is multiplied by all of the credit, which keeps it a whole number.
+  (all_worth, all_credit) = (worth_of(pieces), credits.sum(credit => Int(credit)))
+  var owed = credits.map(credit => credit * all_worth)
+  var hands = List.filled(credits.size, List<Piece>())
+  best_first = pieces.sorted_by(piece => -piece.worth)
+  for dealt, piece in best_first {
+    invariant every one: Piece {
+      hands.sum(hand => hand.count(held => held == one))
+        == best_first[..dealt].count(held => held == one)
+    }
+
+    at = owed.find_max_by(amount => amount) else panic("there's at least one hand")
+    hands[at].push(piece)
+    owed[at] -= piece.worth * all_credit
+  }
+
+  hands
+}
