@@ -105,7 +105,8 @@ pub fn State.start_raid(edit self, edit tx: Tx, viewer: Viewer, giant_id: Str) -
       fail error.conflict("Your guild is in the middle of a raid.", code: "raid_underway")
     }
 
-    @raids.put(key, latest)  // This makes an escape final, even if the clock is set back.
+    // Saving an escape makes it final, even if the clock is set back.
+    if latest.fight.status() == :escaped { @raids.put(key, latest) }
   }
 
   id = tx.new_id()
@@ -117,7 +118,8 @@ pub fn State.start_raid(edit self, edit tx: Tx, viewer: Viewer, giant_id: Str) -
 
 // ## Visits
 
-// Fails with a Refusal if the game doesn't allow it.
+// Fails with a Refusal if the game doesn't allow it. The visit that fells the giant also awards its
+// loot.
 pub fn State.visit(
   edit self,
   edit tx: Tx,
@@ -127,6 +129,11 @@ pub fn State.visit(
 ) -> Visit {
   var raid = error.found(@raids.get((viewer.guild_id, raid_id)))
   events = raid.fight.visit(viewer.id, actions, tx.now)
+  if raid.fight.has_fallen() {
+    design = @giants.get(raid.giant_id) else panic("a published giant is never removed")
+    raid.shares = loot.divide(loot.pieces_of(design.loot), raid.fight.credits)
+  }
+
   visit = Visit { member: viewer.id, day: raid.fight.week.day(), at: raid.fight.week.now, events }
   @raids.put((viewer.guild_id, raid_id), raid)
   @visits.insert((viewer.guild_id, raid_id, tx.new_id()), visit)
@@ -138,5 +145,35 @@ pub fn State.visits_to(self, viewer: Viewer, raid_id: Str, wanted: Wanted) -> Pa
   if not @raids.has((viewer.guild_id, raid_id)) { fail error.not_found() }
   rows = @visits.all().under((viewer.guild_id, raid_id)).reversed()
   page = rows.page<Visit>(wanted.from, wanted.limit, (_, visit) => visit)
+  Page { items: page.items, next: page.next }
+}
+
+// ## Loot
+
+pub data Award is Json {
+  raid_id: Text,
+  guild: Text,
+  giant: Text,
+  fell_at: Moment,
+  credit: Int,
+  pieces: List<Piece>,
+}
+
+// The caller's own shares, newest first, even from guilds that they've left.
+pub fn State.awards_to(self, caller: SignedIn<Text>, wanted: Wanted) -> Page<Award> {
+  rows = @raids.all_by(it => it.winner).under(caller.id).reversed()
+  page = rows.page(wanted.from, wanted.limit, ((guild_id, raid_id), raid) => {
+    share = raid.shares.first_where(each => each.member == caller.id)
+      else panic("the index lists only winners")
+    Award {
+      raid_id,
+      guild: @guilds.get(guild_id)?.name else panic("a guild is never removed"),
+      giant: raid.giant_name,
+      fell_at: raid.fight.week.now,
+      credit: share.credit,
+      pieces: share.pieces,
+    }
+  })
+
   Page { items: page.items, next: page.next }
 }

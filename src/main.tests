@@ -307,6 +307,51 @@ test "the giant adapts overnight, even if the server is down" with scenarios {
   })
 }
 
+// ## Loot
+
+// One cracked kick and two bare ones fell it.
+const imp = `
+  {"name": "Imp",
+   "parts": [{"name": "leg", "health": 600, "low": true, "vital": true}],
+   "loot": [{"name": "horn", "worth": 30}, {"name": "coin", "worth": 10, "count": 3}]}
+  `
+
+test "the loot is divided when the giant falls, and a guild fells each giant once" with scenarios {
+  with_server(() => {
+    (ann, bo, cy, giant_id) = (sign_up("ann"), sign_up("bo"), sign_up("cy"), publish(imp))
+    guild = form_guild([ann, bo, cy])
+    raid = start_raid(ann, guild, giant_id)
+    _ = visit(bo, raid, [leave("crack", "leg")])
+    _ = ann.delete("{guild}/members/bo")
+    expect ann.get(raid).json_at("shares") == "[]"
+    expect visit(ann, raid, [cracked_kick, kick, kick, kick]).int_at("events.size") == 3
+
+    fallen = cy.get(raid)
+    expect fallen.text_at("status") == "fallen" and fallen.int_at("shares.size") == 2
+    expect fallen.text_at("shares.0.member") == "ann" and fallen.int_at("shares.0.worth") == 40
+    expect ann.get("/loot").json_at("items.0.pieces.0") == `{"number":1,"name":"horn","worth":30}`
+    expect bo.get("/loot").int_at("items.0.pieces.size") == 2
+    expect cy.get("/loot").json_at("items") == "[]"
+
+    expect visit(cy, raid, [kick]).text_at("error") == "raid_over"
+    expect try_raid(ann, guild, giant_id).text_at("error") == "already_felled"
+    expect try_raid(ann, guild, publish(troll)).status() == 201
+  })
+}
+
+test "a deleted account's share keeps its place, without its name" with scenarios {
+  with_server(() => {
+    (ann, bo) = (sign_up("ann"), sign_up("bo"))
+    raid = start_raid(ann, form_guild([ann, bo]), publish(imp))
+    _ = visit(bo, raid, [leave("crack", "leg")])
+    expect bo.delete("/me").status() == 204
+    _ = visit(ann, raid, [cracked_kick, kick, kick])
+    expect ann.get(raid).json_at("shares.1.member") == "null"
+    expect ann.get(raid).int_at("shares.1.worth") == 20
+    expect sign_up("bo").get("/loot").json_at("items") == "[]"
+  })
+}
+
 // ## Every route
 
 fn set_up_customer(name: Str) -> Customer {
@@ -315,6 +360,7 @@ fn set_up_customer(name: Str) -> Customer {
   _ = operator.put("/designers/{name}", "")
   _ = operator.delete("/designers/{name}")
   guild = form_guild([leader, member, spare])
+  _ = visit(member, start_raid(leader, guild, publish(imp)), List.filled(6, kick))
   raid = start_raid(leader, guild, publish(troll))
   (rope, frost, crack) = (leave("rope", "head"), leave("frost", "head"), leave("crack", "head"))
   _ = visit(spare, raid, [leave("crack", "leg")])

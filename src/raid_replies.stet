@@ -4,6 +4,7 @@ import server/members { Members }
 import ./accounts { name_of }
 import ./fight { Fight, Limb, Status }
 import ./giant { OpeningKind }
+import ./loot { Piece, Share, worth_of }
 import ./state { Raid, Viewer }
 import ./tactics { Tactic, Tally }
 import ./visit_replies { describe_opening, OpeningReply }
@@ -35,6 +36,7 @@ pub data RaidReply {
   openings: List<OpeningReply>,  // oldest first
   standings: List<Standing>,     // most credit first
   nights: List<NightReply>,
+  shares: List<ShareReply>,  // empty until the giant falls
 }
 
 pub RaidReply is Json { writes_null = true }
@@ -56,6 +58,9 @@ pub NightReply is Json { writes_null = true }
 
 pub data Standing { member: Text?, credit: Int }
 pub Standing is Json { writes_null = true }
+
+pub data ShareReply { member: Text?, credit: Int, worth: Int, pieces: List<Piece> }
+pub ShareReply is Json { writes_null = true }
 
 pub fn describe_raid(id: Str, raid: Raid, viewer: Viewer, people: Members) -> RaidReply {
   fight = raid.fight
@@ -81,6 +86,7 @@ pub fn describe_raid(id: Str, raid: Raid, viewer: Viewer, people: Members) -> Ra
     nights: fight.week.nights.map(night => {
       NightReply { at: night.at, blows: night.blows, braced_against: night.braced_against }
     }),
+    shares: raid.shares.map(share => describe_share(share, people)),
   }
 }
 
@@ -97,4 +103,9 @@ fn describe_part(fight: Fight, limb: Limb) -> PartReply {
     guarded_by: part.guarded_by,
     weak_to: part.weak_to,
   }
+}
+
+fn describe_share(share: Share, people: Members) -> ShareReply {
+  Share { member, credit, pieces } = share
+  ShareReply { member: name_of(people, member), credit, worth: worth_of(pieces), pieces }
 }

@@ -1,4 +1,4 @@
-// The routes for a guild's raids.
+// The routes for a guild's raids, the visits to them, and the loot that they win.
 import error
 import json { Json }
 import server/http { Created, Reply, Request, Response, SignedIn }
@@ -6,7 +6,7 @@ import server/verbs { Verbs }
 import ./action { Actions, Refusal }
 import ./paging { Page, Wanted }
 import ./raid_replies { describe_raid, RaidReply, RaidSummary, summarize }
-import ./state { database }
+import ./state { Award, database }
 import ./visit_replies { describe_visit, VisitReply }
 
 pub fn add_routes(edit router: http.Router<Text>) {
@@ -15,6 +15,7 @@ pub fn add_routes(edit router: http.Router<Text>) {
   router.read("GET /guilds/:guild/raids/:id", show)
   router.read("GET /guilds/:guild/raids/:id/visits", list_visits)
   router.write("POST /guilds/:guild/raids/:id/visits", visit)
+  router.read("GET /loot", list_awards)
 }
 
 fn list(caller: SignedIn<Text>, request: Request, guild: Str, wanted: Wanted) -> Page<RaidSummary> {
@@ -70,4 +71,8 @@ fn visit(caller: SignedIn<Text>, request: Request, guild: Str, id: Str, plan: Pl
 fn explain(refusal: Refusal) -> error.Error {
   conflict = error.conflict("{refusal.reason.message}", code: "{refusal.reason}")
   if refusal.action is some(at) { error.with_field(conflict, "actions[{at}]") } else { conflict }
+}
+
+fn list_awards(caller: SignedIn<Text>, request: Request, wanted: Wanted) -> Page<Award> {
+  database.read(request, state => state.awards_to(caller, wanted))
 }

@@ -11,6 +11,7 @@ import ./action { Actions, Event }
 import ./fight { Fight }
 import ./giant { Giant, Name }
 import ./guild { Guild, Hour, max_roster }
+import ./loot { Piece, Share }
 import ./paging { Page, Wanted }
 import ./week { Week }
 
@@ -29,13 +30,24 @@ pub GuildIndexes is store.Indexes<Text, Guild> {
   }
 }
 
-pub data Raid { giant_id: Text, giant_name: Text, started_at: Moment, fight: Fight }
+// `shares` is empty until the giant falls, and is the only record of who won what.
+pub data Raid {
+  giant_id: Text,
+  giant_name: Text,
+  started_at: Moment,
+  fight: Fight,
+  shares: List<Share> = [],
+}
 
-pub data RaidIndexes { felled: store.Index<(Text, Text)> }  // by guild and giant
+pub data RaidIndexes {
+  felled: store.Index<(Text, Text)>,    // by guild and giant
+  winner: store.Index<(Text, Moment)>,  // by member, and when the giant fell
+}
 
 pub RaidIndexes is store.Indexes<(Text, Text), Raid> {
   fn add_keys(edit self, key: (Text, Text), raid: Raid) {
     if raid.fight.has_fallen() { @felled.add_unique((key.0, raid.giant_id)) }
+    for share in raid.shares { @winner.add((share.member, raid.fight.week.now)) }
   }
 }
 
@@ -100,5 +112,21 @@ pub State is saved_state.Stored {
     })
 
     tx.guard_rule("a visit is recorded under its visitor, for good", is_own)
+
+    still_open = raids.all_old_rows(before.raids, raid => raid.shares.is_empty())
+    tx.guard_rule("a raid is final once its loot is awarded", still_open)
+
+    all_awarded = raids.all_changes(before.raids, (_, _, now) => {
+      now is not some(raid)
+        or (giants.get(raid.giant_id) is some(design) and raid.awards_all_of(design))
+    })
+
+    tx.guard_rule("each piece of loot is awarded once, when the giant falls", all_awarded)
   }
+}
+
+fn Raid.awards_all_of(self, design: Giant) -> Bool {
+  if not @fight.has_fallen() { return @shares.is_empty() }
+  awarded = @shares.flat_map(share => share.pieces.map(piece => Int(piece.number))).sorted()
+  awarded == List.filled_by(design.loot.sum(treasure => treasure.count), at => at + 1)
 }

@@ -1,5 +1,6 @@
 // These tests break each rule in `State.rules` on purpose. The routes never do, so nothing else
 // would notice if a rule were weakened or removed.
+import ./action { Action, Strike }
 import ./giant { Part, Treasure }
 
 // Returns the first rule that the edit breaks when `user_id` makes it, or "" if it breaks none.
@@ -12,7 +13,7 @@ fn broken_rule(before: State, user_id: Str, make_edit: fn(edit State), role: Int
 
 const stump = Giant {
   name: "Stump",
-  parts: [Part { name: "trunk", health: 1_000, low: true, vital: true }],
+  parts: [Part { name: "trunk", health: 100, low: true, vital: true }],
   loot: [Treasure { name: "acorn", worth: 1, count: 2 }],
 }
 
@@ -32,6 +33,7 @@ test "a published giant never changes" {
 // Ann leads the guild "owls", Bo is a member, and Cy is invited.
 fn with_guild() -> State {
   var state = State {}
+  state.giants.put("g", stump)
   state.guilds.put("owls", Guild {
     name: "Owls",
     night_hour: 0,
@@ -89,4 +91,35 @@ test "a visit is recorded under its visitor, for good" {
   expect broken_rule(before, "ann", state => add_visit(edit state, "bo")) == rule
   add_visit(edit before, "bo")
   expect broken_rule(before, "ann", state => add_visit(edit state, "ann")) == rule
+}
+
+// Gives Ann the pieces with these numbers, after she has felled the giant or without that.
+fn award(edit state: State, numbers: [Size], fells: Bool = true) {
+  add_raid(edit state)
+  var raid = state.raids.get(raid_key) else panic("it was just added")
+  if fells {
+    _ = raid.fight.visit("ann", [Action.strike(Strike { part: "trunk" })], Moment.epoch()) catch _ {
+      panic("the blow is allowed")
+    }
+  }
+
+  pieces = numbers.map(number => Piece { number, name: "acorn", worth: 1 })
+  raid.shares = [Share { member: "ann", credit: 100, pieces }]
+  state.raids.put(raid_key, raid)
+}
+
+test "each piece of loot is awarded once, when the giant falls" {
+  rule = "each piece of loot is awarded once, when the giant falls"
+  expect broken_rule(with_guild(), "ann", state => award(edit state, [2, 1])) == ""
+  expect broken_rule(with_guild(), "ann", state => award(edit state, [1])) == rule
+  expect broken_rule(with_guild(), "ann", state => award(edit state, [1, 1])) == rule
+  expect broken_rule(with_guild(), "ann", state => award(edit state, [1, 2], fells: false)) == rule
+}
+
+test "a raid is final once its loot is awarded" {
+  rule = "a raid is final once its loot is awarded"
+  var before = with_guild()
+  award(edit before, [1, 2])
+  expect broken_rule(before, "ann", state => award(edit state, [2, 1])) == rule
+  expect broken_rule(before, "ann", state => state.raids.remove(raid_key)) == rule
 }
