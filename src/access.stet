@@ -127,6 +127,14 @@ pub fn State.visit(
   raid_id: Str,
   actions: Actions,
 ) -> Visit {
+  // What's saved for a fallen giant is its own loot, divided by the credit after the last blow.
+  claim if succeeds
+      and @raids.row((viewer.guild_id, raid_id)) is some(saved)
+      and saved.fight.has_fallen() {
+    @giants.row(saved.giant_id) is some(felled)
+      and saved.shares == loot.divide(loot.pieces_of(felled.loot), saved.fight.credits)
+  }
+
   var raid = error.found(@raids.get((viewer.guild_id, raid_id)))
   events = raid.fight.visit(viewer.id, actions, tx.now)
   if raid.fight.has_fallen() {

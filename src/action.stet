@@ -30,6 +30,18 @@ pub fn Action.is_swing(self) -> Bool { self is :strike(strike) and strike.using.
 
 pub type Event = climbed(Text) | left(Opening) | struck(Blow)
 
+pub spec fn Event.credit_for(self, member: Str, visitor: Str) -> Int {
+  if self is :struck(blow) { blow.credit_for(member, visitor) } else { 0 }
+}
+
+pub spec fn Event.uses_of(self, number: Int) -> Int {
+  if self is :struck(blow) { blow.uses_of(number) } else { 0 }
+}
+
+pub spec fn Event.damage(self) -> Int {
+  if self is :struck(blow) { blow.damage } else { 0 }
+}
+
 pub table Reason  | message: Literal {
   raid_over       | "This raid is over."
   already_visited | "You've had today's visit. Come back after nightfall."

@@ -76,3 +76,14 @@ fn Target.past_brace(self, tactic: Tactic, force: Size) -> Size {
 fn Target.past_guard(self, force: Size) -> Size { force - @absorbed(force) }
 
 fn Target.absorbed(self, force: Size) -> Size { force * @guard / 100 }
+
+pub spec fn Blow.adds_up(self) -> Bool { @own_credit + @helps.sum(help => help.credit) == @damage }
+
+pub spec fn Blow.credit_for(self, member: Str, striker: Str) -> Int {
+  (if member == striker { @own_credit } else { 0 })
+    + @helps.sum(help => if help.opening.maker == member { help.credit } else { 0 })
+}
+
+pub spec fn Blow.uses_of(self, number: Int) -> Int {
+  @helps.count(help => help.opening.number == number)
+}

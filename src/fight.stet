@@ -3,7 +3,7 @@ import server/store
 import ./action { Action, Actions, Event, Kinds, Reason, Refusal }
 import ./blow { Blow, Target }
 import ./giant { GuardPercent, Part }
-import ./openings { Board, Opening }
+import ./openings { Board }
 import ./week { Week }
 
 const max_raiders = 500  // A roster is smaller, but its members can come and go.
@@ -68,19 +68,72 @@ pub fn Fight.bar_to_visit(self, member: Str) -> Reason? {
   }
 }
 
+spec fn Fight.damage_taken(self) -> Int { @limbs.sum(limb => limb.damage) }
+
+// Since `earlier`, the giant has taken the damage of these events, and everyone has been given the
+// credit that they list, which adds up to that damage.
+spec fn Fight.accounts_for(self, earlier: Fight, visitor: Str, events: [Event]) -> Bool {
+  @damage_taken() == earlier.damage_taken() + events.sum(event => event.damage())
+    and every event in events {
+      if event is :struck(blow) { blow.adds_up() }
+    }
+    and every member: Text {
+      @credit_of(member)
+        == earlier.credit_of(member) + events.sum(event => event.credit_for(member, visitor))
+    }
+}
+
+// Each opening that these events used was on the board `before`, hadn't expired and was someone
+// else's. None was used twice, or can ever be used again.
+spec fn is_fair_use(
+  before: Board,
+  after: Board,
+  visitor: Str,
+  events: [Event],
+  now: Moment,
+) -> Bool {
+  every event in events {
+    if event is :struck(blow) {
+      every help in blow.helps {
+        before.open.has(help.opening)
+          and now < help.opening.expires_at
+          and help.opening.maker != visitor
+      }
+    }
+  }
+    and every opening in after.open { before.open.has(opening) or opening.maker == visitor }
+    and every number: Int {
+      events.sum(event => event.uses_of(number)) + after.uses_left(number)
+        <= before.uses_left(number)
+    }
+}
+
 // Takes all of the actions, or none. If the giant falls partway through, the rest are left out.
 pub fn Fight.visit(edit self, member: Str, actions: Actions, now: Moment) -> List<Event> {
   claim if fails { identical(self, old self) }
+  claim if succeeds { @accounts_for(old self, member, result) }
+  claim if succeeds { is_fair_use(old @board, @board, member, result, now) }
+
+  // A member's visits are on different days.
+  claim if succeeds {
+    @last_visits.get(member) == @week.day()
+      and ((old @last_visits).get(member) else 0) < @week.day()
+  }
 
   var next = copy self
   next.advance(now)
   if next.bar_to_visit(member) is some(reason) { fail Refusal { reason } }
 
   var events = List<Event>(), place: Size? = none  // The visitor starts on the ground.
-  for number, action in actions {
+  spec today = next.week.day()
+  for step, action in actions {
+    invariant next.week.now >= now and next.week.day() == today
+    invariant next.accounts_for(self, member, events)
+    invariant is_fair_use(@board, next.board, member, events, now)
+
     if next.has_fallen() { break }
     events.push(next.act(member, edit place, action) catch reason {
-      fail Refusal { reason, action: number }
+      fail Refusal { reason, action: step }
     })
   }
 
@@ -90,6 +143,10 @@ pub fn Fight.visit(edit self, member: Str, actions: Actions, now: Moment) -> Lis
 }
 
 fn Fight.act(edit self, member: Str, edit place: Size?, action: Action) -> Event {
+  claim @week.now == old @week.now and @week.nights == old @week.nights
+  claim if succeeds { @accounts_for(old self, member, [result]) }
+  claim if succeeds { is_fair_use(old @board, @board, member, [result], @week.now) }
+
   at = @limbs.find_where(limb => limb.part.name == action.part()) else fail Reason.no_such_part
   if not action.is_swing() and not @is_in_reach(place, at) { fail Reason.out_of_reach }
   if @limbs[at].is_broken() and action is not :climb(_) { fail Reason.part_broken }
@@ -110,19 +167,45 @@ fn Fight.is_in_reach(self, place: Size?, at: Size) -> Bool {
 }
 
 fn Fight.strike(edit self, striker: Str, at: Size, using: Kinds) -> Blow {
-  target = @target(at)
-  var used = List<Opening>()
-  for kind in using {
-    used.push(@board.use(kind, target.part, striker, @week.now) else fail Reason.no_opening)
+  claim @week.now == old @week.now and @week.nights == old @week.nights
+  claim if succeeds { @accounts_for(old self, striker, [:struck(result)]) }
+  claim if succeeds {
+    is_fair_use(old @board, @board, striker, [:struck(result)], @week.now)
   }
 
+  target = @target(at)
+  used = @board.use_each(using, target.part, striker, @week.now) else fail Reason.no_opening
   landed = blow.land(target, used)
   @limbs[at].damage += landed.damage
-  @credits.get_or_insert(striker, 0) += landed.own_credit
-  for help in landed.helps { @credits.get_or_insert(help.opening.maker, 0) += help.credit }
+  share_credit(edit @credits, striker, landed)
   @week.note_blow(using)
   if @limbs[at].is_broken() { @board.clear_part(target.part) }
   landed
+}
+
+fn share_credit(edit credits: Map<Text, Size>, striker: Str, landed: Blow) {
+  claim credits.values().sum()
+    == (old credits).values().sum() + landed.own_credit + landed.helps.sum(help => help.credit)
+  claim every member: Text {
+    (credits.get(member) else 0)
+      == ((old credits).get(member) else 0) + landed.credit_for(member, striker)
+  }
+
+  credits.get_or_insert(striker, 0) += landed.own_credit
+  spec before = credits
+  for done, help in landed.helps {
+    invariant every member: Text {
+      (credits.get(member) else 0)
+        == (before.get(member) else 0)
+          + landed.helps[..done].sum(each => if each.opening.maker == member {
+            each.credit
+          } else {
+            0
+          })
+    }
+
+    credits.get_or_insert(help.opening.maker, 0) += help.credit
+  }
 }
 
 fn Fight.target(self, at: Size) -> Target {

@@ -28,6 +28,11 @@ pub spec fn Board.follows(self, earlier: Board) -> Bool {
     and every opening in @open { earlier.open.has(opening) or opening.number >= earlier.made }
 }
 
+// 1 for an opening that's waiting or hasn't been made yet, and 0 for one that's gone.
+pub spec fn Board.uses_left(self, number: Int) -> Int {
+  if number >= @made or any opening in @open { opening.number == number } { 1 } else { 0 }
+}
+
 // Returns none if the board is full.
 pub fn Board.leave(edit self, kind: OpeningKind, part: Str, maker: Str, now: Moment) -> Opening? {
   if @open.size >= max_openings { return none }
@@ -38,7 +43,7 @@ pub fn Board.leave(edit self, kind: OpeningKind, part: Str, maker: Str, now: Mom
 }
 
 // Uses up the oldest opening of this kind on this part. Nobody can use their own.
-pub fn Board.use(edit self, kind: OpeningKind, part: Str, user: Str, now: Moment) -> Opening? {
+fn Board.use(edit self, kind: OpeningKind, part: Str, user: Str, now: Moment) -> Opening? {
   claim (result is not none) == (old @open).any(opening => opening.suits(kind, part, user, now))
   claim if result is some(used) {
     (old @open).has(used)
@@ -52,11 +57,43 @@ pub fn Board.use(edit self, kind: OpeningKind, part: Str, user: Str, now: Moment
   opening
 }
 
+// Returns none if any of them is missing, by when it may have used up the others.
+pub fn Board.use_each(
+  edit self,
+  kinds: [OpeningKind],
+  part: Str,
+  user: Str,
+  now: Moment,
+) -> List<Opening>? {
+  claim every opening in @open { (old @open).has(opening) }
+  claim if result is some(used) {
+    every opening in used {
+      (old @open).has(opening) and now < opening.expires_at and opening.maker != user
+    }
+      and every number: Int {
+        used.count(opening => opening.number == number) + @uses_left(number)
+          <= (old self).uses_left(number)
+      }
+  }
+
+  var used = List<Opening>()
+  for kind in kinds {
+    invariant every number: Int {
+      used.count(opening => opening.number == number) + @uses_left(number)
+        <= (old self).uses_left(number)
+    }
+
+    used.push(try @use(kind, part, user, now))
+  }
+
+  used
+}
+
 fn Opening.suits(self, kind: OpeningKind, part: Str, user: Str, now: Moment) -> Bool {
   @kind == kind and @part == part and @maker != user and now < @expires_at
 }
 
-pub fn Board.holds(self, number: Int) -> Bool { @open.any(opening => opening.number == number) }
+spec fn Board.holds(self, number: Int) -> Bool { @open.any(opening => opening.number == number) }
 
 pub fn Board.expire(edit self, now: Moment) { @open.retain(opening => now < opening.expires_at) }
 
