@@ -1,5 +1,7 @@
+import random { Rng }
 import ./action { Climb, Leave, Strike }
 import ./giant { OpeningKind }
+import ./model { Model }
 
 const dawn = Moment.epoch()
 
@@ -119,4 +121,69 @@ test "an opening is no use to its maker, and a refused visit doesn't use it up" 
   }
 
   expect damages(fight.visit("bo", [climb("foot"), cracked], dawn)) == [280]
+}
+
+// ## Against the model
+
+fn random_parts(edit rng: Rng) -> List<Part> {
+  var parts = [
+    Part { name: "foot", health: 1, low: true },
+    Part { name: "chest", health: 1, joins: ["foot"], vital: rng.below(2) == 0 },
+    Part { name: "head", health: 1, joins: ["chest"], vital: true, guarded_by: ["foot"] },
+  ]
+
+  for edit part in parts {
+    part.health = 1 + rng.below(4_000)
+    part.guard = rng.below(91)
+    part.weak_to = random_kinds(edit rng)
+  }
+
+  parts
+}
+
+fn random_kinds(edit rng: Rng) -> List<OpeningKind> {
+  var kinds = List<OpeningKind>()
+  for kind in OpeningKind.all {
+    if rng.below(2) == 0 { kinds.insert(rng.below(kinds.size + 1), kind) }
+  }
+
+  kinds
+}
+
+fn random_action(edit rng: Rng) -> Action {
+  part = ["foot", "chest", "head"][rng.below(3)]
+  match rng.below(10) {
+    0 => climb(part)
+    1..=2 => leave(OpeningKind.all[rng.below(3)], part)
+    else => strike(part, random_kinds(edit rng))
+  }
+}
+
+test "a week of random visits goes as it does in the model" (seed: u64) {
+  var rng = random.new(seed), hour = 0
+  parts = random_parts(edit rng)
+  var fight = Fight(parts, Week(dawn, 0)), model = Model(parts)
+  members = ["ann", "bo", "cy", "di"]
+  while hour <= 170 {
+    member = members[rng.below(members.size)]
+
+    // Most random actions aren't allowed, so only a few of those are kept.
+    var actions = List<Action>()
+    while actions.size < 6 {
+      longer = actions + [random_action(edit rng)]
+      if model.after(member, longer, hour) is not none or rng.below(40) == 0 { actions = longer }
+    }
+
+    if model.after(member, actions, hour) is some(next) {
+      expect fight.visit(member, actions, dawn + 1h * hour) succeeds
+      model = next
+    } else {
+      expect fight.visit(member, actions, dawn + 1h * hour) fails Refusal { .. }
+    }
+
+    expect fight.limbs.all(limb => limb.damage == model.damage_to(limb.part.name))
+    expect members.all(each => fight.credit_of(each) == model.credit_of(each))
+    expect fight.has_fallen() == model.has_fallen()
+    hour += rng.below(7)
+  }
 }
