@@ -352,6 +352,58 @@ test "a deleted account's share keeps its place, without its name" with scenario
   })
 }
 
+// ## Races and failures
+
+test "a member who sends two visits at once gets one" with scenarios {
+  with_server(() => {
+    ann = sign_up("ann")
+    raid = start_raid(ann, form_guild([ann]), publish(troll))
+    statuses = simulate(only: [], () => tasks.map_index(2, _ => visit(ann, raid, [kick]).status()))
+    expect statuses.sorted() == [201, 409]
+    expect ann.get(raid).int_at("standings.0.credit") == 100
+  })
+}
+
+test "a leader who starts two raids at once gets one" with scenarios {
+  with_server(() => {
+    (ann, giant_id) = (sign_up("ann"), publish(troll))
+    guild = form_guild([ann])
+    replies = simulate(only: [], () => tasks.map_index(2, _ => try_raid(ann, guild, giant_id)))
+    expect replies.map(reply => reply.status()).sorted() == [201, 409]
+  })
+}
+
+// Each run has a different fault: a crash, a power loss, a full disk or a failed sync.
+test "whatever fails as three members race for the last blow, the loot is awarded once"
+    with scenarios {
+  set_time_limit(120s)
+  with_server(() => {
+    people = ["ann", "bo", "cy"].map(name => sign_up(name))
+    raid = start_raid(people[0], form_guild(people), publish(imp))
+    keyed = people.map(person => person.with_header("idempotency-key", "visit"))
+    kicks = List.filled(4, kick)
+    replies = simulate(() => tasks.map_index(3, at => visit(keyed[at], raid, kicks)))
+
+    // A client that got no reply can't tell whether its visit was saved, so it tries again.
+    retries = tasks.map_index(3, at => visit(keyed[at], raid, kicks))
+    expect retries.map(reply => reply.status()).sorted() == [201, 201, 409]
+    for at, reply in replies {
+      if reply.end is :status(201) { expect retries[at].body == reply.body }
+    }
+
+    var won = List<(Int, Int)>()
+    for person in people {
+      awards = person.get("/loot")
+      for at in 0..awards.int_at("items.size") {
+        won.push((awards.int_at("items.{at}.credit"), awards.int_at("items.{at}.pieces.size")))
+      }
+    }
+
+    expect won.sorted() == [(200, 2), (400, 2)]
+    expect people[0].get("{raid}/visits").int_at("items.size") == 2
+  })
+}
+
 // ## Every route
 
 fn set_up_customer(name: Str) -> Customer {
