@@ -11,8 +11,11 @@ pub fn add_routes(edit router: http.Router<Text>) {
   router.read("GET /giants", list)
   router.read("GET /giants/:id", show)
 
-  // allow(mass-assignment): a designer sets every field of a Giant
-  router.write("POST /giants", publish)
+  // This has room for the largest giant, even if every character of its names is escaped.
+  router.with(http.Options { max_body: 2_000_000 }, group => {
+    // allow(mass-assignment): a designer sets every field of a Giant
+    group.write("POST /giants", publish)
+  })
 }
 
 data GiantReply is Json { id: Text, name: Text, parts: List<Part>, loot: List<Treasure> }

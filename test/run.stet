@@ -1,34 +1,140 @@
-// Checks the built server for what a simulation can't show: real sockets, files and sizes.
+// Takes the built server through the largest raid that its limits allow, on real sockets and files.
 // It runs in an empty folder, with the program's path in PROGRAM and its address in URL.
 import exec
 import json { Json }
 import settings
 import unix
 import web
+import ../src/action { Action, Leave, Strike }
+import ../src/giant { Giant, Name, Part, Treasure }
+import ../src/loot { Piece }
 
 data Login is Json { name: Text, password: Text }
 data Session is Json { token: Text }
+data Made is Json { id: Text }
+data Plan is Json { actions: List<Action> }
+data Share is Json { credit: Int, worth: Int, pieces: List<Piece> }
+data Wound is Json { health: Int, health_left: Int }
+
+data Raid is Json {
+  status: Text,
+  parts: List<Wound>,
+  openings: List<json.RawJson>,
+  shares: List<Share>,
+}
+
+const raiders = 500
+const password = "a long password"
 
 // Starts the server, and waits until it says that it's ready.
 fn start() -> exec.Child {
   program = settings.program("PROGRAM") else panic("PROGRAM isn't set")
-  options = exec.Start { output: :pipe, error: :inherit, overrides: exec.any_environment() }
+  options = exec.Start {
+    output: :pipe,
+    error: :inherit,
+    overrides: exec.any_environment(),
+    settings: [
+      exec.EnvVar { name: "OPERATOR_NAME", value: "operator" },
+      exec.EnvVar { name: "OPERATOR_PASSWORD", value: "a long password" },
+    ],
+  }
+
   :started(server) = exec.start(program, options) else panic("the server didn't start")
   if Exec.stream(server, :output)?.next() is none { panic("the server didn't start") }
   server
 }
 
-fn main() {
+fn sign_in(path: Url, name: Str) -> web.Client {
   url = settings.url("URL") else panic("URL isn't set")
-  api = web.Client { site: web.site(url) }
-  var server = start()
-  login = json.encode(Login { name: "ann", password: "a long password" })
-  _ = api.post_json<Session>("/join", login)
+  var api = web.Client { site: web.site(url) }
+  token = api.post_json<Session>(path, json.encode(Login { name, password })).token
+  api.auth = web.bearer_from_secret(copy token, url)
+  api
+}
 
-  // The account is really on the disk.
+// 60 characters, most of which take four bytes.
+fn long_name(number: Int) -> Name { number.zero_pad(2) + "🦴".repeat(58) }
+
+// One bare blow on part 0 fells it.
+fn largest_giant() -> Giant {
+  parts = List.filled_by(64, at => {
+    others: List<Name> = List.filled_by(16, step => long_name((at + 1 + step) % 64))
+    Part {
+      name: long_name(at),
+      health: if at == 0 { 1 } else { 1_000_000 },
+      joins: others,
+      low: true,
+      vital: at == 0,
+      guard: at,
+      guarded_by: others,
+    }
+  })
+
+  hoard = List.filled_by(100, at => Treasure {
+    name: long_name(at),
+    worth: 1_000_000 - at * 9_973,
+    count: 10,
+  })
+
+  Giant { name: long_name(0), parts, loot: hoard }
+}
+
+// Every raider but the last leaves two ropes, and strikes up to four times.
+fn plan_for(raider: Int) -> Plan {
+  if raider == raiders - 1 {
+    return Plan { actions: [:strike(Strike { part: long_name(0) })] }
+  }
+
+  part = long_name(1 + raider % 63)
+  ropes = List.filled(2, Action.leave(Leave { part, opening: :rope }))
+  Plan { actions: ropes + List.filled(1 + raider % 4, Action.strike(Strike { part })) }
+}
+
+fn check_shares(raid: Raid) {
+  if raid.status != "fallen" or raid.shares.size != raiders { panic("a raider has no share") }
+  damage = raid.parts.sum(part => part.health - part.health_left)
+  if raid.shares.sum(share => share.credit) != damage { panic("the credit doesn't add up") }
+  numbers = raid.shares.flat_map(share => share.pieces.map(piece => Int(piece.number))).sorted()
+  if numbers != List.filled_by(1_000, at => at + 1) { panic("a piece is lost or repeated") }
+  for one in raid.shares {
+    if raid.shares.any(other => other.credit < one.credit and other.worth > one.worth) {
+      panic("less credit earned a bigger share")
+    }
+  }
+}
+
+fn main() {
+  var server = start()
+  leader = sign_in("/login", "operator")
+  giant_id = leader.post_json<Made>("/giants", json.encode(largest_giant())).id
+  guild = leader.post_json<Made>("/guilds", `{"name": "Everyone"}`).id
+  body = json.object().put("giant_id", giant_id).finish()
+  raid = leader.post_json<Made>("/guilds/{guild}/raids", body).id
+
+  for raider in 0..raiders {
+    // A roster holds 100, so the longest-serving raider makes room.
+    if raider >= 99 {
+      _ = leader.request("/guilds/{guild}/members/raider{raider - 99}", web.Request {
+        method: "DELETE",
+      })
+    }
+
+    if raider == raiders - 1
+        and leader.get_json<Raid>("/guilds/{guild}/raids/{raid}").openings.size != 998 {
+      panic("an opening is lost")
+    }
+
+    member = sign_in("/join", "raider{raider}")
+    _ = leader.request("/guilds/{guild}/invitations/raider{raider}", web.Request { method: "PUT" })
+    _ = member.post("/guilds/{guild}/members", :empty)
+    _ = member.post("/guilds/{guild}/raids/{raid}/visits", :json(json.encode(plan_for(raider))))
+  }
+
+  // The awards are really on the disk.
   _ = exec.stop(server, :kill, 0s)
   server = start()
-  _ = api.post_json<Session>("/login", login)
+  check_shares(leader.get_json<Raid>("/guilds/{guild}/raids/{raid}"))
+  _ = leader.get("/guilds/{guild}/raids/{raid}/visits?limit=200")
 
   // On Windows, :term is a kill.
   stopped = exec.stop(server, :term, 10s)
