@@ -27,6 +27,12 @@ pub type Fight {
 }
   // All of the credit adds up to all of the damage.
   claim @credits.values().sum() == @limbs.sum(limb => limb.damage)
+  // Nobody's visit is forgotten.
+  claim every method {
+    every member, day in old @last_visits {
+      @last_visits.get(member) is some(latest) and latest >= day
+    }
+  }
 
 pub Fight is store.Row
 

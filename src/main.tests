@@ -412,7 +412,7 @@ fn set_up_customer(name: Str) -> Customer {
   _ = operator.put("/designers/{name}", "")
   _ = operator.delete("/designers/{name}")
   guild = form_guild([leader, member, spare])
-  _ = visit(member, start_raid(leader, guild, publish(imp)), List.filled(6, kick))
+  _ = visit(leader, start_raid(leader, guild, publish(imp)), List.filled(6, kick))
   raid = start_raid(leader, guild, publish(troll))
   (rope, frost, crack) = (leave("rope", "head"), leave("frost", "head"), leave("crack", "head"))
   _ = visit(spare, raid, [leave("crack", "leg")])
