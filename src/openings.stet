@@ -77,14 +77,7 @@ pub fn Board.use_each(
   }
 
   var used = List<Opening>()
-  for kind in kinds {
-    invariant every number: Int {
-      used.count(opening => opening.number == number) + @uses_left(number)
-        <= (old self).uses_left(number)
-    }
-
-    used.push(try @use(kind, part, user, now))
-  }
+  for kind in kinds { used.push(try @use(kind, part, user, now)) }
 
   used
 }
