@@ -20,3 +20,43 @@
 5. I get one visit a day, like everyone else, and a visit that's refused costs me nothing.
 6. Each night the giant braces against that day's commonest tactic, even if the server was down.
 7. Only my guild can see or touch our raid, and only a designer can make a giant and its loot.
+
+## Other rules
+Giants
+- A giant has to be one connected body with a vital part, and every part has to be within six actions
+  of the ground.
+- A published giant can't be edited or withdrawn.
+
+Guilds
+- A player can be in several guilds. A name can't have an @.
+- The longest-serving member leads. When a leader goes, the invitations that are still open go too.
+- A guild's name and night hour can't be changed. Once its last member has left, nobody can get into it.
+
+Raids
+- A guild has one raid underway at a time, and can't abandon it. It can try again at a giant that
+  escaped.
+- The first night is the first one at least 24 hours after the start, so that every shift gets a first
+  visit.
+- A visit that isn't made is lost at nightfall, and one of fewer than six actions still counts.
+- If the giant falls partway through a visit, the remaining actions are dropped.
+- A broken part can only be climbed, and the openings on it are lost.
+- Of several openings of one kind, a blow uses the oldest. One has expired at its `expires_at` exactly.
+- Damage beyond what breaks a part isn't done, and earns no credit. Damage to any part earns credit,
+  vital or not.
+- A helper's credit is rounded down, and the striker gets what's left over.
+- A blow counts toward each kind of opening that it used. A tie goes to crack, then rope, then frost,
+  then bare. After a day with no blows, the giant keeps its brace.
+- Setting the server's clock back doesn't undo what a raid's last saved change saw.
+
+Loot
+- Those who have left the guild keep their openings, their credit and their share. So does a deleted
+  account, which is shown with a null name, and whose pieces go to nobody else.
+- No credit earns no loot. Between equal credits, the better share goes to whoever took part in a blow
+  first.
+
+Quotas
+- A giant has up to 64 parts, each of which lists up to 16 joints and 16 guards, and has up to 1,000,000
+  health and a guard of up to 90%. Its loot has up to 100 entries and 1,000 pieces, each worth up to
+  1,000,000. Its names, and a guild's, have up to 60 characters.
+- An account founds up to 100 guilds. A roster holds 100 members and invitations.
+- A raid holds 500 different raiders, and 1,000 openings at a time.

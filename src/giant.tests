@@ -49,3 +49,7 @@ test "the loot has at most 1,000 pieces in all" {
   expect Giant { ..tower(1), loot: [coins, Treasure { ..coins, count: 501 }] }.flaw()
     == :too_much_loot
 }
+
+const sample: [u8] = embed "../giants/hoarfell.json"
+
+test "the sample giant can be published" { expect json.decode_strict<Giant>(sample).flaw() is none }

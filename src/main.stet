@@ -1,6 +1,12 @@
 // The Weeklong Giant: a guild raid for members who are never online together.
 //
 // What must never happen, and what stops it:
+// - Credit is made or lost. Fight has a claim on its total, and `Fight.visit` on each blow.
+// - An expired or used opening helps someone. `Fight.visit` and Board have claims against that.
+// - Someone visits twice in a day, or pays for a refused visit. `Fight.visit` has claims on both.
+// - The giant braces against the wrong tactic. Week has a claim on each night.
+// - A piece of loot is lost or awarded twice, or less credit gets more. `loot.divide` has claims
+//   against those, and `State.rules` checks the pieces that are saved, and makes them final.
 // - A player makes up a giant, or its loot changes during a raid. `State.rules` refuses both.
 // - A stranger sees or changes a guild. Its rows are only given out for a Viewer (access.stet), and
 //   `State.rules` refuses the change.
