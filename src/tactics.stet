@@ -22,8 +22,24 @@ pub fn Tally.count(self, tactic: Tactic) -> Size {
   }
 }
 
+// 1 if a blow that uses these kinds of opening counts toward this tactic, and otherwise 0.
+pub spec fn Tactic.count_for(self, using: [OpeningKind]) -> Int {
+  is_used = match self {
+    :crack => using.has(:crack)
+    :rope => using.has(:rope)
+    :frost => using.has(:frost)
+    :bare => using.is_empty()
+  }
+
+  if is_used { 1 } else { 0 }
+}
+
 // A blow counts once for each kind of opening that it used.
 pub fn Tally.add_blow(edit self, using: [OpeningKind]) {
+  claim every tactic: Tactic {
+    @count(tactic) == (old self).count(tactic) + tactic.count_for(using)
+  }
+
   if using.has(:crack) { @crack += 1 }
   if using.has(:rope) { @rope += 1 }
   if using.has(:frost) { @frost += 1 }
@@ -35,6 +51,13 @@ pub fn Tally.commonest(self) -> Tactic? {
   claim (result is none) == (@crack + @rope + @frost + @bare == 0)
   claim if result is some(best) {
     every tactic: Tactic { @count(tactic) <= @count(best) }
+  }
+
+  // A tie goes to crack, then rope, then frost.
+  claim if result is some(best) {
+    (best == :crack or @crack < @count(best))
+      and (best is :crack | :rope or @rope < @count(best))
+      and (best != :bare or @frost < @bare)
   }
 
   var best = Tactic.crack
