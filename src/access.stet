@@ -73,11 +73,7 @@ pub fn State.remove_from_guild(edit self, caller: SignedIn<Text>, guild_id: Str,
 
 // ## Raids
 
-fn Raid.as_of(self, now: Moment) -> Raid {
-  var raid = copy self
-  raid.fight.advance(now)
-  raid
-}
+fn Raid.as_of(self, now: Moment) -> Raid { Raid { ..self, fight: @fight.as_of(now) } }
 
 pub fn State.raid(self, viewer: Viewer, id: Str, now: Moment) -> Raid {
   error.found(@raids.get((viewer.guild_id, id))).as_of(now)

@@ -3,6 +3,7 @@ import json { Json }
 import ./blow { Blow }
 import ./giant { max_actions, Name, OpeningKind }
 import ./openings { Opening }
+import ./tactics { Tactic }
 
 // Each action first takes the visitor to its part, and a climb does nothing more.
 pub type Action = climb(Climb) | leave(Leave) | strike(Strike)
@@ -40,6 +41,25 @@ pub spec fn Event.uses_of(self, number: Int) -> Int {
 
 pub spec fn Event.damage(self) -> Int {
   if self is :struck(blow) { blow.damage } else { 0 }
+}
+
+pub spec fn Event.count_for(self, tactic: Tactic) -> Int {
+  if self is :struck(blow) { tactic.count_for(blow.kinds()) } else { 0 }
+}
+
+// This is what the action asked for. A blow lists one opening for each kind in `using` and no
+// others, and they were all on the part that it struck.
+pub spec fn Event.answers(self, action: Action) -> Bool {
+  match action {
+    :climb(climb) => self is :climbed(part) and part == climb.part
+    :leave(leave) => self is :left(left) and left.kind == leave.opening and left.part == leave.part
+    :strike(strike) => {
+      self is :struck(blow)
+        and blow.part == strike.part
+        and blow.kinds() == strike.using
+        and every help in blow.helps { help.opening.part == strike.part }
+    }
+  }
 }
 
 pub table Reason  | message: Literal {

@@ -4,6 +4,7 @@ import ./action { Action, Actions, Event, Kinds, Reason, Refusal }
 import ./blow { Blow, Target }
 import ./giant { GuardPercent, Part }
 import ./openings { Board }
+import ./tactics { Tactic }
 import ./week { Week }
 
 const max_raiders = 500  // A roster is smaller, but its members can come and go.
@@ -53,6 +54,24 @@ pub fn Fight.advance(edit self, now: Moment) {
   if @has_fallen() { return }
   @week.advance(now)
   @board.expire(@week.now)
+}
+
+pub fn Fight.as_of(self, now: Moment) -> Fight {
+  claim identical(result, Fight { ..self, week: result.week, board: result.board })
+  claim if @has_fallen() { identical(result, self) }
+
+  // Each night that's due has passed, and just the openings that have expired are gone.
+  claim if not @has_fallen() {
+    result.week.now == max(@week.now, now)
+      and (result.week.nights.size >= 7 or result.week.now < result.week.next_night)
+      and result.week.has_waited_since(@week)
+      and result.board.open == @board.open.filter(opening => result.week.now < opening.expires_at)
+      and result.board.made == @board.made
+  }
+
+  var later = copy self
+  later.advance(now)
+  later
 }
 
 pub fn Fight.credit_of(self, member: Str) -> Size { @credits.get(member) else 0 }
@@ -114,11 +133,29 @@ spec fn is_fair_use(
     }
 }
 
+// It's still the same moment of the same day as in `earlier`, and the day's tally has gone up by
+// just these events' blows.
+spec fn is_tallied(earlier: Week, later: Week, events: [Event]) -> Bool {
+  later.now == earlier.now
+    and later.next_night == earlier.next_night
+    and later.nights == earlier.nights
+    and every tactic: Tactic {
+      later.today.count(tactic)
+        == earlier.today.count(tactic) + events.sum(event => event.count_for(tactic))
+    }
+}
+
 // Takes all of the actions, or none. If the giant falls partway through, the rest are left out.
 pub fn Fight.visit(edit self, member: Str, actions: Actions, now: Moment) -> List<Event> {
   claim if fails { identical(self, old self) }
   claim if succeeds { @accounts_for(old self, member, result) }
   claim if succeeds { is_fair_use(old @board, @board, member, result, now) }
+  claim if succeeds { is_tallied((old self).as_of(now).week, @week, result) }
+
+  // Each kind of opening that a blow asked for was paid for by one that it lists.
+  claim if succeeds {
+    result.size <= actions.size and every step, event in result { event.answers(actions[step]) }
+  }
 
   // A member's visits are on different days.
   claim if succeeds {
@@ -126,14 +163,14 @@ pub fn Fight.visit(edit self, member: Str, actions: Actions, now: Moment) -> Lis
       and ((old @last_visits).get(member) else 0) < @week.day()
   }
 
-  var next = copy self
-  next.advance(now)
+  var next = @as_of(now)
   if next.bar_to_visit(member) is some(reason) { fail Refusal { reason } }
 
   var events = List<Event>(), place: Size? = none  // The visitor starts on the ground.
-  spec today = next.week.day()
+  spec start = next
   for step, action in actions {
-    invariant next.week.now >= now and next.week.day() == today
+    invariant is_tallied(start.week, next.week, events)
+    invariant events.size == step and every at, event in events { event.answers(actions[at]) }
     invariant next.accounts_for(self, member, events)
     invariant is_fair_use(@board, next.board, member, events, now)
 
@@ -149,7 +186,10 @@ pub fn Fight.visit(edit self, member: Str, actions: Actions, now: Moment) -> Lis
 }
 
 fn Fight.act(edit self, member: Str, edit place: Size?, action: Action) -> Event {
-  claim @week.now == old @week.now and @week.nights == old @week.nights
+  claim if succeeds {
+    result.answers(action) and is_tallied(old @week, @week, [result])
+  }
+
   claim if succeeds { @accounts_for(old self, member, [result]) }
   claim if succeeds { is_fair_use(old @board, @board, member, [result], @week.now) }
 
@@ -173,7 +213,14 @@ fn Fight.is_in_reach(self, place: Size?, at: Size) -> Bool {
 }
 
 fn Fight.strike(edit self, striker: Str, at: Size, using: Kinds) -> Blow {
-  claim @week.now == old @week.now and @week.nights == old @week.nights
+  claim if succeeds { is_tallied(old @week, @week, [:struck(result)]) }
+  claim if succeeds {
+    at < @limbs.size
+      and result.part == (old @limbs)[at].part.name
+      and result.kinds() == using
+      and every help in result.helps { help.opening.part == result.part }
+  }
+
   claim if succeeds { @accounts_for(old self, striker, [:struck(result)]) }
   claim if succeeds {
     is_fair_use(old @board, @board, striker, [:struck(result)], @week.now)

@@ -67,6 +67,10 @@ pub fn Board.use_each(
 ) -> List<Opening>? {
   claim every opening in @open { (old @open).has(opening) }
   claim if result is some(used) {
+    used.map(opening => opening.kind) == kinds and every opening in used { opening.part == part }
+  }
+
+  claim if result is some(used) {
     every opening in used {
       (old @open).has(opening) and now < opening.expires_at and opening.maker != user
     }
