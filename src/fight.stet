@@ -229,9 +229,11 @@ fn Fight.strike(edit self, striker: Str, at: Size, using: Kinds) -> Blow {
   target = @target(at)
   used = @board.use_each(using, target.part, striker, @week.now) else fail Reason.no_opening
   landed = blow.land(target, used)
+  prove landed.kinds() == using
   @limbs[at].damage += landed.damage
   share_credit(edit @credits, striker, landed)
   @week.note_blow(using)
+  prove is_tallied(old @week, @week, [:struck(landed)])
   if @limbs[at].is_broken() { @board.clear_part(target.part) }
   landed
 }
