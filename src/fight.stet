@@ -1,9 +1,10 @@
 // One guild's fight with one giant. This is the game itself, and it uses no clock or store.
 import server/store
-import ./action { Action, Actions, Event, Kinds, Reason, Refusal }
+import ./action { Action, Actions, Event, Kinds, Reason, Refusal, Strike }
 import ./blow { Blow, Target }
 import ./giant { GuardPercent, Part }
 import ./openings { Board }
+import ./rulebook { Scene }
 import ./tactics { Tactic }
 import ./week { Week }
 
@@ -145,6 +146,18 @@ spec fn is_tallied(earlier: Week, later: Week, events: [Event]) -> Bool {
     }
 }
 
+pub spec fn Fight.scene(self, visitor: Str, place: Int?) -> Scene {
+  Scene {
+    visitor,
+    now: @week.now,
+    braced_against: @week.nights.last()?.braced_against,
+    limbs: @limbs,
+    open: @board.open,
+    made: @board.made,
+    place,
+  }
+}
+
 // Takes all of the actions, or none. If the giant falls partway through, the rest are left out.
 pub fn Fight.visit(edit self, member: Str, actions: Actions, now: Moment) -> List<Event> {
   claim if fails { identical(self, old self) }
@@ -169,6 +182,7 @@ pub fn Fight.visit(edit self, member: Str, actions: Actions, now: Moment) -> Lis
   var events = List<Event>(), place: Size? = none  // The visitor starts on the ground.
   spec start = next
   for step, action in actions {
+    invariant place is not some(here) or here < next.limbs.size
     invariant is_tallied(start.week, next.week, events)
     invariant events.size == step and every at, event in events { event.answers(actions[at]) }
     invariant next.accounts_for(self, member, events)
@@ -186,6 +200,13 @@ pub fn Fight.visit(edit self, member: Str, actions: Actions, now: Moment) -> Lis
 }
 
 fn Fight.act(edit self, member: Str, edit place: Size?, action: Action) -> Event {
+  proved require place is not some(here) or here < @limbs.size
+
+  spec before = (old self).scene(member, old place)
+  claim if before.objection(action) is some(reason) { fails reason } else { succeeds }
+  claim if succeeds { before.leads_to(action, result) }
+  claim if succeeds { @scene(member, place) == before.after(action) }
+  claim if succeeds { place is some(here) and here < @limbs.size }
   claim if succeeds {
     result.answers(action) and is_tallied(old @week, @week, [result])
   }
@@ -203,7 +224,7 @@ fn Fight.act(edit self, member: Str, edit place: Size?, action: Action) -> Event
     :leave(leave) => {
       :left(@board.leave(leave.opening, leave.part, member, @week.now) else fail Reason.no_room)
     }
-    :strike(strike) => :struck(@strike(member, at, strike.using))
+    :strike(strike) => :struck(@strike(member, at, strike))
   }
 }
 
@@ -212,27 +233,35 @@ fn Fight.is_in_reach(self, place: Size?, at: Size) -> Bool {
   if place is some(here) { here == at or @limbs[here].part.is_joined_to(part) } else { part.low }
 }
 
-fn Fight.strike(edit self, striker: Str, at: Size, using: Kinds) -> Blow {
-  claim if succeeds { is_tallied(old @week, @week, [:struck(result)]) }
-  claim if succeeds {
-    at < @limbs.size
-      and result.part == (old @limbs)[at].part.name
-      and result.kinds() == using
-      and every help in result.helps { help.opening.part == result.part }
-  }
+fn Fight.strike(edit self, striker: Str, at: Size, strike: Strike) -> Blow {
+  proved require @limbs.find_where(limb => limb.part.name == strike.part) == at
 
+  spec before = (old self).scene(striker, none)
+  claim if before.offers_all(strike) { succeeds } else { fails :no_opening }
+  claim if succeeds { before.leads_to(:strike(strike), :struck(result)) }
+  claim if succeeds { @scene(striker, at) == before.after(:strike(strike)) }
+  claim if succeeds { is_tallied(old @week, @week, [:struck(result)]) }
+  claim if succeeds { Event.struck(result).answers(:strike(strike)) }
   claim if succeeds { @accounts_for(old self, striker, [:struck(result)]) }
   claim if succeeds {
     is_fair_use(old @board, @board, striker, [:struck(result)], @week.now)
   }
 
   target = @target(at)
-  used = @board.use_each(using, target.part, striker, @week.now) else fail Reason.no_opening
+  used = @board.use_each(strike.using, target.part, striker, @week.now) else fail Reason.no_opening
+  prove every opening in before.open { used.has(opening) == before.is_used_by(strike, opening) }
+  prove @board.open == before.unused_by(strike)
+
   landed = blow.land(target, used)
-  prove landed.kinds() == using
+  prove every number: Int {
+    landed.uses_of(number) == used.count(opening => opening.number == number)
+  }
+
+  prove is_fair_use(old @board, @board, striker, [:struck(landed)], @week.now)
+  prove landed.kinds() == strike.using
   @limbs[at].damage += landed.damage
   share_credit(edit @credits, striker, landed)
-  @week.note_blow(using)
+  @week.note_blow(strike.using)
   prove is_tallied(old @week, @week, [:struck(landed)])
   if @limbs[at].is_broken() { @board.clear_part(target.part) }
   landed
@@ -264,6 +293,9 @@ fn share_credit(edit credits: Map<Text, Size>, striker: Str, landed: Blow) {
 }
 
 fn Fight.target(self, at: Size) -> Target {
+  claim at < @limbs.size
+    and every visitor: Text { result == @scene(visitor, none).target(@limbs[at]) }
+
   limb = @limbs[at]
   Target {
     part: limb.part.name,

@@ -1,0 +1,143 @@
+// The rules of a visit, as README.md gives them. Nothing here runs: `Fight.visit` is proved to
+// follow it. It repeats the game's tests and numbers, so that a slip in those can't change it too.
+import ./action { Action, Event, Leave, Reason, Strike }
+import ./blow { Target }
+import ./fight { Limb }
+import ./openings { on_offer, Opening }
+import ./tactics { Tactic }
+
+// A giant and its visitor, between two actions.
+pub spec data Scene {
+  visitor: Text,
+  now: Moment,
+  braced_against: Tactic?,
+  limbs: List<Limb>,
+  open: List<Opening>,
+  made: Int,
+  place: Int?,  // none on the ground
+}
+
+pub spec fn Scene.has_fallen(self) -> Bool {
+  every limb in @limbs { not limb.part.vital or limb.damage == limb.part.health }
+}
+
+// ## One action
+
+// The position of the action's part.
+pub spec fn Scene.find(self, action: Action) -> Int? {
+  name = match action {
+    :climb(climb) => climb.part
+    :leave(leave) => leave.part
+    :strike(strike) => strike.part
+  }
+
+  @limbs.find_where(limb => limb.part.name == name)
+}
+
+// Why the action isn't possible, or none if it is.
+pub spec fn Scene.objection(self, action: Action) -> Reason? {
+  at = @find(action) else return :no_such_part
+  has_rope = action is :strike(swing) and swing.using.has(:rope)
+  if not has_rope and not @reaches(at) { return :out_of_reach }
+  if action is :climb(_) { return none }
+  if @limbs[at].damage == @limbs[at].part.health { return :part_broken }
+  if action is :leave(_) and @open.size >= 1_000 { return :no_room }
+  if action is :strike(strike) and not @offers_all(strike) { return :no_opening }
+  none
+}
+
+pub spec fn Scene.reaches(self, at: Int) -> Bool {
+  there = @limbs.get(at) else return false
+  place = @place else return there.part.low
+  here = @limbs.get(place) else return false
+  place == at or here.part.joins.has(there.part.name) or there.part.joins.has(here.part.name)
+}
+
+pub spec fn Scene.offers_all(self, strike: Strike) -> Bool {
+  every kind in strike.using {
+    on_offer(@open, kind, strike.part, @visitor, @now) is not none
+  }
+}
+
+// The event is what comes of the action here.
+pub spec fn Scene.leads_to(self, action: Action, event: Event) -> Bool {
+  at = @find(action) else return false
+  match action {
+    :climb(climb) => event == :climbed(climb.part)
+    :leave(leave) => event == :left(@opening_from(leave))
+    :strike(strike) => {
+      event is :struck(blow)
+        and blow.kinds() == strike.using
+        and blow.is_right_for(@target(@limbs[at]))
+        and every help in blow.helps {
+          on_offer(@open, help.opening.kind, strike.part, @visitor, @now) == help.opening
+        }
+    }
+  }
+}
+
+pub spec fn Scene.after(self, action: Action) -> Scene {
+  at = @find(action) else return self
+  match action {
+    :climb(_) => Scene { ..self, place: at }
+    :leave(leave) => {
+      Scene { ..self, place: at, open: @open + [@opening_from(leave)], made: @made + 1 }
+    }
+    :strike(strike) => {
+      limb = @struck(@limbs[at], strike)
+      unused = @unused_by(strike)
+      is_broken = limb.damage == limb.part.health
+      Scene {
+        ..self,
+        place: at,
+        limbs: @limbs.with_item_at(at, limb),
+        open: if is_broken { unused.filter(each => each.part != strike.part) } else { unused },
+      }
+    }
+  }
+}
+
+pub spec fn Scene.opening_from(self, leave: Leave) -> Opening {
+  lasts = match leave.opening {
+    :rope => 72h
+    :frost => 12h
+    :crack => 36h
+  }
+
+  Opening {
+    number: Size.of(@made) else 0,
+    kind: leave.opening,
+    part: leave.part,
+    maker: @visitor,
+    expires_at: @now + lasts,
+  }
+}
+
+pub spec fn Scene.target(self, limb: Limb) -> Target {
+  part = limb.part
+  is_bared = not part.guarded_by.is_empty() and every other in @limbs {
+    not part.guarded_by.has(other.part.name) or other.damage == other.part.health
+  }
+
+  Target {
+    part: part.name,
+    health_left: part.health - limb.damage,
+    guard: if is_bared { 0 } else { part.guard },
+    weak_to: part.weak_to,
+    braced_against: @braced_against,
+  }
+}
+
+pub spec fn Scene.struck(self, limb: Limb, strike: Strike) -> Limb {
+  damage = limb.damage + @target(limb).whole_force(strike.using)
+  Limb { ..limb, damage: min(max(damage, 0), limb.part.health) }
+}
+
+pub spec fn Scene.unused_by(self, strike: Strike) -> [Opening] {
+  @open.filter(opening => not @is_used_by(strike, opening))
+}
+
+pub spec fn Scene.is_used_by(self, strike: Strike, opening: Opening) -> Bool {
+  strike.using.has(opening.kind)
+    and on_offer(@open, opening.kind, strike.part, @visitor, @now) == opening
+}
