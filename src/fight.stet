@@ -4,7 +4,7 @@ import ./action { Action, Actions, Event, Kinds, Reason, Refusal, Strike }
 import ./blow { Blow, Target }
 import ./giant { GuardPercent, Part }
 import ./openings { Board }
-import ./rulebook { Scene }
+import ./rulebook { Scene, Setting }
 import ./tactics { Tactic }
 import ./week { Week }
 
@@ -43,6 +43,8 @@ pub fn Fight.new(parts: [Part], take week: Week) -> Fight {
 }
 
 pub fn Fight.has_fallen(self) -> Bool {
+  claim result == every limb in @limbs { not limb.part.vital or limb.damage == limb.part.health }
+
   @limbs.all(limb => limb.is_broken() or not limb.part.vital)
 }
 
@@ -87,11 +89,25 @@ pub fn Fight.guard_on(self, part: Part) -> GuardPercent {
 
 // Returns none if the member can visit now.
 pub fn Fight.bar_to_visit(self, member: Str) -> Reason? {
+  claim (result is none) == @is_open_to(member)
+
   if @status() != :underway { return :raid_over }
   match @last_visits.get(member) {
     some(day) => if day >= @week.day() { :already_visited } else { none }
     none => if @last_visits.size >= max_raiders { :raid_full } else { none }
   }
+}
+
+// The giant is standing, its seventh night hasn't come, and the member either last came on an
+// earlier day, or is new to a raid that has room.
+pub spec fn Fight.is_open_to(self, member: Str) -> Bool {
+  not @scene(member, none).has_fallen()
+    and @week.nights.size < 7
+    and if @last_visits.get(member) is some(day) {
+      day <= @week.nights.size
+    } else {
+      @last_visits.size < 500
+    }
 }
 
 spec fn Fight.damage_taken(self) -> Int { @limbs.sum(limb => limb.damage) }
@@ -148,9 +164,7 @@ spec fn is_tallied(earlier: Week, later: Week, events: [Event]) -> Bool {
 
 pub spec fn Fight.scene(self, visitor: Str, place: Int?) -> Scene {
   Scene {
-    visitor,
-    now: @week.now,
-    braced_against: @week.nights.last()?.braced_against,
+    fixed: Setting { visitor, now: @week.now, braced_against: @week.nights.last()?.braced_against },
     limbs: @limbs,
     open: @board.open,
     made: @board.made,
@@ -160,10 +174,20 @@ pub spec fn Fight.scene(self, visitor: Str, place: Int?) -> Scene {
 
 // Takes all of the actions, or none. If the giant falls partway through, the rest are left out.
 pub fn Fight.visit(edit self, member: Str, actions: Actions, now: Moment) -> List<Event> {
+  spec arrival = (old self).as_of(now)
+  spec scene = arrival.scene(member, none)
+
+  // A visit is accepted just when the rulebook allows it, and then goes as the rulebook says.
+  claim succeeds == (arrival.is_open_to(member) and scene.allows_all(actions))
+  claim if succeeds { scene.plays_out(actions, result) }
+  claim if succeeds {
+    @scene(member, none) == Scene { ..scene.after_all(actions), place: none }
+  }
+
   claim if fails { identical(self, old self) }
   claim if succeeds { @accounts_for(old self, member, result) }
   claim if succeeds { is_fair_use(old @board, @board, member, result, now) }
-  claim if succeeds { is_tallied((old self).as_of(now).week, @week, result) }
+  claim if succeeds { is_tallied(arrival.week, @week, result) }
 
   // Each kind of opening that a blow asked for was paid for by one that it lists.
   claim if succeeds {
@@ -176,19 +200,39 @@ pub fn Fight.visit(edit self, member: Str, actions: Actions, now: Moment) -> Lis
       and ((old @last_visits).get(member) else 0) < @week.day()
   }
 
+  // It doesn't use up anyone else's visit.
+  claim every other: Text {
+    other == member or @last_visits.get(other) == (old @last_visits).get(other)
+  }
+
   var next = @as_of(now)
   if next.bar_to_visit(member) is some(reason) { fail Refusal { reason } }
 
   var events = List<Event>(), place: Size? = none  // The visitor starts on the ground.
-  spec start = next
   for step, action in actions {
     invariant place is not some(here) or here < next.limbs.size
-    invariant is_tallied(start.week, next.week, events)
-    invariant events.size == step and every at, event in events { event.answers(actions[at]) }
+    invariant events.size == step
+    invariant next.scene(member, place) == scene.after_all(actions[..step])
+    invariant every at, event in events {
+      scene.after_all(actions[..at]).is_next(actions[at], event)
+    }
+
+    invariant identical(next.last_visits, @last_visits)
+    invariant is_tallied(arrival.week, next.week, events)
+    invariant every at, event in events { event.answers(actions[at]) }
     invariant next.accounts_for(self, member, events)
     invariant is_fair_use(@board, next.board, member, events, now)
 
-    if next.has_fallen() { break }
+    if next.has_fallen() {
+      prove every later in step..=actions.size {
+        scene.after_all(actions[..later]) == scene.after_all(actions[..step])
+      } by {
+        rulebook.stays_fallen(scene, actions, step, later)
+      }
+
+      break
+    }
+
     events.push(next.act(member, edit place, action) catch reason {
       fail Refusal { reason, action: step }
     })
@@ -207,6 +251,7 @@ fn Fight.act(edit self, member: Str, edit place: Size?, action: Action) -> Event
   claim if succeeds { before.leads_to(action, result) }
   claim if succeeds { @scene(member, place) == before.after(action) }
   claim if succeeds { place is some(here) and here < @limbs.size }
+  claim identical(@last_visits, old @last_visits)
   claim if succeeds {
     result.answers(action) and is_tallied(old @week, @week, [result])
   }

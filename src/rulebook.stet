@@ -6,11 +6,12 @@ import ./fight { Limb }
 import ./openings { on_offer, Opening }
 import ./tactics { Tactic }
 
+// What doesn't change during a visit.
+pub data Setting { visitor: Text, now: Moment, braced_against: Tactic? }
+
 // A giant and its visitor, between two actions.
 pub spec data Scene {
-  visitor: Text,
-  now: Moment,
-  braced_against: Tactic?,
+  fixed: Setting,
   limbs: List<Limb>,
   open: List<Opening>,
   made: Int,
@@ -55,7 +56,7 @@ pub spec fn Scene.reaches(self, at: Int) -> Bool {
 
 pub spec fn Scene.offers_all(self, strike: Strike) -> Bool {
   every kind in strike.using {
-    on_offer(@open, kind, strike.part, @visitor, @now) is not none
+    on_offer(@open, kind, strike.part, @fixed.visitor, @fixed.now) is not none
   }
 }
 
@@ -70,7 +71,8 @@ pub spec fn Scene.leads_to(self, action: Action, event: Event) -> Bool {
         and blow.kinds() == strike.using
         and blow.is_right_for(@target(@limbs[at]))
         and every help in blow.helps {
-          on_offer(@open, help.opening.kind, strike.part, @visitor, @now) == help.opening
+          on_offer(@open, help.opening.kind, strike.part, @fixed.visitor, @fixed.now)
+            == help.opening
         }
     }
   }
@@ -108,8 +110,8 @@ pub spec fn Scene.opening_from(self, leave: Leave) -> Opening {
     number: Size.of(@made) else 0,
     kind: leave.opening,
     part: leave.part,
-    maker: @visitor,
-    expires_at: @now + lasts,
+    maker: @fixed.visitor,
+    expires_at: @fixed.now + lasts,
   }
 }
 
@@ -124,7 +126,7 @@ pub spec fn Scene.target(self, limb: Limb) -> Target {
     health_left: part.health - limb.damage,
     guard: if is_bared { 0 } else { part.guard },
     weak_to: part.weak_to,
-    braced_against: @braced_against,
+    braced_against: @fixed.braced_against,
   }
 }
 
@@ -139,5 +141,39 @@ pub spec fn Scene.unused_by(self, strike: Strike) -> [Opening] {
 
 pub spec fn Scene.is_used_by(self, strike: Strike, opening: Opening) -> Bool {
   strike.using.has(opening.kind)
-    and on_offer(@open, opening.kind, strike.part, @visitor, @now) == opening
+    and on_offer(@open, opening.kind, strike.part, @fixed.visitor, @fixed.now) == opening
+}
+
+// ## A whole visit
+
+// Once the giant has fallen, the remaining actions are dropped.
+pub spec fn Scene.after_all(self, actions: [Action]) -> Scene {
+  last = actions.last() else return self
+  before = @after_all(actions[..actions.size - 1])
+  if before.has_fallen() { before } else { before.after(last) }
+}
+
+pub spec fn Scene.allows_all(self, actions: [Action]) -> Bool {
+  every step, action in actions {
+    @after_all(actions[..step]).has_fallen()
+      or @after_all(actions[..step]).objection(action) is none
+  }
+}
+
+// There's an event for each action until the giant falls, and it's what comes of that action.
+pub spec fn Scene.plays_out(self, actions: [Action], events: [Event]) -> Bool {
+  events.size <= actions.size
+    and (events.size == actions.size or @after_all(actions[..events.size]).has_fallen())
+    and every step, event in events { @after_all(actions[..step]).is_next(actions[step], event) }
+}
+
+pub spec fn Scene.is_next(self, action: Action, event: Event) -> Bool {
+  not @has_fallen() and @objection(action) is none and @leads_to(action, event)
+}
+
+pub proof fn stays_fallen(start: Scene, actions: [Action], done: Int, later: Int) {
+  require 0 <= done <= later <= actions.size, start.after_all(actions[..done]).has_fallen()
+  claim start.after_all(actions[..later]) == start.after_all(actions[..done])
+
+  if done < later { stays_fallen(start, actions, done, later - 1) }
 }
