@@ -12,6 +12,9 @@ pub fn worth_of(pieces: [Piece]) -> Int { pieces.sum(piece => piece.worth) }
 pub fn pieces_of(hoard: [Treasure]) -> List<Piece> {
   claim result.size == hoard.sum(treasure => treasure.count)
   claim every at, piece in result { piece.number == at + 1 }
+  claim result.map(piece => (piece.name, piece.worth)) == hoard.flat_map(
+    treasure => range_list(0, treasure.count).map(_ => (treasure.name, treasure.worth))
+  )
 
   var pieces = List<Piece>()
   for treasure in hoard {

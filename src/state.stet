@@ -122,11 +122,31 @@ pub State is saved_state.Stored {
     })
 
     tx.guard_rule("each piece of loot is awarded once, when the giant falls", all_awarded)
+
+    by_credit = raids.all_changes(before.raids, (_, _, now) => {
+      now is not some(raid) or raid.shares_follow_credit()
+    })
+
+    tx.guard_rule("shares follow the raid's credit", by_credit)
   }
 }
 
+// These two use none of loot.stet's functions, so that a slip in one of those is caught here.
 fn Raid.awards_all_of(self, design: Giant) -> Bool {
   if not @fight.has_fallen() { return @shares.is_empty() }
-  awarded = @shares.flat_map(share => share.pieces.map(piece => Int(piece.number))).sorted()
-  awarded == List.filled_by(design.loot.sum(treasure => treasure.count), at => at + 1)
+  awarded = @shares.flat_map(share => share.pieces).sorted_by(piece => piece.number)
+  designed = design.loot.flat_map(treasure => List.filled(treasure.count, treasure))
+  awarded == List.filled_by(designed.size, at => {
+    Piece { number: at + 1, name: designed[at].name, worth: designed[at].worth }
+  })
+}
+
+fn Raid.shares_follow_credit(self) -> Bool {
+  if not @fight.has_fallen() { return true }
+  worths = @shares.map(share => (share.credit, share.pieces.sum(piece => Int(piece.worth))))
+  @shares.size == @fight.credits.size
+    and Map.of(@shares, share => (share.member, share.credit)) == @fight.credits
+    and worths.all(((credit, worth)) => {
+      worths.all(((other_credit, other_worth)) => credit <= other_credit or worth >= other_worth)
+    })
 }

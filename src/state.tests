@@ -1,6 +1,6 @@
 // These tests break each rule in `State.rules` on purpose. The routes never do, so nothing else
 // would notice if a rule were weakened or removed.
-import ./action { Action, Strike }
+import ./action { Action, Leave, Strike }
 import ./giant { Part, Treasure }
 
 // Returns the first rule that the edit breaks when `user_id` makes it, or "" if it breaks none.
@@ -114,6 +114,48 @@ test "each piece of loot is awarded once, when the giant falls" {
   expect broken_rule(with_guild(), "ann", state => award(edit state, [1])) == rule
   expect broken_rule(with_guild(), "ann", state => award(edit state, [1, 1])) == rule
   expect broken_rule(with_guild(), "ann", state => award(edit state, [1, 2], fells: false)) == rule
+}
+
+const first_acorn = Piece { number: 1, name: "acorn", worth: 1 }
+const second_acorn = Piece { number: 2, name: "acorn", worth: 1 }
+
+// Ann fells the giant by Bo's rope, which earns her 58 and him 42. Then these shares are saved.
+fn share_out(edit state: State, shares: [(Str, Size, List<Piece>)]) {
+  add_raid(edit state)
+  var raid = state.raids.get(raid_key) else panic("it was just added")
+  (rope, swing) =
+    (Leave { part: "trunk", opening: :rope }, Strike { part: "trunk", using: [:rope] })
+  {
+    _ = raid.fight.visit("bo", [Action.leave(rope)], Moment.epoch())
+    _ = raid.fight.visit("ann", [Action.strike(swing)], Moment.epoch())
+  } catch _ {
+    panic("both visits are allowed")
+  }
+
+  raid.shares = shares.map(((member, credit, pieces)) => Share { member, credit, pieces })
+  state.raids.put(raid_key, raid)
+}
+
+fn rule_broken_by(shares: [(Str, Size, List<Piece>)]) -> Text {
+  broken_rule(with_guild(), "ann", state => share_out(edit state, shares))
+}
+
+test "an awarded piece has the name and worth that its designer gave it" {
+  forged = each(Piece { ..first_acorn, name: "crown" }, Piece { ..first_acorn, worth: 2 })
+  expect rule_broken_by([("ann", 58, [forged]), ("bo", 42, [second_acorn])])
+    == "each piece of loot is awarded once, when the giant falls"
+}
+
+test "shares follow the raid's credit" {
+  rule = "shares follow the raid's credit"
+  both: List<Piece> = [first_acorn, second_acorn]
+  expect rule_broken_by([("ann", 58, [first_acorn]), ("bo", 42, [second_acorn])]) == ""
+  expect rule_broken_by([("ann", 58, both), ("bo", 42, [])]) == ""
+  expect rule_broken_by([("ann", 58, []), ("bo", 42, both)]) == rule
+  expect rule_broken_by([("ann", 42, []), ("bo", 58, both)]) == rule
+  expect rule_broken_by([("ann", 58, both)]) == rule
+  expect rule_broken_by([("ann", 58, both), ("eve", 42, [])]) == rule
+  expect rule_broken_by([("ann", 58, both), ("bo", 42, []), ("bo", 42, [])]) == rule
 }
 
 test "a raid is final once its loot is awarded" {
