@@ -243,6 +243,29 @@ pub fn Fight.visit(edit self, member: Str, actions: Actions, now: Moment) -> Lis
   events
 }
 
+// The same as `visit`, in a form that a claim can name.
+pub fn Fight.visited(
+  take self,
+  member: Str,
+  actions: Actions,
+  now: Moment,
+) -> (Fight, List<Event>) {
+  spec arrival = (old self).as_of(now)
+  spec scene = arrival.scene(member, none)
+  claim succeeds == (arrival.is_open_to(member) and scene.allows_all(actions))
+  claim if succeeds {
+    scene.plays_out(actions, result.1)
+      and result.0.scene(member, none) == Scene { ..scene.after_all(actions), place: none }
+      and result.0.accounts_for(old self, member, result.1)
+      and is_tallied(arrival.week, result.0.week, result.1)
+      and result.0.last_visits.get(member) == result.0.week.day()
+  }
+
+  var next = self
+  events = next.visit(member, actions, now)
+  (next, events)
+}
+
 fn Fight.act(edit self, member: Str, edit place: Size?, action: Action) -> Event {
   proved require place is not some(here) or here < @limbs.size
 

@@ -6,7 +6,7 @@ import server/verbs { Verbs }
 import ./action { Actions, Refusal }
 import ./paging { Page, Wanted }
 import ./raid_replies { describe_raid, RaidReply, RaidSummary, summarize }
-import ./state { Award, database }
+import ./state { Award, database, State }
 import ./visit_replies { describe_visit, VisitReply }
 
 pub fn add_routes(edit router: http.Router<Text>) {
@@ -61,6 +61,10 @@ fn list_visits(
 data Plan is Json { actions: Actions }
 
 fn visit(caller: SignedIn<Text>, request: Request, guild: Str, id: Str, plan: Plan) -> Response {
+  claim before State.visit(_, _, viewer, raid_id, actions) {
+    viewer.guild_id == guild and raid_id == id and actions == plan.actions
+  }
+
   database.write(request, caller, (state, tx) => {
     viewer = state.viewer(caller, guild)
     made = state.visit(edit tx, viewer, id, plan.actions) catch Refusal(why) { fail explain(why) }
