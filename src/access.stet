@@ -2,7 +2,7 @@
 // from these functions, and don't test the caller themselves.
 part of state
 
-// A signed-in member of one guild. Only `State.viewer` makes one.
+// A signed-in member of one guild. Only `State.viewer` and `State.writer` make one.
 pub check Viewer { pub readonly id: Text, pub readonly guild_id: Text, pub readonly guild: Guild }
 
 // Someone else's guild gets 404, as if it didn't exist.
@@ -10,9 +10,21 @@ pub fn State.viewer(self, caller: SignedIn<Text>, guild_id: Str) -> Viewer {
   claim succeeds == (@guilds.row(guild_id) is some(found) and found.members.has(caller.id))
   claim if succeeds { result.id == caller.id and result.guild_id == guild_id }
 
+  @as_member(caller.id, guild_id)
+}
+
+// The same inside a change, where it's the user that `State.rules` will judge.
+pub fn State.writer(self, tx: Tx, guild_id: Str) -> Viewer {
+  claim succeeds == (@guilds.row(guild_id) is some(found) and found.members.has(tx.user_id))
+  claim if succeeds { result.id == tx.user_id and result.guild_id == guild_id }
+
+  @as_member(tx.user_id, guild_id)
+}
+
+fn State.as_member(self, id: Str, guild_id: Str) -> Viewer {
   guild = error.found(@guilds.get(guild_id))
-  if not guild.members.has(caller.id) { fail error.not_found() }
-  Viewer { id: caller.id, guild_id, guild }
+  if not guild.members.has(id) { fail error.not_found() }
+  Viewer { id, guild_id, guild }
 }
 
 pub fn Viewer.require_leader(self) {
@@ -63,8 +75,8 @@ pub fn State.accept_invitation(edit self, tx: Tx, guild_id: Str) {
 }
 
 // Anyone on the roster can take themselves off it, and the leader can take anyone off.
-pub fn State.remove_from_guild(edit self, caller: SignedIn<Text>, guild_id: Str, id: Str) {
-  if id != caller.id { @viewer(caller, guild_id).require_leader() }
+pub fn State.remove_from_guild(edit self, tx: Tx, guild_id: Str, id: Str) {
+  if id != tx.user_id { @writer(tx, guild_id).require_leader() }
   var guild = error.found(@guilds.get(guild_id))
   if not guild.lists(id) { fail error.not_found() }
   guild.remove(id)

@@ -47,7 +47,7 @@ data NewGuild is Json { name: Name, night_hour: Hour = 0 }
 fn found(caller: SignedIn<Text>, request: Request, new: NewGuild) -> Response {
   database.write(request, caller, (state, tx) => {
     id = state.found_guild(edit tx, new.name, new.night_hour)
-    Created(describe(state.viewer(caller, id), tx.members)).respond()
+    Created(describe(state.writer(tx, id), tx.members)).respond()
   })
 }
 
@@ -58,7 +58,7 @@ fn show(caller: SignedIn<Text>, request: Request, guild: Str) -> GuildReply {
 
 fn invite(caller: SignedIn<Text>, request: Request, guild: Str, name: Str) -> Response {
   database.write(request, caller, (state, tx) => {
-    viewer = state.viewer(caller, guild)
+    viewer = state.writer(tx, guild)
     state.invite(viewer, error.found(tx.members.by_name(name)).id)
     http.empty(204)
   })
@@ -67,14 +67,14 @@ fn invite(caller: SignedIn<Text>, request: Request, guild: Str, name: Str) -> Re
 fn join(caller: SignedIn<Text>, request: Request, guild: Str) -> Response {
   database.write(request, caller, (state, tx) => {
     state.accept_invitation(tx, guild)
-    http.json_of(200, describe(state.viewer(caller, guild), tx.members))
+    http.json_of(200, describe(state.writer(tx, guild), tx.members))
   })
 }
 
 fn remove(caller: SignedIn<Text>, request: Request, guild: Str, name: Str) -> Response {
   database.write(request, caller, (state, tx) => {
     id = error.found(tx.members.by_name(name)).id
-    state.remove_from_guild(caller, guild, id)
+    state.remove_from_guild(tx, guild, id)
     tx.withhold_stored_responses(id)
     http.empty(204)
   })

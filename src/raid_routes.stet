@@ -30,7 +30,7 @@ data NewRaid is Json { giant_id: Text }
 
 fn start(caller: SignedIn<Text>, request: Request, guild: Str, new: NewRaid) -> Response {
   database.write(request, caller, (state, tx) => {
-    viewer = state.viewer(caller, guild)
+    viewer = state.writer(tx, guild)
     id = state.start_raid(edit tx, viewer, new.giant_id)
     Created(describe_raid(id, state.raid(viewer, id, tx.now), viewer, tx.members)).respond()
   })
@@ -66,7 +66,7 @@ fn visit(caller: SignedIn<Text>, request: Request, guild: Str, id: Str, plan: Pl
   }
 
   database.write(request, caller, (state, tx) => {
-    viewer = state.viewer(caller, guild)
+    viewer = state.writer(tx, guild)
     made = state.visit(edit tx, viewer, id, plan.actions) catch Refusal(why) { fail explain(why) }
     Created(describe_visit(made, tx.members)).respond()
   })

@@ -86,11 +86,16 @@ pub State is saved_state.Stored {
     State { giants, guilds, raids, visits } = after
 
     by_designer = giants.all_changes(before.giants, (_, _, _) => tx.role >= designer_role)
-    tx.guard_rule("only a designer publishes a giant", by_designer)
-    tx.guard_rule("a published giant never changes", giants.all_old_rows(before.giants, _ => false))
+    kept_by_designer = tx.keeps_rule("only a designer publishes a giant", by_designer)
+    proved require kept_by_designer
+
+    is_fixed = giants.all_old_rows(before.giants, _ => false)
+    kept_is_fixed = tx.keeps_rule("a published giant never changes", is_fixed)
+    proved require kept_is_fixed
 
     by_insider = guilds.all_old_rows(before.guilds, guild => guild.lists(tx.user_id))
-    tx.guard_rule("only someone on a guild's roster changes it", by_insider)
+    kept_by_insider = tx.keeps_rule("only someone on a guild's roster changes it", by_insider)
+    proved require kept_by_insider
 
     by_consent = guilds.all_changes(before.guilds, (_, was, now) => {
       now is not some(guild) or guild.members.all(id => match was {
@@ -99,22 +104,26 @@ pub State is saved_state.Stored {
       })
     })
 
-    tx.guard_rule("people join a guild themselves, and by invitation", by_consent)
+    kept_by_consent = tx.keeps_rule("people join a guild themselves, and by invitation", by_consent)
+    proved require kept_by_consent
 
     by_member = raids.all_changes(before.raids, ((guild_id, _), _, _) => {
       before.guilds.get(guild_id) is some(guild) and guild.members.has(tx.user_id)
     })
 
-    tx.guard_rule("only a guild's members touch its raids", by_member)
+    kept_by_member = tx.keeps_rule("only a guild's members touch its raids", by_member)
+    proved require kept_by_member
 
     is_own = visits.all_changes(before.visits, (_, was, now) => {
       was is none and now is some(visit) and visit.member == tx.user_id
     })
 
-    tx.guard_rule("a visit is recorded under its visitor, for good", is_own)
+    kept_is_own = tx.keeps_rule("a visit is recorded under its visitor, for good", is_own)
+    proved require kept_is_own
 
-    still_open = raids.all_old_rows(before.raids, raid => raid.shares.is_empty())
-    tx.guard_rule("a raid is final once its loot is awarded", still_open)
+    still_open = raids.all_old_rows(before.raids, raid => not raid.fight.has_fallen())
+    kept_still_open = tx.keeps_rule("a raid is final once its loot is awarded", still_open)
+    proved require kept_still_open
 
     all_awarded = raids.all_changes(before.raids, (_, _, now) => {
       now is not some(raid)
