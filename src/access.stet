@@ -126,15 +126,6 @@ pub fn State.start_raid(edit self, edit tx: Tx, viewer: Viewer, giant_id: Str) -
 
 // ## Visits
 
-// Making this visit, with these actions and at this time, turns `was` into `raid`.
-spec fn Visit.took(self, was: Raid, raid: Raid, actions: Actions, now: Moment) -> Bool {
-  was.fight.visited(@member, actions, now) returns outcome
-    and identical(raid, Raid { ..was, fight: outcome.0, shares: raid.shares })
-    and @events == outcome.1
-    and @day == min(raid.fight.week.nights.size + 1, 7)
-    and @at == raid.fight.week.now
-}
-
 // Fails with a Refusal if the game doesn't allow it. The visit that fells the giant also awards its
 // loot.
 pub fn State.visit(
@@ -159,6 +150,7 @@ pub fn State.visit(
       and @raids.row(key) is some(saved)
       and result.member == viewer.id
       and result.took(was, saved, actions, tx.now)
+      and @has_due_shares(was, saved)
       and @raids.differs_only_at(old @raids, key)
       and any id: Text {
         (old @visits).row((viewer.guild_id, raid_id, id)) is none
@@ -169,13 +161,12 @@ pub fn State.visit(
 
   // A visit that the game allows is never refused here.
   claim if (old @raids).row(key) is some(was)
-      and was.fight.visited(viewer.id, actions, tx.now) returns _ {
+      and was.fight.as_of(tx.now).allows(viewer.id, actions) {
     succeeds
   }
 
   var raid = error.found(@raids.get((viewer.guild_id, raid_id)))
-  (fight, events) = (take raid.fight).visited(viewer.id, actions, tx.now)
-  raid.fight = fight
+  events = raid.fight.visit(viewer.id, actions, tx.now)
   if raid.fight.has_fallen() {
     design = @giants.get(raid.giant_id) else panic("a published giant is never removed")
     raid.shares = loot.divide(loot.pieces_of(design.loot), raid.fight.credits)

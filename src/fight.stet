@@ -172,22 +172,42 @@ pub spec fn Fight.scene(self, visitor: Str, place: Int?) -> Scene {
   }
 }
 
+pub spec fn Fight.allows(self, member: Str, actions: [Action]) -> Bool {
+  @is_open_to(member) and @scene(member, none).allows_all(actions)
+}
+
+// This is what the member's visit makes of `arrival`, which is the fight as they found it. It says
+// what becomes of each of a Fight's fields.
+pub spec fn Fight.is_after_visit(
+  self,
+  arrival: Fight,
+  member: Str,
+  actions: [Action],
+  events: [Event],
+) -> Bool {
+  scene = arrival.scene(member, none)
+  arrival.is_open_to(member)
+    and scene.plays_out(actions, events)
+    and @scene(member, none) == Scene { ..scene.after_all(actions), place: none }
+    and @accounts_for(arrival, member, events)
+    and is_tallied(arrival.week, @week, events)
+    and @last_visits.get(member) == @week.nights.size + 1
+    and every other: Text {
+      other == member or @last_visits.get(other) == arrival.last_visits.get(other)
+    }
+}
+
 // Takes all of the actions, or none. If the giant falls partway through, the rest are left out.
 pub fn Fight.visit(edit self, member: Str, actions: Actions, now: Moment) -> List<Event> {
   spec arrival = (old self).as_of(now)
-  spec scene = arrival.scene(member, none)
 
   // A visit is accepted just when the rulebook allows it, and then goes as the rulebook says.
-  claim succeeds == (arrival.is_open_to(member) and scene.allows_all(actions))
-  claim if succeeds { scene.plays_out(actions, result) }
-  claim if succeeds {
-    @scene(member, none) == Scene { ..scene.after_all(actions), place: none }
-  }
+  claim succeeds == arrival.allows(member, actions)
+  claim if succeeds { @is_after_visit(arrival, member, actions, result) }
 
   claim if fails { identical(self, old self) }
   claim if succeeds { @accounts_for(old self, member, result) }
   claim if succeeds { is_fair_use(old @board, @board, member, result, now) }
-  claim if succeeds { is_tallied(arrival.week, @week, result) }
 
   // Each kind of opening that a blow asked for was paid for by one that it lists.
   claim if succeeds {
@@ -200,12 +220,8 @@ pub fn Fight.visit(edit self, member: Str, actions: Actions, now: Moment) -> Lis
       and ((old @last_visits).get(member) else 0) < @week.day()
   }
 
-  // It doesn't use up anyone else's visit.
-  claim every other: Text {
-    other == member or @last_visits.get(other) == (old @last_visits).get(other)
-  }
-
   var next = @as_of(now)
+  spec scene = next.scene(member, none)
   if next.bar_to_visit(member) is some(reason) { fail Refusal { reason } }
 
   var events = List<Event>(), place: Size? = none  // The visitor starts on the ground.
@@ -241,29 +257,6 @@ pub fn Fight.visit(edit self, member: Str, actions: Actions, now: Moment) -> Lis
   next.last_visits[member] = next.week.day()
   self = next
   events
-}
-
-// The same as `visit`, in a form that a claim can name.
-pub fn Fight.visited(
-  take self,
-  member: Str,
-  actions: Actions,
-  now: Moment,
-) -> (Fight, List<Event>) {
-  spec arrival = (old self).as_of(now)
-  spec scene = arrival.scene(member, none)
-  claim succeeds == (arrival.is_open_to(member) and scene.allows_all(actions))
-  claim if succeeds {
-    scene.plays_out(actions, result.1)
-      and result.0.scene(member, none) == Scene { ..scene.after_all(actions), place: none }
-      and result.0.accounts_for(old self, member, result.1)
-      and is_tallied(arrival.week, result.0.week, result.1)
-      and result.0.last_visits.get(member) == result.0.week.day()
-  }
-
-  var next = self
-  events = next.visit(member, actions, now)
-  (next, events)
 }
 
 fn Fight.act(edit self, member: Str, edit place: Size?, action: Action) -> Event {

@@ -1,6 +1,6 @@
 // The stored data, and the rules that every change to it has to follow. access.stet says who may
 // see and do what.
-part access
+part access, history
 
 import error
 import json { Json }
@@ -137,6 +137,12 @@ pub State is saved_state.Stored {
     })
 
     tx.guard_rule("shares follow the raid's credit", by_credit)
+
+    // The tests that break a rule on purpose skip the proofs, and package.stet lets no route do so.
+    if not tx.skips_proof {
+      proved require after.raids_follow(before, tx.user_id, tx.now)
+      proved require after.visits_follow(before, tx.now)
+    }
   }
 }
 
