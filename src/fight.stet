@@ -98,6 +98,14 @@ pub fn Fight.bar_to_visit(self, member: Str) -> Reason? {
   }
 }
 
+// False if time has run backward since `earlier`, or a visit has been forgotten, as it has in any
+// older copy of a fight.
+pub fn Fight.is_no_older_than(self, earlier: Fight) -> Bool {
+  @week.now >= earlier.week.now and earlier.last_visits.all((member, day) => {
+    @last_visits.get(member) is some(latest) and latest >= day
+  })
+}
+
 // The giant is standing, its seventh night hasn't come, and the member either last came on an
 // earlier day, or is new to a raid that has room.
 pub spec fn Fight.is_open_to(self, member: Str) -> Bool {
@@ -190,6 +198,7 @@ pub spec fn Fight.is_after_visit(
     and scene.plays_out(actions, events)
     and @scene(member, none) == Scene { ..scene.after_all(actions), place: none }
     and @accounts_for(arrival, member, events)
+    and @board.follows(arrival.board)
     and is_tallied(arrival.week, @week, events)
     and @last_visits.get(member) == @week.nights.size + 1
     and every other: Text {
@@ -233,6 +242,7 @@ pub fn Fight.visit(edit self, member: Str, actions: Actions, now: Moment) -> Lis
       scene.after_all(actions[..at]).is_next(actions[at], event)
     }
 
+    invariant next.board.follows(arrival.board)
     invariant identical(next.last_visits, @last_visits)
     invariant is_tallied(arrival.week, next.week, events)
     invariant every at, event in events { event.answers(actions[at]) }
@@ -267,7 +277,7 @@ fn Fight.act(edit self, member: Str, edit place: Size?, action: Action) -> Event
   claim if succeeds { before.leads_to(action, result) }
   claim if succeeds { @scene(member, place) == before.after(action) }
   claim if succeeds { place is some(here) and here < @limbs.size }
-  claim identical(@last_visits, old @last_visits)
+  claim identical(@last_visits, old @last_visits) and @board.follows(old @board)
   claim if succeeds {
     result.answers(action) and is_tallied(old @week, @week, [result])
   }

@@ -21,6 +21,15 @@ spec fn State.raids_follow(self, before: State, user_id: Str, now: Moment) -> Bo
   }
 }
 
+// Whatever the rules of a visit say, no opening is altered, and none that's gone comes back.
+spec fn State.revives_no_opening(self, before: State) -> Bool {
+  every key: (Text, Text) {
+    if before.raids.row(key) is some(was) and @raids.row(key) is some(raid) {
+      raid.fight.board.follows(was.fight.board)
+    }
+  }
+}
+
 // Each new entry in a raid's history is a visit that really changed that raid.
 spec fn State.visits_follow(self, before: State, now: Moment) -> Bool {
   every key: (Text, Text, Text) {

@@ -125,6 +125,13 @@ pub State is saved_state.Stored {
     kept_still_open = tx.keeps_rule("a raid is final once its loot is awarded", still_open)
     proved require kept_still_open
 
+    goes_forward = raids.all_changes(before.raids, (_, was, now) => {
+      was is not some(earlier) or (now is some(raid) and raid.fight.is_no_older_than(earlier.fight))
+    })
+
+    kept_goes_forward = tx.keeps_rule("a raid is never removed or put back", goes_forward)
+    proved require kept_goes_forward
+
     all_awarded = raids.all_changes(before.raids, (_, _, now) => {
       now is not some(raid)
         or (giants.get(raid.giant_id) is some(design) and raid.awards_all_of(design))
@@ -141,6 +148,7 @@ pub State is saved_state.Stored {
     // The tests that break a rule on purpose skip the proofs, and package.stet lets no route do so.
     if not tx.skips_proof {
       proved require after.raids_follow(before, tx.user_id, tx.now)
+      proved require after.revives_no_opening(before)
       proved require after.visits_follow(before, tx.now)
     }
   }

@@ -93,6 +93,24 @@ test "a visit is recorded under its visitor, for good" {
   expect broken_rule(before, "ann", state => add_visit(edit state, "ann")) == rule
 }
 
+test "a raid is never removed or put back" {
+  rule = "a raid is never removed or put back"
+  var before = with_guild()
+  add_raid(edit before)
+  var raid = before.raids.get(raid_key) else panic("it was just added")
+  expect broken_rule(before, "ann", state => state.raids.remove(raid_key)) == rule
+
+  // A visit in the same instant, a night, and the same member's next visit.
+  rope = Action.leave(Leave { part: "trunk", opening: :rope })
+  for (hours, visits) in [(0, true), (24, false), (24, true)] {
+    (earlier, now) = (copy raid, Moment.epoch() + 1h * hours)
+    if visits { _ = raid.fight.visit("bo", [rope], now) } else { raid.fight.advance(now) }
+    expect broken_rule(before, "ann", state => state.raids.put(raid_key, raid)) == ""
+    before.raids.put(raid_key, raid)
+    expect broken_rule(before, "ann", state => state.raids.put(raid_key, earlier)) == rule
+  }
+}
+
 // Gives Ann the pieces with these numbers, after she has felled the giant or without that.
 fn award(edit state: State, numbers: [Size], fells: Bool = true) {
   add_raid(edit state)
