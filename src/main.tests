@@ -3,6 +3,7 @@ import json
 import tasks
 import server/access_test { Customer }
 import server/request_search
+import server/two_worlds
 import server/scenarios {
   Reply, TestClient, anonymous, as_user, becomes_true, day, kill, move_clock, start, wait,
 }
@@ -432,6 +433,25 @@ test "each route keeps customers apart" with scenarios {
     :shared("GET /giants/*"),
     :shared_input("PUT /guilds/:guild/invitations/:name", "name"),  // Any player can be invited.
   ])
+}
+
+// Eve has a guild and a raid of her own, Cy is only invited to Ann's, and Di has left it.
+test "outsiders can't tell whether a visit felled the giant, or what it left" with scenarios {
+  set_time_limit(5m)
+  two_worlds.run(with_server, worlds => {
+    (ann, cy, di, eve) = (sign_up("ann"), sign_up("cy"), sign_up("di"), sign_up("eve"))
+    (guild, giant_id) = (form_guild([ann, di]), publish(imp))
+    raid = start_raid(ann, guild, giant_id)
+    expect ann.put("{guild}/invitations/cy", "").status() == 204
+    expect di.delete("{guild}/members/di").status() == 204
+    expect visit(eve, start_raid(eve, form_guild([eve]), giant_id), [kick]).status() == 201
+    _ = worlds.secretly_either(
+      owner: ann,
+      outsiders: [cy, di, eve, anonymous()],
+      () => visit(ann, raid, List.filled(6, kick)),
+      () => visit(ann, raid, [leave("crack", "leg")]),
+    )
+  })
 }
 
 // This sends thousands of generated requests, and fails if one breaks a rule in state.stet, causes

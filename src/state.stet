@@ -1,6 +1,6 @@
 // The stored data, and the rules that every change to it has to follow. access.stet says who may
 // see and do what.
-part access, history
+part access, history, privacy
 
 import error
 import json { Json }
