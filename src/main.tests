@@ -268,6 +268,29 @@ test "a blow names its helpers, who keep their credit after they've left the gui
   })
 }
 
+test "a used or expired rope carries nobody, after a restart or with the clock set back"
+    with scenarios {
+  with_server(() => {
+    (ann, bo, cy) = (sign_up("ann"), sign_up("bo"), sign_up("cy"))
+    raid = start_raid(ann, form_guild([ann, bo, cy]), publish(troll))
+    swing = `{"do":"strike","part":"head","using":["rope"]}`
+    _ = visit(ann, raid, [leave("rope", "leg"), leave("rope", "head")])
+    expect visit(bo, raid, [swing]).int_at("events.0.helpers.0.credit") == 120
+
+    kill()
+    start([])
+    expect visit(cy, raid, [swing]).text_at("error") == "no_opening"
+    expect visit(cy, raid, [climb, leave("rope", "head")]).status() == 201
+
+    move_clock(72h)
+    expect visit(bo, raid, [swing]).text_at("error") == "no_opening"
+    expect visit(ann, raid, [climb]).status() == 201
+    move_clock(-2h)
+    expect visit(bo, raid, [swing]).text_at("error") == "no_opening"
+    expect visit(bo, raid, [climb]).status() == 201
+  })
+}
+
 test "when two members reach for one crack, one gets it, and the other keeps their visit"
     with scenarios {
   with_server(() => {

@@ -45,6 +45,13 @@ fn describe_blow(blow: Blow, people: Members) -> BlowReply {
     == blow.own_credit + blow.helps.sum(help => help.credit)
   claim result.damage == blow.damage
 
+  // Each helper is shown with their own credit.
+  claim result.credit == blow.own_credit and result.helpers.size == blow.helps.size
+  claim every at, help in blow.helps {
+    result.helpers[at].credit == help.credit
+      and result.helpers[at].opening.by == name_of(people, help.opening.maker)
+  }
+
   helpers = blow.helps.map(help => {
     HelpReply { opening: describe_opening(help.opening, people), credit: help.credit }
   })
