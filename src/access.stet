@@ -107,14 +107,14 @@ pub fn State.start_raid(edit self, edit tx: Tx, viewer: Viewer, giant_id: Str) -
     fail error.conflict("Your guild has already felled that giant.", code: "already_felled")
   }
 
-  for (key, stored) in @raids.all().under(viewer.guild_id).reversed().limit(1).to_list() {
-    latest = stored.as_of(tx.now)
+  for (_, latest_id) in @raids.all().under(viewer.guild_id).reversed().limit(1).keys() {
+    latest = @raid(viewer, latest_id, tx.now)
     if latest.fight.status() == :underway {
       fail error.conflict("Your guild is in the middle of a raid.", code: "raid_underway")
     }
 
     // Saving an escape makes it final, even if the clock is set back.
-    if latest.fight.status() == :escaped { @raids.put(key, latest) }
+    if latest.fight.status() == :escaped { @raids.put((viewer.guild_id, latest_id), latest) }
   }
 
   id = tx.new_id()
