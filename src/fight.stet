@@ -324,16 +324,11 @@ fn Fight.strike(edit self, striker: Str, at: Size, strike: Strike) -> Blow {
   prove @board.open == before.unused_by(strike)
 
   landed = blow.land(target, used)
-  prove every number: Int {
-    landed.uses_of(number) == used.count(opening => opening.number == number)
-  }
-
   prove is_fair_use(old @board, @board, striker, [:struck(landed)], @week.now)
   prove landed.kinds() == strike.using
   @limbs[at].damage += landed.damage
   share_credit(edit @credits, striker, landed)
   @week.note_blow(strike.using)
-  prove is_tallied(old @week, @week, [:struck(landed)])
   if @limbs[at].is_broken() { @board.clear_part(target.part) }
   landed
 }

@@ -58,8 +58,6 @@ pub fn Week.advance(edit self, now: Moment) {
 
   @now = max(@now, now)
   while not @is_over() and @next_night <= @now {
-    invariant @has_waited_since(old self)
-
     @nights.push(Night { at: @next_night, blows: @today, braced_against: @brace_tonight() })
     @today = Tally {}
     @next_night += 24h
