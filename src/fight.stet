@@ -39,6 +39,10 @@ pub type Fight {
 pub Fight is store.Row
 
 pub fn Fight.new(parts: [Part], take week: Week) -> Fight {
+  claim result.limbs.map(limb => limb.part) == parts and result.week == old week
+  claim every limb in result.limbs { limb.damage == 0 }
+  claim result.board.open.is_empty() and result.credits.is_empty() and result.last_visits.is_empty()
+
   Fight { limbs: parts.map(part => Limb { part }), week, board: Board() }
 }
 
