@@ -11,6 +11,9 @@
   copy of a giant, for its own copy of the loot, and can fell that giant once. The service doesn't
   know the game's guilds or players, so nothing stops players from founding another guild, or signing
   up twice, to fell it again.
+- **Should a helper always get some credit?** Here a blow that breaks a part shares only the health that
+  was left. If that's just a few points, a helper's credit can round down to 0, and their opening is
+  still used up.
 
 ## Rules that must always hold
 1. The credit for a blow, mine and my helpers' together, is exactly the damage that it did.

@@ -88,29 +88,56 @@ header, so that it's safe to retry.
 | `GET /loot` | a player | what you've won |
 
 ## What's proved, and what's tested
-Proved, of every visit that's accepted:
+The proofs are about calls that return. They don't rule out a panic, which would fail that request and
+save nothing. They take the word of Stet's store and sign-in, and of the machine's clock.
+
+**Proved of a visit.** src/rulebook.stet and the end of src/blow.stet state the game's rules apart from
+its code. A visit is accepted exactly when they allow it, and then goes as they say. In particular:
 - The striker's and helpers' credit for each blow adds up exactly to the damage that the giant took,
   and each member's total goes up by just what the blows list for them.
-- Each opening that a blow used was waiting on the giant, was someone else's and hadn't expired. No
-  opening is used twice.
-- It's on a later day of the raid than that member's last visit. When a day ends is only tested.
+- Each kind in a blow's `using` was paid for by the oldest opening of that kind on the struck part that
+  was someone else's and hadn't expired. Nothing else adds force or carries a striker, and no opening
+  is used twice.
+- Each helper gets two thirds of the damage that their opening did, rounded down. That's at least 1,
+  unless the blow broke its part.
+- It's on a later day of the raid than that member's last visit, and uses up nobody else's. A refused
+  visit leaves the fight unchanged.
 
-Also proved:
-- A refused visit leaves the fight unchanged.
-- When the loot is divided, each piece is in exactly one share, and greater credit never gets a share
-  of less worth. The felling visit stores that division, by the final credits. That each piece has
-  the name and worth that its designer gave it is only tested.
-- The brace that a night records is a tactic with the highest count in that day's tally. Counting the
-  blows, and what the brace does to them, are only tested.
+**Proved of the nights.** The first is at the guild's hour, 24 to 48 hours after the start, and the
+others are a day apart. Each one that's due has passed before a visit is played, and none passes early.
+A day's tally counts just that day's blows, and the giant braces against its commonest tactic.
 
-Checked as each change is saved: only designers publish giants, which never change; people join a
-guild themselves, and by invitation; only members touch its raids; and a fallen giant's pieces are all
-awarded, once and for good.
+**Proved of the loot.** Each piece has the name and worth that its designer gave it, and is in exactly
+one share. Greater credit never gets a share of less worth.
 
-Only tested: which visits are accepted, how hard blows land and how much each helper gets, all against
-a plain model; that a share is within one piece of its exact due; who can read what; the replies;
-races, crashes and disk faults; and the largest raid, on the built server. The proofs don't rule out a
-panic, which would fail that request and save nothing.
+**Proved of every route that saves,** including any that's added later:
+- A raid begins with its giant unhurt. After that it changes only by catching up to the time of the
+  request, or by the caller's visit at that time, which is saved in its history. Nothing else gets into
+  that history. The visit that fells the giant saves its loot, divided by the final credits.
+- No opening that's gone comes back.
+- A raid is never removed or put back to an older copy, and is final once its giant has fallen. A saved
+  visit never changes.
+- Only designers publish giants, which never change. Only someone on a guild's roster changes it, people
+  join by themselves and by invitation, and only members touch its raids.
+
+The last two of those are also checked as each change is saved. So are the shares, by code of their own:
+every piece once and as designed, one share for each member's credit, and none out of order.
+
+**Proved of privacy.** To anyone but a member, a guild's roster, raids and visits are refused just as if
+it didn't exist, and a raid's id tells them nothing under another guild. That proof (src/privacy.stet)
+stops at what the four `GET` handlers are given, and trusts them to pass the real caller.
+
+**Only tested:**
+- That the lists, and the refusals of writes, give nothing away to an outsider. Nothing checks timing,
+  and a new id shows roughly how busy the whole server has been.
+- The replies. It's proved only that a blow's reply has its damage and each person's credit, and that an
+  award is made from that member's own share.
+- That a share is within one piece of its exact due, that no credit earns no loot, and who wins a tie.
+- Who is a designer, what only a leader may do, one raid at a time, felling a giant once, which giants can
+  be published, and the quotas on guilds.
+- Races, crashes and disk faults, and the largest raid, on the built server.
+
+Weeks of random visits are also tested against a separate, plain model of the game.
 
 To read the code, start with src/fight.stet for the game, and src/state.stet for what's stored.
 NOTES.md has the open questions and the finer rules.

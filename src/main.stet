@@ -2,14 +2,20 @@
 //
 // What must never happen, and what stops it:
 // - Credit is made or lost. Fight has a claim on its total, and `Fight.visit` on each blow.
+// - A helper goes unpaid. `blow.land` has claims on each helper's credit.
 // - An expired or used opening helps someone. `Fight.visit` and Board have claims against that.
+// - A possible visit is refused, or an impossible one accepted. `Fight.visit` claims to follow
+//   rulebook.stet.
 // - Someone visits twice in a day, or pays for a refused visit. `Fight.visit` has claims on both.
-// - The giant braces against the wrong tactic. Week has a claim on each night.
+// - The giant braces against the wrong tactic. `Fight.visit` has a claim on the day's tally, and
+//   Week on each night.
+// - A route saves a raid that the game didn't lead to, or puts back an older one. `State.rules` has
+//   history.stet proved of every route.
 // - A piece of loot is lost or awarded twice, or less credit gets more. `loot.divide` has claims
-//   against those, and `State.rules` checks the pieces that are saved, and makes them final.
+//   against those, and `State.rules` checks the shares that are saved, and makes them final.
 // - A player makes up a giant, or its loot changes during a raid. `State.rules` refuses both.
-// - A stranger sees or changes a guild. Its rows are only given out for a Viewer (access.stet), and
-//   `State.rules` refuses the change.
+// - A stranger sees or changes a guild. Its rows are only given out for a Viewer (access.stet), as
+//   privacy.stet proves, and `State.rules` refuses the change.
 
 import cores
 import settings
