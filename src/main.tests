@@ -148,6 +148,24 @@ test "a leader who deletes their account hands the guild on" with scenarios {
   })
 }
 
+test "a leader's place and invitations end as their account is deleted" with scenarios {
+  with_server(() => {
+    (ann, bo, cy) = (sign_up("ann"), sign_up("bo"), sign_up("cy"))
+    (alone, with_bo) = (form_guild([ann]), form_guild([ann, bo]))
+    for guild in [alone, with_bo] { expect ann.put("{guild}/invitations/cy", "").status() == 204 }
+    simulate(only: [], () => {
+      expect ann.delete("/me").status() == 204
+      expect cy.post("{alone}/members", "").status() == 404
+      expect cy.post("{with_bo}/members", "").status() == 404
+      expect bo.put("{with_bo}/invitations/cy", "").status() == 204
+    })
+
+    // The new leader's invitation isn't swept away with the old one's.
+    wait(10s)
+    expect cy.post("{with_bo}/members", "").json_at("members") == `["bo","cy"]`
+  })
+}
+
 // ## Raids
 
 fn publish(design: Str) -> Text { log_in("operator").post("/giants", design).text_at("id") }
