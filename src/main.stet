@@ -16,6 +16,8 @@
 // - A player makes up a giant, or its loot changes during a raid. `State.rules` refuses both.
 // - A stranger sees or changes a guild. Its rows are only given out for a Viewer (access.stet), as
 //   privacy.stet proves, and `State.rules` refuses the change.
+// - A deleted account still leads a guild, or its invitations still work. `State.delete_account`
+//   claims to leave it in no guild, and the claim below allows no other way to delete one.
 
 import cores
 import settings
@@ -29,7 +31,10 @@ import ./accounts
 import ./giant_routes
 import ./guild_routes
 import ./raid_routes
-import ./state { database, designer_role, operator_role }
+import ./state { database, designer_role, operator_role, State }
+
+// `on_removed` runs some time after an account has gone, which is too late to end its rights.
+claim never uses members.remove_account except [State.delete_account]
 
 fn add_routes(edit router: http.Router<Text>) {
   accounts.add_routes(edit router)

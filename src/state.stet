@@ -5,6 +5,7 @@ part access, history, privacy
 import error
 import json { Json }
 import server/http { SignedIn }
+import server/members
 import server/saved_state { Tx }
 import server/store
 import ./action { Actions, Event }
@@ -67,6 +68,16 @@ pub type State {
 pub State is store.Tables
 
 pub const database = saved_state.Database<State>.new()
+
+// Deletes the user's account. They leave their guilds in the same change, so a leader's place and
+// invitations never outlast it.
+pub fn State.delete_account(edit self, edit tx: Tx) {
+  claim if succeeds {
+    every id: Text { @guilds.row(id) is not some(guild) or not guild.members.has(old tx.user_id) }
+  }
+
+  members.remove_account(edit tx, tx.user_id, members.as_self(), database)
+}
 
 // The library calls this once an account has been deleted.
 pub fn State.remove_member(edit self, edit tx: Tx, _member_id: Str) {
