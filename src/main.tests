@@ -5,7 +5,7 @@ import server/access_test { Customer }
 import server/request_search
 import server/two_worlds
 import server/scenarios {
-  Reply, TestClient, anonymous, as_user, becomes_true, day, kill, move_clock, start, wait,
+  Reply, TestClient, anonymous, as_user, day, kill, move_clock, start, wait,
 }
 
 fn with_server(scenario: fn()) {
@@ -37,7 +37,9 @@ test "an old session needs the password to delete the account" with scenarios {
     ann = sign_up("ann")
     wait(day)
     expect ann.delete("/me").status() == 403
+    expect ann.call("DELETE", "/me", `{"password":"a wrong guess"}`).status() == 403
     expect ann.call("DELETE", "/me", `{"password":"ann password"}`).status() == 204
+    expect ann.get("/guilds").status() == 401
   })
 }
 
@@ -144,7 +146,7 @@ test "a leader who deletes their account hands the guild on" with scenarios {
     (ann, bo) = (sign_up("ann"), sign_up("bo"))
     guild = form_guild([ann, bo])
     expect ann.delete("/me").status() == 204
-    expect becomes_true(10s, () => bo.get(guild).json_at("members") == `["bo"]`)
+    expect bo.get(guild).json_at("members") == `["bo"]`
   })
 }
 

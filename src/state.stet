@@ -22,11 +22,18 @@ pub const operator_role = 2
 
 const max_guilds_founded = 100  // by one account
 
-pub data GuildIndexes { listed: store.Index<Text>, founder: store.Index<Text> }
+pub data GuildIndexes {
+  listed: store.Index<Text>,  // by each member and invitee
+  member: store.Index<Text>,
+  founder: store.Index<Text>,
+}
 
 pub GuildIndexes is store.Indexes<Text, Guild> {
   fn add_keys(edit self, _id: Text, guild: Guild) {
+    claim every id in guild.members { @member.has(id) }
+
     for id in guild.members + guild.invited { @listed.add(id) }
+    for id in guild.members { @member.add(id) }
     @founder.add(guild.founder)
   }
 }
@@ -69,17 +76,31 @@ pub State is store.Tables
 
 pub const database = saved_state.Database<State>.new()
 
+spec fn State.has_member(self, guild_id: Str, id: Str) -> Bool {
+  @guilds.row(guild_id) is some(guild) and guild.members.has(id)
+}
+
 // Deletes the user's account. They leave their guilds in the same change, so a leader's place and
 // invitations never outlast it.
 pub fn State.delete_account(edit self, edit tx: Tx) {
   claim if succeeds {
-    every id: Text { @guilds.row(id) is not some(guild) or not guild.members.has(old tx.user_id) }
+    every id: Text { not @has_member(id, old tx.user_id) }
+  }
+
+  joined = @guilds.all_with_key(it => it.member, tx.user_id).keys()
+  for done, id in joined {
+    invariant every other: Text {
+      if @has_member(other, tx.user_id) { joined[done..].has(other) }
+    }
+
+    _ = @guilds.update(id, guild => guild.remove(tx.user_id))
   }
 
   members.remove_account(edit tx, tx.user_id, members.as_self(), database)
 }
 
-// The library calls this once an account has been deleted.
+// The library calls this soon after an account has been deleted. The invitations that it was sent
+// wait until now, since strangers could send so many that deleting it would fail.
 pub fn State.remove_member(edit self, edit tx: Tx, _member_id: Str) {
   // A new table won't compile until it's listed here. Raids and visits are the guild's history, and
   // keep the account's id so that their credit still adds up.

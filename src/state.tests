@@ -66,6 +66,12 @@ test "one account founds at most 100 guilds" {
   expect state.found_guild(edit tx, "Owls", 0) fails error.Error { status: 409, .. }
 }
 
+test "a deleted account's invitations give up their places on the roster" {
+  var state = with_guild(), tx = saved_state.fake_tx("cy", Moment.epoch())
+  state.remove_member(edit tx, "cy")
+  expect state.guilds.get("owls") is some(guild) and guild.invited.is_empty()
+}
+
 const raid_key: (Text, Text) = ("owls", "r")
 
 fn add_raid(edit state: State) {
