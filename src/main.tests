@@ -417,6 +417,25 @@ test "a leader who starts two raids at once gets one" with scenarios {
   })
 }
 
+test "a retried visit gets its first reply, unless the visitor has lost a membership"
+    with scenarios {
+  with_server(() => {
+    (ann, bo, eve) = (sign_up("ann"), sign_up("bo"), sign_up("eve"))
+    (guild, other_guild) = (form_guild([ann, bo]), form_guild([eve]))
+    raid = start_raid(ann, guild, publish(troll))
+    keyed = bo.with_header("idempotency-key", "visit")
+    first = visit(keyed, raid, [kick])
+
+    // A stranger's invitation is withdrawn or declined.
+    expect eve.put("{other_guild}/invitations/bo", "").status() == 204
+    expect each(eve, bo).delete("{other_guild}/members/bo").status() == 204
+    expect visit(keyed, raid, [kick]).body == first.body
+
+    expect each(ann, bo).delete("{guild}/members/bo").status() == 204
+    expect visit(keyed, raid, [kick]).text_at("error") == "already_done"
+  })
+}
+
 // Each run has a different fault: a crash, a power loss, a full disk or a failed sync.
 test "whatever fails as three members race for the last blow, the loot is awarded once"
     with scenarios {
