@@ -75,10 +75,21 @@ pub fn State.accept_invitation(edit self, tx: Tx, guild_id: Str) {
 }
 
 // Anyone on the roster can take themselves off it, and the leader can take anyone off.
-pub fn State.remove_from_guild(edit self, tx: Tx, guild_id: Str, id: Str) {
+pub fn State.remove_from_guild(edit self, edit tx: Tx, guild_id: Str, id: Str) {
+  // A member who goes can't read the guild again by repeating a write. Nobody else's retries
+  // change.
+  claim if succeeds and (old self).has_member(guild_id, id) {
+    Tx.withhold_stored_responses(user: id) called
+  }
+
+  claim before Tx.withhold_stored_responses(_, user) {
+    user == id and (old self).has_member(guild_id, id)
+  }
+
   if id != tx.user_id { @writer(tx, guild_id).require_leader() }
   var guild = error.found(@guilds.get(guild_id))
   if not guild.lists(id) { fail error.not_found() }
+  tx.withhold_stored_responses(id)
   guild.remove(id)
   @guilds.put(guild_id, guild)
 }

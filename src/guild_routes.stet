@@ -74,8 +74,7 @@ fn join(caller: SignedIn<Text>, request: Request, guild: Str) -> Response {
 fn remove(caller: SignedIn<Text>, request: Request, guild: Str, name: Str) -> Response {
   database.write(request, caller, (state, tx) => {
     id = error.found(tx.members.by_name(name)).id
-    state.remove_from_guild(tx, guild, id)
-    tx.withhold_stored_responses(id)
+    state.remove_from_guild(edit tx, guild, id)
     http.empty(204)
   })
 }

@@ -17,7 +17,9 @@
 // - A stranger sees or changes a guild. Its rows are only given out for a Viewer (access.stet), as
 //   privacy.stet proves, and `State.rules` refuses the change.
 // - A deleted account still leads a guild, or its invitations still work. `State.delete_account`
-//   claims to leave it in no guild, and the claim below allows no other way to delete one.
+//   claims to leave it in no guild, and a claim below allows no other way to delete one.
+// - A stranger takes away the reply to someone's retry. `State.remove_from_guild` claims to do that
+//   just to a member who goes, and a claim below lets nothing else do it.
 
 import cores
 import settings
@@ -35,6 +37,8 @@ import ./state { database, designer_role, operator_role, State }
 
 // `on_removed` runs some time after an account has gone, which is too late to end its rights.
 claim never uses members.remove_account except [State.delete_account]
+
+claim never uses saved_state.Tx.withhold_stored_responses except [State.remove_from_guild]
 
 fn add_routes(edit router: http.Router<Text>) {
   accounts.add_routes(edit router)
