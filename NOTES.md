@@ -34,6 +34,8 @@ Guilds
 - A player can be in several guilds. A name can't have an @.
 - The longest-serving member leads. When a leader goes, the invitations that are still open go too.
 - A guild's name and night hour can't be changed. Once its last member has left, nobody can get into it.
+- Once a member leaves a guild or is removed, a retry of any earlier write of theirs gets 409
+  `already_done` in place of its first reply.
 
 Raids
 - A guild has one raid underway at a time, and can't abandon it. It can try again at a giant that

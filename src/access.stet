@@ -89,7 +89,7 @@ pub fn State.remove_from_guild(edit self, edit tx: Tx, guild_id: Str, id: Str) {
   if id != tx.user_id { @writer(tx, guild_id).require_leader() }
   var guild = error.found(@guilds.get(guild_id))
   if not guild.lists(id) { fail error.not_found() }
-  tx.withhold_stored_responses(id)
+  if guild.members.has(id) { tx.withhold_stored_responses(id) }
   guild.remove(id)
   @guilds.put(guild_id, guild)
 }
