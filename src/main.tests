@@ -383,6 +383,18 @@ test "the loot is divided when the giant falls, and a guild fells each giant onc
   })
 }
 
+test "an award outlasts its guild's last member" with scenarios {
+  with_server(() => {
+    ann = sign_up("ann")
+    guild = form_guild([ann])
+    _ = visit(ann, start_raid(ann, guild, publish(imp)), List.filled(6, kick))
+    expect ann.delete("{guild}/members/ann").status() == 204
+    awards = ann.get("/loot")
+    expect awards.text_at("items.0.guild") == "ann's guild"
+    expect awards.int_at("items.0.pieces.size") == 4
+  })
+}
+
 test "a deleted account's share keeps its place, without its name" with scenarios {
   with_server(() => {
     (ann, bo) = (sign_up("ann"), sign_up("bo"))

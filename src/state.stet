@@ -129,6 +129,11 @@ pub State is saved_state.Stored {
     kept_by_insider = tx.keeps_rule("only someone on a guild's roster changes it", by_insider)
     proved require kept_by_insider
 
+    // An award can't be read without its guild, even after everyone has left.
+    stays = guilds.all_changes(before.guilds, (_, _, now) => now is not none)
+    kept_stays = tx.keeps_rule("a guild is never removed", stays)
+    proved require kept_stays
+
     by_consent = guilds.all_changes(before.guilds, (_, was, now) => {
       now is not some(guild) or guild.members.all(id => match was {
         some(earlier) => earlier.members.has(id) or (id == tx.user_id and earlier.invited.has(id))

@@ -50,6 +50,11 @@ test "only someone on a guild's roster changes it" {
     == "only someone on a guild's roster changes it"
 }
 
+test "a guild is never removed" {
+  expect broken_rule(with_guild(), "ann", state => state.guilds.remove("owls"))
+    == "a guild is never removed"
+}
+
 fn add_member(edit state: State, id: Str) {
   _ = state.guilds.update("owls", guild => guild.members.push(id))
 }
