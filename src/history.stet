@@ -41,6 +41,18 @@ spec fn State.visits_follow(self, before: State, now: Moment) -> Bool {
   }
 }
 
+// One change adds at most one entry to a raid's history, so no visit is listed twice.
+spec fn State.repeats_no_visit(self, before: State) -> Bool {
+  every key: (Text, Text, Text) {
+    every other_id: Text {
+      other = (key.0, key.1, other_id)
+      other_id == key.2
+        or @visits.row(key) == before.visits.row(key)
+        or @visits.row(other) == before.visits.row(other)
+    }
+  }
+}
+
 spec fn State.is_fresh(self, guild: Guild, raid: Raid, now: Moment) -> Bool {
   @giants.row(raid.giant_id) is some(design)
     and if Week(now, guild.night_hour) returns week {

@@ -187,6 +187,7 @@ pub State is saved_state.Stored {
       proved require after.raids_follow(before, tx.user_id, tx.now)
       proved require after.revives_no_opening(before)
       proved require after.visits_follow(before, tx.now)
+      proved require after.repeats_no_visit(before)
     }
   }
 }
