@@ -10,10 +10,19 @@
 - **Is the loot one hoard for the whole game, or one for each guild?** Here each guild fights its own
   copy of a giant, for its own copy of the loot, and can fell that giant once. The service doesn't
   know the game's guilds or players, so nothing stops players from founding another guild, or signing
-  up twice, to fell it again.
+  up twice, to fell it again. A second account, once it's invited, also gets a second visit each day.
 - **Should a helper always get some credit?** Here a blow that breaks a part shares only the health that
   was left. If that's just a few points, a helper's credit can round down to 0, and their opening is
   still used up.
+- **Should an expiry or an escape be final as soon as it's been shown?** Here it's final only once the
+  raid is next saved. If the server's clock is set back before that, an opening that was refused as
+  expired can be used after all, and an escaped giant returns. To stop that, reads would have to save.
+- **How much may one account store?** Here anyone can sign up, each raid keeps a copy of its giant, and
+  raids and visits stay in memory for good. With the largest giant that a designer may publish, one
+  account's 100 guilds take about 100 MB, so many accounts could fill the server.
+- **Should a player be able to refuse invitations?** Here anyone can invite anyone, with no limit on how
+  many one player is sent, so strangers can crowd their list of guilds. A guild's name can hold any
+  characters, even control characters.
 
 ## Rules that must always hold
 1. The credit for a blow, mine and my helpers' together, is exactly the damage that it did.

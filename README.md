@@ -112,29 +112,33 @@ one share. Greater credit never gets a share of less worth.
 
 **Proved of every route that saves,** including any that's added later:
 - A raid begins with its giant unhurt. After that it changes only by catching up to the time of the
-  request, or by the caller's visit at that time, which is saved in its history. Nothing else gets into
-  that history. The visit that fells the giant saves its loot, divided by the final credits.
-- No opening that's gone comes back.
+  request, or by the caller's visit at that time, which is saved once in its history. Nothing else gets
+  into that history. The visit that fells the giant saves its loot, divided by the final credits.
+- An opening never comes back once the raid has been saved without it.
 - A raid is never removed or put back to an older copy, and is final once its giant has fallen. A saved
   visit never changes.
-- Only designers publish giants, which never change. Only someone on a guild's roster changes it, people
-  join by themselves and by invitation, and only members touch its raids.
+- Only designers publish giants, which never change. A guild is never removed, and only its members and
+  invitees change it. People join by themselves and by invitation, and only members touch its raids.
 
 The last two of those are also checked as each change is saved. So are the shares, by code of their own:
 every piece once and as designed, one share for each member's credit, and none out of order.
 
+**Proved of leaving.** Deleting an account takes it out of all its guilds in the same change. The service
+withholds the replies to a player's retries only when they leave a guild or are removed from it.
+
 **Proved of privacy.** To anyone but a member, a guild's roster, raids and visits are refused just as if
-it didn't exist, and a raid's id tells them nothing under another guild. That proof (src/privacy.stet)
+it didn't exist, and they can't fetch its raid under a guild of their own. That proof (src/privacy.stet)
 stops at what the four `GET` handlers are given, and trusts them to pass the real caller.
 
 **Only tested:**
-- That the lists, and the refusals of writes, give nothing away to an outsider. Nothing checks timing,
-  and a new id shows roughly how busy the whole server has been.
+- That the lists, including a raid's visits, show nothing from other people's guilds, and that the
+  refusals of writes give nothing away. Nothing checks timing, and a new id shows roughly how busy the
+  whole server has been.
 - The replies. It's proved only that a blow's reply has its damage and each person's credit, and that an
   award is made from that member's own share.
 - That a share is within one piece of its exact due, that no credit earns no loot, and who wins a tie.
-- Who is a designer, what only a leader may do, one raid at a time, felling a giant once, which giants can
-  be published, and the quotas on guilds.
+- Who is a designer, what only a leader may do, that a leader's invitations go with them, one raid at a
+  time, felling a giant once, which giants can be published, and the quotas on guilds.
 - Races, crashes and disk faults, and the largest raid, on the built server.
 
 Weeks of random visits are also tested against a separate, plain model of the game.
