@@ -1,11 +1,12 @@
 // These tests run the real server on a simulated network, disk and clock.
 import json
 import tasks
+import time
 import server/access_test { Customer }
 import server/request_search
 import server/two_worlds
 import server/scenarios {
-  Reply, TestClient, anonymous, as_user, day, kill, move_clock, start, wait,
+  Reply, TestClient, anonymous, as_user, checkpoint, day, kill, move_clock, start, wait, write_file,
 }
 
 fn with_server(scenario: fn()) {
@@ -103,8 +104,9 @@ test "a giant that can't be fought is refused, with the part at fault" with scen
 // ## Guilds
 
 // The first of `people` founds a guild, and the others join it. Returns the guild's path.
-fn form_guild(people: [TestClient]) -> Text {
-  body = json.object().put("name", "{people[0].name}'s guild").put("night_hour", 4).finish()
+fn form_guild(people: [TestClient], night_hour: Int = 4) -> Text {
+  name = "{people[0].name}'s guild"
+  body = json.object().put("name", name).put("night_hour", night_hour).finish()
   path = "/guilds/{people[0].post("/guilds", body).text_at("id")}"
   for person in people[1..] {
     expect people[0].put("{path}/invitations/{person.name}", "").status() == 204
@@ -405,6 +407,197 @@ test "a deleted account's share keeps its place, without its name" with scenario
     expect ann.get(raid).json_at("shares.1.member") == "null"
     expect ann.get(raid).int_at("shares.1.worth") == 20
     expect sign_up("bo").get("/loot").json_at("items") == "[]"
+  })
+}
+
+// ## One win from each giant
+
+// Three stamps fell it.
+const crowned_imp = `
+  {"name": "Imp",
+   "parts": [{"name": "toe", "health": 300, "low": true, "vital": true}],
+   "loot": [{"name": "Crown", "worth": 1000}]}
+  `
+
+const step_up = `{"do":"climb","part":"toe"}`
+const stamp = `{"do":"strike","part":"toe"}`
+
+// These people form a new guild, which starts a raid. Returns the raid's path.
+fn raid_by(people: [TestClient], giant_id: Str) -> Text {
+  start_raid(people[0], form_guild(people, night_hour: 0), giant_id)
+}
+
+fn guild_of(raid: Str) -> Str { raid.cut_text("/raids/").0 }
+
+// "accepted", or the code of the game's refusal.
+fn outcome(reply: Reply) -> Text {
+  if reply.status() == 201 { return "accepted" }
+  expect reply.status() == 409
+  reply.text_at("error")
+}
+
+fn pieces_won(player: TestClient) -> Int {
+  awards = player.get("/loot")
+  List.filled_by(awards.int_at("items.size"), at => awards.int_at("items.{at}.pieces.size")).sum()
+}
+
+fn set_clock(to: Str) {
+  moment = time.parse(to) else panic("that's not a time")
+  move_clock(moment - Moment.from_ms(checkpoint().at))
+}
+
+test "a winner is bound for good, and the rest of another guild can still win" with scenarios {
+  with_server(() => {
+    (ann, bo, giant_id) = (sign_up("ann"), sign_up("bo"), publish(crowned_imp))
+    expect outcome(visit(ann, raid_by([ann], giant_id), [stamp, stamp, stamp])) == "accepted"
+    second = raid_by([ann, bo], giant_id)
+    expect outcome(visit(ann, second, [stamp])) == "bound_elsewhere"
+
+    kill()
+    start([])
+    expect outcome(visit(ann, second, [stamp])) == "bound_elsewhere"
+    expect outcome(visit(bo, second, [stamp, stamp, stamp])) == "accepted"
+    expect pieces_won(ann) == 1 and pieces_won(bo) == 1
+    expect outcome(visit(ann, second, [stamp])) == "raid_over"
+
+    move_clock(day * 8)
+    expect outcome(visit(ann, raid_by([ann], giant_id), [stamp])) == "bound_elsewhere"
+  })
+}
+
+test "a climb binds a player on that giant alone, even after they've left the guild"
+    with scenarios {
+  with_server(() => {
+    (ann, bo, giant_id) = (sign_up("ann"), sign_up("bo"), publish(crowned_imp))
+    (first, second) = (raid_by([bo, ann], giant_id), raid_by([ann], giant_id))
+    twin = raid_by([ann], publish(crowned_imp))
+    expect outcome(visit(ann, first, [step_up])) == "accepted"
+
+    // The refusal names no guild or raid, and changes nothing.
+    refused = visit(ann, second, [stamp])
+    expect refused.status() == 409
+      and refused.body
+        == json.object()
+          .put("error", "bound_elsewhere")
+          .put("message", "You're bound to another raid on this giant.")
+          .finish()
+    expect ann.get(second).int_at("parts.0.health_left") == 300
+    expect ann.get("{second}/visits").json_at("items") == "[]"
+
+    expect each(ann, bo).delete("{guild_of(first)}/members/ann").status() == 204
+    expect outcome(visit(ann, second, [step_up])) == "bound_elsewhere"
+    expect outcome(visit(ann, twin, [step_up])) == "accepted"
+  })
+}
+
+test "a refused visit binds nobody, and a bond comes before the game's other refusals"
+    with scenarios {
+  with_server(() => {
+    (ann, giant_id) = (sign_up("ann"), publish(crowned_imp))
+    (first, second) = (raid_by([ann], giant_id), raid_by([ann], giant_id))
+    miss = stamp.replace("toe", "nose")
+    expect outcome(visit(ann, first, [miss])) == "no_such_part"
+    expect outcome(visit(ann, second, [stamp])) == "accepted"
+    expect outcome(visit(ann, first, [miss])) == "bound_elsewhere"
+  })
+}
+
+test "of two first visits that are sent at once, one binds and the other is refused"
+    with scenarios {
+  with_server(() => {
+    (ann, bo, giant_id) = (sign_up("ann"), sign_up("bo"), publish(crowned_imp))
+    raids = [raid_by([ann, bo], giant_id), raid_by([ann, bo], giant_id)]
+    replies = simulate(only: [], () => tasks.map_index(2, at => visit(bo, raids[at], [step_up])))
+    expect replies.map(reply => outcome(reply)).sorted() == ["accepted", "bound_elsewhere"]
+  })
+}
+
+test "an escape frees a player at the seventh night, though nobody touches that raid"
+    with scenarios {
+  with_server(() => {
+    set_clock("2028-01-06T10:00:00Z")
+    (ann, giant_id) = (sign_up("ann"), publish(crowned_imp))
+    first = raid_by([ann], giant_id)
+    expect outcome(visit(ann, first, [step_up])) == "accepted"
+    if each(false, true) {
+      expect ann.delete("{guild_of(first)}/members/ann").status() == 204
+    }
+
+    set_clock("2028-01-12T10:00:00Z")
+    second = raid_by([ann], giant_id)
+    set_clock("2028-01-13T23:59:00Z")
+    expect outcome(visit(ann, second, [step_up])) == "bound_elsewhere"
+    set_clock("2028-01-14T00:00:00Z")
+    expect outcome(visit(ann, second, [step_up])) == "accepted"
+  })
+}
+
+test "a fall frees those who won no piece" with scenarios {
+  with_server(() => {
+    (ann, bo, giant_id) = (sign_up("ann"), sign_up("bo"), publish(crowned_imp))
+    (first, second) = (raid_by([ann, bo], giant_id), raid_by([ann, bo], giant_id))
+    _ = visit(ann, first, [stamp])
+    _ = visit(bo, first, [stamp, stamp])
+    expect ann.get(first).json_at("standings")
+      == `[{"member":"bo","credit":200},{"member":"ann","credit":100}]`
+    expect pieces_won(ann) == 0 and pieces_won(bo) == 1
+
+    expect outcome(visit(bo, second, [stamp])) == "bound_elsewhere"
+    expect outcome(visit(ann, second, [stamp, stamp, stamp])) == "accepted"
+    expect pieces_won(ann) == 1
+  })
+}
+
+// ## Old data
+
+// The server saved these files on 7 January 2027, before visits bound anyone or names were checked.
+// Ann has won the Imp's Crown three times, and her first guild, "a\nb", is raiding a giant whose
+// part is "t\toe". Bo has struck the Imp once in each of his two guilds.
+const old_files = embed "old_data/"
+
+// The scenario is given Ann and Bo, two days later.
+fn with_old_data(scenario: fn(TestClient, TestClient)) {
+  scenarios.run(main, autostart: false, () => {
+    for (name, contents) in old_files { write_file("data/{name}", contents) }
+    set_clock("2027-01-09T09:00:00Z")
+    start(["DATA=data"])
+    scenario(
+      as_user("ann").with_header("authorization", "Bearer [REDACTED]"),
+      as_user("bo").with_header("authorization", "Bearer [REDACTED]"),
+    )
+  })
+}
+
+// The path of the latest raid by the guild that's at this position in the player's list.
+fn latest_raid(player: TestClient, position: Int) -> Text {
+  raids = "/guilds/{player.get("/guilds").text_at("items.{position}.id")}/raids"
+  "{raids}/{player.get(raids).text_at("items.0.id")}"
+}
+
+test "old awards are kept, and bind their winner" with scenarios {
+  with_old_data((ann, _) => {
+    giant_id = ann.get(latest_raid(ann, 1)).text_at("giant_id")
+    expect outcome(visit(ann, raid_by([ann], giant_id), [stamp])) == "bound_elsewhere"
+    expect pieces_won(ann) == 3
+  })
+}
+
+test "old visits bind their visitor, who may still finish each of those raids" with scenarios {
+  with_old_data((_, bo) => {
+    raids = [latest_raid(bo, 0), latest_raid(bo, 1)]
+    third = raid_by([bo], bo.get(raids[0]).text_at("giant_id"))
+    expect outcome(visit(bo, third, [stamp])) == "bound_elsewhere"
+    for raid in raids {
+      expect outcome(visit(bo, raid, List.filled(6, stamp))) == "accepted"
+    }
+
+    // The Imp is braced against bare blows, so that takes another day.
+    move_clock(day)
+    for raid in raids {
+      expect outcome(visit(bo, raid, List.filled(6, stamp))) == "accepted"
+    }
+
+    expect pieces_won(bo) == 2
   })
 }
 
