@@ -83,6 +83,8 @@ pub fn Fight.as_of(self, now: Moment) -> Fight {
 
 pub fn Fight.credit_of(self, member: Str) -> Size { @credits.get(member) else 0 }
 
+pub fn Fight.has_raider(self, member: Str) -> Bool { @last_visits.has(member) }
+
 // A part's guard drops once the parts that guard it are all broken.
 pub fn Fight.guard_on(self, part: Part) -> GuardPercent {
   is_guarded = part.guarded_by.is_empty()

@@ -1,6 +1,6 @@
 // The stored data, and the rules that every change to it has to follow. access.stet says who may
 // see and do what.
-part access, history, privacy
+part access, history, privacy, stakes
 
 import error
 import json { Json }
@@ -188,6 +188,7 @@ pub State is saved_state.Stored {
       proved require after.revives_no_opening(before)
       proved require after.visits_follow(before, tx.now)
       proved require after.repeats_no_visit(before)
+      proved require after.doubles_no_stake(before)
     }
   }
 }

@@ -64,6 +64,11 @@ pub fn Week.advance(edit self, now: Moment) {
   }
 }
 
+// The seventh night hasn't come by this time.
+pub spec fn Week.lasts_past(self, time: Moment) -> Bool {
+  @nights.size < 7 and time < @next_night + 24h * (6 - @nights.size)
+}
+
 // Nothing but nights has happened since `earlier`. They came a day apart, none of them early, and
 // there's no eighth. The first took that day's tally, and each day after it began at nothing.
 pub spec fn Week.has_waited_since(self, earlier: Week) -> Bool {
