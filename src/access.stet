@@ -177,6 +177,11 @@ pub fn State.visit(
   }
 
   var raid = error.found(@raids.get((viewer.guild_id, raid_id)))
+  is_joining = raid.fight.is_underway_at(tx.now) and not raid.fight.has_raider(viewer.id)
+  if is_joining and @is_bound(viewer.id, raid.giant_id, tx.now) {
+    fail Refusal { reason: :bound_elsewhere }
+  }
+
   events = raid.fight.visit(viewer.id, actions, tx.now)
   if raid.fight.has_fallen() {
     design = @giants.get(raid.giant_id) else panic("a published giant is never removed")
@@ -187,6 +192,15 @@ pub fn State.visit(
   @raids.put((viewer.guild_id, raid_id), raid)
   @visits.insert((viewer.guild_id, raid_id, tx.new_id()), visit)
   visit
+}
+
+// Whether some raid on this giant binds the member. One may have escaped since it was saved.
+fn State.is_bound(self, member: Str, giant_id: Str, now: Moment) -> Bool {
+  for row in @raids.all_with_key(it => it.bound, (member, giant_id)) {
+    if row.read(raid => raid.fight.has_fallen() or raid.fight.is_underway_at(now)) { return true }
+  }
+
+  false
 }
 
 // A raid's visits, newest first.

@@ -83,7 +83,15 @@ pub fn Fight.as_of(self, now: Moment) -> Fight {
 
 pub fn Fight.credit_of(self, member: Str) -> Size { @credits.get(member) else 0 }
 
+// Everyone who has visited.
+pub fn Fight.raiders(self) -> List<Text> { @last_visits.keys() }
+
 pub fn Fight.has_raider(self, member: Str) -> Bool { @last_visits.has(member) }
+
+// Unlike `as_of`, this copies nothing.
+pub fn Fight.is_underway_at(self, now: Moment) -> Bool {
+  @status() == :underway and now < @week.last_night()
+}
 
 // A part's guard drops once the parts that guard it are all broken.
 pub fn Fight.guard_on(self, part: Part) -> GuardPercent {

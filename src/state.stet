@@ -8,7 +8,7 @@ import server/http { SignedIn }
 import server/members
 import server/saved_state { Tx }
 import server/store
-import ./action { Actions, Event }
+import ./action { Actions, Event, Refusal }
 import ./fight { Fight }
 import ./giant { Giant, Name }
 import ./guild { Guild, Hour, max_roster }
@@ -47,15 +47,23 @@ pub data Raid {
   shares: List<Share> = [],
 }
 
+// Its raiders while it's underway, and after that just those who won a piece.
+fn Raid.bound_members(self) -> List<Text> {
+  if @fight.status() == :underway { return @fight.raiders() }
+  @shares.filter(share => not share.pieces.is_empty()).map(share => share.member)
+}
+
 pub data RaidIndexes {
   felled: store.Index<(Text, Text)>,    // by guild and giant
   winner: store.Index<(Text, Moment)>,  // by member, and when the giant fell
+  bound: store.Index<(Text, Text)>,     // by member and giant, as of when the raid was saved
 }
 
 pub RaidIndexes is store.Indexes<(Text, Text), Raid> {
   fn add_keys(edit self, key: (Text, Text), raid: Raid) {
     if raid.fight.has_fallen() { @felled.add_unique((key.0, raid.giant_id)) }
     for share in raid.shares { @winner.add((share.member, raid.fight.week.now)) }
+    for member in raid.bound_members() { @bound.add((member, raid.giant_id)) }
   }
 }
 
