@@ -532,6 +532,32 @@ test "an escape frees a player at the seventh night, though nobody touches that 
   })
 }
 
+test "setting the clock back reopens no raid that a player has moved on from" with scenarios {
+  with_server(() => {
+    (ann, bo, cy, giant_id) = (sign_up("ann"), sign_up("bo"), sign_up("cy"), publish(crowned_imp))
+    (first, untouched) = (raid_by([bo, ann], giant_id), raid_by([cy], giant_id))
+    _ = visit(ann, first, [stamp, stamp])
+    _ = visit(cy, untouched, [stamp, stamp])
+    if each(false, true) {
+      expect ann.delete("{guild_of(first)}/members/ann").status() == 204
+    }
+
+    move_clock(day * 8)
+    fells = each(true, false)
+    blows = List.filled(if fells { 3 } else { 1 }, stamp)
+    expect outcome(visit(ann, raid_by([ann], giant_id), blows)) == "accepted"
+
+    // Ann has the most credit in the first raid, so Bo's blows would win her another Crown.
+    move_clock(-day * 2)
+    late = visit(bo, first, List.filled(6, stamp))
+    expect pieces_won(ann) == if fells { 1 } else { 0 }
+    expect outcome(late) == "raid_over"
+
+    // Nothing that was saved rests on this escape, so it's undone.
+    expect outcome(visit(cy, untouched, List.filled(6, stamp))) == "accepted"
+  })
+}
+
 test "a fall frees those who won no piece" with scenarios {
   with_server(() => {
     (ann, bo, giant_id) = (sign_up("ann"), sign_up("bo"), publish(crowned_imp))
