@@ -177,11 +177,7 @@ pub fn State.visit(
   }
 
   var raid = error.found(@raids.get((viewer.guild_id, raid_id)))
-  is_joining = raid.fight.is_underway_at(tx.now) and not raid.fight.has_raider(viewer.id)
-  if is_joining and @is_bound(viewer.id, raid.giant_id, tx.now) {
-    fail Refusal { reason: :bound_elsewhere }
-  }
-
+  if @bar_from_other_raids(raid, viewer.id, tx.now) is some(reason) { fail Refusal { reason } }
   events = raid.fight.visit(viewer.id, actions, tx.now)
   if raid.fight.has_fallen() {
     design = @giants.get(raid.giant_id) else panic("a published giant is never removed")
@@ -194,10 +190,29 @@ pub fn State.visit(
   visit
 }
 
-// Whether some raid on this giant binds the member. One may have escaped since it was saved.
-fn State.is_bound(self, member: Str, giant_id: Str, now: Moment) -> Bool {
+// Returns none if the other raids on its giant don't keep the member from visiting this one.
+fn State.bar_from_other_raids(self, raid: Raid, member: Str, now: Moment) -> Reason? {
+  if not raid.fight.is_underway_at(now) { return :raid_over }
+
+  // Its escape may have freed a raider before the clock was set back, and mustn't be undone then.
+  last_night = raid.fight.week.last_night()
+  has_been_outlived = raid.fight.raiders().any(raider => {
+    @any_bond(raider, raid.giant_id, other => other.fight.week.now >= last_night)
+  })
+
+  if has_been_outlived { return :raid_over }
+  if raid.fight.has_raider(member) { return none }
+  is_bound = @any_bond(member, raid.giant_id, other => {
+    other.fight.has_fallen() or other.fight.is_underway_at(now)
+  })
+
+  if is_bound { :bound_elsewhere } else { none }
+}
+
+// Tests the raids on this giant that bound the member when they were last saved.
+fn State.any_bond(self, member: Str, giant_id: Str, passes: fn(Raid) -> Bool) -> Bool {
   for row in @raids.all_with_key(it => it.bound, (member, giant_id)) {
-    if row.read(raid => raid.fight.has_fallen() or raid.fight.is_underway_at(now)) { return true }
+    if row.read(raid => passes(raid)) { return true }
   }
 
   false
