@@ -137,8 +137,8 @@ pub fn State.start_raid(edit self, edit tx: Tx, viewer: Viewer, giant_id: Str) -
 
 // ## Visits
 
-// Fails with a Refusal if the game doesn't allow it. The visit that fells the giant also awards its
-// loot.
+// Fails with a Refusal if the game doesn't allow it, or the visitor is bound to another raid. The
+// visit that fells the giant also awards its loot.
 pub fn State.visit(
   edit self,
   edit tx: Tx,
@@ -170,14 +170,25 @@ pub fn State.visit(
       }
   }
 
-  // A visit that the game allows is never refused here.
+  // A visit that the game allows is refused just when another raid stands in its way.
   claim if (old @raids).row(key) is some(was)
       and was.fight.as_of(tx.now).allows(viewer.id, actions) {
-    succeeds
+    fails == ((old self).is_bound_elsewhere(was, viewer.id, tx.now) or (old self).has_outlived(was))
   }
 
+  claim if fails { identical(self, old self) }
+  claim if succeeds { @doubles_no_stake(old self) }
+
   var raid = error.found(@raids.get((viewer.guild_id, raid_id)))
-  if @bar_from_other_raids(raid, viewer.id, tx.now) is some(reason) { fail Refusal { reason } }
+  spec arrival = raid
+  if not raid.fight.is_underway_at(tx.now) or @is_left_behind(raid) {
+    fail Refusal { reason: :raid_over }
+  }
+
+  if not raid.fight.has_raider(viewer.id) and @is_bound(viewer.id, raid.giant_id, tx.now) {
+    fail Refusal { reason: :bound_elsewhere }
+  }
+
   events = raid.fight.visit(viewer.id, actions, tx.now)
   if raid.fight.has_fallen() {
     design = @giants.get(raid.giant_id) else panic("a published giant is never removed")
@@ -185,37 +196,44 @@ pub fn State.visit(
   }
 
   visit = Visit { member: viewer.id, day: raid.fight.week.day(), at: raid.fight.week.now, events }
+  spec played = raid
   @raids.put((viewer.guild_id, raid_id), raid)
   @visits.insert((viewer.guild_id, raid_id, tx.new_id()), visit)
+  proof visit_doubles_no_stake(old self, self, key, arrival, played, viewer.id, tx.now)
   visit
 }
 
-// Returns none if the other raids on its giant don't keep the member from visiting this one.
-fn State.bar_from_other_raids(self, raid: Raid, member: Str, now: Moment) -> Reason? {
-  if not raid.fight.is_underway_at(now) { return :raid_over }
+// Whether a raid on this giant binds the member now.
+fn State.is_bound(self, member: Str, giant_id: Str, now: Moment) -> Bool {
+  claim result == @has_any_stake(member, giant_id, now)
 
-  // Its escape may have freed a raider before the clock was set back, and mustn't be undone then.
-  last_night = raid.fight.week.last_night()
-  has_been_outlived = raid.fight.raiders().any(raider => {
-    @any_bond(raider, raid.giant_id, other => other.fight.week.now >= last_night)
-  })
-
-  if has_been_outlived { return :raid_over }
-  if raid.fight.has_raider(member) { return none }
-  is_bound = @any_bond(member, raid.giant_id, other => {
-    other.fight.has_fallen() or other.fight.is_underway_at(now)
-  })
-
-  if is_bound { :bound_elsewhere } else { none }
+  @bonds_of(member, giant_id).any(
+    key => @raids.read(key, raid => {
+      raid.shares.any(share => share.member == member and not share.pieces.is_empty())
+        or raid.fight.is_underway_at(now)
+    }) == true
+  )
 }
 
-// Tests the raids on this giant that bound the member when they were last saved.
-fn State.any_bond(self, member: Str, giant_id: Str, passes: fn(Raid) -> Bool) -> Bool {
-  for row in @raids.all_with_key(it => it.bound, (member, giant_id)) {
-    if row.read(raid => passes(raid)) { return true }
+// Whether one of its raiders has been bound to another raid since its seventh night. The escape
+// that freed them then has to stand, even if the clock is set back.
+fn State.is_left_behind(self, raid: Raid) -> Bool {
+  claim result == @has_outlived(raid)
+
+  last_night = raid.fight.week.last_night()
+  raid.fight.raiders().any(raider => @bonds_of(raider, raid.giant_id).any(key => {
+    @raids.read(key, other => other.fight.week.now >= last_night) == true
+  }))
+}
+
+// The raids on this giant that bound the member when they were saved. Some may have escaped since.
+fn State.bonds_of(self, member: Str, giant_id: Str) -> List<(Text, Text)> {
+  claim every key: (Text, Text) {
+    result.has(key)
+      == (@raids.row(key) is some(raid) and raid.giant_id == giant_id and raid.binds(member))
   }
 
-  false
+  @raids.all_with_key(it => it.bound, (member, giant_id)).keys()
 }
 
 // A raid's visits, newest first.

@@ -29,6 +29,9 @@ pub type Fight {
 }
   // All of the credit adds up to all of the damage.
   claim @credits.values().sum() == @limbs.sum(limb => limb.damage)
+  // Only those who have visited have credit, or an opening that could earn some.
+  claim every member, _ in @credits { @last_visits.has(member) }
+  claim every opening in @board.open { @last_visits.has(opening.maker) }
   // Nobody's visit is forgotten.
   claim every method {
     every member, day in old @last_visits {
@@ -246,6 +249,8 @@ pub fn Fight.visit(edit self, member: Str, actions: Actions, now: Moment) -> Lis
   var next = @as_of(now)
   spec scene = next.scene(member, none)
   if next.bar_to_visit(member) is some(reason) { fail Refusal { reason } }
+  next.last_visits[member] = next.week.day()
+  spec last_visits = next.last_visits
 
   var events = List<Event>(), place: Size? = none  // The visitor starts on the ground.
   for step, action in actions {
@@ -257,7 +262,7 @@ pub fn Fight.visit(edit self, member: Str, actions: Actions, now: Moment) -> Lis
     }
 
     invariant next.board.follows(arrival.board)
-    invariant identical(next.last_visits, @last_visits)
+    invariant identical(next.last_visits, last_visits)
     invariant is_tallied(arrival.week, next.week, events)
     invariant every at, event in events { event.answers(actions[at]) }
     invariant next.accounts_for(self, member, events)
@@ -278,13 +283,13 @@ pub fn Fight.visit(edit self, member: Str, actions: Actions, now: Moment) -> Lis
     })
   }
 
-  next.last_visits[member] = next.week.day()
   self = next
   events
 }
 
 fn Fight.act(edit self, member: Str, edit place: Size?, action: Action) -> Event {
   proved require place is not some(here) or here < @limbs.size
+  proved require @has_raider(member)
 
   spec before = (old self).scene(member, old place)
   claim if before.objection(action) is some(reason) { fails reason } else { succeeds }
@@ -320,6 +325,7 @@ fn Fight.is_in_reach(self, place: Size?, at: Size) -> Bool {
 
 fn Fight.strike(edit self, striker: Str, at: Size, strike: Strike) -> Blow {
   proved require @limbs.find_where(limb => limb.part.name == strike.part) == at
+  proved require @has_raider(striker)
 
   spec before = (old self).scene(striker, none)
   claim if before.offers_all(strike) { succeeds } else { fails :no_opening }
@@ -348,6 +354,12 @@ fn Fight.strike(edit self, striker: Str, at: Size, strike: Strike) -> Blow {
 }
 
 fn share_credit(edit credits: Map<Text, Size>, striker: Str, landed: Blow) {
+  claim every member, _ in credits {
+    (old credits).has(member)
+      or member == striker
+      or landed.helps.any(help => help.opening.maker == member)
+  }
+
   claim credits.values().sum()
     == (old credits).values().sum() + landed.own_credit + landed.helps.sum(help => help.credit)
   claim every member: Text {

@@ -13,6 +13,8 @@
 //   history.stet proved of every route.
 // - A piece of loot is lost or awarded twice, or less credit gets more. `loot.divide` has claims
 //   against those, and `State.rules` checks the shares that are saved, and makes them final.
+// - A player wins the same giant's loot again in another guild. `State.visit` refuses a visit that
+//   could lead to that, and `State.rules` has stakes.stet proved of every route.
 // - A player makes up a giant, or its loot changes during a raid. `State.rules` refuses both.
 // - A stranger sees or changes a guild. Its rows are only given out for a Viewer (access.stet), as
 //   privacy.stet proves, and `State.rules` refuses the change.

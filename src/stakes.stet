@@ -27,6 +27,62 @@ spec fn State.could_pay_twice(self, member: Str, one: (Text, Text), other: (Text
 
 // The member has won a piece here, or has visited and the giant has neither fallen nor escaped.
 spec fn Raid.has_stake(self, member: Str, now: Moment) -> Bool {
-  (any share in @shares { share.member == member and not share.pieces.is_empty() })
+  @has_paid(member)
     or (@fight.has_raider(member) and not @fight.has_fallen() and @fight.week.lasts_past(now))
+}
+
+spec fn Raid.has_paid(self, member: Str) -> Bool {
+  any share in @shares { share.member == member and not share.pieces.is_empty() }
+}
+
+spec fn State.has_any_stake(self, member: Str, giant_id: Str, now: Moment) -> Bool {
+  any key: (Text, Text) {
+    @raids.row(key) is some(raid) and raid.giant_id == giant_id and raid.has_stake(member, now)
+  }
+}
+
+spec fn State.is_bound_elsewhere(self, raid: Raid, member: Str, now: Moment) -> Bool {
+  not raid.fight.has_raider(member) and @has_any_stake(member, raid.giant_id, now)
+}
+
+// A raid that binds one of this one's raiders has been saved since this one's seventh night. Only
+// a clock that's been set back can then find this one underway.
+spec fn State.has_outlived(self, raid: Raid) -> Bool {
+  any raider: Text {
+    raid.fight.has_raider(raider) and any key: (Text, Text) {
+      @raids.row(key) is some(other)
+        and other.giant_id == raid.giant_id
+        and other.binds(raider)
+        and other.fight.week.now >= raid.fight.week.last_night()
+    }
+  }
+}
+
+// As of when the raid was saved.
+spec fn Raid.binds(self, member: Str) -> Bool {
+  @has_paid(member) or (@fight.has_raider(member) and @fight.status() == :underway)
+}
+
+proof fn visit_doubles_no_stake(
+  before: State,
+  after: State,
+  key: (Text, Text),
+  was: Raid,
+  raid: Raid,
+  visitor: Str,
+  now: Moment,
+) {
+  require before.raids.row(key) is some(row) and identical(row, was)
+  require after.raids.row(key) is some(saved) and identical(saved, raid)
+  require after.raids.differs_only_at(before.raids, key)
+  require raid.giant_id == was.giant_id and raid.fight.week.now == max(was.fight.week.now, now)
+  require not before.has_outlived(was) and not before.is_bound_elsewhere(was, visitor, now)
+  require not was.fight.has_fallen() and was.fight.week.nights.size < 7
+  require every member: Text {
+    if raid.binds(member) {
+      was.has_paid(member) or was.fight.has_raider(member) or member == visitor
+    }
+  }
+
+  claim after.doubles_no_stake(before)
 }

@@ -8,7 +8,7 @@ import server/http { SignedIn }
 import server/members
 import server/saved_state { Tx }
 import server/store
-import ./action { Actions, Event, Reason, Refusal }
+import ./action { Actions, Event, Refusal }
 import ./fight { Fight }
 import ./giant { Giant, Name }
 import ./guild { Guild, Hour, max_roster }
@@ -47,10 +47,13 @@ pub data Raid {
   shares: List<Share> = [],
 }
 
-// Its raiders while it's underway, and after that just those who won a piece.
+// Those who can't join another raid on its giant: its raiders while it's underway, and whoever has
+// won a piece.
 fn Raid.bound_members(self) -> List<Text> {
-  if @fight.status() == :underway { return @fight.raiders() }
-  @shares.filter(share => not share.pieces.is_empty()).map(share => share.member)
+  claim every member: Text { result.has(member) == @binds(member) }
+
+  winners = @shares.filter(share => not share.pieces.is_empty()).map(share => share.member)
+  if @fight.status() == :underway { winners + @fight.raiders() } else { winners }
 }
 
 pub data RaidIndexes {
@@ -61,9 +64,22 @@ pub data RaidIndexes {
 
 pub RaidIndexes is store.Indexes<(Text, Text), Raid> {
   fn add_keys(edit self, key: (Text, Text), raid: Raid) {
+    claim every bond: (Text, Text) {
+      @bound.has(bond)
+        == ((old @bound).has(bond) or (bond.1 == raid.giant_id and raid.binds(bond.0)))
+    }
+
     if raid.fight.has_fallen() { @felled.add_unique((key.0, raid.giant_id)) }
     for share in raid.shares { @winner.add((share.member, raid.fight.week.now)) }
-    for member in raid.bound_members() { @bound.add((member, raid.giant_id)) }
+    bound = raid.bound_members()
+    for done, member in bound {
+      invariant every bond: (Text, Text) {
+        @bound.has(bond)
+          == ((old @bound).has(bond) or (bond.1 == raid.giant_id and bound[..done].has(bond.0)))
+      }
+
+      @bound.add((member, raid.giant_id))
+    }
   }
 }
 
