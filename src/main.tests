@@ -170,6 +170,42 @@ test "a leader's place and invitations end as their account is deleted" with sce
   })
 }
 
+// The `id` or another field of each guild on a page.
+fn each_listed(page: Reply, field: Str) -> List<Text> {
+  List.filled_by(page.int_at("items.size"), at => page.text_at("items.{at}.{field}"))
+}
+
+test "a player can list their own guilds apart from their invitations" with scenarios {
+  with_server(() => {
+    (bo, eve) = (sign_up("bo"), sign_up("eve"))
+    for _ in 0..100 {
+      expect eve.put("{form_guild([eve])}/invitations/bo", "").status() == 204
+    }
+
+    expect bo.post("/guilds", `{"name":"Owls"}`).status() == 201
+
+    own = bo.get("/guilds?joined=true")
+    expect each_listed(own, "name") == ["Owls"] and own.json_at("next") == "null"
+
+    first = bo.get("/guilds?joined=false&limit=60")
+    second = bo.get("/guilds?joined=false&limit=60&from={first.text_at("next")}")
+    expect first.int_at("items.size") == 60 and second.int_at("items.size") == 40
+    expect second.json_at("next") == "null"
+    expect each_listed(bo.get("/guilds?limit=200"), "id")
+      == each_listed(first, "id") + each_listed(second, "id") + each_listed(own, "id")
+  })
+}
+
+test "`joined` is true or false, or is left out" with scenarios {
+  with_server(() => {
+    bo = sign_up("bo")
+    for value in ["maybe", "", "1", "0", "on", "off", "yes", "TRUE", "null", "true&joined=false"] {
+      refused = bo.get("/guilds?joined={value}")
+      expect refused.status() == 400 and refused.text_at("field") == "joined"
+    }
+  })
+}
+
 // ## Raids
 
 fn publish(design: Str) -> Text { log_in("operator").post("/giants", design).text_at("id") }
