@@ -206,6 +206,63 @@ test "`joined` is true or false, or is left out" with scenarios {
   })
 }
 
+// Follows `next` to the end. Returns each guild's id, and whether the player has joined it.
+fn all_listed(player: TestClient, filter: Str, limit: Int) -> List<(Text, Bool)> {
+  var listed = List<(Text, Bool)>(), from = ""
+  loop {
+    page = player.get("/guilds?limit={limit}&from={from}{filter}")
+    for at, id in each_listed(page, "id") {
+      listed.push((id, page.json_at("items.{at}.joined") == "true"))
+    }
+
+    if page.json_at("next") == "null" { return listed }
+    expect page.int_at("items.size") == limit
+    from = page.text_at("next")
+  }
+}
+
+type Seat = Int where 0 <= it < 4  // one of Eve's guilds
+type RosterStep = invite(Seat) | accept(Seat) | withdraw(Seat) | quit(Seat) | found
+type RosterSteps = List<RosterStep> where it.size <= 16
+type SmallLimit = Int where 1 <= it <= 3
+
+test "whatever others do, each list of my guilds has just its own kind, in full pages" (
+  steps: RosterSteps,
+  limit: SmallLimit,
+) with scenarios {
+  with_server(() => {
+    (bo, eve) = (sign_up("bo"), sign_up("eve"))
+    guilds = List.filled_by(4, _ => form_guild([eve]))
+
+    // Each guild, oldest first, and whether Bo has joined it. That's none if he isn't on its
+    // roster.
+    var model = Map<Text, Bool?>()
+    for guild in guilds { model[guild] = none }
+    for step in steps {
+      match step {
+        :invite(at) => {
+          _ = eve.put("{guilds[at]}/invitations/bo", "")
+          if model[guilds[at]] is none { model[guilds[at]] = false }
+        }
+        :accept(at) => {
+          _ = bo.post("{guilds[at]}/members", "")
+          if model[guilds[at]] is not none { model[guilds[at]] = true }
+        }
+        :withdraw(at) | :quit(at) => {
+          _ = (if step is :quit(_) { bo } else { eve }).delete("{guilds[at]}/members/bo")
+          model[guilds[at]] = none
+        }
+        :found => model[form_guild([bo])] = true
+      }
+
+      all = model.filter_map((path, joined) => (copy path.trim_prefix("/guilds/"), try joined))
+      expect all_listed(bo, "", limit) == all
+      expect all_listed(bo, "&joined=true", limit) == all.filter(each => each.1)
+      expect all_listed(bo, "&joined=false", limit) == all.filter(each => not each.1)
+    }
+  })
+}
+
 // ## Raids
 
 fn publish(design: Str) -> Text { log_in("operator").post("/giants", design).text_at("id") }

@@ -168,6 +168,19 @@ pub State is saved_state.Stored {
     kept_by_consent = tx.keeps_rule("people join a guild themselves, and by invitation", by_consent)
     proved require kept_by_consent
 
+    // So a stranger, even one who's invited, can't change anyone's list of the guilds they've
+    // joined.
+    by_fellow = guilds.all_changes(before.guilds, (_, was, now) => {
+      was is not some(earlier)
+        or earlier.members.has(tx.user_id)
+        or (now is some(guild)
+          and guild.name == earlier.name
+          and earlier.members.all(id => guild.members.has(id)))
+    })
+
+    kept_by_fellow = tx.keeps_rule("only a member renames a guild or removes a member", by_fellow)
+    proved require kept_by_fellow
+
     by_member = raids.all_changes(before.raids, ((guild_id, _), _, _) => {
       before.guilds.get(guild_id) is some(guild) and guild.members.has(tx.user_id)
     })

@@ -65,6 +65,21 @@ test "people join a guild themselves, and by invitation" {
     == "people join a guild themselves, and by invitation"
 }
 
+test "only a member renames a guild or removes a member" {
+  for (user_id, rule) in [
+    ("ann", ""),
+    ("cy", "only a member renames a guild or removes a member"),
+  ] {
+    expect broken_rule(with_guild(), user_id, state => {
+      _ = state.guilds.update("owls", guild => guild.remove("bo"))
+    }) == rule
+
+    expect broken_rule(with_guild(), user_id, state => {
+      _ = state.guilds.update("owls", guild => guild.name = "Larks")
+    }) == rule
+  }
+}
+
 test "one account founds at most 100 guilds" {
   var state = State {}, tx = saved_state.fake_tx("ann", Moment.epoch())
   for _ in 0..100 { _ = state.found_guild(edit tx, "Owls", 0) }
