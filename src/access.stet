@@ -37,9 +37,20 @@ pub fn Viewer.require_leader(self) {
 
 pub data GuildSummary is Json { id: Text, name: Text, joined: Bool }
 
-// The guilds that the caller belongs to or is invited to.
-pub fn State.guilds_of(self, caller: SignedIn<Text>, wanted: Wanted) -> Page<GuildSummary> {
-  rows = @guilds.all_with_key(it => it.listed, caller.id)
+// The guilds that the caller has joined, those that they're only invited to, or both if `joined` is
+// none. Each list has its own index, so invitations can't slow down the first.
+pub fn State.guilds_of(
+  self,
+  caller: SignedIn<Text>,
+  joined: Bool?,
+  wanted: Wanted,
+) -> Page<GuildSummary> {
+  rows = match joined {
+    some(true) => @guilds.all_with_key(it => it.member, caller.id)
+    some(false) => @guilds.all_with_key(it => it.invitee, caller.id)
+    none => @guilds.all_with_key(it => it.listed, caller.id)
+  }
+
   page = rows.page(wanted.from, wanted.limit, (id, guild) => {
     GuildSummary { id, name: guild.name, joined: guild.members.has(caller.id) }
   })

@@ -38,8 +38,20 @@ fn describe(viewer: Viewer, people: Members) -> GuildReply {
   }
 }
 
-fn list(caller: SignedIn<Text>, request: Request, wanted: Wanted) -> Page<GuildSummary> {
-  database.read(request, state => state.guilds_of(caller, wanted))
+// A query's Bool would take other spellings too, such as 1.
+type TrueOrFalse = Text where it == "true" or it == "false", "must be true or false"
+
+data Filter { joined: TrueOrFalse? }
+Filter is http.Query { null_is_none = false }  // so that an empty `joined` is refused
+
+fn list(
+  caller: SignedIn<Text>,
+  request: Request,
+  filter: Filter,
+  wanted: Wanted,
+) -> Page<GuildSummary> {
+  joined = filter.joined.map(word => word == "true")
+  database.read(request, state => state.guilds_of(caller, joined, wanted))
 }
 
 data NewGuild is Json { name: Name, night_hour: Hour = 0 }

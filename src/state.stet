@@ -25,6 +25,7 @@ const max_guilds_founded = 100  // by one account
 pub data GuildIndexes {
   listed: store.Index<Text>,  // by each member and invitee
   member: store.Index<Text>,
+  invitee: store.Index<Text>,
   founder: store.Index<Text>,
 }
 
@@ -34,6 +35,7 @@ pub GuildIndexes is store.Indexes<Text, Guild> {
 
     for id in guild.members + guild.invited { @listed.add(id) }
     for id in guild.members { @member.add(id) }
+    for id in guild.invited { @invitee.add(id) }
     @founder.add(guild.founder)
   }
 }
