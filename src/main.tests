@@ -667,6 +667,47 @@ test "a fall frees those who won no piece" with scenarios {
   })
 }
 
+// ## Names
+
+fn found_named(founder: TestClient, name: Str) -> Reply {
+  founder.post("/guilds", json.object().put("name", name).finish())
+}
+
+fn field_at_fault(reply: Reply) -> Text {
+  expect reply.status() == 400
+  reply.text_at("field")
+}
+
+test "a new guild's name can be in any script, but has no control characters" with scenarios {
+  with_server(() => {
+    ann = sign_up("ann")
+    for name in ["a\nb", "a\u{0}", "\u{1b}[2Jx", "a\u{85}b"] {
+      expect field_at_fault(found_named(ann, name)) == "name"
+    }
+
+    expect ann.get("/guilds").json_at("items") == "[]"
+    founded = found_named(ann, "Ёжики 🦔")
+    expect founded.status() == 201 and founded.text_at("name") == "Ёжики 🦔"
+  })
+}
+
+test "nor does the name of a new giant, or of its parts or loot" with scenarios {
+  with_server(() => {
+    operator = log_in("operator")
+    for (design, field) in [
+      (crowned_imp.replace("Imp", `I\u007fmp`), "name"),
+      (crowned_imp.replace("toe", `t\toe`), "parts[0].name"),
+      (crowned_imp.replace("Crown", `Cr\nown`), "loot[0].name"),
+      (troll.replace("head", `he\rad`), "parts[1].name"),
+      (troll.replace("coin", `co\u009fin`), "loot[1].name"),
+    ] {
+      expect field_at_fault(operator.post("/giants", design)) == field
+    }
+
+    expect operator.get("/giants").json_at("items") == "[]"
+  })
+}
+
 // ## Old data
 
 // The server saved these files on 7 January 2027, before visits bound anyone or names were checked.
@@ -691,6 +732,17 @@ fn with_old_data(scenario: fn(TestClient, TestClient)) {
 fn latest_raid(player: TestClient, position: Int) -> Text {
   raids = "/guilds/{player.get("/guilds").text_at("items.{position}.id")}/raids"
   "{raids}/{player.get(raids).text_at("items.0.id")}"
+}
+
+test "old names keep their control characters, and work as before" with scenarios {
+  with_old_data((ann, bo) => {
+    raid = latest_raid(ann, 0)
+    expect outcome(visit(ann, raid, [stamp.replace("toe", `t\toe`)])) == "accepted"
+    expect ann.put("{guild_of(raid)}/invitations/bo", "").status() == 204
+    expect bo.post("{guild_of(raid)}/members", "").text_at("name") == "a\nb"
+    expect bo.get(raid_by([bo], bo.get(raid).text_at("giant_id"))).text_at("parts.0.name")
+      == "t\toe"
+  })
 }
 
 test "old awards are kept, and bind their winner" with scenarios {
