@@ -151,6 +151,22 @@ pub State is saved_state.Stored {
     kept_is_fixed = tx.keeps_rule("a published giant never changes", is_fixed)
     proved require kept_is_fixed
 
+    // This isn't part of the type Name, since some names that were saved earlier would break it.
+    is_clean = guilds.all_new_values(
+      before.guilds,
+      guild => guild.name,
+      name => not name.has_controls(),
+    )
+      and giants.all_changes(before.giants, (_, _, now) => {
+        now is not some(design)
+          or (not design.name.has_controls()
+            and design.parts.all(part => not part.name.has_controls())
+            and design.loot.all(treasure => not treasure.name.has_controls()))
+      })
+
+    kept_is_clean = tx.keeps_rule("a new name has no control characters", is_clean)
+    proved require kept_is_clean
+
     by_insider = guilds.all_old_rows(before.guilds, guild => guild.lists(tx.user_id))
     kept_by_insider = tx.keeps_rule("only someone on a guild's roster changes it", by_insider)
     proved require kept_by_insider

@@ -45,6 +45,19 @@ fn with_guild() -> State {
   state
 }
 
+test "a new name has no control characters" {
+  rule = "a new name has no control characters"
+  design = each(
+    Giant { ..stump, name: "a\nb" },
+    Giant { ..stump, parts: [Part { ..stump.parts[0], name: "a\nb" }] },
+    Giant { ..stump, loot: [Treasure { name: "a\nb", worth: 1 }] },
+  )
+
+  expect broken_rule(State {}, "dee", state => state.giants.put("g", design), designer_role) == rule
+  guild = Guild { name: "a\nb", night_hour: 0, founder: "ann", members: ["ann"] }
+  expect broken_rule(State {}, "ann", state => state.guilds.put("new", guild)) == rule
+}
+
 test "only someone on a guild's roster changes it" {
   expect broken_rule(with_guild(), "eve", state => state.guilds.remove("owls"))
     == "only someone on a guild's roster changes it"
