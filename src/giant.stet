@@ -43,8 +43,11 @@ pub fn Part.is_joined_to(self, other: Part) -> Bool {
   @joins.has(other.name) or other.joins.has(@name)
 }
 
-// Why a giant can't be published. A case's number is the position of the part at fault.
+// Why a giant can't be published. A case's number is the position of the part or loot at fault.
 pub type Flaw =
+  | control_in_name
+  | control_in_part(Int)
+  | control_in_loot(Int)
   | repeated_name(Int)
   | unknown_part(Int)
   | detached(Int)
@@ -52,8 +55,12 @@ pub type Flaw =
   | no_vital_part
   | too_much_loot
 
-// Returns none if a guild could fight this giant and fell it.
+// Returns none if its names have no control characters, and a guild could fight it and fell it.
 pub fn Giant.flaw(self) -> Flaw? {
+  if @name.has_controls() { return :control_in_name }
+  if @parts.find_where(part => part.name.has_controls()) is some(at) { return :control_in_part(at) }
+  if @loot.find_where(each => each.name.has_controls()) is some(at) { return :control_in_loot(at) }
+
   for at, part in @parts {
     if @parts[..at].any(earlier => earlier.name == part.name) { return :repeated_name(at) }
     for name in part.joins + part.guarded_by {

@@ -29,6 +29,19 @@ test "parts have their own names, and refer only to other parts" {
   expect with_parts([foot, Part { ..head, guarded_by: ["head"] }]).flaw() == :unknown_part(1)
 }
 
+test "just the control characters are kept out of a name" {
+  for code in List.filled_by(0x100, at => u32(at)) + [0x200d, 0x2028, 0xfe0f, 0x1f994] {
+    letter = Char.of(code) else panic("each of those is a character")
+    flaw = Giant { ..tower(1), name: "a{letter}" }.flaw()
+    expect (flaw is not none) == (code <= 0x1f or 0x7f <= code <= 0x9f)
+  }
+}
+
+test "a part with a control character is at fault, even if an earlier part joins it" {
+  expect with_parts([Part { ..foot, joins: ["he\nad"] }, Part { ..head, name: "he\nad" }]).flaw()
+    == :control_in_part(1)
+}
+
 test "a giant is one body, even if each piece of it stands on the ground" {
   expect with_parts([foot, Part { ..foot, name: "other foot" }]).flaw() == :detached(1)
 }

@@ -41,8 +41,8 @@ fn show(_: SignedIn<Text>, request: Request, id: Str) -> GiantReply {
 }
 
 fn publish(designer: Staff<Text>, request: Request, design: Giant) -> Response {
-  if design.flaw() is some(flaw) { fail explain(flaw) }
   database.write(request, designer, (state, tx) => {
+    if design.flaw() is some(flaw) { fail explain(flaw) }
     id = tx.new_id()
     state.giants.insert(id, design)
     Created(describe(id, design)).respond()
@@ -51,6 +51,9 @@ fn publish(designer: Staff<Text>, request: Request, design: Giant) -> Response {
 
 fn explain(flaw: Flaw) -> error.Error {
   match flaw {
+    :control_in_name => flawed("name", "can't have control characters")
+    :control_in_part(at) => flawed("parts[{at}].name", "can't have control characters")
+    :control_in_loot(at) => flawed("loot[{at}].name", "can't have control characters")
     :repeated_name(at) => flawed("parts[{at}]", "has the name of an earlier part")
     :unknown_part(at) => flawed("parts[{at}]", "can only join, or be guarded by, another part")
     :detached(at) => flawed("parts[{at}]", "isn't connected to the rest of the body")

@@ -54,7 +54,9 @@ fn list(
   database.read(request, state => state.guilds_of(caller, joined, wanted))
 }
 
-data NewGuild is Json { name: Name, night_hour: Hour = 0 }
+type NewName = Name where not it.has_controls(), "can't have control characters"
+
+data NewGuild is Json { name: NewName, night_hour: Hour = 0 }
 
 fn found(caller: SignedIn<Text>, request: Request, new: NewGuild) -> Response {
   database.write(request, caller, (state, tx) => {

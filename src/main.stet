@@ -16,6 +16,9 @@
 // - A player wins the same giant's loot again in another guild. `State.visit` refuses a visit that
 //   could lead to that, and `State.rules` has stakes.stet proved of every route.
 // - A player makes up a giant, or its loot changes during a raid. `State.rules` refuses both.
+// - A new name carries a control character to another player. `State.rules` refuses it.
+// - A stranger changes someone's list of the guilds that they've joined. That list has its own
+//   index, and `State.rules` lets only a member rename a guild or remove a member.
 // - A stranger sees or changes a guild. Its rows are only given out for a Viewer (access.stet), as
 //   privacy.stet proves, and `State.rules` refuses the change.
 // - A deleted account still leads a guild, or its invitations still work. `State.delete_account`
