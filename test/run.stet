@@ -5,7 +5,7 @@ import json { Json }
 import settings
 import unix
 import web
-import ../src/action { Action, Leave, Strike }
+import ../src/action { Action, Climb, Leave, Strike }
 import ../src/giant { Giant, Name, Part, Treasure }
 import ../src/loot { Piece }
 
@@ -13,7 +13,7 @@ data Login is Json { name: Text, password: Text }
 data Session is Json { token: Text }
 data Made is Json { id: Text }
 data Plan is Json { actions: List<Action> }
-data Share is Json { credit: Int, worth: Int, pieces: List<Piece> }
+data Share is Json { member: Text, credit: Int, worth: Int, pieces: List<Piece> }
 data Wound is Json { health: Int, health_left: Int }
 
 data Raid is Json {
@@ -103,14 +103,39 @@ fn check_shares(raid: Raid) {
   }
 }
 
+// In another guild's raid on the same giant, just those who won a piece are refused. This tries the
+// last 20 raiders, of whom the very last has too little credit to win one.
+fn check_bonds(leader: web.Client, members: [web.Client], shares: [Share], giant_id: Str) {
+  (guild, raid) = start_raid(leader, giant_id)
+  for raider in raiders - 20..raiders {
+    member = members[raider]
+    _ = leader.request("/guilds/{guild}/invitations/raider{raider}", web.Request { method: "PUT" })
+    _ = member.post("/guilds/{guild}/members", :empty)
+    plan = json.encode(Plan { actions: [:climb(Climb { part: long_name(1) })] })
+    call = web.Request { method: "POST", body: :json(plan) }
+    :response(reply) =
+      member.send("/guilds/{guild}/raids/{raid}/visits", call) else panic("no reply")
+    has_won = shares.any(share => share.member == "raider{raider}" and not share.pieces.is_empty())
+    if reply.status != (if has_won { 409 } else { 201 }) { panic("the wrong raiders are bound") }
+    _ = leader.request("/guilds/{guild}/members/raider{raider}", web.Request { method: "DELETE" })
+  }
+}
+
+// Founds a guild. Returns its id, and its raid's.
+fn start_raid(leader: web.Client, giant_id: Str) -> (Text, Text) {
+  guild = leader.post_json<Made>("/guilds", `{"name": "Everyone"}`).id
+  body = json.object().put("giant_id", giant_id).finish()
+  raid = leader.post_json<Made>("/guilds/{guild}/raids", body).id
+  (guild, raid)
+}
+
 fn main() {
   var server = start()
   leader = sign_in("/login", "operator")
   giant_id = leader.post_json<Made>("/giants", json.encode(largest_giant())).id
-  guild = leader.post_json<Made>("/guilds", `{"name": "Everyone"}`).id
-  body = json.object().put("giant_id", giant_id).finish()
-  raid = leader.post_json<Made>("/guilds/{guild}/raids", body).id
+  (guild, raid) = start_raid(leader, giant_id)
 
+  var members = List<web.Client>()
   for raider in 0..raiders {
     // A roster holds 100, so the longest-serving raider makes room.
     if raider >= 99 {
@@ -128,12 +153,15 @@ fn main() {
     _ = leader.request("/guilds/{guild}/invitations/raider{raider}", web.Request { method: "PUT" })
     _ = member.post("/guilds/{guild}/members", :empty)
     _ = member.post("/guilds/{guild}/raids/{raid}/visits", :json(json.encode(plan_for(raider))))
+    members.push(member)
   }
 
   // The awards are really on the disk.
   _ = exec.stop(server, :kill, 0s)
   server = start()
-  check_shares(leader.get_json<Raid>("/guilds/{guild}/raids/{raid}"))
+  fallen = leader.get_json<Raid>("/guilds/{guild}/raids/{raid}")
+  check_shares(fallen)
+  check_bonds(leader, members, fallen.shares, giant_id)
   _ = leader.get("/guilds/{guild}/raids/{raid}/visits?limit=200")
 
   // On Windows, :term is a kill.
