@@ -1,37 +1,20 @@
 # Notes
 
 ## Open questions
-- **What is a "share" of loot, when pieces differ and can't be cut?** Here it's the total worth of a
-  member's pieces, by the worth that the designer gave each. So greater credit can earn fewer pieces,
-  if they're better ones, and equal credit can earn unequal shares.
-- **Does credit pass along a chain of openings?** If Bo swings up Ann's rope and then leaves a crack,
-  Ann could be owed part of the blow that uses the crack. But a used opening helps nobody, so here
-  each opening earns credit from exactly one blow.
-- **Is the loot one hoard for the whole game, or one for each guild?** Here each guild fights its own
-  copy of a giant, for its own copy of the loot, and can fell that giant once. The service doesn't
-  know the game's guilds or players, so nothing stops players from founding another guild, or signing
-  up twice, to fell it again. A second account, once it's invited, also gets a second visit each day.
-- **Should a helper always get some credit?** Here a blow that breaks a part shares only the health that
-  was left. If that's just a few points, a helper's credit can round down to 0, and their opening is
-  still used up.
-- **Should an expiry or an escape be final as soon as it's been shown?** Here it's final only once the
-  raid is next saved. If the server's clock is set back before that, an opening that was refused as
-  expired can be used after all, and an escaped giant returns. To stop that, reads would have to save.
-- **How much may one account store?** Here anyone can sign up, each raid keeps a copy of its giant, and
-  raids and visits stay in memory for good. With the largest giant that a designer may publish, one
-  account's 100 guilds take about 100 MB, so many accounts could fill the server.
-- **Should a player be able to refuse invitations?** Here anyone can invite anyone, with no limit on how
-  many one player is sent, so strangers can crowd their list of guilds. A guild's name can hold any
-  characters, even control characters.
+None.
 
 ## Rules that must always hold
 1. The credit for a blow, mine and my helpers' together, is exactly the damage that it did.
 2. An opening that has expired, or has been used, helps nobody.
 3. Every piece of loot is awarded once, and an award is never taken back.
 4. Nobody with less credit than mine gets a bigger share than mine.
-5. I get one visit a day, like everyone else, and a visit that's refused costs me nothing.
+5. I get one visit a day, like everyone else, and a visit that's refused costs me nothing, and binds
+   me to nothing.
 6. Each night the giant braces against that day's commonest tactic, even if the server was down.
 7. Only my guild can see or touch our raid, and only a designer can make a giant and its loot.
+8. No account wins loot from the same giant twice, apart from raids that it had already visited before
+   visits began to bind.
+9. Nothing that a stranger does changes my list of the guilds that I've joined.
 
 ## Other rules
 Giants
@@ -40,15 +23,16 @@ Giants
 - A published giant can't be edited or withdrawn.
 
 Guilds
-- A player can be in several guilds. A name can't have an @.
+- A player can be in several guilds. A player's name can't have an @.
+- Anyone can be invited, to any number of guilds.
 - The longest-serving member leads. When a leader goes, the invitations that are still open go too.
 - A guild's name and night hour can't be changed. Once its last member has left, nobody can get into it.
 - Once a member leaves a guild or is removed, a retry of any earlier write of theirs gets 409
   `already_done` in place of its first reply.
 
 Raids
-- A guild has one raid underway at a time, and can't abandon it. It can try again at a giant that
-  escaped.
+- A guild has one raid underway at a time, and can't abandon it. It can fell each giant once, and can
+  try again at one that escaped.
 - The first night is the first one at least 24 hours after the start, so that every shift gets a first
   visit.
 - A visit that isn't made is lost at nightfall, and one of fewer than six actions still counts.
@@ -57,18 +41,36 @@ Raids
 - Of several openings of one kind, a blow uses the oldest. One has expired at its `expires_at` exactly.
 - Damage beyond what breaks a part isn't done, and earns no credit. Damage to any part earns credit,
   vital or not.
-- A helper's credit is rounded down, and the striker gets what's left over.
+- A helper's credit is rounded down, and the striker gets what's left over. On a blow that breaks a
+  part, it may round down to 0, and their opening is still used up.
+- Credit doesn't pass along a chain of openings: each one earns credit from just the blow that uses it.
 - A blow counts toward each kind of opening that it used. A tie goes to crack, then rope, then frost,
   then bare. After a day with no blows, the giant keeps its brace.
-- Setting the server's clock back doesn't undo what a raid's last saved change saw.
+- The service trusts its clock, and reads save nothing. Setting the clock back doesn't undo what a
+  raid's last saved change saw.
+
+Bonds
+- `bound_elsewhere` comes after `raid_over`, and before the game's other refusals. It names no guild or
+  raid.
+- Visits and awards from before there were bonds bind in the same way. Someone who had already visited
+  several raids on one giant may finish those.
+- A bond refuses only visits. A bound player can still join guilds, and start and read raids, and
+  `you_can_visit` speaks just for the raid that it's in, so it can be true for them.
 
 Loot
+- A share is the total worth of its pieces. So greater credit can earn fewer pieces, if they're better
+  ones, and equal credit may earn unequal shares.
 - Those who have left the guild keep their openings, their credit and their share. So does a deleted
   account, which is shown with a null name, and whose pieces go to nobody else.
 - No credit earns no loot. Between equal credits, the better share goes to whoever took part in a blow
   first.
 
+Names
+- The name of a new guild, giant, part or loot entry can't have a character in U+0000 to U+001F, or U+007F
+  to U+009F. Names that are already stored stay as they are, and a part with such a name can be visited.
+
 Quotas
+- Anyone can sign up, and these are the only limits on what an account stores.
 - A giant has up to 64 parts, each of which lists up to 16 joints and 16 guards, and has up to 1,000,000
   health and a guard of up to 90%. Its loot has up to 100 entries and 1,000 pieces, each worth up to
   1,000,000. Its names, and a guild's, have up to 60 characters.

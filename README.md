@@ -37,6 +37,21 @@ api $bo $raid/visits --json '{"actions": [{"do": "strike", "part": "head", "usin
 api $ann $raid
 ```
 
+### What an operator should know
+- **Anyone can sign up, and the service can't tell that two accounts are one person.** Each account can
+  win a giant's loot once, and gets its own daily visit.
+- **One account can take over 100 MB of memory.** Each raid keeps a copy of its giant, which for the
+  largest giant is about 0.5 MB, or 1.3 MB while the reply to its start is kept for a retry. An account
+  can found 100 guilds and start a raid in each, which makes 50 to 130 MB. Raids and visits stay in memory
+  for good, and a guild can start again as soon as its raid ends, so that account can add another 50 MB
+  every week, with no ceiling. Once three quarters of `STET_MEMORY` is in use, writes that add data get
+  507.
+- **The service trusts its clock, and reads save nothing.** So setting the clock back undoes any night,
+  expiry or escape that has come since a raid was last saved, even if players have seen it. An expired
+  opening can be used after all, and an escaped giant returns and binds its raiders again. It can't undo
+  a visit or an award, or let anyone win twice: if one of those raiders has since gone on to another raid
+  on that giant, the old raid shows as underway, but its visits get `raid_over` while that one binds them.
+
 ## The game
 **A giant** is a set of parts, as in [giants/hoarfell.json](giants/hoarfell.json). Each has its
 `health` and the parts that it `joins`. A `low` part can be reached from the ground, and the giant
@@ -64,6 +79,11 @@ has a quarter of its force for the next day. On the seventh night the giant esca
 
 **The loot** is dealt out in whole pieces, so that the worth of each share follows its credit.
 
+**A player wins from each giant once.** Each guild fights its own copy of a giant, for its own copy of
+the loot. But your first accepted visit to a raid binds you to it, and your visits to other raids on
+that giant then get 409 `bound_elsewhere`, even if you leave the guild. If it falls and you win a piece,
+you stay bound for good. If it escapes, or you win no piece, you're free from that moment.
+
 ## Routes
 Bodies are JSON, and all but `/join`, `/login` and `/healthz` need a bearer token. A list takes
 `?limit=` and `?from=`, and returns `items` and the `next` value for `from`. A refusal has an `error`
@@ -77,7 +97,7 @@ header, so that it's safe to retry.
 | `PUT`, `DELETE /designers/:name` | the operator | appoint or dismiss a designer |
 | `POST /giants` | a designer or the operator | publish a giant |
 | `GET /giants`, `GET /giants/:id` | a player | browse the giants |
-| `POST /guilds`, `GET /guilds` | a player | found a guild, or list your guilds and invitations |
+| `POST /guilds`, `GET /guilds` | a player | found a guild, or list your guilds and invitations. `?joined=true` lists just the guilds, and `false` just the invitations |
 | `GET /guilds/:guild` | a member | its roster, leader first |
 | `PUT /guilds/:guild/invitations/:name` | the leader | invite a player |
 | `POST /guilds/:guild/members` | an invitee | accept |
@@ -92,7 +112,8 @@ The proofs are about calls that return. They don't rule out a panic, which would
 save nothing. They take the word of Stet's store and sign-in, and of the machine's clock.
 
 **Proved of a visit.** src/rulebook.stet and the end of src/blow.stet state the game's rules apart from
-its code. A visit is accepted exactly when they allow it, and then goes as they say. In particular:
+its code. A visit is accepted exactly when they allow it and no other raid stands in its way (below), and
+then goes as they say. In particular:
 - The striker's and helpers' credit for each blow adds up exactly to the damage that the giant took,
   and each member's total goes up by just what the blows list for them.
 - Each kind in a blow's `using` was paid for by the oldest opening of that kind on the struck part that
@@ -101,7 +122,7 @@ its code. A visit is accepted exactly when they allow it, and then goes as they 
 - Each helper gets two thirds of the damage that their opening did, rounded down. That's at least 1,
   unless the blow broke its part.
 - It's on a later day of the raid than that member's last visit, and uses up nobody else's. A refused
-  visit leaves the fight unchanged.
+  visit changes nothing, and so binds nobody.
 
 **Proved of the nights.** The first is at the guild's hour, 24 to 48 hours after the start, and the
 others are a day apart. Each one that's due has passed before a visit is played, and none passes early.
@@ -109,6 +130,12 @@ A day's tally counts just that day's blows, and the giant braces against its com
 
 **Proved of the loot.** Each piece has the name and worth that its designer gave it, and is in exactly
 one share. Greater credit never gets a share of less worth.
+
+**Proved of bonds.** No route, including any that's added later, lets an account win from two raids on
+one giant, unless it had visited both before there were bonds. That holds even if the clock is set back.
+A visit that the game allows is refused just when it's the player's first to that raid and another binds
+them, or when a raid that binds one of its raiders has been saved since its seventh night. src/stakes.stet
+states these.
 
 **Proved of every route that saves,** including any that's added later:
 - A raid begins with its giant unhurt. After that it changes only by catching up to the time of the
@@ -118,9 +145,11 @@ one share. Greater credit never gets a share of less worth.
 - A raid is never removed or put back to an older copy, and is final once its giant has fallen. A saved
   visit never changes.
 - Only designers publish giants, which never change. A guild is never removed, and only its members and
-  invitees change it. People join by themselves and by invitation, and only members touch its raids.
+  invitees change it. People join by themselves and by invitation. Only its members rename it, remove a
+  member or touch its raids.
+- No new name of a guild, giant, part or loot entry has a control character.
 
-The last two of those are also checked as each change is saved. So are the shares, by code of their own:
+The last three of those are also checked as each change is saved. So are the shares, by code of their own:
 every piece once and as designed, one share for each member's credit, and none out of order.
 
 **Proved of leaving.** Deleting an account takes it out of all its guilds in the same change. The service
@@ -134,6 +163,9 @@ stops at what the four `GET` handlers are given, and trusts them to pass the rea
 - That the lists, including a raid's visits, show nothing from other people's guilds, and that the
   refusals of writes give nothing away. Nothing checks timing, and a new id shows roughly how busy the
   whole server has been.
+- That `joined` lists the right guilds, in order and in full pages, whatever strangers do.
+- Which refusal a bound player gets, that other scripts and emoji are welcome in names, and that data from
+  before bonds and clean names still works (src/old_data).
 - The replies. It's proved only that a blow's reply has its damage and each person's credit, and that an
   award is made from that member's own share.
 - That a share is within one piece of its exact due, that no credit earns no loot, and who wins a tie.
@@ -144,4 +176,4 @@ stops at what the four `GET` handlers are given, and trusts them to pass the rea
 Weeks of random visits are also tested against a separate, plain model of the game.
 
 To read the code, start with src/fight.stet for the game, and src/state.stet for what's stored.
-NOTES.md has the open questions and the finer rules.
+NOTES.md has the finer rules.
