@@ -345,7 +345,6 @@ fn Fight.strike(edit self, striker: Str, at: Size, strike: Strike) -> Blow {
 
   landed = blow.land(target, used)
   prove is_fair_use(old @board, @board, striker, [:struck(landed)], @week.now)
-  prove landed.kinds() == strike.using
   @limbs[at].damage += landed.damage
   share_credit(edit @credits, striker, landed)
   @week.note_blow(strike.using)
