@@ -1,12 +1,14 @@
 # Notes
 
 ## Open questions
-None.
+- What should `PUT /party/:name` get for someone who has visited and then left the guild? They're both
+  "already in the party" (204) and "a non-member" (404). It gets 204, since they do have a place.
 
 ## Rules that must always hold
 1. The credit for a blow, mine and my helpers' together, is exactly the damage that it did.
 2. An opening that has expired, or has been used, helps nobody.
-3. Every piece of loot is awarded once, and an award is never taken back.
+3. Every piece of a raid's loot, as grown for its places, is awarded once, and an award is never taken
+   back.
 4. Nobody with less credit than mine gets a bigger share than mine.
 5. I get one visit a day, like everyone else, and a visit that's refused costs me nothing, and binds
    me to nothing.
@@ -15,12 +17,15 @@ None.
 8. No account wins loot from the same giant twice, apart from raids that it had already visited before
    visits began to bind.
 9. Nothing that a stranger does changes my list of the guilds that I've joined.
+10. No more different people ever visit a raid than it has places.
+11. A raid's full health and its loot are fixed when it starts.
+12. Once I've visited a raid, nobody else can have my place.
 
 ## Other rules
 Giants
 - A giant has to be one connected body with a vital part, and every part has to be within six actions
   of the ground.
-- A published giant can't be edited or withdrawn.
+- A published giant can't be edited or withdrawn. One without `made_for` shows it as null.
 
 Guilds
 - A player can be in several guilds. A player's name can't have an @.
@@ -49,13 +54,26 @@ Raids
 - The service trusts its clock, and reads save nothing. Setting the clock back doesn't undo what a
   raid's last saved change saw.
 
+Parties
+- A `party` that's null is the same as none. Its names are matched in any case, as they are in a path. A
+  bad `party` is refused before `already_felled` and `raid_underway`.
+- The two party routes refuse in this order: 404 for the guild or raid, `raid_over`, `no_party`,
+  `not_leader`, 404 for the name, and then `party_full` or `already_raided`.
+- Someone who gets a place again goes to the end of the party.
+- Once a raid is over its party never changes. Someone who leaves the guild after an escape is still
+  listed, even if the clock is then set back and the giant returns. The leader can then free that place,
+  unless its account is gone.
+
 Bonds
-- `bound_elsewhere` comes after `raid_over`, and before the game's other refusals. It names no guild or
-  raid.
+- A visit's refusals come in this order: `raid_over`, `not_in_party`, `bound_elsewhere`, and then the
+  game's others. `bound_elsewhere` names no guild or raid.
 - Visits and awards from before there were bonds bind in the same way. Someone who had already visited
   several raids on one giant may finish those.
-- A bond refuses only visits. A bound player can still join guilds, and start and read raids, and
-  `you_can_visit` speaks just for the raid that it's in, so it can be true for them.
+- A bound player can still join guilds, start and read raids, and be named in a party. Having a place
+  binds nobody.
+- `you_can_visit` is false just when the caller's visit would be refused whatever its actions.
+- If the clock is set back after one of an escaped raid's raiders has moved on, that raid reads as
+  underway, but counts as over for its visits and its party.
 
 Loot
 - A share is the total worth of its pieces. So greater credit can earn fewer pieces, if they're better
@@ -74,5 +92,7 @@ Quotas
 - A giant has up to 64 parts, each of which lists up to 16 joints and 16 guards, and has up to 1,000,000
   health and a guard of up to 90%. Its loot has up to 100 entries and 1,000 pieces, each worth up to
   1,000,000. Its names, and a guild's, have up to 60 characters.
+- Those limits are on the design. In a raid a part can grow to 100,000,000 health, and the loot to 5,000
+  pieces. That limit counts each entry as it would be rounded down for 100 places.
 - An account founds up to 100 guilds. A roster holds 100 members and invitations.
-- A raid holds 500 different raiders, and 1,000 openings at a time.
+- A raid holds 1,000 openings at a time. One without a party holds 500 different raiders.
