@@ -109,8 +109,22 @@ pub fn State.remove_from_guild(edit self, edit tx: Tx, guild_id: Str, id: Str) {
 
 fn Raid.as_of(self, now: Moment) -> Raid { Raid { ..self, fight: @fight.as_of(now) } }
 
-pub fn State.raid(self, viewer: Viewer, id: Str, now: Moment) -> Raid {
-  error.found(@raids.get((viewer.guild_id, id))).as_of(now)
+// A raid as one member sees it.
+pub data RaidView { raid: Raid, can_visit: Bool }
+
+pub fn State.raid(self, viewer: Viewer, id: Str, now: Moment) -> RaidView {
+  // `can_visit` is false just when `State.visit` would refuse whatever the actions.
+  spec key = (viewer.guild_id, id)
+  claim if succeeds {
+    @raids.row(key) is some(saved)
+      and result.can_visit
+        == (saved.fight.as_of(now).is_open_to(viewer.id) and not @keeps_out(saved, viewer.id, now))
+  }
+
+  raid = error.found(@raids.get((viewer.guild_id, id))).as_of(now)
+  can_visit =
+    raid.fight.bar_to_visit(viewer.id) is none and @bar_to_visit(raid, viewer.id, now) is none
+  RaidView { raid, can_visit }
 }
 
 // The guild's raids with their ids, newest first.
@@ -130,7 +144,7 @@ pub fn State.start_raid(edit self, edit tx: Tx, viewer: Viewer, giant_id: Str) -
   }
 
   for (_, latest_id) in @raids.all().under(viewer.guild_id).reversed().limit(1).keys() {
-    latest = @raid(viewer, latest_id, tx.now)
+    latest = error.found(@raids.get((viewer.guild_id, latest_id))).as_of(tx.now)
     if latest.fight.status() == :underway {
       fail error.conflict("Your guild is in the middle of a raid.", code: "raid_underway")
     }
@@ -184,7 +198,7 @@ pub fn State.visit(
   // A visit that the game allows is refused just when another raid stands in its way.
   claim if (old @raids).row(key) is some(was)
       and was.fight.as_of(tx.now).allows(viewer.id, actions) {
-    fails == ((old self).is_bound_elsewhere(was, viewer.id, tx.now) or (old self).has_outlived(was))
+    fails == (old self).keeps_out(was, viewer.id, tx.now)
   }
 
   claim if fails { identical(self, old self) }
@@ -192,14 +206,7 @@ pub fn State.visit(
 
   var raid = error.found(@raids.get((viewer.guild_id, raid_id)))
   spec arrival = raid
-  if not raid.fight.is_underway_at(tx.now) or @is_left_behind(raid) {
-    fail Refusal { reason: :raid_over }
-  }
-
-  if not raid.fight.has_raider(viewer.id) and @is_bound(viewer.id, raid.giant_id, tx.now) {
-    fail Refusal { reason: :bound_elsewhere }
-  }
-
+  if @bar_to_visit(raid, viewer.id, tx.now) is some(reason) { fail Refusal { reason } }
   events = raid.fight.visit(viewer.id, actions, tx.now)
   if raid.fight.has_fallen() {
     design = @giants.get(raid.giant_id) else panic("a published giant is never removed")
@@ -212,6 +219,26 @@ pub fn State.visit(
   @visits.insert((viewer.guild_id, raid_id, tx.new_id()), visit)
   proof visit_doubles_no_stake(old self, self, key, arrival, played, viewer.id, tx.now)
   visit
+}
+
+// The refusals that come before the game's own, in their order. Returns none if there isn't one.
+fn State.bar_to_visit(self, raid: Raid, member: Str, now: Moment) -> Reason? {
+  claim (result is none) == (raid.fight.is_underway_at(now) and not @keeps_out(raid, member, now))
+
+  if @is_over(raid, now) { return :raid_over }
+  if not raid.fight.has_raider(member) and @is_bound(member, raid.giant_id, now) {
+    return :bound_elsewhere
+  }
+
+  none
+}
+
+spec fn State.keeps_out(self, raid: Raid, member: Str, now: Moment) -> Bool {
+  @has_outlived(raid) or @is_bound_elsewhere(raid, member, now)
+}
+
+fn State.is_over(self, raid: Raid, now: Moment) -> Bool {
+  not raid.fight.is_underway_at(now) or @is_left_behind(raid)
 }
 
 // Whether a raid on this giant binds the member now.

@@ -529,6 +529,10 @@ fn outcome(reply: Reply) -> Text {
   reply.text_at("error")
 }
 
+fn can_visit(player: TestClient, raid: Str) -> Bool {
+  player.get(raid).json_at("you_can_visit") == "true"
+}
+
 fn pieces_won(player: TestClient) -> Int {
   awards = player.get("/loot")
   List.filled_by(awards.int_at("items.size"), at => awards.int_at("items.{at}.pieces.size")).sum()
@@ -580,6 +584,24 @@ test "a climb binds a player on that giant alone, even after they've left the gu
     expect each(ann, bo).delete("{guild_of(first)}/members/ann").status() == 204
     expect outcome(visit(ann, second, [step_up])) == "bound_elsewhere"
     expect outcome(visit(ann, twin, [step_up])) == "accepted"
+  })
+}
+
+test "`you_can_visit` is false for as long as a bond would refuse the visit" with scenarios {
+  with_server(() => {
+    (ann, bo, giant_id) = (sign_up("ann"), sign_up("bo"), publish(crowned_imp))
+    first = raid_by([ann], giant_id)
+    _ = visit(ann, first, [step_up])
+
+    move_clock(day * 2)
+    guild = form_guild([ann, bo])
+    started = try_raid(ann, guild, giant_id)
+    second = "{guild}/raids/{started.text_at("id")}"
+    expect started.json_at("you_can_visit") == "false"
+    expect can_visit(ann, first) and not can_visit(ann, second) and can_visit(bo, second)
+
+    move_clock(day * 6)
+    expect not can_visit(ann, first) and can_visit(ann, second)
   })
 }
 
@@ -642,6 +664,7 @@ test "setting the clock back reopens no raid that a player has moved on from" wi
 
     // Ann has the most credit in the first raid, so Bo's blows would win her another Crown.
     move_clock(-day * 2)
+    expect not can_visit(bo, first) and can_visit(cy, untouched)
     late = visit(bo, first, List.filled(6, stamp))
     expect pieces_won(ann) == if fells { 1 } else { 0 }
     expect outcome(late) == "raid_over"

@@ -7,7 +7,7 @@ pub type Get = roster | raid(id: Text) | raids(Wanted) | visits(raid_id: Text, w
 // All that the route's handler is given to make its reply from.
 type Seen =
   | roster(Guild)
-  | raid(Raid)
+  | raid(RaidView)
   | raids(Page<(Text, Raid)>)
   | visits(Page<Visit>)
   | refused(error.Error)
@@ -47,6 +47,8 @@ pub fn State.hides_guild(
 }
 
 // Nor does the id of its raid tell them anything if they ask for it under a guild of their own.
+// Nothing in it shows in a raid of their own either, except that it can keep them from visiting,
+// which `State.raid` has a claim about.
 pub fn State.hides_raid(
   edit self,
   caller: SignedIn<Text>,
@@ -63,5 +65,10 @@ pub fn State.hides_raid(
 
   before = @seen_by(caller, asked.0, :raid(asked.1), now)
   @raids.put(hidden, other)
-  proof_only(identical(before, @seen_by(caller, asked.0, :raid(asked.1), now)))
+  after = @seen_by(caller, asked.0, :raid(asked.1), now)
+  proof_only(identical(before.apart_from_can_visit(), after.apart_from_can_visit()))
+}
+
+fn Seen.apart_from_can_visit(self) -> Seen {
+  if self is :raid(view) { :raid(RaidView { ..view, can_visit: false }) } else { self }
 }

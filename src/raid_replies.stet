@@ -5,7 +5,7 @@ import ./accounts { name_of }
 import ./fight { Fight, Limb, Status }
 import ./giant { OpeningKind }
 import ./loot { Piece, Share, worth_of }
-import ./state { Raid, Viewer }
+import ./state { Raid, RaidView }
 import ./tactics { Tactic, Tally }
 import ./visit_replies { describe_opening, OpeningReply }
 
@@ -62,7 +62,8 @@ pub Standing is Json { writes_null = true }
 pub data ShareReply { member: Text?, credit: Int, worth: Int, pieces: List<Piece> }
 pub ShareReply is Json { writes_null = true }
 
-pub fn describe_raid(id: Str, raid: Raid, viewer: Viewer, people: Members) -> RaidReply {
+pub fn describe_raid(id: Str, view: RaidView, people: Members) -> RaidReply {
+  raid = view.raid
   fight = raid.fight
   is_underway = fight.status() == :underway
   openings = fight.board.open.filter(_ => is_underway)
@@ -77,7 +78,7 @@ pub fn describe_raid(id: Str, raid: Raid, viewer: Viewer, people: Members) -> Ra
     braced_against: fight.week.braced_against(),
     blows_today: fight.week.today,
     braces_tonight: if is_underway { fight.week.brace_tonight() } else { none },
-    you_can_visit: fight.bar_to_visit(viewer.id) is none,
+    you_can_visit: view.can_visit,
     parts: fight.limbs.map(limb => describe_part(fight, limb)),
     openings: openings.map(opening => describe_opening(opening, people)),
     standings: fight.credits

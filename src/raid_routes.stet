@@ -32,7 +32,7 @@ fn start(caller: SignedIn<Text>, request: Request, guild: Str, new: NewRaid) -> 
   database.write(request, caller, (state, tx) => {
     viewer = state.writer(tx, guild)
     id = state.start_raid(edit tx, viewer, new.giant_id)
-    Created(describe_raid(id, state.raid(viewer, id, tx.now), viewer, tx.members)).respond()
+    Created(describe_raid(id, state.raid(viewer, id, tx.now), tx.members)).respond()
   })
 }
 
@@ -40,7 +40,7 @@ fn show(caller: SignedIn<Text>, request: Request, guild: Str, id: Str) -> RaidRe
   (now, people) = (Clock.now(), database.members())
   database.read(request, state => {
     viewer = state.viewer(caller, guild)
-    describe_raid(id, state.raid(viewer, id, now), viewer, people)
+    describe_raid(id, state.raid(viewer, id, now), people)
   })
 }
 

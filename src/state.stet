@@ -8,7 +8,7 @@ import server/http { SignedIn }
 import server/members
 import server/saved_state { Tx }
 import server/store
-import ./action { Actions, Event, Refusal }
+import ./action { Actions, Event, Reason, Refusal }
 import ./fight { Fight }
 import ./giant { Giant, Name }
 import ./guild { Guild, Hour, max_roster }
