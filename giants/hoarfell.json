@@ -1,5 +1,6 @@
 {
   "name": "Hoarfell the Hill Giant",
+  "made_for": 3,
   "parts": [
     {"name": "left leg", "health": 1000, "low": true, "joins": ["hips"], "weak_to": ["frost"]},
     {"name": "right leg", "health": 1000, "low": true, "joins": ["hips"], "weak_to": ["crack"]},

@@ -1,5 +1,6 @@
 // A giant as its designer describes it. The same types are read from the request and stored.
 import json { Json }
+import ./growth { Scale }
 
 pub type Name = Text
   where not it.is_blank() and it.char_count() <= 60, "must have 1 to 60 characters"
@@ -34,7 +35,14 @@ pub data Treasure is Json { name: Name, worth: Worth, count: PieceCount = 1 }
 pub type Parts = List<Part> where 1 <= it.size <= 64, "must have 1 to 64 parts"
 pub type Hoard = List<Treasure> where 1 <= it.size <= 100, "must have 1 to 100 entries"
 
-pub data Giant is Json { name: Name, parts: Parts, loot: Hoard }
+pub const max_places = 100  // a whole guild
+pub const max_grown_pieces = 5_000
+
+pub type Places = Int where 1 <= it <= max_places
+
+// `made_for` is how many raiders its health and loot are meant for. Without that, it never grows,
+// and its raids have no party.
+pub data Giant is Json { name: Name, parts: Parts, loot: Hoard, made_for: Places? = none }
 
 // The most actions in one visit, and so the furthest that anyone can climb without a rope.
 pub const max_actions = 6
@@ -54,6 +62,7 @@ pub type Flaw =
   | out_of_reach(Int)
   | no_vital_part
   | too_much_loot
+  | too_much_grown_loot
 
 // Returns none if its names have no control characters, and a guild could fight it and fell it.
 pub fn Giant.flaw(self) -> Flaw? {
@@ -79,6 +88,11 @@ pub fn Giant.flaw(self) -> Flaw? {
 
   if not @parts.any(part => part.vital) { return :no_vital_part }
   if @loot.sum(treasure => treasure.count) > max_pieces { return :too_much_loot }
+  if @made_for is some(made_for)
+      and Scale(made_for, max_places).loot(@loot).sum(lot => lot.count) > max_grown_pieces {
+    return :too_much_grown_loot
+  }
+
   none
 }
 

@@ -63,6 +63,23 @@ test "the loot has at most 1,000 pieces in all" {
     == :too_much_loot
 }
 
+test "the loot grows to at most 5,000 pieces, with each entry rounded down" {
+  // For 100 places, each gem becomes 33 pieces, and 52 coins become 1,733. That's 5,000 in all,
+  // where 151 pieces in one entry would become 5,033.
+  (gem, coins) =
+    (Treasure { name: "gem", worth: 9 }, Treasure { name: "coin", worth: 1, count: 52 })
+  design = Giant { ..tower(1), made_for: 3, loot: List.filled(99, gem) + [coins] }
+  expect design.flaw() is none
+  expect Giant { ..design, loot: [Treasure { ..coins, count: 151 }] }.flaw() == :too_much_grown_loot
+
+  // The design's own limit still applies.
+  too_many = Treasure { ..coins, count: 1_000 }
+  expect Giant { ..tower(1), made_for: 100, loot: [too_many, gem] }.flaw() == :too_much_loot
+}
+
 const sample: [u8] = embed "../giants/hoarfell.json"
 
-test "the sample giant can be published" { expect json.decode_strict<Giant>(sample).flaw() is none }
+test "the sample giant can be published" {
+  design = json.decode_strict<Giant>(sample)
+  expect design.flaw() is none and design.made_for == 3
+}

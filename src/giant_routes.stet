@@ -18,10 +18,12 @@ pub fn add_routes(edit router: http.Router<Text>) {
   })
 }
 
-data GiantReply is Json { id: Text, name: Text, parts: List<Part>, loot: List<Treasure> }
+data GiantReply { id: Text, name: Text, made_for: Int?, parts: List<Part>, loot: List<Treasure> }
+GiantReply is Json { writes_null = true }
 
 fn describe(id: Str, design: Giant) -> GiantReply {
-  GiantReply { id, name: design.name, parts: design.parts, loot: design.loot }
+  Giant { name, made_for, parts, loot } = design
+  GiantReply { id, name, made_for, parts, loot }
 }
 
 data GiantSummary is Json { id: Text, name: Text }
@@ -60,6 +62,12 @@ fn explain(flaw: Flaw) -> error.Error {
     :out_of_reach(at) => flawed("parts[{at}]", "can't be reached from the ground in one visit")
     :no_vital_part => flawed("parts", "must include a vital part")
     :too_much_loot => flawed("loot", "can have at most {giant.max_pieces} pieces")
+    :too_much_grown_loot => {
+      flawed(
+        "loot",
+        "can grow to at most {giant.max_grown_pieces} pieces, for {giant.max_places} places",
+      )
+    }
   }
 }
 

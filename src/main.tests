@@ -690,6 +690,37 @@ test "a fall frees those who won no piece" with scenarios {
   })
 }
 
+// ## Parties
+
+const ogre = `
+  {"name": "Ogre", "made_for": 2,
+   "parts": [{"name": "toe", "health": 301, "low": true, "vital": true}],
+   "loot": [{"name": "Crown", "worth": 1000}, {"name": "Coin", "worth": 10, "count": 3}]}
+  `
+
+fn ogre_for(made_for: Int) -> Text { ogre.replace(`"made_for": 2`, `"made_for": ` + "{made_for}") }
+
+test "a giant can be made for 1 to 100 raiders, if its loot can't grow past 5,000 pieces"
+    with scenarios {
+  with_server(() => {
+    operator = log_in("operator")
+    expect operator.get("/giants/{publish(ogre)}").int_at("made_for") == 2
+    expect operator.post("/giants", ogre_for(100)).int_at("made_for") == 100
+    expect operator.post("/giants", troll).json_at("made_for") == "null"
+    for made_for in [0, 101] {
+      expect field_at_fault(operator.post("/giants", ogre_for(made_for))) == "made_for"
+    }
+
+    // The Crown makes these 50 and 51 pieces.
+    expect operator.post("/giants", ogre_for(1).replace(": 3}", ": 49}")).status() == 201
+    expect field_at_fault(operator.post("/giants", ogre_for(1).replace(": 3}", ": 50}"))) == "loot"
+
+    // Only a raid's parts can have more health than this.
+    expect field_at_fault(operator.post("/giants", ogre.replace("301", "1000001")))
+      == "parts[0].health"
+  })
+}
+
 // ## Names
 
 fn found_named(founder: TestClient, name: Str) -> Reply {
