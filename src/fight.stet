@@ -3,6 +3,7 @@ import server/store
 import ./action { Action, Actions, Event, Kinds, Reason, Refusal, Strike }
 import ./blow { Blow, Target }
 import ./giant { GuardPercent, Part }
+import ./growth { Scale }
 import ./openings { Board }
 import ./rulebook { Scene, Setting }
 import ./tactics { Tactic }
@@ -10,10 +11,15 @@ import ./week { Week }
 
 const max_raiders = 500  // A roster is smaller, but its members can come and go.
 
-// A part of the giant, and what's been done to it.
-pub data Limb { part: Part, damage: Size = 0 } where damage <= part.health
+pub type Growth = Size where it <= 99_000_000  // from 1,000,000 for one raider to 100 times that
 
-pub fn Limb.health_left(self) -> Size { @part.health - @damage }
+// A part of the giant, and what's been done to it. `growth` is its health beyond the design's.
+pub data Limb { part: Part, damage: Size = 0, growth: Growth = 0 }
+  where damage <= part.health + growth
+
+pub fn Limb.health(self) -> Size { @part.health + @growth }
+
+pub fn Limb.health_left(self) -> Size { @health() - @damage }
 
 pub fn Limb.is_broken(self) -> Bool { @health_left() == 0 }
 
@@ -41,16 +47,22 @@ pub type Fight {
 
 pub Fight is store.Row
 
-pub fn Fight.new(parts: [Part], take week: Week) -> Fight {
+pub fn Fight.new(parts: [Part], take week: Week, scale: Scale = Scale {}) -> Fight {
   claim result.limbs.map(limb => limb.part) == parts and result.week == old week
-  claim every limb in result.limbs { limb.damage == 0 }
+  claim every limb in result.limbs {
+    limb.damage == 0 and limb.health() == scale.health(limb.part.health)
+  }
+
   claim result.board.open.is_empty() and result.credits.is_empty() and result.last_visits.is_empty()
 
-  Fight { limbs: parts.map(part => Limb { part }), week, board: Board() }
+  limbs = parts.map(part => Limb { part, growth: scale.health(part.health) - part.health })
+  Fight { limbs, week, board: Board() }
 }
 
 pub fn Fight.has_fallen(self) -> Bool {
-  claim result == every limb in @limbs { not limb.part.vital or limb.damage == limb.part.health }
+  claim result == every limb in @limbs {
+    not limb.part.vital or limb.damage == rulebook.full_health(limb)
+  }
 
   @limbs.all(limb => limb.is_broken() or not limb.part.vital)
 }

@@ -55,6 +55,13 @@ test "a blow does no more than break its part, which can then only be climbed" {
   expect damages(fight.visit("bo", [climb("foot"), strike("chest")], dawn)) == [70]
 }
 
+test "a part that has grown breaks at its grown health, and guards until then" {
+  var fight = Fight(ogre().limbs.map(limb => limb.part), Week(dawn, 0), Scale(2, 3))
+  blows = [strike("arm"), climb("chest"), strike("head")]
+  expect damages(fight.visit("ann", [climb("foot"), climb("chest")] + blows, dawn)) == [100, 20]
+  expect damages(fight.visit("bo", [climb("foot"), climb("chest")] + blows, dawn)) == [50, 100]
+}
+
 test "a member gets one visit a day, and a refusal doesn't use it up" {
   var fight = ogre()
   expect fight.visit("ann", [strike("foot"), strike("head")], dawn) fails Refusal { .. }
@@ -162,8 +169,10 @@ fn random_action(edit rng: Rng) -> Action {
 test "a week of random visits goes as it does in the model" (seed: u64) {
   var rng = random.new(seed), hour = 0
   parts = random_parts(edit rng)
-  var fight = Fight(parts, Week(dawn, 0)), model = Model(parts)
   members = ["ann", "bo", "cy", "di"]
+  made_for = 1 + rng.below(6)  // The giant grows if that's under 4.
+  var fight = Fight(parts, Week(dawn, 0), Scale(made_for, members.size))
+  var model = Model(parts, members.size, made_for)
   while hour <= 170 {
     member = members[rng.below(members.size)]
 

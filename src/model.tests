@@ -9,12 +9,21 @@ data Hit { day: Int, part: Text, damage: Int, tactics: List<Text>, credits: List
 // Times are in hours since the raid began, which was at a nightfall.
 pub type Model {
   parts: List<Part>,
+  places: Int,
+  made_for: Int,
   left: List<Left> = [],
   hits: List<Hit> = [],
   visits: List<(Text, Int)> = [],
 }
 
-pub fn Model.new(parts: [Part]) -> Model { Model { parts } }
+pub fn Model.new(parts: [Part], party_size: Int, made_for: Int) -> Model {
+  Model { parts, places: if party_size > made_for { party_size } else { made_for }, made_for }
+}
+
+fn Model.health_of(self, part: Part) -> Int {
+  product = part.health * @places
+  product / @made_for + if product % @made_for == 0 { 0 } else { 1 }
+}
 
 pub fn Model.damage_to(self, name: Str) -> Int {
   @hits.filter(hit => hit.part == name).sum(hit => hit.damage)
@@ -25,7 +34,7 @@ pub fn Model.credit_of(self, member: Str) -> Int {
 }
 
 fn Model.is_broken(self, name: Str) -> Bool {
-  @parts.any(part => part.name == name and @damage_to(name) == part.health)
+  @parts.any(part => part.name == name and @damage_to(name) == @health_of(part))
 }
 
 pub fn Model.has_fallen(self) -> Bool {
@@ -132,7 +141,7 @@ fn Model.hit(edit self, member: Str, part: Part, kinds: [Text], hour: Int) -> Hi
     }
   })
 
-  damage = min(landed.sum(), part.health - @damage_to(part.name))
+  damage = min(landed.sum(), @health_of(part) - @damage_to(part.name))
   var credits = List<(Text, Int)>()
   for at in 1..forces.size {
     credits.push((forces[at].0, damage * landed[at] * 2 / (landed.sum() * 3)))

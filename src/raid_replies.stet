@@ -95,7 +95,7 @@ fn describe_part(fight: Fight, limb: Limb) -> PartReply {
   part = limb.part
   PartReply {
     name: part.name,
-    health: part.health,
+    health: limb.health(),
     health_left: limb.health_left(),
     joins: fight.limbs.filter(other => part.is_joined_to(other.part)).map(other => other.part.name),
     low: part.low,

@@ -18,8 +18,10 @@ pub spec data Scene {
   place: Int?,  // none on the ground
 }
 
+pub spec fn full_health(limb: Limb) -> Int { limb.part.health + limb.growth }
+
 pub spec fn Scene.has_fallen(self) -> Bool {
-  every limb in @limbs { not limb.part.vital or limb.damage == limb.part.health }
+  every limb in @limbs { not limb.part.vital or limb.damage == full_health(limb) }
 }
 
 // ## One action
@@ -41,7 +43,7 @@ pub spec fn Scene.objection(self, action: Action) -> Reason? {
   has_rope = action is :strike(swing) and swing.using.has(:rope)
   if not has_rope and not @reaches(at) { return :out_of_reach }
   if action is :climb(_) { return none }
-  if @limbs[at].damage == @limbs[at].part.health { return :part_broken }
+  if @limbs[at].damage == full_health(@limbs[at]) { return :part_broken }
   if action is :leave(_) and @open.size >= 1_000 { return :no_room }
   if action is :strike(strike) and not @offers_all(strike) { return :no_opening }
   none
@@ -88,7 +90,7 @@ pub spec fn Scene.after(self, action: Action) -> Scene {
     :strike(strike) => {
       limb = @struck(@limbs[at], strike)
       unused = @unused_by(strike)
-      is_broken = limb.damage == limb.part.health
+      is_broken = limb.damage == full_health(limb)
       Scene {
         ..self,
         place: at,
@@ -118,12 +120,12 @@ pub spec fn Scene.opening_from(self, leave: Leave) -> Opening {
 pub spec fn Scene.target(self, limb: Limb) -> Target {
   part = limb.part
   is_bared = not part.guarded_by.is_empty() and every other in @limbs {
-    not part.guarded_by.has(other.part.name) or other.damage == other.part.health
+    not part.guarded_by.has(other.part.name) or other.damage == full_health(other)
   }
 
   Target {
     part: part.name,
-    health_left: part.health - limb.damage,
+    health_left: full_health(limb) - limb.damage,
     guard: if is_bared { 0 } else { part.guard },
     weak_to: part.weak_to,
     braced_against: @fixed.braced_against,
@@ -132,7 +134,7 @@ pub spec fn Scene.target(self, limb: Limb) -> Target {
 
 pub spec fn Scene.struck(self, limb: Limb, strike: Strike) -> Limb {
   damage = limb.damage + @target(limb).whole_force(strike.using)
-  Limb { ..limb, damage: min(max(damage, 0), limb.part.health) }
+  Limb { ..limb, damage: min(max(damage, 0), full_health(limb)) }
 }
 
 pub spec fn Scene.unused_by(self, strike: Strike) -> [Opening] {
