@@ -110,21 +110,28 @@ pub fn State.remove_from_guild(edit self, edit tx: Tx, guild_id: Str, id: Str) {
 fn Raid.as_of(self, now: Moment) -> Raid { Raid { ..self, fight: @fight.as_of(now) } }
 
 // A raid as one member sees it.
-pub data RaidView { raid: Raid, can_visit: Bool }
+pub data RaidView { raid: Raid, party: Party?, loot: List<Lot>, can_visit: Bool }
 
 pub fn State.raid(self, viewer: Viewer, id: Str, now: Moment) -> RaidView {
   // `can_visit` is false just when `State.visit` would refuse whatever the actions.
-  spec key = (viewer.guild_id, id)
   claim if succeeds {
-    @raids.row(key) is some(saved)
+    @raids.row((viewer.guild_id, id)) is some(saved)
       and result.can_visit
-        == (saved.fight.as_of(now).is_open_to(viewer.id) and not @keeps_out(saved, viewer.id, now))
+        == (saved.fight.as_of(now).is_open_to(viewer.id)
+          and not @keeps_out((viewer.guild_id, id), saved, viewer.id, now))
   }
 
-  raid = error.found(@raids.get((viewer.guild_id, id))).as_of(now)
+  key: (Text, Text) = (viewer.guild_id, id)
+  raid = error.found(@raids.get(key)).as_of(now)
   can_visit =
-    raid.fight.bar_to_visit(viewer.id) is none and @bar_to_visit(raid, viewer.id, now) is none
-  RaidView { raid, can_visit }
+    raid.fight.bar_to_visit(viewer.id) is none and @bar_to_visit(key, raid, viewer.id, now) is none
+  RaidView { party: @parties.get(key), loot: @loot_of(raid), raid, can_visit }
+}
+
+// This is fixed when the raid starts, since neither its giant nor its scale ever changes.
+fn State.loot_of(self, raid: Raid) -> List<Lot> {
+  @giants.read(raid.giant_id, design => raid.scale.loot(design.loot))
+    else panic("a published giant is never removed")
 }
 
 // The guild's raids with their ids, newest first.
@@ -154,16 +161,23 @@ pub fn State.start_raid(edit self, edit tx: Tx, viewer: Viewer, giant_id: Str) -
   }
 
   id = tx.new_id()
-  fight = Fight(design.parts, Week(tx.now, viewer.guild.night_hour))
-  raid = Raid { giant_id, giant_name: design.name, started_at: tx.now, fight }
+  var scale = Scale {}
+  if design.made_for is some(made_for) {
+    party = viewer.guild.members.filter(member => not @is_bound(member, giant_id, tx.now))
+    scale = Scale(made_for, party.size)
+    @parties.insert((viewer.guild_id, id), Party { members: party })
+  }
+
+  fight = Fight(design.parts, Week(tx.now, viewer.guild.night_hour), scale)
+  raid = Raid { giant_id, giant_name: design.name, started_at: tx.now, fight, scale }
   @raids.insert((viewer.guild_id, id), raid)
   id
 }
 
 // ## Visits
 
-// Fails with a Refusal if the game doesn't allow it, or the visitor is bound to another raid. The
-// visit that fells the giant also awards its loot.
+// Fails with a Refusal if the game doesn't allow it, or the visitor has no place or is bound to
+// another raid. The visit that fells the giant also awards its loot.
 pub fn State.visit(
   edit self,
   edit tx: Tx,
@@ -171,12 +185,14 @@ pub fn State.visit(
   raid_id: Str,
   actions: Actions,
 ) -> Visit {
-  // What's saved for a fallen giant is its own loot, divided by the credit after the last blow.
+  // What's saved for a fallen giant is its own grown loot, divided by the credit after the last
+  // blow.
   claim if succeeds
       and @raids.row((viewer.guild_id, raid_id)) is some(saved)
       and saved.fight.has_fallen() {
     @giants.row(saved.giant_id) is some(felled)
-      and saved.shares == loot.divide(loot.pieces_of(felled.loot), saved.fight.credits)
+      and saved.shares
+        == loot.divide(loot.pieces_of(saved.scale.loot(felled.loot)), saved.fight.credits)
   }
 
   // The raid and the visit that are saved are the game's result, at the time of the request.
@@ -195,10 +211,10 @@ pub fn State.visit(
       }
   }
 
-  // A visit that the game allows is refused just when another raid stands in its way.
+  // A visit that the game allows is refused just when the party or another raid stands in its way.
   claim if (old @raids).row(key) is some(was)
       and was.fight.as_of(tx.now).allows(viewer.id, actions) {
-    fails == (old self).keeps_out(was, viewer.id, tx.now)
+    fails == (old self).keeps_out(key, was, viewer.id, tx.now)
   }
 
   claim if fails { identical(self, old self) }
@@ -206,11 +222,13 @@ pub fn State.visit(
 
   var raid = error.found(@raids.get((viewer.guild_id, raid_id)))
   spec arrival = raid
-  if @bar_to_visit(raid, viewer.id, tx.now) is some(reason) { fail Refusal { reason } }
+  if @bar_to_visit((viewer.guild_id, raid_id), raid, viewer.id, tx.now) is some(reason) {
+    fail Refusal { reason }
+  }
+
   events = raid.fight.visit(viewer.id, actions, tx.now)
   if raid.fight.has_fallen() {
-    design = @giants.get(raid.giant_id) else panic("a published giant is never removed")
-    raid.shares = loot.divide(loot.pieces_of(design.loot), raid.fight.credits)
+    raid.shares = loot.divide(loot.pieces_of(@loot_of(raid)), raid.fight.credits)
   }
 
   visit = Visit { member: viewer.id, day: raid.fight.week.day(), at: raid.fight.week.now, events }
@@ -222,10 +240,12 @@ pub fn State.visit(
 }
 
 // The refusals that come before the game's own, in their order. Returns none if there isn't one.
-fn State.bar_to_visit(self, raid: Raid, member: Str, now: Moment) -> Reason? {
-  claim (result is none) == (raid.fight.is_underway_at(now) and not @keeps_out(raid, member, now))
+fn State.bar_to_visit(self, key: (Text, Text), raid: Raid, member: Str, now: Moment) -> Reason? {
+  claim (result is none)
+    == (raid.fight.is_underway_at(now) and not @keeps_out(key, raid, member, now))
 
   if @is_over(raid, now) { return :raid_over }
+  if @parties.get(key) is some(party) and not party.members.has(member) { return :not_in_party }
   if not raid.fight.has_raider(member) and @is_bound(member, raid.giant_id, now) {
     return :bound_elsewhere
   }
@@ -233,8 +253,10 @@ fn State.bar_to_visit(self, raid: Raid, member: Str, now: Moment) -> Reason? {
   none
 }
 
-spec fn State.keeps_out(self, raid: Raid, member: Str, now: Moment) -> Bool {
-  @has_outlived(raid) or @is_bound_elsewhere(raid, member, now)
+spec fn State.keeps_out(self, key: (Text, Text), raid: Raid, member: Str, now: Moment) -> Bool {
+  @has_outlived(raid)
+    or (@parties.row(key) is some(party) and not party.members.has(member))
+    or @is_bound_elsewhere(raid, member, now)
 }
 
 fn State.is_over(self, raid: Raid, now: Moment) -> Bool {

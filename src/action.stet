@@ -64,6 +64,7 @@ pub spec fn Event.answers(self, action: Action) -> Bool {
 
 pub table Reason  | message: Literal {
   raid_over       | "This raid is over."
+  not_in_party    | "You have no place in this raid's party."
   bound_elsewhere | "You're bound to another raid on this giant."
   already_visited | "You've had today's visit. Come back after nightfall."
   raid_full       | "This raid has as many raiders as it can hold."

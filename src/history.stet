@@ -56,7 +56,7 @@ spec fn State.repeats_no_visit(self, before: State) -> Bool {
 spec fn State.is_fresh(self, guild: Guild, raid: Raid, now: Moment) -> Bool {
   @giants.row(raid.giant_id) is some(design)
     and if Week(now, guild.night_hour) returns week {
-      if Fight(design.parts, week) returns fight { identical(raid.fight, fight) }
+      if Fight(design.parts, week, raid.scale) returns fight { identical(raid.fight, fight) }
     }
     and raid.started_at == now
     and raid.shares.is_empty()
@@ -80,12 +80,14 @@ spec fn Visit.took(self, was: Raid, raid: Raid, actions: Actions, now: Moment) -
     and @at == raid.fight.week.now
 }
 
-// A fallen giant's shares are its own loot, divided by the credit after the last blow.
+// A fallen giant's shares are its own grown loot, divided by the credit after the last blow.
 spec fn State.has_due_shares(self, was: Raid, raid: Raid) -> Bool {
   if not raid.fight.has_fallen() { return raid.shares == was.shares }
   @giants.row(raid.giant_id) is some(design)
     and not raid.fight.credits.is_empty()
-    and if loot.pieces_of(design.loot) returns pieces {
-      if loot.divide(pieces, raid.fight.credits) returns shares { raid.shares == shares }
+    and if raid.scale.loot(design.loot) returns lots {
+      if loot.pieces_of(lots) returns pieces {
+        if loot.divide(pieces, raid.fight.credits) returns shares { raid.shares == shares }
+      }
     }
 }

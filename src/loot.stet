@@ -1,5 +1,6 @@
 // Divides a fallen giant's loot. Pieces can't be cut, so a share is measured by their total worth.
-import ./giant { Treasure, Worth }
+import ./giant { Worth }
+import ./growth { Lot }
 
 // `number` tells a piece from others like it.
 pub data Piece { number: Size, name: Text, worth: Worth }
@@ -9,17 +10,16 @@ pub data Share { member: Text, credit: Size, pieces: List<Piece> }
 pub fn worth_of(pieces: [Piece]) -> Int { pieces.sum(piece => piece.worth) }
 
 // Numbers the pieces from 1, in the designer's order.
-pub fn pieces_of(hoard: [Treasure]) -> List<Piece> {
-  claim result.size == hoard.sum(treasure => treasure.count)
+pub fn pieces_of(hoard: [Lot]) -> List<Piece> {
+  claim result.size == hoard.sum(lot => lot.count)
   claim every at, piece in result { piece.number == at + 1 }
-  claim result.map(piece => (piece.name, piece.worth)) == hoard.flat_map(
-    treasure => range_list(0, treasure.count).map(_ => (treasure.name, treasure.worth))
-  )
+  claim result.map(piece => (piece.name, piece.worth))
+    == hoard.flat_map(lot => range_list(0, lot.count).map(_ => (lot.name, lot.worth)))
 
   var pieces = List<Piece>()
-  for treasure in hoard {
-    for _ in 0..treasure.count {
-      pieces.push(Piece { number: pieces.size + 1, name: treasure.name, worth: treasure.worth })
+  for lot in hoard {
+    for _ in 0..lot.count {
+      pieces.push(Piece { number: pieces.size + 1, name: lot.name, worth: lot.worth })
     }
   }
 

@@ -1,5 +1,5 @@
 fn hoard(worths: [Worth]) -> List<Piece> {
-  pieces_of(worths.map(worth => Treasure { name: "gem", worth }))
+  pieces_of(worths.map(worth => Lot { name: "gem", worth, count: 1 }))
 }
 
 // The members are named "0", "1" and so on.
@@ -27,12 +27,12 @@ test dealt {
 
 test "pieces are numbered through the whole hoard" {
   pieces =
-    pieces_of([Treasure { name: "coin", worth: 1, count: 2 }, Treasure { name: "axe", worth: 9 }])
+    pieces_of([Lot { name: "coin", worth: 1, count: 2 }, Lot { name: "axe", worth: 9, count: 1 }])
   expect pieces.map(piece => "{piece.number} {piece.name} {piece.worth}")
     == ["1 coin 1", "2 coin 1", "3 axe 9"]
 }
 
-type Credit = Size where it <= 64_000_000  // all of the largest giant's health
+type Credit = Size where it <= 64_000_000  // more damage than any raid can do in its week
 type SomeCredit = Credit where it > 0
 
 test "a share is within one piece of its exact due, and no credit earns nothing" (

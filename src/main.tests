@@ -721,6 +721,70 @@ test "a giant can be made for 1 to 100 raiders, if its loot can't grow past 5,00
   })
 }
 
+fn five_players() -> (TestClient, TestClient, TestClient, TestClient, TestClient) {
+  (sign_up("ann"), sign_up("bo"), sign_up("cy"), sign_up("di"), sign_up("ed"))
+}
+
+// A raid's places, its first part's health, and the count of each entry of its loot.
+fn size_of(raid: Reply) -> Text {
+  counts = List.filled_by(raid.int_at("loot.size"), at => raid.int_at("loot.{at}.count"))
+  "{raid.json_at("places")} {raid.int_at("parts.0.health")} {counts}"
+}
+
+// The credit and the pieces' numbers in a player's latest award.
+fn latest_award(player: TestClient) -> (Int, List<Int>) {
+  pieces = json.decode<List<Numbered>>(player.get("/loot").json_at("items.0.pieces"))
+  (player.get("/loot").int_at("items.0.credit"), pieces.map(piece => piece.number))
+}
+
+data Numbered is json.Json { number: Int }
+
+test "a giant's health and loot grow to fit the guild that starts on it" with scenarios {
+  with_server(() => {
+    ((ann, bo, cy, di, ed), giant_id) = (five_players(), publish(ogre))
+    raid = raid_by([ann, bo, cy, di, ed], giant_id)
+    started = ed.get(raid)
+    expect size_of(started) == "5 753 [2, 7]"
+    expect started.json_at("party") == `["ann","bo","cy","di","ed"]`
+    expect started.json_at("loot.0") == `{"name":"Crown","worth":1000,"count":2}`
+
+    expect outcome(visit(ann, raid, List.filled(6, stamp))) == "accepted"
+    expect visit(bo, raid, [stamp, stamp]).int_at("events.1.damage") == 53
+    expect ed.get(raid).text_at("status") == "fallen" and size_of(ed.get(raid)) == "5 753 [2, 7]"
+    expect latest_award(ann) == (600, [1, 2]) and latest_award(bo) == (153, [3, 4, 5, 6, 7, 8, 9])
+    expect ann.get("/loot").text_at("items.0.pieces.1.name") == "Crown"
+
+    published = ann.get("/giants/{giant_id}")
+    expect published.int_at("parts.0.health") == 301
+    expect published.int_at("loot.0.count") == 1 and published.int_at("loot.1.count") == 3
+  })
+}
+
+test "the party leaves out those who are bound, and only it may visit" with scenarios {
+  with_server(() => {
+    ((ann, bo, cy, _, _), giant_id) = (five_players(), publish(ogre))
+    _ = visit(ann, raid_by([ann], giant_id), [step_up])
+    raid = raid_by([ann, bo, cy], giant_id)
+    expect ann.get(raid).int_at("places") == 2 and ann.get(raid).json_at("party") == `["bo","cy"]`
+    expect not can_visit(ann, raid) and can_visit(bo, raid)
+    expect outcome(visit(ann, raid, [step_up])) == "not_in_party"
+
+    // An escape frees her for the next party, though nobody has touched that raid.
+    move_clock(day * 8)
+    expect outcome(visit(ann, raid, [step_up])) == "raid_over"
+    expect ann.get(start_raid(ann, guild_of(raid), giant_id)).json_at("party")
+      == `["ann","bo","cy"]`
+  })
+}
+
+test "a giant that's made for no number doesn't grow, and has no party" with scenarios {
+  with_server(() => {
+    (ann, bo) = (sign_up("ann"), sign_up("bo"))
+    seen = bo.get(raid_by([ann, bo], publish(troll)))
+    expect size_of(seen) == "null 5000 [1, 4]" and seen.json_at("party") == "null"
+  })
+}
+
 // ## Names
 
 fn found_named(founder: TestClient, name: Str) -> Reply {

@@ -55,6 +55,7 @@ pub fn State.hides_raid(
   asked: (Text, Text),
   hidden: (Text, Text),
   other: Raid,
+  other_party: Party,
   now: Moment,
 ) -> ProofOnly<Bool> fails nothing {
   claim result
@@ -65,6 +66,7 @@ pub fn State.hides_raid(
 
   before = @seen_by(caller, asked.0, :raid(asked.1), now)
   @raids.put(hidden, other)
+  @parties.put(hidden, other_party)
   after = @seen_by(caller, asked.0, :raid(asked.1), now)
   proof_only(identical(before.apart_from_can_visit(), after.apart_from_can_visit()))
 }

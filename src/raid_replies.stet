@@ -4,6 +4,7 @@ import server/members { Members }
 import ./accounts { name_of }
 import ./fight { Fight, Limb, Status }
 import ./giant { OpeningKind }
+import ./growth { Lot }
 import ./loot { Piece, Share, worth_of }
 import ./state { Raid, RaidView }
 import ./tactics { Tactic, Tally }
@@ -32,6 +33,9 @@ pub data RaidReply {
   blows_today: Tally,
   braces_tonight: Tactic?,  // unless more blows change its mind
   you_can_visit: Bool,
+  places: Int?,
+  party: List<Text?>?,  // in the order added
+  loot: List<Lot>,
   parts: List<PartReply>,
   openings: List<OpeningReply>,  // oldest first
   standings: List<Standing>,     // most credit first
@@ -79,6 +83,9 @@ pub fn describe_raid(id: Str, view: RaidView, people: Members) -> RaidReply {
     blows_today: fight.week.today,
     braces_tonight: if is_underway { fight.week.brace_tonight() } else { none },
     you_can_visit: view.can_visit,
+    places: if view.party is none { none } else { raid.scale.places },
+    party: view.party.map(party => party.members.map(member => name_of(people, member))),
+    loot: view.loot,
     parts: fight.limbs.map(limb => describe_part(fight, limb)),
     openings: openings.map(opening => describe_opening(opening, people)),
     standings: fight.credits

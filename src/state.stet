@@ -11,6 +11,7 @@ import server/store
 import ./action { Actions, Event, Reason, Refusal }
 import ./fight { Fight }
 import ./giant { Giant, Name }
+import ./growth { Lot, Scale }
 import ./guild { Guild, Hour, max_roster }
 import ./loot { Piece, Share }
 import ./paging { Page, Wanted }
@@ -47,7 +48,13 @@ pub data Raid {
   started_at: Moment,
   fight: Fight,
   shares: List<Share> = [],
+  scale: Scale = Scale {},  // how far its giant's health and loot have grown
 }
+
+// Those who have one of a raid's places, in the order added. A raid has a party if its giant has a
+// `made_for`. It's a row of its own because one player can be in many, and their raids may be too
+// large to save again in the one change that deletes an account.
+pub data Party { members: List<Text> }
 
 // Those who can't join another raid on its giant: its raiders while it's underway, and whoever has
 // won a piece.
@@ -93,6 +100,7 @@ pub type State {
 
   // By guild and id.
   raids: store.Table<(Text, Text), Raid, store.InMemory, RaidIndexes> = store.Table(),
+  parties: store.Table<(Text, Text), Party> = store.Table(),
 
   // By guild, raid and id.
   visits: store.Table<(Text, Text, Text), Visit> = store.Table(),
@@ -128,9 +136,9 @@ pub fn State.delete_account(edit self, edit tx: Tx) {
 // The library calls this soon after an account has been deleted. The invitations that it was sent
 // wait until now, since strangers could send so many that deleting it would fail.
 pub fn State.remove_member(edit self, edit tx: Tx, _member_id: Str) {
-  // A new table won't compile until it's listed here. Raids and visits are the guild's history, and
-  // keep the account's id so that their credit still adds up.
-  State { giants: _, guilds: _, raids: _, visits: _ } = self
+  // A new table won't compile until it's listed here. Raids, parties and visits are the guild's
+  // history, and keep the account's id so that their credit still adds up.
+  State { giants: _, guilds: _, raids: _, parties: _, visits: _ } = self
   for id in @guilds.all_with_key(it => it.listed, tx.user_id).keys() {
     _ = @guilds.update(id, guild => guild.remove(tx.user_id))
   }
@@ -141,7 +149,7 @@ pub State is saved_state.Stored {
 
   fn rules(before: State, after: State, edit tx: Tx) {
     // A new table won't compile until it's listed here.
-    State { giants, guilds, raids, visits } = after
+    State { giants, guilds, raids, parties, visits } = after
 
     by_designer = giants.all_changes(before.giants, (_, _, _) => tx.role >= designer_role)
     kept_by_designer = tx.keeps_rule("only a designer publishes a giant", by_designer)
@@ -202,6 +210,9 @@ pub State is saved_state.Stored {
     by_member = raids.all_changes(before.raids, ((guild_id, _), _, _) => {
       before.guilds.get(guild_id) is some(guild) and guild.members.has(tx.user_id)
     })
+      and parties.all_changes(before.parties, ((guild_id, _), _, _) => {
+        before.guilds.get(guild_id) is some(guild) and guild.members.has(tx.user_id)
+      })
 
     kept_by_member = tx.keeps_rule("only a guild's members touch its raids", by_member)
     proved require kept_by_member
@@ -248,11 +259,14 @@ pub State is saved_state.Stored {
   }
 }
 
-// These two use none of loot.stet's functions, so that a slip in one of those is caught here.
+// These two use no function of loot.stet or growth.stet, so that a slip in one is caught here.
 fn Raid.awards_all_of(self, design: Giant) -> Bool {
   if not @fight.has_fallen() { return @shares.is_empty() }
   awarded = @shares.flat_map(share => share.pieces).sorted_by(piece => piece.number)
-  designed = design.loot.flat_map(treasure => List.filled(treasure.count, treasure))
+  designed = design.loot.flat_map(treasure => {
+    List.filled(treasure.count * @scale.places / @scale.made_for, treasure)
+  })
+
   awarded == List.filled_by(designed.size, at => {
     Piece { number: at + 1, name: designed[at].name, worth: designed[at].worth }
   })

@@ -119,6 +119,19 @@ test "only a guild's members touch its raids" {
     == "only a guild's members touch its raids"
 }
 
+fn set_party(edit state: State, members: List<Text>) {
+  state.parties.put(raid_key, Party { members })
+}
+
+test "only a guild's members touch its parties" {
+  var before = with_guild()
+  add_raid(edit before)
+  set_party(edit before, [])
+  expect broken_rule(before, "ann", state => set_party(edit state, ["bo"])) == ""
+  expect broken_rule(before, "cy", state => set_party(edit state, ["bo"]))
+    == "only a guild's members touch its raids"
+}
+
 fn add_visit(edit state: State, member: Str) {
   state.visits.put(("owls", "r", "v"), Visit { member, day: 1, at: Moment.epoch(), events: [] })
 }
@@ -171,6 +184,15 @@ test "each piece of loot is awarded once, when the giant falls" {
   expect broken_rule(with_guild(), "ann", state => award(edit state, [1])) == rule
   expect broken_rule(with_guild(), "ann", state => award(edit state, [1, 1])) == rule
   expect broken_rule(with_guild(), "ann", state => award(edit state, [1, 2], fells: false)) == rule
+}
+
+test "the loot that's awarded is the grown loot" {
+  for (count, rule) in [(3, ""), (2, "each piece of loot is awarded once, when the giant falls")] {
+    expect broken_rule(with_guild(), "ann", state => {
+      award(edit state, List.filled_by(count, at => at + 1))
+      _ = state.raids.update(raid_key, raid => raid.scale = Scale(4, 7))
+    }) == rule
+  }
 }
 
 const first_acorn = Piece { number: 1, name: "acorn", worth: 1 }
