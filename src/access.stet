@@ -142,10 +142,21 @@ pub fn State.raids_of(self, viewer: Viewer, wanted: Wanted, now: Moment) -> Page
   Page { items: page.items, next: page.next }
 }
 
-// Returns the new raid's id.
-pub fn State.start_raid(edit self, edit tx: Tx, viewer: Viewer, giant_id: Str) -> Text {
+// `names` is the party, if the leader chose it. Returns the new raid's id.
+pub fn State.start_raid(
+  edit self,
+  edit tx: Tx,
+  viewer: Viewer,
+  giant_id: Str,
+  names: List<Text>?,
+) -> Text {
   viewer.require_leader()
   design = error.found(@giants.get(giant_id))
+  if names is not none and design.made_for is none {
+    fail bad_party("can't be sent for a giant that has no made_for")
+  }
+
+  chosen = names.map(each => viewer.members_named(each, tx.members))
   if @raids.count_by(it => it.felled, (viewer.guild_id, giant_id)) > 0 {
     fail error.conflict("Your guild has already felled that giant.", code: "already_felled")
   }
@@ -163,7 +174,8 @@ pub fn State.start_raid(edit self, edit tx: Tx, viewer: Viewer, giant_id: Str) -
   id = tx.new_id()
   var scale = Scale {}
   if design.made_for is some(made_for) {
-    party = viewer.guild.members.filter(member => not @is_bound(member, giant_id, tx.now))
+    party =
+      chosen else viewer.guild.members.filter(member => not @is_bound(member, giant_id, tx.now))
     scale = Scale(made_for, party.size)
     @parties.insert((viewer.guild_id, id), Party { members: party })
   }
@@ -172,6 +184,25 @@ pub fn State.start_raid(edit self, edit tx: Tx, viewer: Viewer, giant_id: Str) -
   raid = Raid { giant_id, giant_name: design.name, started_at: tx.now, fight, scale }
   @raids.insert((viewer.guild_id, id), raid)
   id
+}
+
+// ## Parties
+
+// Their ids, in the same order.
+fn Viewer.members_named(self, names: [Text], people: members.Members) -> List<Text> {
+  var ids = List<Text>()
+  for name in names {
+    id = people.by_name(name)?.id else fail bad_party("can only name the guild's members")
+    if not @guild.members.has(id) { fail bad_party("can only name the guild's members") }
+    if ids.has(id) { fail bad_party("can name each member once") }
+    ids.push(id)
+  }
+
+  ids
+}
+
+fn bad_party(take reason: error.Sentence) -> error.Error {
+  error.with_field(error.bad_request(reason, code: "bad_party"), "party")
 }
 
 // ## Visits

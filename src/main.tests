@@ -777,6 +777,51 @@ test "the party leaves out those who are bound, and only it may visit" with scen
   })
 }
 
+fn try_party(leader: TestClient, guild: Str, giant_id: Str, party: [Str]) -> Reply {
+  leader.post("{guild}/raids", json.object().put("giant_id", giant_id).put("party", party).finish())
+}
+
+// These people form a new guild, which starts a raid with that party. Returns the raid's path.
+fn raid_with(party: [Str], people: [TestClient], giant_id: Str) -> Text {
+  guild = form_guild(people, night_hour: 0)
+  "{guild}/raids/{try_party(people[0], guild, giant_id, party).text_at("id")}"
+}
+
+test "a party that the leader names is of different members, or nothing starts" with scenarios {
+  with_server(() => {
+    ((ann, bo, _, _, _), giant_id) = (five_players(), publish(ogre))
+    guild = form_guild([ann, bo])
+    expect ann.put("{guild}/invitations/cy", "").status() == 204
+    expect field_at_fault(try_party(ann, guild, giant_id, ["bo", "BO"])) == "party"
+    for outsider in ["cy", "di", "nobody", ""] {
+      expect field_at_fault(try_party(ann, guild, giant_id, ["bo", outsider])) == "party"
+    }
+
+    expect field_at_fault(try_party(ann, guild, publish(troll), [])) == "party"
+    expect try_party(bo, guild, giant_id, ["nobody"]).status() == 403
+    expect ann.get("{guild}/raids").json_at("items") == "[]"
+
+    empty = try_party(ann, guild, giant_id, [])
+    expect empty.status() == 201 and size_of(empty) == "2 301 [1, 3]"
+    expect empty.json_at("party") == "[]"
+  })
+}
+
+test "a bound player can be named, and having a place binds nobody" with scenarios {
+  with_server(() => {
+    ((ann, bo, cy, _, _), giant_id) = (five_players(), publish(ogre))
+    _ = visit(ann, raid_by([ann], giant_id), [step_up])
+    unnamed = raid_by([ann, bo, cy], giant_id)
+    named = raid_with(["ann", "BO", "cy"], [ann, bo, cy], giant_id)
+    expect ann.get(named).int_at("places") == 3
+    expect ann.get(named).json_at("party") == `["ann","bo","cy"]`
+    expect not can_visit(ann, named) and outcome(visit(ann, named, [step_up])) == "bound_elsewhere"
+
+    expect outcome(visit(bo, named, [step_up])) == "accepted"
+    expect bo.get(unnamed).json_at("party") == `["bo","cy"]` and not can_visit(bo, unnamed)
+  })
+}
+
 test "a giant that's made for no number doesn't grow, and has no party" with scenarios {
   with_server(() => {
     (ann, bo) = (sign_up("ann"), sign_up("bo"))

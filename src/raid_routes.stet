@@ -26,12 +26,12 @@ fn list(caller: SignedIn<Text>, request: Request, guild: Str, wanted: Wanted) ->
   })
 }
 
-data NewRaid is Json { giant_id: Text }
+data NewRaid is Json { giant_id: Text, party: List<Text>? }
 
 fn start(caller: SignedIn<Text>, request: Request, guild: Str, new: NewRaid) -> Response {
   database.write(request, caller, (state, tx) => {
     viewer = state.writer(tx, guild)
-    id = state.start_raid(edit tx, viewer, new.giant_id)
+    id = state.start_raid(edit tx, viewer, new.giant_id, new.party)
     Created(describe_raid(id, state.raid(viewer, id, tx.now), tx.members)).respond()
   })
 }
