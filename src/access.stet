@@ -205,6 +205,48 @@ fn bad_party(take reason: error.Sentence) -> error.Error {
   error.with_field(error.bad_request(reason, code: "bad_party"), "party")
 }
 
+pub fn State.give_place(edit self, tx: Tx, viewer: Viewer, raid_id: Str, name: Str) {
+  key: (Text, Text) = (viewer.guild_id, raid_id)
+  (raid, party) = @party_to_change(key, tx.now)
+  viewer.require_leader()
+  id = error.found(tx.members.by_name(name)).id
+  if party.members.has(id) { return }
+  if not viewer.guild.members.has(id) { fail error.not_found() }
+  if party.members.size >= raid.scale.places {
+    fail error.conflict("This raid has no free place.", code: "party_full")
+  }
+
+  @parties.put(key, Party { members: party.members + [id] })
+  @raids.put(key, raid)
+}
+
+// A player can free their own place, and the leader can free anyone's, until they've visited.
+pub fn State.free_place(edit self, tx: Tx, viewer: Viewer, raid_id: Str, name: Str) {
+  key: (Text, Text) = (viewer.guild_id, raid_id)
+  (raid, party) = @party_to_change(key, tx.now)
+  player = tx.members.by_name(name)
+  if player?.id != viewer.id { viewer.require_leader() }
+  id = error.found(player).id
+  if not party.members.has(id) { fail error.not_found() }
+  if raid.fight.has_raider(id) {
+    fail error.conflict("Someone who has visited keeps their place.", code: "already_raided")
+  }
+
+  @parties.put(key, party.without(id))
+  @raids.put(key, raid)
+}
+
+// The raid is brought up to now. Saving that keeps its nights, even if the clock is set back.
+fn State.party_to_change(self, key: (Text, Text), now: Moment) -> (Raid, Party) {
+  raid = error.found(@raids.get(key))
+  if @is_over(raid, now) {
+    fail error.conflict("{Reason.raid_over.message}", code: "raid_over")
+  }
+
+  party = @parties.get(key) else fail error.conflict("This raid has no party.", code: "no_party")
+  (raid.as_of(now), party)
+}
+
 // ## Visits
 
 // Fails with a Refusal if the game doesn't allow it, or the visitor has no place or is bound to

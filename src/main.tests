@@ -108,12 +108,13 @@ fn form_guild(people: [TestClient], night_hour: Int = 4) -> Text {
   name = "{people[0].name}'s guild"
   body = json.object().put("name", name).put("night_hour", night_hour).finish()
   path = "/guilds/{people[0].post("/guilds", body).text_at("id")}"
-  for person in people[1..] {
-    expect people[0].put("{path}/invitations/{person.name}", "").status() == 204
-    expect person.post("{path}/members", "").status() == 200
-  }
-
+  for person in people[1..] { join_guild(people[0], path, person) }
   path
+}
+
+fn join_guild(leader: TestClient, guild: Str, player: TestClient) {
+  expect leader.put("{guild}/invitations/{player.name}", "").status() == 204
+  expect player.post("{guild}/members", "").status() == 200
 }
 
 test "only the leader invites, and only the invited get in" with scenarios {
@@ -753,6 +754,7 @@ test "a giant's health and loot grow to fit the guild that starts on it" with sc
     expect ed.get(raid).text_at("status") == "fallen" and size_of(ed.get(raid)) == "5 753 [2, 7]"
     expect latest_award(ann) == (600, [1, 2]) and latest_award(bo) == (153, [3, 4, 5, 6, 7, 8, 9])
     expect ann.get("/loot").text_at("items.0.pieces.1.name") == "Crown"
+    expect give(ann, raid, "ed") == "409 raid_over" and free(ann, raid, "ed") == "409 raid_over"
 
     published = ann.get("/giants/{giant_id}")
     expect published.int_at("parts.0.health") == 301
@@ -822,11 +824,141 @@ test "a bound player can be named, and having a place binds nobody" with scenari
   })
 }
 
+// The status, and the code if it's a 403 or a 409.
+fn answer(reply: Reply) -> Text {
+  status = reply.status()
+  if status is 403 | 409 { "{status} {reply.text_at("error")}" } else { "{status}" }
+}
+
+fn give(caller: TestClient, raid: Str, name: Str) -> Text {
+  answer(caller.put("{raid}/party/{name}", ""))
+}
+
+fn free(caller: TestClient, raid: Str, name: Str) -> Text {
+  answer(caller.delete("{raid}/party/{name}"))
+}
+
+test "the leader gives a free place to a member, and the giant grows no more" with scenarios {
+  with_server(() => {
+    (ann, bo, cy, di, ed) = five_players()
+    raid = raid_by([ann], publish(ogre))
+    expect size_of(ann.get(raid)) == "2 301 [1, 3]"
+    for player in [bo, cy] { join_guild(ann, guild_of(raid), player) }
+    expect not can_visit(bo, raid) and outcome(visit(bo, raid, [step_up])) == "not_in_party"
+    expect give(bo, raid, "bo") == "403 not_leader"
+    expect give(ann, raid, "bo") == "204" and give(ann, raid, "bo") == "204"
+    expect give(ann, raid, "cy") == "409 party_full"
+    expect outcome(visit(bo, raid, [step_up])) == "accepted"
+    expect size_of(ann.get(raid)) == "2 301 [1, 3]"
+    expect ann.get(raid).json_at("party") == `["ann","bo"]`
+
+    // Di is only invited, and Ed is a stranger.
+    expect ann.put("{guild_of(raid)}/invitations/di", "").status() == 204
+    for name in ["di", "ed", "nobody"] {
+      expect give(ann, raid, name) == "404" and free(ann, raid, name) == "404"
+      expect give(bo, raid, name) == "403 not_leader" and free(bo, raid, name) == "403 not_leader"
+    }
+
+    for outsider in [di, ed] {
+      expect give(outsider, raid, outsider.name) == "404" and free(outsider, raid, "ann") == "404"
+    }
+
+    expect give(ann, "{guild_of(raid)}/raids/nothing", "bo") == "404"
+  })
+}
+
+test "a place can be freed by its holder or the leader, until they've visited" with scenarios {
+  with_server(() => {
+    (ann, bo, cy, di, ed) = five_players()
+    raid = raid_with(["cy", "bo", "di"], [ann, bo, cy, di, ed], publish(ogre))
+    expect size_of(ann.get(raid)) == "3 452 [1, 4]"
+    expect outcome(visit(ann, raid, [step_up])) == "not_in_party"
+    expect outcome(visit(bo, raid, [step_up])) == "accepted"
+    for caller in [ann, bo] { expect free(caller, raid, "bo") == "409 already_raided" }
+    expect free(di, raid, "cy") == "403 not_leader"
+    expect free(cy, raid, "cy") == "204" and free(cy, raid, "cy") == "404"
+    expect give(ann, raid, "ed") == "204"
+
+    kill()
+    start([])
+    expect ann.get(raid).json_at("party") == `["bo","di","ed"]`
+    expect outcome(visit(cy, raid, [step_up])) == "not_in_party"
+  })
+}
+
+test "a first visit that races the freeing of its place either keeps it or is refused"
+    with scenarios {
+  with_server(() => {
+    (ann, bo) = (sign_up("ann"), sign_up("bo"))
+    raid = raid_with([], [ann, bo], publish(ogre))
+    expect give(ann, raid, "bo") == "204"
+    answers = simulate(only: [], () => tasks.map_index(2, at => {
+      if at == 0 { answer(visit(bo, raid, [step_up])) } else { free(ann, raid, "bo") }
+    }))
+
+    party = ann.get(raid).json_at("party")
+    expect (answers == ["201", "409 already_raided"] and party == `["bo"]`)
+      or (answers == ["409 not_in_party", "204"] and party == "[]")
+  })
+}
+
+test "of two members who are given the last place at once, one gets it" with scenarios {
+  with_server(() => {
+    people = ["ann", "bo", "cy"].map(name => sign_up(name))
+    raid = raid_with(["ann"], people, publish(ogre))
+    answers = simulate(only: [], () => {
+      tasks.map_index(2, at => give(people[0], raid, people[at + 1].name))
+    })
+
+    expect answers.sorted() == ["204", "409 party_full"]
+    expect people[0].get(raid).int_at("party.size") == 2
+  })
+}
+
+test "an escape closes the party, as does a raider's moving on before the clock is set back"
+    with scenarios {
+  with_server(() => {
+    ((ann, bo, cy, _, _), giant_id) = (five_players(), publish(ogre_for(3)))
+    raid = raid_with(["ann", "bo"], [ann, bo, cy], giant_id)
+    _ = visit(ann, raid, [step_up])
+    move_clock(day * 8)
+    if each(false, true) {
+      expect outcome(visit(ann, raid_by([ann], giant_id), [step_up])) == "accepted"
+      move_clock(-day * 2)
+    }
+
+    for caller in [ann, cy] {
+      expect give(caller, raid, "cy") == "409 raid_over"
+      expect free(caller, raid, "bo") == "409 raid_over"
+      expect outcome(visit(caller, raid, [step_up])) == "raid_over"
+    }
+  })
+}
+
+test "setting the clock back undoes no night that a party route saw" with scenarios {
+  with_server(() => {
+    (ann, bo) = (sign_up("ann"), sign_up("bo"))
+    raid = raid_with(["ann"], [ann, bo], publish(ogre))
+    move_clock(day * 2)
+    expect (if each(true, false) { give(ann, raid, "bo") } else { free(ann, raid, "ann") }) == "204"
+    move_clock(-day * 2)
+    expect ann.get(raid).int_at("day") == 2
+  })
+}
+
 test "a giant that's made for no number doesn't grow, and has no party" with scenarios {
   with_server(() => {
     (ann, bo) = (sign_up("ann"), sign_up("bo"))
-    seen = bo.get(raid_by([ann, bo], publish(troll)))
+    raid = raid_by([ann, bo], publish(troll))
+    seen = bo.get(raid)
     expect size_of(seen) == "null 5000 [1, 4]" and seen.json_at("party") == "null"
+    for caller in [ann, bo] {
+      expect give(caller, raid, "bo") == "409 no_party"
+        and free(caller, raid, "bo") == "409 no_party"
+    }
+
+    move_clock(day * 8)
+    expect give(ann, raid, "bo") == "409 raid_over" and free(ann, raid, "bo") == "409 raid_over"
   })
 }
 
@@ -1015,7 +1147,8 @@ fn set_up_customer(name: Str) -> Customer {
   _ = operator.delete("/designers/{name}")
   guild = form_guild([leader, member, spare])
   _ = visit(leader, start_raid(leader, guild, publish(imp)), List.filled(6, kick))
-  raid = start_raid(leader, guild, publish(troll))
+  raid = start_raid(leader, guild, publish(troll.replace(`"Troll",`, `"Troll", "made_for": 2,`)))
+  expect free(leader, raid, leader.name) == "204" and give(leader, raid, leader.name) == "204"
   (rope, frost, crack) = (leave("rope", "head"), leave("frost", "head"), leave("crack", "head"))
   _ = visit(spare, raid, [leave("crack", "leg")])
   _ = visit(member, raid, [climb, cracked_kick, rope, frost, crack])
@@ -1036,10 +1169,17 @@ test "each route keeps customers apart" with scenarios {
   ])
 }
 
+// With these too, the first test below has more requests than stet can record. The second tries
+// them.
+const party_routes: [Str] = [
+  "PUT /guilds/:guild/raids/:id/party/:name",
+  "DELETE /guilds/:guild/raids/:id/party/:name",
+]
+
 // Eve has a guild and a raid of her own, Cy is only invited to Ann's, and Di has left it.
 test "outsiders can't tell whether a visit felled the giant, or what it left" with scenarios {
   set_time_limit(5m)
-  two_worlds.run(with_server, worlds => {
+  two_worlds.run(with_server, except: party_routes, scene: worlds => {
     (ann, cy, di, eve) = (sign_up("ann"), sign_up("cy"), sign_up("di"), sign_up("eve"))
     (guild, giant_id) = (form_guild([ann, di]), publish(imp))
     raid = start_raid(ann, guild, giant_id)
@@ -1051,6 +1191,23 @@ test "outsiders can't tell whether a visit felled the giant, or what it left" wi
       outsiders: [cy, di, eve, anonymous()],
       () => visit(ann, raid, List.filled(6, kick)),
       () => visit(ann, raid, [leave("crack", "leg")]),
+    )
+  })
+}
+
+// Di has left Ann's guild, and has a party of her own.
+test "outsiders can't tell who has a place, or has used it" with scenarios {
+  set_time_limit(5m)
+  two_worlds.run(with_server, worlds => {
+    (ann, di, giant_id) = (sign_up("ann"), sign_up("di"), publish(ogre))
+    raid = raid_with(["ann"], [ann, di], giant_id)
+    expect di.delete("{guild_of(raid)}/members/di").status() == 204
+    expect give(di, raid_with([], [di], giant_id), "di") == "204"
+    _ = worlds.secretly_either(
+      owner: ann,
+      outsiders: [di],
+      () => visit(ann, raid, [step_up]),
+      () => ann.delete("{raid}/party/ann"),
     )
   })
 }

@@ -1,4 +1,4 @@
-// The routes for a guild's raids, the visits to them, and the loot that they win.
+// The routes for a guild's raids, their parties, the visits to them, and the loot that they win.
 import error
 import json { Json }
 import server/http { Created, Reply, Request, Response, SignedIn }
@@ -13,6 +13,8 @@ pub fn add_routes(edit router: http.Router<Text>) {
   router.read("GET /guilds/:guild/raids", list)
   router.write("POST /guilds/:guild/raids", start)
   router.read("GET /guilds/:guild/raids/:id", show)
+  router.write("PUT /guilds/:guild/raids/:id/party/:name", give_place)
+  router.write("DELETE /guilds/:guild/raids/:id/party/:name", free_place)
   router.read("GET /guilds/:guild/raids/:id/visits", list_visits)
   router.write("POST /guilds/:guild/raids/:id/visits", visit)
   router.read("GET /loot", list_awards)
@@ -41,6 +43,34 @@ fn show(caller: SignedIn<Text>, request: Request, guild: Str, id: Str) -> RaidRe
   database.read(request, state => {
     viewer = state.viewer(caller, guild)
     describe_raid(id, state.raid(viewer, id, now), people)
+  })
+}
+
+fn give_place(
+  caller: SignedIn<Text>,
+  request: Request,
+  guild: Str,
+  id: Str,
+  name: Str,
+) -> Response {
+  database.write(request, caller, (state, tx) => {
+    viewer = state.writer(tx, guild)
+    state.give_place(tx, viewer, id, name)
+    http.empty(204)
+  })
+}
+
+fn free_place(
+  caller: SignedIn<Text>,
+  request: Request,
+  guild: Str,
+  id: Str,
+  name: Str,
+) -> Response {
+  database.write(request, caller, (state, tx) => {
+    viewer = state.writer(tx, guild)
+    state.free_place(tx, viewer, id, name)
+    http.empty(204)
   })
 }
 

@@ -56,6 +56,10 @@ pub data Raid {
 // large to save again in the one change that deletes an account.
 pub data Party { members: List<Text> }
 
+fn Party.without(self, id: Str) -> Party {
+  Party { members: @members.filter(member => member != id) }
+}
+
 // Those who can't join another raid on its giant: its raiders while it's underway, and whoever has
 // won a piece.
 fn Raid.bound_members(self) -> List<Text> {
