@@ -100,7 +100,11 @@ pub fn State.remove_from_guild(edit self, edit tx: Tx, guild_id: Str, id: Str) {
   if id != tx.user_id { @writer(tx, guild_id).require_leader() }
   var guild = error.found(@guilds.get(guild_id))
   if not guild.lists(id) { fail error.not_found() }
-  if guild.members.has(id) { tx.withhold_stored_responses(id) }
+  if guild.members.has(id) {
+    tx.withhold_stored_responses(id)
+    @forfeit_place(guild_id, id, tx.now)
+  }
+
   guild.remove(id)
   @guilds.put(guild_id, guild)
 }
@@ -234,6 +238,16 @@ pub fn State.free_place(edit self, tx: Tx, viewer: Viewer, raid_id: Str, name: S
 
   @parties.put(key, party.without(id))
   @raids.put(key, raid)
+}
+
+// For a member who's going. Only the guild's latest raid can be underway.
+fn State.forfeit_place(edit self, guild_id: Str, id: Str, now: Moment) {
+  for (key, party) in @parties.all().under(guild_id).reversed().limit(1).to_list() {
+    if not party.members.has(id) { continue }
+    is_kept = @raids.read(key, raid => raid.fight.has_raider(id) or @is_over(raid, now))
+      else panic("a party has a raid")
+    if not is_kept { @parties.put(key, party.without(id)) }
+  }
 }
 
 // The raid is brought up to now. Saving that keeps its nights, even if the clock is set back.

@@ -755,6 +755,8 @@ test "a giant's health and loot grow to fit the guild that starts on it" with sc
     expect latest_award(ann) == (600, [1, 2]) and latest_award(bo) == (153, [3, 4, 5, 6, 7, 8, 9])
     expect ann.get("/loot").text_at("items.0.pieces.1.name") == "Crown"
     expect give(ann, raid, "ed") == "409 raid_over" and free(ann, raid, "ed") == "409 raid_over"
+    expect ed.delete("{guild_of(raid)}/members/ed").status() == 204
+    expect ann.get(raid).json_at("party") == started.json_at("party")
 
     published = ann.get("/giants/{giant_id}")
     expect published.int_at("parts.0.health") == 301
@@ -886,6 +888,64 @@ test "a place can be freed by its holder or the leader, until they've visited" w
   })
 }
 
+test "someone who goes loses their place, unless they've visited" with scenarios {
+  with_server(() => {
+    ((ann, bo, cy, di, ed), flo) = (five_players(), sign_up("flo"))
+    raid = raid_by([ann, bo, cy, di], publish(ogre))
+    guild = guild_of(raid)
+    expect size_of(ann.get(raid)) == "4 602 [2, 6]"
+    for player in [bo, cy] { expect outcome(visit(player, raid, [step_up])) == "accepted" }
+    expect bo.delete("{guild}/members/bo").status() == 204
+    for player in [cy, di] { expect player.delete("/me").status() == 204 }
+    expect ann.get(raid).json_at("party") == `["ann","bo",null]`
+    expect give(ann, raid, "bo") == "204" and free(ann, raid, "bo") == "409 already_raided"
+
+    for player in [ed, flo] { join_guild(ann, guild, player) }
+    expect give(ann, raid, "ed") == "204" and give(ann, raid, "flo") == "409 party_full"
+    join_guild(ann, guild, bo)
+    move_clock(day * 2)
+    expect outcome(visit(bo, raid, [step_up])) == "accepted"
+
+    expect each(ed, ann).delete("{guild}/members/ed").status() == 204
+    join_guild(ann, guild, ed)
+    expect outcome(visit(ed, raid, [step_up])) == "not_in_party"
+
+    // A new account with Cy's name doesn't get her place.
+    new_cy = sign_up("cy")
+    join_guild(ann, guild, new_cy)
+    expect outcome(visit(new_cy, raid, [step_up])) == "not_in_party"
+  })
+}
+
+test "a deleted account loses its place in each guild's raid, but not in one that's over"
+    with scenarios {
+  with_server(() => {
+    (ann, bo, giant_id) = (sign_up("ann"), sign_up("bo"), publish(ogre))
+    escaped = raid_by([ann, bo], giant_id)
+    move_clock(day * 8)
+    raids = [start_raid(ann, guild_of(escaped), giant_id), raid_by([bo, ann], giant_id)]
+    expect log_in("bo").delete("/me").status() == 204
+    for raid in raids { expect ann.get(raid).json_at("party") == `["ann"]` }
+    expect ann.get(escaped).json_at("party") == `["ann",null]`
+  })
+}
+
+test "someone who left after an escape is still listed if the clock is set back" with scenarios {
+  with_server(() => {
+    (ann, bo) = (sign_up("ann"), sign_up("bo"))
+    raid = raid_by([ann, bo], publish(ogre))
+    move_clock(day * 8)
+    expect bo.delete("{guild_of(raid)}/members/bo").status() == 204
+    move_clock(-day * 2)
+
+    // Declining an invitation isn't leaving.
+    expect ann.put("{guild_of(raid)}/invitations/bo", "").status() == 204
+    expect bo.delete("{guild_of(raid)}/members/bo").status() == 204
+    expect ann.get(raid).json_at("party") == `["ann","bo"]`
+    expect free(ann, raid, "bo") == "204"
+  })
+}
+
 test "a first visit that races the freeing of its place either keeps it or is refused"
     with scenarios {
   with_server(() => {
@@ -932,6 +992,9 @@ test "an escape closes the party, as does a raider's moving on before the clock 
       expect free(caller, raid, "bo") == "409 raid_over"
       expect outcome(visit(caller, raid, [step_up])) == "raid_over"
     }
+
+    expect ann.delete("{guild_of(raid)}/members/bo").status() == 204
+    expect ann.get(raid).json_at("party") == `["ann","bo"]`
   })
 }
 

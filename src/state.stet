@@ -119,7 +119,7 @@ spec fn State.has_member(self, guild_id: Str, id: Str) -> Bool {
 }
 
 // Deletes the user's account. They leave their guilds in the same change, so a leader's place and
-// invitations never outlast it.
+// invitations never outlast it, and nor does an unused place in a party.
 pub fn State.delete_account(edit self, edit tx: Tx) {
   claim if succeeds {
     every id: Text { not @has_member(id, old tx.user_id) }
@@ -131,6 +131,7 @@ pub fn State.delete_account(edit self, edit tx: Tx) {
       if @has_member(other, tx.user_id) { joined[done..].has(other) }
     }
 
+    @forfeit_place(id, tx.user_id, tx.now)
     _ = @guilds.update(id, guild => guild.remove(tx.user_id))
   }
 
