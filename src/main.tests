@@ -1009,6 +1009,122 @@ test "setting the clock back undoes no night that a party route saw" with scenar
   })
 }
 
+const colossus = `
+  {"name": "Colossus", "made_for": 1,
+   "parts": [{"name": "hide", "health": 1000000, "low": true},
+             {"name": "eye", "health": 1, "low": true, "vital": true, "joins": ["hide"]}],
+   "loot": [{"name": "Coin", "worth": 1, "count": 50}]}
+  `
+
+test "a giant that's made for one grows a hundredfold for a full guild" with scenarios {
+  with_server(() => {
+    people = List.filled_by(100, at => sign_up("raider{at}"))
+    (ann, raid) = (people[0], raid_by(people, publish(colossus)))
+    expect size_of(ann.get(raid)) == "100 100000000 [5000]"
+    expect ann.get(raid).int_at("parts.1.health") == 100
+    expect outcome(visit(ann, raid, [stamp.replace("toe", "eye")])) == "accepted"
+    all_pieces = List.filled_by(5_000, at => at + 1)
+    expect latest_award(ann) == (100, all_pieces)
+
+    kill()
+    start([])
+    expect latest_award(ann) == (100, all_pieces)
+    expect size_of(ann.get(raid)) == "100 100000000 [5000]"
+  })
+}
+
+type Fellow = Int where 1 <= it <= 3  // Ann, who is 0, leads throughout.
+type PartyStep = add(Fellow) | drop(Fellow) | come(Fellow) | leave_or_rejoin(Fellow) | next_days
+type PartySteps = List<PartyStep> where it.size <= 20
+
+// A plain version of a party with two places. It returns what each step should get.
+type PartyModel {
+  members: List<Int> = [1, 2, 3],
+  party: List<Int> = [1],
+  visits: List<(Int, Int)> = [],  // who came, and after how many days
+  days: Int = 0,
+}
+
+fn PartyModel.has_come(self, who: Int) -> Bool { @visits.any(each => each.0 == who) }
+
+fn PartyModel.step(edit self, step: PartyStep) -> Text {
+  is_over = @days >= 8
+  match step {
+    :add(who) => {
+      if is_over { return "409 raid_over" }
+      if @party.has(who) { return "204" }
+      if not @members.has(who) { return "404" }
+      if @party.size == 2 { return "409 party_full" }
+      @party.push(who)
+    }
+    :drop(who) => {
+      if is_over { return "409 raid_over" }
+      if not @party.has(who) { return "404" }
+      if @has_come(who) { return "409 already_raided" }
+      @party.retain(other => other != who)
+    }
+    :come(who) => {
+      if not @members.has(who) { return "404" }
+      if is_over { return "409 raid_over" }
+      if not @party.has(who) { return "409 not_in_party" }
+      if @visits.has((who, @days)) { return "409 already_visited" }
+      @visits.push((who, @days))
+      return "201"
+    }
+    :leave_or_rejoin(who) => {
+      if not @members.has(who) {
+        @members.push(who)
+        return "200"
+      }
+
+      @members.retain(other => other != who)
+      if not is_over and not @has_come(who) { @party.retain(other => other != who) }
+    }
+    :next_days => @days += 2
+  }
+
+  "204"
+}
+
+test "whoever comes and goes, a party goes as it does in the model" (steps: PartySteps)
+    with scenarios {
+  with_server(() => {
+    people = ["ann", "bo", "cy", "di"].map(name => sign_up(name))
+    (ann, raid) = (people[0], raid_with(["bo"], people, publish(ogre)))
+    var model = PartyModel {}
+    for step in steps {
+      got = match step {
+        :add(who) => give(ann, raid, people[who].name)
+        :drop(who) => free(ann, raid, people[who].name)
+        :come(who) => {
+          seen = people[who].get(raid)
+          reply = visit(people[who], raid, [step_up])
+          if seen.status() == 200 {
+            expect seen.json_at("you_can_visit") == "{reply.status() == 201}"
+          }
+
+          answer(reply)
+        }
+        :leave_or_rejoin(who) if model.members.has(who) => {
+          answer(people[who].delete("{guild_of(raid)}/members/{people[who].name}"))
+        }
+        :leave_or_rejoin(who) => {
+          _ = ann.put("{guild_of(raid)}/invitations/{people[who].name}", "")
+          answer(people[who].post("{guild_of(raid)}/members", ""))
+        }
+        :next_days => {
+          move_clock(day * 2)
+          "204"
+        }
+      }
+
+      expect got == model.step(step)
+      expect ann.get(raid).json_at("party") == json.encode(model.party.map(who => people[who].name))
+      expect size_of(ann.get(raid)) == "2 301 [1, 3]"
+    }
+  })
+}
+
 test "a giant that's made for no number doesn't grow, and has no party" with scenarios {
   with_server(() => {
     (ann, bo) = (sign_up("ann"), sign_up("bo"))
@@ -1127,6 +1243,35 @@ test "old visits bind their visitor, who may still finish each of those raids" w
     }
 
     expect pieces_won(bo) == 2
+  })
+}
+
+// The server saved these on 7 January 2027, before raids had parties. In Ann's guild's raid on the
+// Ogre, Bo has struck once and left a rope. Cy is in no guild.
+const files_before_parties = embed "data_before_parties/"
+
+test "a raid from before there were parties plays as it did" with scenarios {
+  scenarios.run(main, autostart: false, () => {
+    for (name, contents) in files_before_parties { write_file("data/{name}", contents) }
+    set_clock("2027-01-08T09:00:00Z")
+    start(["DATA=data"])
+    ann = as_user("ann").with_header("authorization", "Bearer [REDACTED]")
+    cy = as_user("cy").with_header("authorization", "Bearer [REDACTED]")
+
+    raid = latest_raid(ann, 0)
+    seen = ann.get(raid)
+    expect size_of(seen) == "null 301 [1, 3]" and seen.json_at("party") == "null"
+    expect seen.int_at("parts.0.health_left") == 201
+    expect seen.json_at("standings") == `[{"member":"bo","credit":100}]`
+    expect seen.json_at("openings")
+      == `[{"number":0,"kind":"rope","part":"toe","by":"bo","expires_at":"2027-01-10T06:25:04.620Z"}]`
+
+    join_guild(ann, guild_of(raid), cy)
+    expect give(ann, raid, "cy") == "409 no_party"
+    expect field_at_fault(try_party(cy, form_guild([cy]), seen.text_at("giant_id"), ["cy"]))
+      == "party"
+    expect outcome(visit(cy, raid, [stamp, stamp, stamp])) == "accepted"
+    expect ann.get(raid).int_at("shares.0.worth") + ann.get(raid).int_at("shares.1.worth") == 1_030
   })
 }
 

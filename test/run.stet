@@ -1,5 +1,5 @@
-// Takes the built server through the largest raid that its limits allow, on real sockets and files.
-// It runs in an empty folder, with the program's path in PROGRAM and its address in URL.
+// Takes the built server through the largest raids that its limits allow, on real sockets and
+// files. It runs in an empty folder, with the program's path in PROGRAM and its address in URL.
 import exec
 import json { Json }
 import settings
@@ -90,12 +90,12 @@ fn plan_for(raider: Int) -> Plan {
   Plan { actions: ropes + List.filled(1 + raider % 4, Action.strike(Strike { part })) }
 }
 
-fn check_shares(raid: Raid) {
-  if raid.status != "fallen" or raid.shares.size != raiders { panic("a raider has no share") }
+fn check_shares(raid: Raid, sharers: Int, pieces: Int) {
+  if raid.status != "fallen" or raid.shares.size != sharers { panic("a raider has no share") }
   damage = raid.parts.sum(part => part.health - part.health_left)
   if raid.shares.sum(share => share.credit) != damage { panic("the credit doesn't add up") }
   numbers = raid.shares.flat_map(share => share.pieces.map(piece => Int(piece.number))).sorted()
-  if numbers != List.filled_by(1_000, at => at + 1) { panic("a piece is lost or repeated") }
+  if numbers != List.filled_by(pieces, at => at + 1) { panic("a piece is lost or repeated") }
   for one in raid.shares {
     if raid.shares.any(other => other.credit < one.credit and other.worth > one.worth) {
       panic("less credit earned a bigger share")
@@ -129,6 +129,33 @@ fn start_raid(leader: web.Client, giant_id: Str) -> (Text, Text) {
   (guild, raid)
 }
 
+// With the leader, these make a party of 100, whose loot grows to 5,000 pieces. Returns the ids of
+// their guild and its raid, once the giant has fallen.
+fn raid_as_party(leader: web.Client, members: [web.Client]) -> (Text, Text) {
+  design = json.encode(Giant { ..largest_giant(), made_for: 20 })
+  giant_id = leader.post_json<Made>("/giants", design).id
+  guild = leader.post_json<Made>("/guilds", `{"name": "Party"}`).id
+  for raider, member in members {
+    _ = leader.request("/guilds/{guild}/invitations/raider{raider}", web.Request { method: "PUT" })
+    _ = member.post("/guilds/{guild}/members", :empty)
+  }
+
+  names = List.filled_by(members.size, raider => "raider{raider}") + ["operator"]
+  body = json.object().put("giant_id", giant_id).put("party", names).finish()
+  raid = leader.post_json<Made>("/guilds/{guild}/raids", body).id
+  for raider, member in members {
+    _ = member.post("/guilds/{guild}/raids/{raid}/visits", :json(json.encode(plan_for(raider))))
+  }
+
+  _ = leader.request("/guilds/{guild}/raids/{raid}/party/operator", web.Request {
+    method: "DELETE",
+  })
+
+  _ = leader.request("/guilds/{guild}/raids/{raid}/party/operator", web.Request { method: "PUT" })
+  _ = leader.post("/guilds/{guild}/raids/{raid}/visits", :json(json.encode(plan_for(raiders - 1))))
+  (guild, raid)
+}
+
 fn main() {
   var server = start()
   leader = sign_in("/login", "operator")
@@ -156,11 +183,14 @@ fn main() {
     members.push(member)
   }
 
+  (party_guild, party_raid) = raid_as_party(leader, members[..99])
+
   // The awards are really on the disk.
   _ = exec.stop(server, :kill, 0s)
   server = start()
   fallen = leader.get_json<Raid>("/guilds/{guild}/raids/{raid}")
-  check_shares(fallen)
+  check_shares(fallen, raiders, 1_000)
+  check_shares(leader.get_json<Raid>("/guilds/{party_guild}/raids/{party_raid}"), 100, 5_000)
   check_bonds(leader, members, fallen.shares, giant_id)
   _ = leader.get("/guilds/{guild}/raids/{raid}/visits?limit=200")
 
