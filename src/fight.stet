@@ -96,6 +96,8 @@ pub fn Fight.as_of(self, now: Moment) -> Fight {
   later
 }
 
+pub fn Fight.full_healths(self) -> List<Size> { @limbs.map(limb => limb.health()) }
+
 pub fn Fight.credit_of(self, member: Str) -> Size { @credits.get(member) else 0 }
 
 // Everyone who has visited.
@@ -244,6 +246,7 @@ pub fn Fight.visit(edit self, member: Str, actions: Actions, now: Moment) -> Lis
   claim if succeeds { @is_after_visit(arrival, member, actions, result) }
 
   claim if fails { identical(self, old self) }
+  claim @full_healths() == (old self).full_healths()
   claim if succeeds { @accounts_for(old self, member, result) }
   claim if succeeds { is_fair_use(old @board, @board, member, result, now) }
 

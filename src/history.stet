@@ -8,7 +8,9 @@ spec fn State.raids_follow(self, before: State, user_id: Str, now: Moment) -> Bo
     match (before.raids.row(key), @raids.row(key)) {
       (none, none) => true
       (some(_), none) => false
-      (none, some(raid)) => @guilds.row(key.0) is some(guild) and @is_fresh(guild, raid, now)
+      (none, some(raid)) => {
+        @guilds.row(key.0) is some(guild) and @is_fresh(guild, raid, now) and @fits_party(key, raid)
+      }
       (some(was), some(raid)) => {
         identical(raid, was) or raid.has_waited_since(was, now) or any id: Text {
           before.visits.row((key.0, key.1, id)) is none
@@ -60,6 +62,16 @@ spec fn State.is_fresh(self, guild: Guild, raid: Raid, now: Moment) -> Bool {
     }
     and raid.started_at == now
     and raid.shares.is_empty()
+}
+
+// A new raid has as many places as its party has members, or as its giant is made for if that's
+// more. A giant that's made for no number doesn't grow.
+spec fn State.fits_party(self, key: (Text, Text), raid: Raid) -> Bool {
+  design = @giants.row(raid.giant_id) else return false
+  made_for = design.made_for else return raid.scale.places == raid.scale.made_for
+  @parties.row(key) is some(party)
+    and raid.scale.made_for == made_for
+    and raid.scale.places == max(party.members.size, made_for)
 }
 
 spec fn Raid.has_waited_since(self, was: Raid, now: Moment) -> Bool {

@@ -15,6 +15,10 @@
 //   against those, and `State.rules` checks the shares that are saved, and makes them final.
 // - A player wins the same giant's loot again in another guild. `State.visit` refuses a visit that
 //   could lead to that, and `State.rules` has stakes.stet proved of every route.
+// - More people visit a raid than it has places, or a raider's place goes to someone else.
+//   `State.rules` refuses both, and has places.stet proved of every route.
+// - A raid's health or loot grows or shrinks after its start, or its party changes after its end.
+//   `State.rules` refuses those.
 // - A player makes up a giant, or its loot changes during a raid. `State.rules` refuses both.
 // - A new name carries a control character to another player. `State.rules` refuses it.
 // - A stranger changes someone's list of the guilds that they've joined. That list has its own

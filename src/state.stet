@@ -1,6 +1,6 @@
 // The stored data, and the rules that every change to it has to follow. access.stet says who may
 // see and do what.
-part access, history, privacy, stakes
+part access, history, places, privacy, stakes
 
 import error
 import json { Json }
@@ -240,6 +240,36 @@ pub State is saved_state.Stored {
     kept_goes_forward = tx.keeps_rule("a raid is never removed or put back", goes_forward)
     proved require kept_goes_forward
 
+    keeps_size = raids.all_changes(before.raids, (_, was, now) => {
+      was is not some(earlier)
+        or (now is some(raid)
+          and raid.giant_id == earlier.giant_id
+          and raid.scale == earlier.scale
+          and raid.fight.full_healths() == earlier.fight.full_healths())
+    })
+
+    kept_keeps_size = tx.keeps_rule("a raid's full health and loot never change", keeps_size)
+    proved require kept_keeps_size
+
+    with_raid = parties.all_changes(before.parties, (key, was, now) => {
+      now is not none and (was is not none or not before.raids.has(key))
+    })
+
+    kept_with_raid = tx.keeps_rule("a party begins with its raid, and is never removed", with_raid)
+    proved require kept_with_raid
+
+    in_time = parties.all_changes(before.parties, (key, _, _) => {
+      before.raids.read(key, raid => raid.fight.is_underway_at(tx.now)) != false
+    })
+
+    kept_in_time = tx.keeps_rule("a party is final once its raid is over", in_time)
+    proved require kept_in_time
+
+    all_seated = parties.all_changes(before.parties, (key, _, _) => after.seats_raiders_of(key))
+      and raids.all_changes(before.raids, (key, _, _) => after.seats_raiders_of(key))
+
+    tx.guard_rule("a party fits its places, and has everyone who has visited", all_seated)
+
     all_awarded = raids.all_changes(before.raids, (_, _, now) => {
       now is not some(raid)
         or (giants.get(raid.giant_id) is some(design) and raid.awards_all_of(design))
@@ -260,8 +290,17 @@ pub State is saved_state.Stored {
       proved require after.visits_follow(before, tx.now)
       proved require after.repeats_no_visit(before)
       proved require after.doubles_no_stake(before)
+      proved require if before.seats_all_raiders() { after.seats_all_raiders() }
     }
   }
+}
+
+fn State.seats_raiders_of(self, key: (Text, Text)) -> Bool {
+  party = @parties.get(key) else return true
+  @raids.read(key, raid => {
+    party.members.size <= raid.scale.places
+      and raid.fight.raiders().all(raider => party.members.has(raider))
+  }) == true
 }
 
 // These two use no function of loot.stet or growth.stet, so that a slip in one is caught here.

@@ -244,3 +244,66 @@ test "a raid is final once its loot is awarded" {
   expect broken_rule(before, "ann", state => award(edit state, [2, 1])) == rule
   expect broken_rule(before, "ann", state => state.raids.remove(raid_key)) == rule
 }
+
+test "a raid's full health and loot never change" {
+  var before = with_guild()
+  add_raid(edit before)
+  before.giants.put("twin", stump)
+  var raid = before.raids.get(raid_key) else panic("it was just added")
+  match each(0..3) {
+    0 => raid.scale = Scale(1, 2)
+    1 => raid.fight = Fight(stump.parts, raid.fight.week, Scale(1, 2))
+    else => raid.giant_id = "twin"
+  }
+
+  expect broken_rule(before, "ann", state => state.raids.put(raid_key, raid))
+    == "a raid's full health and loot never change"
+}
+
+// The raid has one place, which is Bo's.
+fn with_party() -> State {
+  var state = with_guild()
+  add_raid(edit state)
+  set_party(edit state, ["bo"])
+  state
+}
+
+test "a party begins with its raid, and is never removed" {
+  rule = "a party begins with its raid, and is never removed"
+  expect broken_rule(with_guild(), "ann", state => state = with_party()) == ""
+  expect broken_rule(with_party(), "ann", state => state.parties.remove(raid_key)) == rule
+
+  var before = with_guild()
+  add_raid(edit before)
+  expect broken_rule(before, "ann", state => set_party(edit state, [])) == rule
+}
+
+test "a party is final once its raid is over" {
+  var before = with_party()
+  if each(true, false) {
+    award(edit before, [1, 2])
+  } else {
+    _ = before.raids.update(raid_key, raid => raid.fight.advance(Moment.epoch() + 168h))
+  }
+
+  expect broken_rule(before, "ann", state => set_party(edit state, ["ann"]))
+    == "a party is final once its raid is over"
+}
+
+fn leave_rope(edit state: State, member: Str) {
+  rope = Action.leave(Leave { part: "trunk", opening: :rope })
+  _ = state.raids.update(raid_key, raid => {
+    _ = raid.fight.visit(member, [rope], Moment.epoch()) catch _ { panic("the visit is allowed") }
+  })
+}
+
+test "a party fits its places, and has everyone who has visited" {
+  rule = "a party fits its places, and has everyone who has visited"
+  var before = with_party()
+  expect broken_rule(before, "ann", state => set_party(edit state, ["ann"])) == ""
+  expect broken_rule(before, "ann", state => set_party(edit state, ["bo", "ann"])) == rule
+  expect broken_rule(before, "bo", state => leave_rope(edit state, "bo")) == ""
+  expect broken_rule(before, "ann", state => leave_rope(edit state, "ann")) == rule
+  leave_rope(edit before, "bo")
+  expect broken_rule(before, "ann", state => set_party(edit state, ["ann"])) == rule
+}
