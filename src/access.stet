@@ -242,6 +242,10 @@ pub fn State.free_place(edit self, tx: Tx, viewer: Viewer, raid_id: Str, name: S
 
 // For a member who's going. Only the guild's latest raid can be underway.
 fn State.forfeit_place(edit self, guild_id: Str, id: Str, now: Moment) {
+  claim every key: (Text, Text) {
+    key.0 == guild_id or @parties.row(key) == (old @parties).row(key)
+  }
+
   for (key, party) in @parties.all().under(guild_id).reversed().limit(1).to_list() {
     if not party.members.has(id) { continue }
     is_kept = @raids.read(key, raid => raid.fight.has_raider(id) or @is_over(raid, now))

@@ -32,7 +32,9 @@ pub data GuildIndexes {
 
 pub GuildIndexes is store.Indexes<Text, Guild> {
   fn add_keys(edit self, _id: Text, guild: Guild) {
-    claim every id in guild.members { @member.has(id) }
+    claim every id: Text {
+      @member.has(id) == ((old @member).has(id) or guild.members.has(id))
+    }
 
     for id in guild.members + guild.invited { @listed.add(id) }
     for id in guild.members { @member.add(id) }
@@ -129,6 +131,10 @@ pub fn State.delete_account(edit self, edit tx: Tx) {
   for done, id in joined {
     invariant every other: Text {
       if @has_member(other, tx.user_id) { joined[done..].has(other) }
+    }
+
+    invariant every key: (Text, Text) {
+      @parties.row(key) == (old @parties).row(key) or (old self).has_member(key.0, tx.user_id)
     }
 
     @forfeit_place(id, tx.user_id, tx.now)
