@@ -50,7 +50,11 @@ api $ann $raid
   expiry or escape that has come since a raid was last saved, even if players have seen it. An expired
   opening can be used after all, and an escaped giant returns and binds its raiders again. It can't undo
   a visit or an award, or let anyone win twice: if one of those raiders has since gone on to another raid
-  on that giant, the old raid shows as underway, but its visits get `raid_over` while that one binds them.
+  on that giant, the old raid shows as underway, but its visits and party routes get `raid_over` while
+  that one binds them.
+- **Giants that are already published don't grow,** and can't be edited. To have one grow, publish it
+  again with `made_for`. That's a new giant, whose loot the old one's winners can win too.
+- **Take a backup before upgrading to raid parties.** An earlier build refuses data that uses them.
 
 ## The game
 **A giant** is a set of parts, as in [giants/hoarfell.json](giants/hoarfell.json). Each has its
@@ -58,6 +62,18 @@ api $ann $raid
 falls when all of its `vital` parts are broken. A `guard` absorbs that percentage of a blow, until
 all of the parts in `guarded_by` (if there are any) are broken. `weak_to` doubles those kinds of
 opening.
+
+**A giant grows to fit its party** if it has a `made_for`, from 1 to 100: how many raiders its health and
+loot are meant for. A raid on it has as many `places` as its starting party has members, or `made_for` if
+that's more. Each part's health is multiplied by `places / made_for` and rounded up, and each loot entry's
+count likewise and rounded down. Both are fixed from then on. A giant can't be published if its loot for
+100 places would be over 5,000 pieces.
+
+**The party** is whoever the leader names at the start, or else every member who isn't bound to a raid on
+that giant. Only they may visit, and other members get 409 `not_in_party`. While the raid is underway,
+the leader can give a free place to a member. Until you've visited, you or the leader can free yours, and
+you lose it if you leave the guild, are removed or delete your account. After that it's yours for good. A
+giant without `made_for` doesn't grow, its raids have null `places` and `party`, and any member may visit.
 
 **A visit** is up to six actions, each a `climb`, a `leave` or a `strike`. You start on the ground,
 and each action moves you to its part, which has to be the one that you're on or joined to it. If any
@@ -102,8 +118,10 @@ header, so that it's safe to retry.
 | `PUT /guilds/:guild/invitations/:name` | the leader | invite a player |
 | `POST /guilds/:guild/members` | an invitee | accept |
 | `DELETE /guilds/:guild/members/:name` | that player or the leader | leave, decline or remove |
-| `POST /guilds/:guild/raids` | the leader | start a raid on `giant_id` |
-| `GET /guilds/:guild/raids`, `…/:id` | a member | the giant's wounds, openings and brace, the standings and the shares |
+| `POST /guilds/:guild/raids` | the leader | start a raid on `giant_id`, with a `party` of members' names if you want to choose it |
+| `GET /guilds/:guild/raids`, `…/:id` | a member | the giant's wounds, openings and brace, the places, party and loot, the standings and the shares, and whether `you_can_visit` |
+| `PUT /guilds/:guild/raids/:id/party/:name` | the leader | give a member a free place, or get 409 `party_full` |
+| `DELETE /guilds/:guild/raids/:id/party/:name` | that player or the leader | free a place, or get 409 `already_raided` |
 | `POST`, `GET /guilds/:guild/raids/:id/visits` | a member | make a visit, or read the history |
 | `GET /loot` | a player | what you've won |
 
@@ -112,8 +130,8 @@ The proofs are about calls that return. They don't rule out a panic, which would
 save nothing. They take the word of Stet's store and sign-in, and of the machine's clock.
 
 **Proved of a visit.** src/rulebook.stet and the end of src/blow.stet state the game's rules apart from
-its code. A visit is accepted exactly when they allow it and no other raid stands in its way (below), and
-then goes as they say. In particular:
+its code. A visit is accepted exactly when they allow it, the visitor is in the party if there is one, and
+no other raid stands in its way (below). It then goes as they say. In particular:
 - The striker's and helpers' credit for each blow adds up exactly to the damage that the giant took,
   and each member's total goes up by just what the blows list for them.
 - Each kind in a blow's `using` was paid for by the oldest opening of that kind on the struck part that
@@ -128,14 +146,22 @@ then goes as they say. In particular:
 others are a day apart. Each one that's due has passed before a visit is played, and none passes early.
 A day's tally counts just that day's blows, and the giant braces against its commonest tactic.
 
-**Proved of the loot.** Each piece has the name and worth that its designer gave it, and is in exactly
-one share. Greater credit never gets a share of less worth.
+**Proved of the loot.** Each piece of the grown loot has the name and worth that its designer gave it, and
+is in exactly one share. Greater credit never gets a share of less worth.
+
+**Proved of parties,** for every route, including any that's added later:
+- A raid on a giant with `made_for` begins with a party, and with places, health and loot as above. Any
+  other begins as designed. Its places, full health and loot never change.
+- A party never has more members than places, and always has everyone who has visited (src/places.stet).
+  So no more different people visit than there are places, and nobody takes a visitor's place.
+- A party doesn't change once its giant has fallen, or while the clock says that it has escaped.
 
 **Proved of bonds.** No route, including any that's added later, lets an account win from two raids on
 one giant, unless it had visited both before there were bonds. That holds even if the clock is set back.
-A visit that the game allows is refused just when it's the player's first to that raid and another binds
-them, or when a raid that binds one of its raiders has been saved since its seventh night. src/stakes.stet
-states these.
+A visit that the game and the party allow is refused just when it's the player's first to that raid and
+another binds them, or when a raid that binds one of its raiders has been saved since its seventh night.
+src/stakes.stet states these. `you_can_visit` is false just when one of those, the party, the raid's end,
+today's visit or a full raid rules out the caller's visit.
 
 **Proved of every route that saves,** including any that's added later:
 - A raid begins with its giant unhurt. After that it changes only by catching up to the time of the
@@ -146,18 +172,20 @@ states these.
   visit never changes.
 - Only designers publish giants, which never change. A guild is never removed, and only its members and
   invitees change it. People join by themselves and by invitation. Only its members rename it, remove a
-  member or touch its raids.
+  member or touch its raids and their parties.
 - No new name of a guild, giant, part or loot entry has a control character.
 
 The last three of those are also checked as each change is saved. So are the shares, by code of their own:
-every piece once and as designed, one share for each member's credit, and none out of order.
+every piece once and as designed, one share for each member's credit, and none out of order. So is what's
+proved of parties, apart from the size that a raid begins with.
 
 **Proved of leaving.** Deleting an account takes it out of all its guilds in the same change. The service
 withholds the replies to a player's retries only when they leave a guild or are removed from it.
 
 **Proved of privacy.** To anyone but a member, a guild's roster, raids and visits are refused just as if
 it didn't exist, and they can't fetch its raid under a guild of their own. That proof (src/privacy.stet)
-stops at what the four `GET` handlers are given, and trusts them to pass the real caller.
+stops at what the four `GET` handlers are given, and trusts them to pass the real caller. A raid in
+another guild does show through a bond: in `you_can_visit`, and in who's left out of a starting party.
 
 **Only tested:**
 - That the lists, including a raid's visits, show nothing from other people's guilds, and that the
@@ -166,12 +194,15 @@ stops at what the four `GET` handlers are given, and trusts them to pass the rea
 - That `joined` lists the right guilds, in order and in full pages, whatever strangers do.
 - Which refusal a bound player gets, that other scripts and emoji are welcome in names, and that data from
   before bonds and clean names still works (src/old_data).
+- Who is in a starting party, who may give or free a place, the refusals of those routes, and that someone
+  who goes loses an unused place. Random comings and goings are tested against a plain model.
+- That data from before parties still works (src/data_before_parties).
 - The replies. It's proved only that a blow's reply has its damage and each person's credit, and that an
   award is made from that member's own share.
 - That a share is within one piece of its exact due, that no credit earns no loot, and who wins a tie.
 - Who is a designer, what only a leader may do, that a leader's invitations go with them, one raid at a
   time, felling a giant once, which giants can be published, and the quotas on guilds.
-- Races, crashes and disk faults, and the largest raid, on the built server.
+- Races, crashes and disk faults, and the largest raids, on the built server.
 
 Weeks of random visits are also tested against a separate, plain model of the game.
 
