@@ -1,8 +1,13 @@
 # Notes
 
 ## Open questions
-- What should `PUT /party/:name` get for someone who has visited and then left the guild? They're both
-  "already in the party" (204) and "a non-member" (404). It gets 204, since they do have a place.
+- Who should get the trophy when the feller can't have it under rule 4? If Ann has 900 credit, Bo fells
+  the giant with 100, and the loot is a trophy worth 700 and three Coins worth 100, then any share with
+  the trophy beats Ann's. Rule 4 wins, on just such raids: the loot is divided as if nothing were marked,
+  so Ann gets the trophy.
+- How far should shares move from their due to let the feller have the trophy? As far as it takes.
+  Everyone with more credit is raised to at least the feller's share, and the rest pay for that. So a
+  share can now miss its due by more than one piece.
 
 ## Rules that must always hold
 1. The credit for a blow, mine and my helpers' together, is exactly the damage that it did.
@@ -20,12 +25,15 @@
 10. No more different people ever visit a raid than it has places.
 11. A raid's full health and its loot are fixed when it starts.
 12. Once I've visited a raid, nobody else can have my place.
+13. A fallen giant that has a trophy awards exactly one, and it stays with whoever won it.
+14. A giant with no trophy divides its loot just as it did before there were trophies.
 
 ## Other rules
 Giants
 - A giant has to be one connected body with a vital part, and every part has to be within six actions
   of the ground.
 - A published giant can't be edited or withdrawn. One without `made_for` shows it as null.
+- A second trophy is refused as `flawed_giant`. A `trophy` that's null gets 400, as any other flag does.
 
 Guilds
 - A player can be in several guilds. A player's name can't have an @.
@@ -59,6 +67,7 @@ Parties
   bad `party` is refused before `already_felled` and `raid_underway`.
 - The two party routes refuse in this order: 404 for the guild or raid, `raid_over`, `no_party`,
   `not_leader`, 404 for the name, and then `party_full` or `already_raided`.
+- Giving a place to someone who has visited and then left the guild gets 204, and changes nothing.
 - Someone who gets a place again goes to the end of the party.
 - Once a raid is over its party never changes. Someone who leaves the guild after an escape is still
   listed, even if the clock is then set back and the giant returns. The leader can then free that place,
@@ -81,7 +90,9 @@ Loot
 - Those who have left the guild keep their openings, their credit and their share. So does a deleted
   account, which is shown with a null name, and whose pieces go to nobody else.
 - No credit earns no loot. Between equal credits, the better share goes to whoever took part in a blow
-  first.
+  first, except that a feller who gets the trophy may come out on either side of a tie.
+- Rule 4 counts the trophy at its worth, and counts those who have left and deleted accounts among those
+  with more credit than the feller. Equal credit never keeps the trophy from the feller.
 
 Names
 - The name of a new guild, giant, part or loot entry can't have a character in U+0000 to U+001F, or U+007F
