@@ -12,7 +12,7 @@
      "guarded_by": ["left leg", "right leg"], "weak_to": ["rope"]}
   ],
   "loot": [
-    {"name": "Heartstone", "worth": 500},
+    {"name": "Heartstone", "worth": 500, "trophy": true},
     {"name": "Oak shield", "worth": 300},
     {"name": "Giant's tooth", "worth": 80, "count": 6},
     {"name": "Pouch of silver", "worth": 25, "count": 40}

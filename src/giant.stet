@@ -29,8 +29,9 @@ pub const max_pieces = 1_000
 pub type Worth = Int where 1 <= it <= 1_000_000
 pub type PieceCount = Int where 1 <= it <= max_pieces
 
-// `count` pieces of loot that are alike, each of which is worth `worth`.
-pub data Treasure is Json { name: Name, worth: Worth, count: PieceCount = 1 }
+// `count` pieces of loot that are alike, each of which is worth `worth`. If `trophy` is set, the
+// first of them is a keepsake for whoever fells the giant.
+pub data Treasure is Json { name: Name, worth: Worth, count: PieceCount = 1, trophy: Bool = false }
 
 pub type Parts = List<Part> where 1 <= it.size <= 64, "must have 1 to 64 parts"
 pub type Hoard = List<Treasure> where 1 <= it.size <= 100, "must have 1 to 100 entries"
@@ -63,6 +64,7 @@ pub type Flaw =
   | no_vital_part
   | too_much_loot
   | too_much_grown_loot
+  | several_trophies
 
 // Returns none if its names have no control characters, and a guild could fight it and fell it.
 pub fn Giant.flaw(self) -> Flaw? {
@@ -93,6 +95,7 @@ pub fn Giant.flaw(self) -> Flaw? {
     return :too_much_grown_loot
   }
 
+  if @loot.count(treasure => treasure.trophy) > 1 { return :several_trophies }
   none
 }
 

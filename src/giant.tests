@@ -82,4 +82,6 @@ const sample: [u8] = embed "../giants/hoarfell.json"
 test "the sample giant can be published" {
   design = json.decode_strict<Giant>(sample)
   expect design.flaw() is none and design.made_for == 3
+  expect design.loot.filter(treasure => treasure.trophy).map(treasure => treasure.name)
+    == ["Heartstone"]
 }

@@ -68,6 +68,7 @@ fn explain(flaw: Flaw) -> error.Error {
         "can grow to at most {giant.max_grown_pieces} pieces, for {giant.max_places} places",
       )
     }
+    :several_trophies => flawed("loot", "can have at most one trophy")
   }
 }
 

@@ -19,7 +19,7 @@ pub fn Scale.health(self, designed: Health) -> Size {
 }
 
 // An entry of a raid's loot, which can have more pieces than a design's.
-pub data Lot is Json { name: Text, worth: Worth, count: Size }
+pub data Lot is Json { name: Text, worth: Worth, count: Size, trophy: Bool = false }
 
 // Each entry's count is rounded down.
 pub fn Scale.loot(self, hoard: [Treasure]) -> List<Lot> {
@@ -28,11 +28,13 @@ pub fn Scale.loot(self, hoard: [Treasure]) -> List<Lot> {
     lot = result[at]
     lot.name == treasure.name
       and lot.worth == treasure.worth
+      and lot.trophy == treasure.trophy
       and lot.count * @made_for <= treasure.count * @places < (lot.count + 1) * @made_for
       and lot.count >= treasure.count
   }
 
   hoard.map(treasure => {
-    Lot { name: treasure.name, worth: treasure.worth, count: treasure.count * @places / @made_for }
+    Treasure { name, worth, count, trophy } = treasure
+    Lot { name, worth, count: count * @places / @made_for, trophy }
   })
 }

@@ -747,7 +747,7 @@ test "a giant's health and loot grow to fit the guild that starts on it" with sc
     started = ed.get(raid)
     expect size_of(started) == "5 753 [2, 7]"
     expect started.json_at("party") == `["ann","bo","cy","di","ed"]`
-    expect started.json_at("loot.0") == `{"name":"Crown","worth":1000,"count":2}`
+    expect started.json_at("loot.0") == `{"name":"Crown","worth":1000,"count":2,"trophy":false}`
 
     expect outcome(visit(ann, raid, List.filled(6, stamp))) == "accepted"
     expect visit(bo, raid, [stamp, stamp]).int_at("events.1.damage") == 53
@@ -1138,6 +1138,47 @@ test "a giant that's made for no number doesn't grow, and has no party" with sce
 
     move_clock(day * 8)
     expect give(ann, raid, "bo") == "409 raid_over" and free(ann, raid, "bo") == "409 raid_over"
+  })
+}
+
+// ## Trophies
+
+const wyrm_toe = `{"name": "toe", "health": 1000, "low": true, "vital": true}`
+const fang = `{"name": "Fang", "worth": 300, "trophy": true}`
+const plain_fang = `{"name": "Fang", "worth": 300}`
+const coins = `{"name": "Coin", "worth": 100, "count": 7}`
+
+fn wyrm(hoard: [Str] = [fang, coins], parts: [Str] = [wyrm_toe]) -> Text {
+  `{"name": "Wyrm", "parts": [` + parts.join(",") + `], "loot": [` + hoard.join(",") + "]}"
+}
+
+// The `trophy` of the two entries of a giant's or a raid's loot.
+fn marks(reply: Reply) -> Text {
+  "{reply.json_at("loot.0.trophy")} {reply.json_at("loot.1.trophy")}"
+}
+
+test "a designer can mark one entry of the loot as the trophy" with scenarios {
+  with_server(() => {
+    (operator, ann) = (log_in("operator"), sign_up("ann"))
+    both = wyrm([fang, coins.replace("7", `7, "trophy": true`)])
+    expect field_at_fault(operator.post("/giants", both)) == "loot"
+    for value in [`"yes"`, "1", "null"] {
+      odd = wyrm([fang.replace("true", value), coins])
+      expect field_at_fault(operator.post("/giants", odd)) == "loot[0].trophy"
+    }
+
+    expect operator.get("/giants").json_at("items") == "[]"
+    for (design, shown) in [
+      (wyrm(), "true false"),
+      (wyrm([coins, fang]), "false true"),
+      (wyrm([plain_fang, coins]), "false false"),
+      (wyrm([fang.replace("true", "false"), coins]), "false false"),
+    ] {
+      published = operator.post("/giants", design)
+      expect published.status() == 201 and marks(published) == shown
+      expect marks(ann.get("/giants/{published.text_at("id")}")) == shown
+      expect marks(ann.get(raid_by([ann], published.text_at("id")))) == shown
+    }
   })
 }
 

@@ -170,6 +170,13 @@ pub State is saved_state.Stored {
     kept_is_fixed = tx.keeps_rule("a published giant never changes", is_fixed)
     proved require kept_is_fixed
 
+    has_one_trophy = giants.all_changes(before.giants, (_, _, now) => {
+      now is not some(design) or design.loot.count(treasure => treasure.trophy) <= 1
+    })
+
+    kept_has_one_trophy = tx.keeps_rule("a giant has at most one trophy", has_one_trophy)
+    proved require kept_has_one_trophy
+
     // This isn't part of the type Name, since some names that were saved earlier would break it.
     is_clean = guilds.all_new_values(
       before.guilds,

@@ -30,6 +30,15 @@ test "a published giant never changes" {
     == "a published giant never changes"
 }
 
+test "a giant has at most one trophy" {
+  prize = Treasure { name: "burl", worth: 1, count: 2, trophy: true }
+  for (count, rule) in [(1, ""), (2, "a giant has at most one trophy")] {
+    design = Giant { ..stump, loot: List.filled(count, prize) }
+    expect broken_rule(State {}, "dee", state => state.giants.put("g", design), designer_role)
+      == rule
+  }
+}
+
 // Ann leads the guild "owls", Bo is a member, and Cy is invited.
 fn with_guild() -> State {
   var state = State {}
