@@ -3,23 +3,26 @@ import ./giant { Worth }
 import ./growth { Lot }
 
 // `number` tells a piece from others like it.
-pub data Piece { number: Size, name: Text, worth: Worth }
+pub data Piece { number: Size, name: Text, worth: Worth, trophy: Bool = false }
 
 pub data Share { member: Text, credit: Size, pieces: List<Piece> }
 
 pub fn worth_of(pieces: [Piece]) -> Int { pieces.sum(piece => piece.worth) }
 
-// Numbers the pieces from 1, in the designer's order.
+// Numbers the pieces from 1, in the designer's order. The trophy is the first of its entry.
 pub fn pieces_of(hoard: [Lot]) -> List<Piece> {
   claim result.size == hoard.sum(lot => lot.count)
   claim every at, piece in result { piece.number == at + 1 }
-  claim result.map(piece => (piece.name, piece.worth))
-    == hoard.flat_map(lot => range_list(0, lot.count).map(_ => (lot.name, lot.worth)))
+  claim result.map(piece => (piece.name, piece.worth, piece.trophy)) == hoard.flat_map(
+    lot => range_list(0, lot.count).map(at => (lot.name, lot.worth, lot.trophy and at == 0))
+  )
+  claim result.count(piece => piece.trophy) == hoard.count(lot => lot.trophy and lot.count > 0)
 
   var pieces = List<Piece>()
   for lot in hoard {
-    for _ in 0..lot.count {
-      pieces.push(Piece { number: pieces.size + 1, name: lot.name, worth: lot.worth })
+    for at in 0..lot.count {
+      trophy = lot.trophy and at == 0
+      pieces.push(Piece { number: pieces.size + 1, name: lot.name, worth: lot.worth, trophy })
     }
   }
 

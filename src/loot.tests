@@ -32,6 +32,12 @@ test "pieces are numbered through the whole hoard" {
     == ["1 coin 1", "2 coin 1", "3 axe 9"]
 }
 
+test "just the first piece of a marked entry is the trophy" {
+  coins = Lot { name: "coin", worth: 1, count: 2 }
+  expect pieces_of([coins, Lot { ..coins, trophy: true }, coins]).map(piece => piece.trophy)
+    == [false, false, true, false, false, false]
+}
+
 type Credit = Size where it <= 64_000_000  // more damage than any raid can do in its week
 type SomeCredit = Credit where it > 0
 

@@ -469,7 +469,8 @@ test "the loot is divided when the giant falls, and a guild fells each giant onc
     fallen = cy.get(raid)
     expect fallen.text_at("status") == "fallen" and fallen.int_at("shares.size") == 2
     expect fallen.text_at("shares.0.member") == "ann" and fallen.int_at("shares.0.worth") == 40
-    expect ann.get("/loot").json_at("items.0.pieces.0") == `{"number":1,"name":"horn","worth":30}`
+    expect ann.get("/loot").json_at("items.0.pieces.0")
+      == `{"number":1,"name":"horn","worth":30,"trophy":false}`
     expect bo.get("/loot").int_at("items.0.pieces.size") == 2
     expect cy.get("/loot").json_at("items") == "[]"
 
@@ -1182,6 +1183,58 @@ test "a designer can mark one entry of the loot as the trophy" with scenarios {
   })
 }
 
+fn stamps(count: Int) -> List<Str> { List.filled(count, stamp) }
+
+// Ann and Bo start a raid on this giant. The scenario is given them, and the raid's path.
+fn with_wyrm(design: Str, scenario: fn(TestClient, TestClient, Str)) {
+  with_server(() => {
+    (ann, bo) = (sign_up("ann"), sign_up("bo"))
+    scenario(ann, bo, raid_by([ann, bo], publish(design)))
+  })
+}
+
+data ShownPiece is json.Json { number: Int, name: Text, trophy: Bool }
+
+// Each share's member, credit and pieces. A Fang has its number, and the trophy has a star.
+fn shares_of(player: TestClient, raid: Str) -> Text {
+  seen = player.get(raid)
+  List
+    .filled_by(seen.int_at("shares.size"), at => {
+      pieces = json.decode<List<ShownPiece>>(seen.json_at("shares.{at}.pieces"))
+      fangs = pieces.filter(piece => piece.name == "Fang" or piece.trophy)
+      names =
+        fangs.map(piece => "{piece.name} {piece.number}{if piece.trophy { "*" } else { "" }}, ")
+      "{seen.text_at("shares.{at}.member")} {seen.int_at("shares.{at}.credit")}: {names.join("")}"
+        + (pieces.size - fangs.size).with_noun("Coin", "Coins")
+    })
+    .join("; ")
+}
+
+test "a giant with nothing marked awards no trophy" with scenarios {
+  with_wyrm(wyrm([plain_fang, coins]), (ann, bo, raid) => {
+    _ = visit(ann, raid, stamps(6))
+    _ = visit(bo, raid, stamps(4))
+    expect shares_of(ann, raid) == "ann 600: Fang 1, 3 Coins; bo 400: 4 Coins"
+  })
+}
+
+test "a feller with the most credit wins the trophy" with scenarios {
+  with_wyrm(wyrm(), (ann, bo, raid) => {
+    _ = visit(bo, raid, stamps(4))
+    _ = visit(ann, raid, stamps(6))
+    expect shares_of(ann, raid) == "ann 600: Fang 1*, 3 Coins; bo 400: 4 Coins"
+  })
+}
+
+test "a giant that escapes takes its trophy with it" with scenarios {
+  with_wyrm(wyrm(), (ann, bo, raid) => {
+    _ = visit(ann, raid, stamps(6))
+    move_clock(day * 8)
+    expect outcome(visit(bo, raid, stamps(4))) == "raid_over"
+    expect shares_of(ann, raid) == "" and pieces_won(ann) == 0 and pieces_won(bo) == 0
+  })
+}
+
 // ## Names
 
 fn found_named(founder: TestClient, name: Str) -> Reply {
@@ -1316,6 +1369,29 @@ test "a raid from before there were parties plays as it did" with scenarios {
   })
 }
 
+// The server saved these on 7 January 2027, before there were trophies. Ann and Bo are in two
+// guilds, each with a Wyrm of its own. Ann has struck both six times, and Bo has felled the first.
+const files_before_trophies = embed "data_before_trophies/"
+
+test "raids from before there were trophies divide their loot as they did" with scenarios {
+  scenarios.run(main, autostart: false, () => {
+    for (name, contents) in files_before_trophies { write_file("data/{name}", contents) }
+    set_clock("2027-01-08T09:00:00Z")
+    start(["DATA=data"])
+    ann = as_user("ann").with_header("authorization", "Bearer [REDACTED]")
+    bo = as_user("bo").with_header("authorization", "Bearer [REDACTED]")
+
+    (fallen, underway) = (latest_raid(ann, 0), latest_raid(ann, 1))
+    expect latest_award(ann) == (600, [1, 3, 5, 7]) and latest_award(bo) == (400, [2, 4, 6, 8])
+    expect outcome(visit(bo, underway, stamps(4))) == "accepted"
+    expect ann.get(underway).json_at("shares") == ann.get(fallen).json_at("shares")
+    for raid in [fallen, underway] {
+      expect marks(ann.get(raid)) == "false false"
+      expect shares_of(ann, raid) == "ann 600: Fang 1, 3 Coins; bo 400: 4 Coins"
+    }
+  })
+}
+
 // ## Races and failures
 
 test "a member who sends two visits at once gets one" with scenarios {
@@ -1395,7 +1471,8 @@ fn set_up_customer(name: Str) -> Customer {
   _ = operator.put("/designers/{name}", "")
   _ = operator.delete("/designers/{name}")
   guild = form_guild([leader, member, spare])
-  _ = visit(leader, start_raid(leader, guild, publish(imp)), List.filled(6, kick))
+  horned_imp = imp.replace("30}", `30, "trophy": true}`)
+  _ = visit(leader, start_raid(leader, guild, publish(horned_imp)), List.filled(6, kick))
   raid = start_raid(leader, guild, publish(troll.replace(`"Troll",`, `"Troll", "made_for": 2,`)))
   expect free(leader, raid, leader.name) == "204" and give(leader, raid, leader.name) == "204"
   (rope, frost, crack) = (leave("rope", "head"), leave("frost", "head"), leave("crack", "head"))

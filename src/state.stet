@@ -10,7 +10,7 @@ import server/saved_state { Tx }
 import server/store
 import ./action { Actions, Event, Reason, Refusal }
 import ./fight { Fight }
-import ./giant { Giant, Name }
+import ./giant { Giant, Name, Treasure }
 import ./growth { Lot, Scale }
 import ./guild { Guild, Hour, max_roster }
 import ./loot { Piece, Share }
@@ -321,11 +321,14 @@ fn Raid.awards_all_of(self, design: Giant) -> Bool {
   if not @fight.has_fallen() { return @shares.is_empty() }
   awarded = @shares.flat_map(share => share.pieces).sorted_by(piece => piece.number)
   designed = design.loot.flat_map(treasure => {
-    List.filled(treasure.count * @scale.places / @scale.made_for, treasure)
+    List.filled_by(treasure.count * @scale.places / @scale.made_for, at => {
+      Treasure { ..treasure, trophy: treasure.trophy and at == 0 }
+    })
   })
 
   awarded == List.filled_by(designed.size, at => {
-    Piece { number: at + 1, name: designed[at].name, worth: designed[at].worth }
+    Treasure { name, worth, trophy, .. } = designed[at]
+    Piece { number: at + 1, name, worth, trophy }
   })
 }
 

@@ -1,7 +1,7 @@
 // These tests break each rule in `State.rules` on purpose. The routes never do, so nothing else
 // would notice if a rule were weakened or removed.
 import ./action { Action, Leave, Strike }
-import ./giant { Part, Treasure }
+import ./giant { Part }
 
 // Returns the first rule that the edit breaks when `user_id` makes it, or "" if it breaks none.
 fn broken_rule(before: State, user_id: Str, make_edit: fn(edit State), role: Int = 0) -> Text {
@@ -232,6 +232,20 @@ test "an awarded piece has the name and worth that its designer gave it" {
   forged = each(Piece { ..first_acorn, name: "crown" }, Piece { ..first_acorn, worth: 2 })
   expect rule_broken_by([("ann", 58, [forged]), ("bo", 42, [second_acorn])])
     == "each piece of loot is awarded once, when the giant falls"
+}
+
+test "the first piece of a marked entry is awarded as the trophy, and no other is" {
+  (is_marked, first, second) = (each(false, true), each(false, true), each(false, true))
+  var before = with_guild()
+  before.giants.put("g", Giant { ..stump, loot: [Treasure { ..stump.loot[0], trophy: is_marked }] })
+  broken = broken_rule(before, "ann", state => share_out(edit state, [
+    ("ann", 58, [Piece { ..first_acorn, trophy: first }]),
+    ("bo", 42, [Piece { ..second_acorn, trophy: second }]),
+  ]))
+
+  is_right = first == is_marked and not second
+  expect broken
+    == if is_right { "" } else { "each piece of loot is awarded once, when the giant falls" }
 }
 
 test "shares follow the raid's credit" {
