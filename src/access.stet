@@ -277,13 +277,16 @@ pub fn State.visit(
   actions: Actions,
 ) -> Visit {
   // What's saved for a fallen giant is its own grown loot, divided by the credit after the last
-  // blow.
+  // blow, with this visitor as its feller.
   claim if succeeds
       and @raids.row((viewer.guild_id, raid_id)) is some(saved)
       and saved.fight.has_fallen() {
     @giants.row(saved.giant_id) is some(felled)
-      and saved.shares
-        == loot.divide(loot.pieces_of(saved.scale.loot(felled.loot)), saved.fight.credits)
+      and saved.shares == loot.divide(
+        loot.pieces_of(saved.scale.loot(felled.loot)),
+        saved.fight.credits,
+        viewer.id,
+      )
   }
 
   // The raid and the visit that are saved are the game's result, at the time of the request.
@@ -293,7 +296,7 @@ pub fn State.visit(
       and @raids.row(key) is some(saved)
       and result.member == viewer.id
       and result.took(was, saved, actions, tx.now)
-      and @has_due_shares(was, saved)
+      and @has_due_shares(was, saved, viewer.id)
       and @raids.differs_only_at(old @raids, key)
       and any id: Text {
         (old @visits).row((viewer.guild_id, raid_id, id)) is none
@@ -319,7 +322,7 @@ pub fn State.visit(
 
   events = raid.fight.visit(viewer.id, actions, tx.now)
   if raid.fight.has_fallen() {
-    raid.shares = loot.divide(loot.pieces_of(@loot_of(raid)), raid.fight.credits)
+    raid.shares = loot.divide(loot.pieces_of(@loot_of(raid)), raid.fight.credits, viewer.id)
   }
 
   visit = Visit { member: viewer.id, day: raid.fight.week.day(), at: raid.fight.week.now, events }

@@ -79,7 +79,8 @@ spec fn Raid.has_waited_since(self, was: Raid, now: Moment) -> Bool {
 }
 
 spec fn State.is_played(self, visit: Visit, was: Raid, raid: Raid, now: Moment) -> Bool {
-  @has_due_shares(was, raid) and any actions: Actions { visit.took(was, raid, actions, now) }
+  @has_due_shares(was, raid, visit.member)
+    and any actions: Actions { visit.took(was, raid, actions, now) }
 }
 
 // Making this visit, with these actions and at this time, turns `was` into `raid`.
@@ -92,14 +93,15 @@ spec fn Visit.took(self, was: Raid, raid: Raid, actions: Actions, now: Moment) -
     and @at == raid.fight.week.now
 }
 
-// A fallen giant's shares are its own grown loot, divided by the credit after the last blow.
-spec fn State.has_due_shares(self, was: Raid, raid: Raid) -> Bool {
+// A fallen giant's shares are its own grown loot, divided by the credit after the last blow, with
+// the visitor who struck that as its feller.
+spec fn State.has_due_shares(self, was: Raid, raid: Raid, visitor: Str) -> Bool {
   if not raid.fight.has_fallen() { return raid.shares == was.shares }
   @giants.row(raid.giant_id) is some(design)
     and not raid.fight.credits.is_empty()
     and if raid.scale.loot(design.loot) returns lots {
       if loot.pieces_of(lots) returns pieces {
-        if loot.divide(pieces, raid.fight.credits) returns shares { raid.shares == shares }
+        if loot.divide(pieces, raid.fight.credits, visitor) returns shares { raid.shares == shares }
       }
     }
 }

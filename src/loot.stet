@@ -1,6 +1,7 @@
 // Divides a fallen giant's loot. Pieces can't be cut, so a share is measured by their total worth.
 import ./giant { Worth }
 import ./growth { Lot }
+import ./trophy { deal_around }
 
 // `number` tells a piece from others like it.
 pub data Piece { number: Size, name: Text, worth: Worth, trophy: Bool = false }
@@ -30,7 +31,9 @@ pub fn pieces_of(hoard: [Lot]) -> List<Piece> {
 }
 
 // Returns a share for each member, most credit first. A tie goes to whoever is first in `credits`.
-pub fn divide(pieces: [Piece], credits: Map<Text, Size>) -> List<Share> {
+// Any trophy goes to `feller`, unless greater credit would then have to earn a smaller share. In
+// that case it's dealt like any other piece.
+pub fn divide(pieces: [Piece], credits: Map<Text, Size>, feller: Str) -> List<Share> {
   require not credits.is_empty()
 
   // Each member has one share, which is for their own credit.
@@ -52,10 +55,10 @@ pub fn divide(pieces: [Piece], credits: Map<Text, Size>) -> List<Share> {
     }
   }
 
-  // Dealing comes close to everyone's due, but can leave two hands the wrong way round. So the
-  // hands are then ranked, and the best goes to the most credit.
   ranked = credits.entry_list().sorted_by(entry => -entry.value)
-  hands = deal(pieces, ranked.map(entry => entry.value)).sorted_by(hand => -worth_of(hand))
+  amounts = ranked.map(entry => entry.value)
+  place = ranked.find_where(entry => entry.key == feller) else panic("a felling blow earns credit")
+  hands = deal_around(pieces, amounts, place) else deal_by_credit(pieces, amounts)
   shares = List.filled_by(ranked.size, at => {
     Share { member: ranked[at].key, credit: ranked[at].value, pieces: hands[at] }
   })
@@ -70,6 +73,12 @@ pub fn divide(pieces: [Piece], credits: Map<Text, Size>) -> List<Share> {
   }
 
   shares
+}
+
+// Dealing comes close to everyone's due, but can leave two hands the wrong way round. So the hands
+// are then ranked, and the best goes to the most credit.
+fn deal_by_credit(pieces: [Piece], credits: [Size]) -> List<List<Piece>> {
+  deal(pieces, credits).sorted_by(hand => -worth_of(hand))
 }
 
 // Deals the best piece first, and each to the hand that's furthest short of its due.

@@ -1218,6 +1218,92 @@ test "a giant with nothing marked awards no trophy" with scenarios {
   })
 }
 
+test "the feller wins the trophy as part of their share, and keeps it" with scenarios {
+  with_wyrm(wyrm(), (ann, bo, raid) => {
+    _ = visit(ann, raid, stamps(6))
+    _ = visit(bo, raid, stamps(4))
+    if each(false, true) {
+      kill()
+      start([])
+    }
+
+    expect shares_of(ann, raid) == "ann 600: 6 Coins; bo 400: Fang 1*, 1 Coin"
+    won = bo.get("/loot")
+    expect won.json_at("items.0.pieces") == ann.get(raid).json_at("shares.1.pieces")
+    expect won.json_at("items.0.pieces.0") == `{"number":1,"name":"Fang","worth":300,"trophy":true}`
+    expect won.json_at("items.0.pieces.1.trophy") == "false"
+  })
+}
+
+test "the trophy goes to the striker, and not to the blow's helper" with scenarios {
+  with_wyrm(wyrm(), (ann, bo, raid) => {
+    _ = visit(ann, raid, [leave("crack", "toe"), stamp, stamp, stamp, stamp])
+    last = visit(bo, raid, [stamp, stamp, cracked_kick.replace("leg", "toe")])
+    expect last.int_at("events.2.damage") == 400 and last.int_at("events.2.credit") == 200
+    expect last.int_at("events.2.helpers.0.credit") == 200
+    expect shares_of(ann, raid) == "ann 600: 6 Coins; bo 400: Fang 1*, 1 Coin"
+  })
+}
+
+test "the trophy is for breaking the last vital part, even with actions to spare" with scenarios {
+  heel = `{"name": "heel", "health": 400, "low": true, "vital": true, "joins": ["toe"]}`
+  with_wyrm(wyrm(parts: [wyrm_toe.replace("1000", "600"), heel]), (ann, bo, raid) => {
+    _ = visit(ann, raid, stamps(6))
+    expect visit(bo, raid, List.filled(6, `{"do":"strike","part":"heel"}`)).int_at("events.size")
+      == 4
+    expect shares_of(ann, raid) == "ann 600: 6 Coins; bo 400: Fang 1*, 1 Coin"
+  })
+}
+
+test "an entry that has grown still has one trophy" with scenarios {
+  design = wyrm(parts: [wyrm_toe.replace("1000", "500")])
+  with_wyrm(design.replace(`"Wyrm",`, `"Wyrm", "made_for": 1,`), (ann, bo, raid) => {
+    expect size_of(ann.get(raid)) == "2 1000 [2, 14]" and marks(ann.get(raid)) == "true false"
+    _ = visit(ann, raid, stamps(6))
+    _ = visit(bo, raid, stamps(4))
+    expect shares_of(ann, raid) == "ann 600: Fang 2, 9 Coins; bo 400: Fang 1*, 5 Coins"
+    expect ann.get(raid).int_at("shares.0.worth") == 1_200
+    expect ann.get(raid).int_at("shares.1.worth") == 800
+  })
+}
+
+test "the trophy is numbered where its entry is listed" with scenarios {
+  with_wyrm(wyrm([coins, fang]), (ann, bo, raid) => {
+    _ = visit(ann, raid, stamps(6))
+    _ = visit(bo, raid, stamps(4))
+    expect shares_of(ann, raid) == "ann 600: 6 Coins; bo 400: Fang 8*, 1 Coin"
+  })
+}
+
+test "the trophy binds its feller, who only gets it if greater credit can match it" with scenarios {
+  is_matched = each(true, false)
+  few_coins = coins.replace("7", if is_matched { "3" } else { "2" })
+  design = wyrm([fang, few_coins], [wyrm_toe.replace("1000", "601")])
+  with_wyrm(design, (ann, bo, raid) => {
+    _ = visit(ann, raid, stamps(6))
+    _ = visit(bo, raid, [stamp])
+    again = outcome(visit(bo, raid_by([bo], bo.get(raid).text_at("giant_id")), [stamp]))
+    if is_matched {
+      expect shares_of(ann, raid) == "ann 600: 3 Coins; bo 1: Fang 1*, 0 Coins"
+      expect again == "bound_elsewhere"
+    } else {
+      expect shares_of(ann, raid) == "ann 600: Fang 1*, 2 Coins; bo 1: 0 Coins"
+      expect again == "accepted"
+    }
+  })
+}
+
+test "of two members who race for the last blow, the one who lands it wins the trophy"
+    with scenarios {
+  with_wyrm(wyrm(), (ann, bo, raid) => {
+    people = [ann, bo]
+    replies = simulate(only: [], () => tasks.map_index(2, at => visit(people[at], raid, stamps(6))))
+    is_bo_last = replies[1].int_at("events.size") == 4
+    (first, last) = if is_bo_last { ("ann", "bo") } else { ("bo", "ann") }
+    expect shares_of(ann, raid) == "{first} 600: 6 Coins; {last} 400: Fang 1*, 1 Coin"
+  })
+}
+
 test "a feller with the most credit wins the trophy" with scenarios {
   with_wyrm(wyrm(), (ann, bo, raid) => {
     _ = visit(bo, raid, stamps(4))
