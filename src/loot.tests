@@ -1,3 +1,5 @@
+import random
+
 fn hoard(worths: [Worth]) -> List<Piece> {
   pieces_of(worths.map(worth => Lot { name: "gem", worth, count: 1 }))
 }
@@ -112,4 +114,97 @@ test dealt_around {
   4, [], [5, 5], 1                    => "0=0 1=4*"
   2, [1, 1, 1], [5, 5], 1             => "0=3 1=2*"
   1, [5, 5], [7, 0], 0                => "0=11* 1=0"
+}
+
+test "the deal bends to keep the trophy with the feller" {
+  // Those ahead are raised to the trophy's worth, above their due.
+  expect dealt_around(3, List.filled(7, Worth(1)), [80, 11, 9], 2) == "0=4 1=3 2=3*"
+
+  // Only 5, 3 and 2, and 4, 4 and 2, match it twice.
+  expect dealt_around(10, [5, 4, 4, 3, 2, 2], [50, 40, 10], 2) == "0=10 1=10 2=10*"
+
+  // The feller does without a piece that would put them ahead, or takes one to stay ahead.
+  expect dealt_around(1, [10, 10], [51, 49], 1) == "0=20 1=1*"
+  expect dealt_around(3, [10, 10], [34, 33, 32, 0], 0) == "0=13* 1=10 2=0 3=0"
+  expect dealt_around(3, [10], [51, 49], 0) == "0=13* 1=0"
+}
+
+// Whether any way of adding these pieces to hands of these worths follows credit.
+fn can_follow_credit(totals: [Int], worths: [Worth], credits: [Size]) -> Bool {
+  if worths.first() is some(worth) {
+    for at in 0..totals.size {
+      var next = copy totals
+      next[at] += worth
+      if can_follow_credit(next, worths[1..], credits) { return true }
+    }
+
+    return false
+  }
+
+  for one, credit in credits {
+    for other, other_credit in credits {
+      if credit > other_credit and totals[one] < totals[other] { return false }
+    }
+  }
+
+  true
+}
+
+test "the feller gets the trophy just when some division allows it" {
+  var rng = random.new(19)
+  for _ in 0..3_000 {
+    var credits: List<Size> = List.filled_by(1 + rng.below(4), _ => rng.below(6))
+    feller = rng.below(credits.size)
+    credits[feller] += 1
+    prize = 1 + rng.below(12)
+    worths: List<Worth> = List.filled_by(rng.below(8), _ => 1 + rng.below(10))
+
+    pieces = hoard_with(prize, worths)
+    shares = divide(pieces, members(credits), "{feller}")
+    winners = shares.filter(share => share.pieces.any(piece => piece.trophy))
+    totals = List.filled_by(credits.size, at => if at == feller { prize } else { 0 })
+    if can_follow_credit(totals, worths, credits) {
+      expect winners.map(share => share.member) == ["{feller}"]
+    } else {
+      expect shares.map(share => (copy share.member, share.pieces.map(piece => piece.number)))
+        == divided_as_before(pieces, credits)
+    }
+  }
+}
+
+test "with a trophy, every piece is won once, by some credit, and shares follow credit" (
+  prize: Worth,
+  worths: List<Worth>,
+  earlier: List<Credit>,
+  own: SomeCredit,
+  later: List<Credit>,
+) {
+  pieces = hoard_with(prize, worths)
+  shares = divide(pieces, members(earlier + [own] + later), "{earlier.size}")
+  expect shares.flat_map(share => share.pieces).sorted_by(piece => piece.number) == pieces
+  for share in shares {
+    expect share.credit > 0 or share.pieces.is_empty()
+    expect shares.all(
+      other => other.credit >= share.credit or worth_of(other.pieces) <= worth_of(share.pieces)
+    )
+  }
+}
+
+test "a trophy that fits the feller's due leaves each share within two coins of its own" {
+  var rng = random.new(19)
+  for _ in 0..500 {
+    credits: List<Size> = List.filled_by(1 + rng.below(12), _ => 1 + rng.below(100))
+    (feller, coin) = (rng.below(credits.size), 1 + rng.below(20))
+    (all_credit, count) = (credits.sum(credit => Int(credit)), rng.below(200))
+    prize = 1 + rng.below(max(coin * count * credits[feller] / all_credit, 1))
+    all_worth = prize + coin * count
+    for share in divide(
+      hoard_with(prize, List.filled(count, Worth(coin))),
+      members(credits),
+      "{feller}",
+    ) {
+      gap = all_credit * worth_of(share.pieces) - all_worth * share.credit
+      expect gap.abs() <= 2 * coin * all_credit
+    }
+  }
 }
