@@ -6,7 +6,7 @@ import settings
 import unix
 import web
 import ../src/action { Action, Climb, Leave, Strike }
-import ../src/giant { Giant, Name, Part, Treasure }
+import ../src/giant { Giant, Hoard, Name, Part, Treasure }
 import ../src/loot { Piece }
 
 data Login is Json { name: Text, password: Text }
@@ -129,10 +129,16 @@ fn start_raid(leader: web.Client, giant_id: Str) -> (Text, Text) {
   (guild, raid)
 }
 
-// With the leader, these make a party of 100, whose loot grows to 5,000 pieces. Returns the ids of
-// their guild and its raid, once the giant has fallen.
-fn raid_as_party(leader: web.Client, members: [web.Client]) -> (Text, Text) {
-  design = json.encode(Giant { ..largest_giant(), made_for: 20 })
+// With the leader, these make a party of 100, whose loot grows to 5,000 pieces. The first
+// `strikers` of them visit, and then the leader fells the giant with less credit than any. Returns
+// the ids of their guild and its raid.
+fn raid_as_party(
+  leader: web.Client,
+  members: [web.Client],
+  hoard: Hoard,
+  strikers: Int = 99,
+) -> (Text, Text) {
+  design = json.encode(Giant { ..largest_giant(), loot: hoard, made_for: 20 })
   giant_id = leader.post_json<Made>("/giants", design).id
   guild = leader.post_json<Made>("/guilds", `{"name": "Party"}`).id
   for raider, member in members {
@@ -143,7 +149,7 @@ fn raid_as_party(leader: web.Client, members: [web.Client]) -> (Text, Text) {
   names = List.filled_by(members.size, raider => "raider{raider}") + ["operator"]
   body = json.object().put("giant_id", giant_id).put("party", names).finish()
   raid = leader.post_json<Made>("/guilds/{guild}/raids", body).id
-  for raider, member in members {
+  for raider, member in members[..strikers] {
     _ = member.post("/guilds/{guild}/raids/{raid}/visits", :json(json.encode(plan_for(raider))))
   }
 
@@ -154,6 +160,49 @@ fn raid_as_party(leader: web.Client, members: [web.Client]) -> (Text, Text) {
   _ = leader.request("/guilds/{guild}/raids/{raid}/party/operator", web.Request { method: "PUT" })
   _ = leader.post("/guilds/{guild}/raids/{raid}/visits", :json(json.encode(plan_for(raiders - 1))))
   (guild, raid)
+}
+
+// Checks that there's one trophy, and whether the feller has it.
+fn check_trophy(
+  leader: web.Client,
+  members: [web.Client],
+  hoard: Hoard,
+  strikers: Int,
+  is_won: Bool,
+) {
+  (guild, raid) = raid_as_party(leader, members, hoard, strikers)
+  fallen = leader.get_json<Raid>("/guilds/{guild}/raids/{raid}")
+  check_shares(fallen, strikers + 1, 5_000)
+  winners = fallen.shares.flat_map(
+    share => share.pieces.filter(piece => piece.trophy).map(_ => share.member)
+  )
+  if winners.size != 1 or (winners[0] == "operator") != is_won { panic("the trophy went astray") }
+}
+
+fn check_trophies(leader: web.Client, members: [web.Client]) {
+  // Each of the 99 who are ahead has to match the best piece.
+  var hoard = largest_giant().loot
+  hoard[0].trophy = true
+  check_trophy(leader, members, hoard, 99, is_won: true)
+
+  // The deepest search: four are matched by the other Fangs, and the fifth by all of the Coins.
+  fang = Treasure { name: "Fang", worth: 4_995, trophy: true }
+  check_trophy(
+    leader,
+    members,
+    [fang, Treasure { name: "Coin", worth: 1, count: 999 }],
+    5,
+    is_won: true,
+  )
+
+  // The longest: the 95 who can't have another Fang would each waste at least 1 of the 85 to spare.
+  gems = List.filled_by(99, at => Treasure {
+    name: "Gem",
+    worth: 10_004 + 2 * at,
+    count: if at < 9 { 11 } else { 10 },
+  })
+
+  check_trophy(leader, members, gems + [Treasure { ..fang, worth: 531_109 }], 99, is_won: false)
 }
 
 fn main() {
@@ -183,7 +232,8 @@ fn main() {
     members.push(member)
   }
 
-  (party_guild, party_raid) = raid_as_party(leader, members[..99])
+  (party_guild, party_raid) = raid_as_party(leader, members[..99], largest_giant().loot)
+  check_trophies(leader, members[..99])
 
   // The awards are really on the disk.
   _ = exec.stop(server, :kill, 0s)
