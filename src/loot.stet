@@ -20,8 +20,15 @@ pub fn pieces_of(hoard: [Lot]) -> List<Piece> {
   claim result.count(piece => piece.trophy) == hoard.count(lot => lot.trophy and lot.count > 0)
 
   var pieces = List<Piece>()
-  for lot in hoard {
+  for done, lot in hoard {
+    invariant pieces.count(piece => piece.trophy)
+      == hoard[..done].count(each => each.trophy and each.count > 0)
+
+    spec earlier = pieces.count(piece => piece.trophy)
     for at in 0..lot.count {
+      invariant pieces.count(piece => piece.trophy)
+        == earlier + if lot.trophy and at > 0 { 1 } else { 0 }
+
       trophy = lot.trophy and at == 0
       pieces.push(Piece { number: pieces.size + 1, name: lot.name, worth: lot.worth, trophy })
     }
@@ -53,6 +60,22 @@ pub fn divide(pieces: [Piece], credits: Map<Text, Size>, feller: Str) -> List<Sh
         one.pieces.sum(piece => piece.worth) >= other.pieces.sum(piece => piece.worth)
       }
     }
+  }
+
+  // With no trophy, the hands are dealt by credit alone.
+  claim if not pieces.any(piece => piece.trophy) {
+    result.map(share => share.pieces) == deal_by_credit(pieces, result.map(share => share.credit))
+  }
+
+  // A trophy goes to the feller. Or else someone has more credit, and the hands are dealt as if
+  // there were no trophy.
+  claim if pieces.any(piece => piece.trophy) {
+    (any share in result {
+      share.member == feller and share.pieces.any(piece => piece.trophy)
+    })
+      or (result.map(share => share.pieces)
+          == deal_by_credit(pieces, result.map(share => share.credit))
+        and any share in result { share.credit > (credits.get(feller) else 0) })
   }
 
   ranked = credits.entry_list().sorted_by(entry => -entry.value)

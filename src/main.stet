@@ -13,6 +13,10 @@
 //   history.stet proved of every route.
 // - A piece of loot is lost or awarded twice, or less credit gets more. `loot.divide` has claims
 //   against those, and `State.rules` checks the shares that are saved, and makes them final.
+// - A giant awards two trophies, or none when it has one. `loot.pieces_of` has claims on that, and
+//   `State.rules` refuses a giant with two and checks each piece that's saved.
+// - A trophy lifts its feller above greater credit, or changes the loot of a giant that has none.
+//   `loot.divide` has claims against both.
 // - A player wins the same giant's loot again in another guild. `State.visit` refuses a visit that
 //   could lead to that, and `State.rules` has stakes.stet proved of every route.
 // - More people visit a raid than it has places, or a raider's place goes to someone else.

@@ -9,6 +9,8 @@ const max_steps = 100_000
 // Returns `count` groups, each as the worths of its pieces. Returns none if there aren't that many,
 // or if the search runs out of steps.
 pub fn matches(worths: [Worth], prize: Worth, count: Size) -> List<List<Worth>>? {
+  claim if count == 0 { result is not none }
+
   // A piece that's worth more than the prize makes a group by itself. Those are used last, since
   // they overshoot.
   var large = worths.filter(worth => worth > prize).sorted_by(worth => -worth)
@@ -48,7 +50,10 @@ fn Search.worth_from(self, first: Size) -> Int {
 }
 
 // Adds `count` groups, or returns false and adds none.
+// allow(may-not-terminate): each level uses up a piece, and a raid has at most 5,000
 fn Search.add_groups(edit self, count: Size) -> Bool {
+  claim if count == 0 { result }
+
   if count == 0 { return true }
   spare = @worth_from(0) - count * @prize
   if spare < 0 or @dead_ends.has((count, @left)) { return false }

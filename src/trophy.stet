@@ -8,39 +8,71 @@ import ./matching { matches }
 // feller without leaving someone with a worse hand than a member who has less credit.
 pub fn deal_around(pieces: [Piece], credits: [Size], feller: Size) -> List<List<Piece>>? {
   require feller < credits.size
+  proved require is_ranked(credits)
+
+  claim if not pieces.any(piece => piece.trophy) { result is none }
+  claim if pieces.any(piece => piece.trophy) and credits[feller] == credits[0] {
+    result is not none
+  }
+
+  claim if result is some(dealt) {
+    dealt.size == credits.size
+      and dealt[feller].any(piece => piece.trophy)
+      and follows_credit(dealt, credits)
+      and every piece: Piece {
+        copies_in(dealt, piece) == pieces.count(held => held == piece)
+      }
+  }
 
   found = try pieces.find_where(piece => piece.trophy)
   var others = copy pieces, hands = List.filled(credits.size, List<Piece>())
   hands[feller].push(others.remove(found))
 
   // Dealing freely comes closest to everyone's due, so that's tried first.
-  freely = rank_others(deal_rest(hands, others, credits, (_, _, _) => true), feller)
-  if is_in_place(freely.map(hand => worth_of(hand)), credits, feller) { return freely }
+  freely = deal_rest(hands, others, credits, (_, _, _) => true)
+  if rank_around(freely, credits, feller) is some(ranked) { return ranked }
 
-  // Everyone with more credit needs the trophy's worth. Once they have it, the feller is in place,
-  // and can be kept there, since whoever has the most credit can take any piece.
+  // Everyone with more credit needs the trophy's worth. Once they have it, the rest can be dealt
+  // without anyone crossing the feller, since whoever has the most credit can take any piece.
   ahead = credits.count(credit => credit > credits[feller])
   groups = try matches(others.map(piece => piece.worth), pieces[found].worth, ahead)
   rest = hand_out(edit hands, others, groups.sorted_by(group => -group.sum(worth => Int(worth))))
-  carefully = rank_others(
-    deal_rest(
-      hands,
-      rest,
-      credits,
-      (worths, at, worth) => keeps_place(worths, credits, feller, at, worth),
-    ),
-    feller,
-  )
+  carefully = deal_rest(hands, rest, credits, (worths, at, worth) => {
+    keeps_place(worths, credits, feller, at, worth)
+  })
 
-  if not is_in_place(carefully.map(hand => worth_of(hand)), credits, feller) {
-    panic("the feller was kept in place")
+  rank_around(carefully, credits, feller) else panic("nobody crossed the feller")
+}
+
+spec fn is_ranked(credits: [Size]) -> Bool {
+  every one, credit in credits {
+    every other in one..credits.size { credit >= credits[other] }
   }
+}
 
-  carefully
+spec fn copies_in(hands: [List<Piece>], piece: Piece) -> Int {
+  hands.sum(hand => hand.count(held => held == piece))
+}
+
+spec fn follows_credit(hands: [List<Piece>], credits: [Size]) -> Bool {
+  hands.size == credits.size and every one, credit in credits {
+    every other, other_credit in credits {
+      if credit > other_credit {
+        hands[one].sum(piece => piece.worth) >= hands[other].sum(piece => piece.worth)
+      }
+    }
+  }
 }
 
 // Gives each of the first hands the pieces that its group lists. Returns the other pieces.
 fn hand_out(edit hands: List<List<Piece>>, pieces: [Piece], groups: [List<Worth>]) -> List<Piece> {
+  claim hands.size == (old hands).size
+  claim every at, hand in old hands { hands[at].starts_with(hand) }
+  claim every piece: Piece {
+    copies_in(hands, piece) + result.count(held => held == piece)
+      == copies_in(old hands, piece) + pieces.count(held => held == piece)
+  }
+
   var wanted_by = Map<Worth, List<Size>>()
   for at, group in reverse groups {
     for worth in group { wanted_by.get_or_insert(worth, []).push(at) }
@@ -66,11 +98,22 @@ fn deal_rest(
   may_take: fn([Int], Size, Worth) -> Bool,
 ) -> List<List<Piece>> {
   require hands.size == credits.size
+  claim result.size == credits.size
+  claim every at, hand in old hands { result[at].starts_with(hand) }
+  claim every piece: Piece {
+    copies_in(result, piece) == copies_in(old hands, piece) + rest.count(held => held == piece)
+  }
 
   var worths = hands.map(hand => worth_of(hand))
   (all_worth, all_credit) = (worths.sum() + worth_of(rest), credits.sum(credit => Int(credit)))
   earners = List.filled_by(credits.size, at => at).filter(at => credits[at] > 0)
-  for piece in rest.sorted_by(each => -each.worth) {
+  best_first = rest.sorted_by(piece => -piece.worth)
+  for dealt, piece in best_first {
+    invariant every one: Piece {
+      copies_in(hands, one)
+        == copies_in(old hands, one) + best_first[..dealt].count(held => held == one)
+    }
+
     // What each is owed is multiplied by all of the credit, which keeps it a whole number.
     neediest = earners
         .filter(at => may_take(worths, at, piece.worth))
@@ -83,7 +126,8 @@ fn deal_rest(
   hands
 }
 
-// Whether the feller is still in place once the hand at `at` has gained `worth`.
+// Whether the hand at `at` can gain `worth` without the feller passing someone who has more credit,
+// or being passed by someone who has less.
 fn keeps_place(worths: [Int], credits: [Size], feller: Size, at: Size, worth: Worth) -> Bool {
   if at != feller {
     return credits[at] >= credits[feller] or worths[at] + worth <= worths[feller]
@@ -96,23 +140,33 @@ fn keeps_place(worths: [Int], credits: [Size], feller: Size, at: Size, worth: Wo
   true
 }
 
-// The feller keeps their hand, and the best of the others goes to the most credit.
-fn rank_others(take hands: List<List<Piece>>, feller: Size) -> List<List<Piece>> {
-  require feller < hands.size
+// The feller keeps their hand, and the best of the others goes to the most credit. Returns none if
+// the feller's is then better than one with more credit, or worse than one with less.
+fn rank_around(take hands: List<List<Piece>>, credits: [Size], feller: Size) -> List<List<Piece>>? {
+  require hands.size == credits.size and feller < credits.size
+  proved require is_ranked(credits)
 
-  own = hands.remove(feller)
-  var ranked = hands.sorted_by(hand => -worth_of(hand))
-  ranked.insert(feller, own)
-  ranked
-}
-
-// Whether the feller's hand is no better than any with more credit, and no worse than any with
-// less.
-fn is_in_place(worths: [Int], credits: [Size], feller: Size) -> Bool {
-  for at, credit in credits {
-    if credit > credits[feller] and worths[at] < worths[feller] { return false }
-    if credit < credits[feller] and worths[at] > worths[feller] { return false }
+  claim if result is some(dealt) {
+    follows_credit(dealt, credits)
+      and dealt[feller] == (old hands)[feller]
+      and every piece: Piece { copies_in(dealt, piece) == copies_in(old hands, piece) }
   }
 
-  true
+  own = hands.remove(feller)
+  others = hands.sorted_by(hand => -worth_of(hand))
+  var ranked = copy others
+  ranked.insert(feller, own)
+  prove every at, hand in ranked {
+    at == feller or hand == others[if at < feller { at } else { at - 1 }]
+  }
+
+  prove is_permutation(ranked, old hands)
+
+  own_worth = worth_of(own)
+  for at, credit in credits {
+    if credit > credits[feller] and worth_of(ranked[at]) < own_worth { return none }
+    if credit < credits[feller] and worth_of(ranked[at]) > own_worth { return none }
+  }
+
+  ranked
 }
