@@ -900,6 +900,8 @@ test "someone who goes loses their place, unless they've visited" with scenarios
     for player in [cy, di] { expect player.delete("/me").status() == 204 }
     expect ann.get(raid).json_at("party") == `["ann","bo",null]`
     expect give(ann, raid, "bo") == "204" and free(ann, raid, "bo") == "409 already_raided"
+    expect ann.get(raid).json_at("party") == `["ann","bo",null]`
+    expect ann.get(guild).json_at("members") == `["ann"]`
 
     for player in [ed, flo] { join_guild(ann, guild, player) }
     expect give(ann, raid, "ed") == "204" and give(ann, raid, "flo") == "409 party_full"
@@ -1309,6 +1311,18 @@ test "a feller with the most credit wins the trophy" with scenarios {
     _ = visit(bo, raid, stamps(4))
     _ = visit(ann, raid, stamps(6))
     expect shares_of(ann, raid) == "ann 600: Fang 1*, 3 Coins; bo 400: 4 Coins"
+  })
+}
+
+test "the trophy stays with a winner who leaves, or deletes their account" with scenarios {
+  with_wyrm(wyrm(), (ann, bo, raid) => {
+    _ = visit(ann, raid, stamps(6))
+    _ = visit(bo, raid, stamps(4))
+    won = bo.get("/loot").json_at("items.0.pieces")
+    expect bo.delete("{guild_of(raid)}/members/bo").status() == 204
+    expect bo.get("/loot").json_at("items.0.pieces") == won
+    expect bo.delete("/me").status() == 204
+    expect ann.get(raid).json_at("shares.1.pieces") == won and pieces_won(ann) == 6
   })
 }
 
