@@ -52,9 +52,11 @@ api $ann $raid
   a visit or an award, or let anyone win twice: if one of those raiders has since gone on to another raid
   on that giant, the old raid shows as underway, but its visits and party routes get `raid_over` while
   that one binds them.
-- **Giants that are already published don't grow,** and can't be edited. To have one grow, publish it
-  again with `made_for`. That's a new giant, whose loot the old one's winners can win too.
-- **Take a backup before upgrading to raid parties.** An earlier build refuses data that uses them.
+- **Giants that are already published don't grow or have a trophy,** and can't be edited. To change that,
+  publish one again with `made_for` or `trophy`. That's a new giant, whose loot the old one's winners can
+  win too.
+- **Take a backup before upgrading to raid parties or trophies.** An earlier build refuses data that uses
+  them.
 
 ## The game
 **A giant** is a set of parts, as in [giants/hoarfell.json](giants/hoarfell.json). Each has its
@@ -94,6 +96,14 @@ of the day's blows used: `crack`, `rope`, `frost`, or `bare` for a blow with no 
 has a quarter of its force for the next day. On the seventh night the giant escapes with its loot.
 
 **The loot** is dealt out in whole pieces, so that the worth of each share follows its credit.
+
+**A trophy** is the first piece of the one loot entry that a designer may mark `"trophy": true`. Every
+entry and piece shows its `trophy`. It goes to whoever's strike fells the giant, as part of their share and
+at its worth, and the other pieces are dealt around it. But greater credit still never earns a smaller
+share. So everyone with more credit than the feller gets at least as much as they do, even if that's over
+their due. If the other pieces can't be split to give each of them the trophy's worth, the loot is divided
+as if nothing were marked, and someone else gets the trophy. A trophy that's worth little beside the rest
+of the loot is the surest to reach its feller.
 
 **A player wins from each giant once.** Each guild fights its own copy of a giant, for its own copy of
 the loot. But your first accepted visit to a raid binds you to it, and your visits to other raids on
@@ -147,7 +157,11 @@ others are a day apart. Each one that's due has passed before a visit is played,
 A day's tally counts just that day's blows, and the giant braces against its commonest tactic.
 
 **Proved of the loot.** Each piece of the grown loot has the name and worth that its designer gave it, and
-is in exactly one share. Greater credit never gets a share of less worth.
+is in exactly one share. Greater credit never gets a share of less worth. A giant has at most one marked
+entry, whose first piece is its only trophy. That goes to the visitor who felled it, or else someone has
+more credit than they do and the loot is dealt by credit alone, as it is for a giant with no trophy. When
+the rest is dealt around a trophy, that the feller's share is in order with the others is checked on every
+call.
 
 **Proved of parties,** for every route, including any that's added later:
 - A raid on a giant with `made_for` begins with a party, and with places, health and loot as above. Any
@@ -176,8 +190,8 @@ today's visit or a full raid rules out the caller's visit.
 - No new name of a guild, giant, part or loot entry has a control character.
 
 The last three of those are also checked as each change is saved. So are the shares, by code of their own:
-every piece once and as designed, one share for each member's credit, and none out of order. So is what's
-proved of parties, apart from the size that a raid begins with.
+every piece once and as designed, the trophy included, one share for each member's credit, and none out of
+order. So is what's proved of parties, apart from the size that a raid begins with.
 
 **Proved of leaving.** Deleting an account takes it out of all its guilds in the same change. The service
 withholds the replies to a player's retries only when they leave a guild or are removed from it.
@@ -199,7 +213,14 @@ another guild does show through a bond: in `you_can_visit`, and in who's left ou
 - That data from before parties still works (src/data_before_parties).
 - The replies. It's proved only that a blow's reply has its damage and each person's credit, and that an
   award is made from that member's own share.
-- That a share is within one piece of its exact due, that no credit earns no loot, and who wins a tie.
+- That with no trophy a share is within one piece of its exact due, and the loot is divided just as it was
+  before trophies, on old data too (src/data_before_trophies). That no credit earns no loot, and who wins
+  a tie.
+- That a feller who lacks the most credit gets the trophy whenever some division allows it. That's tested
+  against trying every division of small hoards. On a large one with almost nothing to spare, the search
+  can give up (see NOTES.md).
+- That shares stay close to their due around a trophy, which is tested where it fits the feller's due and
+  the other pieces are alike.
 - Who is a designer, what only a leader may do, that a leader's invitations go with them, one raid at a
   time, felling a giant once, which giants can be published, and the quotas on guilds.
 - Races, crashes and disk faults, and the largest raids, on the built server.
