@@ -9,8 +9,9 @@
   Everyone with more credit is raised to at least the feller's share, and the rest pay for that. So a
   share can now miss its due by more than one piece.
 - Is a bounded search good enough? Whether everyone ahead can be given the trophy's worth is bin covering,
-  which can take too long to decide. After 100,000 steps the answer is taken to be no. That takes a large
-  hoard with almost nothing to spare, and there a feller can miss a trophy that they could have had.
+  which can take too long to decide. After 100,000 steps the answer is taken to be no. That takes many
+  pieces, with less than one to spare for each of those players. There a feller can miss a trophy that
+  they could have had.
 
 ## Rules that must always hold
 1. The credit for a blow, mine and my helpers' together, is exactly the damage that it did.

@@ -102,8 +102,7 @@ entry and piece shows its `trophy`. It goes to whoever's strike fells the giant,
 at its worth, and the other pieces are dealt around it. But greater credit still never earns a smaller
 share. So everyone with more credit than the feller gets at least as much as they do, even if that's over
 their due. If the other pieces can't be split to give each of them the trophy's worth, the loot is divided
-as if nothing were marked, and someone else gets the trophy. A trophy that's worth little beside the rest
-of the loot is the surest to reach its feller.
+as if nothing were marked, and someone else gets the trophy.
 
 **A player wins from each giant once.** Each guild fights its own copy of a giant, for its own copy of
 the loot. But your first accepted visit to a raid binds you to it, and your visits to other raids on
@@ -217,7 +216,7 @@ another guild does show through a bond: in `you_can_visit`, and in who's left ou
   before trophies, on old data too (src/data_before_trophies). That no credit earns no loot, and who wins
   a tie.
 - That a feller who lacks the most credit gets the trophy whenever some division allows it. That's tested
-  against trying every division of small hoards. On a large one with almost nothing to spare, the search
+  against trying every division of small hoards. On a large one with very little to spare, the search
   can give up (see NOTES.md).
 - That shares stay close to their due around a trophy, which is tested where it fits the feller's due and
   the other pieces are alike.
