@@ -155,12 +155,17 @@ no other raid stands in its way (below). It then goes as they say. In particular
 others are a day apart. Each one that's due has passed before a visit is played, and none passes early.
 A day's tally counts just that day's blows, and the giant braces against its commonest tactic.
 
-**Proved of the loot.** Each piece of the grown loot has the name and worth that its designer gave it, and
-is in exactly one share. Greater credit never gets a share of less worth. A giant has at most one marked
-entry, whose first piece is its only trophy. That goes to the visitor who felled it, or else someone has
-more credit than they do and the loot is dealt by credit alone, as it is for a giant with no trophy. When
-the rest is dealt around a trophy, that the feller's share is in order with the others is checked on every
-call.
+**Proved of the loot.**
+- Each piece of the grown loot has the name and worth that its designer gave it, and is in exactly one
+  share.
+- Greater credit never gets a share of less worth. For a feller who wins the trophy, that's checked on
+  every call.
+- A giant has at most one marked entry, whose first piece is its only trophy.
+- The feller wins the trophy if nobody has more credit. If the feller doesn't win it, the loot is divided
+  as if nothing were marked.
+
+It isn't proved that a share is close to what its credit is due, or that a feller with less credit than
+someone else ever wins the trophy. Both are only tested, and both can fail (below).
 
 **Proved of parties,** for every route, including any that's added later:
 - A raid on a giant with `made_for` begins with a party, and with places, health and loot as above. Any
@@ -169,12 +174,14 @@ call.
   So no more different people visit than there are places, and nobody takes a visitor's place.
 - A party doesn't change once its giant has fallen, or while the clock says that it has escaped.
 
-**Proved of bonds.** No route, including any that's added later, lets an account win from two raids on
-one giant, unless it had visited both before there were bonds. That holds even if the clock is set back.
-A visit that the game and the party allow is refused just when it's the player's first to that raid and
-another binds them, or when a raid that binds one of its raiders has been saved since its seventh night.
-src/stakes.stet states these. `you_can_visit` is false just when one of those, the party, the raid's end,
-today's visit or a full raid rules out the caller's visit.
+**Proved of bonds** (src/stakes.stet).
+- No route, including any that's added later, lets an account win from two raids on one giant, unless it
+  had visited both before there were bonds. That holds even if the clock is set back.
+- A bond refuses a visit in just two cases. One is a player's first visit to a raid while another binds
+  them. The other needs the clock to be set back: the giant had escaped, and one of its raiders has since
+  been bound to another raid on it.
+- `you_can_visit` is false just when a bond, the party, the raid's end, today's visit or a full raid rules
+  out the caller's visit.
 
 **Proved of every route that saves,** including any that's added later:
 - A raid begins with its giant unhurt. After that it changes only by catching up to the time of the
@@ -215,11 +222,12 @@ another guild does show through a bond: in `you_can_visit`, and in who's left ou
 - That with no trophy a share is within one piece of its exact due, and the loot is divided just as it was
   before trophies, on old data too (src/data_before_trophies). That no credit earns no loot, and who wins
   a tie.
-- That a feller who lacks the most credit gets the trophy whenever some division allows it. That's tested
-  against trying every division of small hoards. On a large one with very little to spare, the search
-  can give up (see NOTES.md).
-- That shares stay close to their due around a trophy, which is tested where it fits the feller's due and
-  the other pieces are alike.
+- That a feller with less credit than someone else gets the trophy whenever some division allows it. That's
+  tested against trying every division of small hoards. On larger ones the search can give up, and has
+  done so with 23 raiders and 75 pieces (see REVIEWS.md).
+- That shares stay close to their due around a trophy. That's tested just where the trophy fits the
+  feller's due and the other pieces are alike. With pieces of mixed worth, a share can be much further
+  from its due than it needs to be (see REVIEWS.md).
 - Who is a designer, what only a leader may do, that a leader's invitations go with them, one raid at a
   time, felling a giant once, which giants can be published, and the quotas on guilds.
 - Races, crashes and disk faults, and the largest raids, on the built server.
