@@ -56,3 +56,54 @@ README.md or NOTES.md names each of these. I tried them, and each can hurt a pla
    once the clock went back two minutes. SPEC.md says that an expired opening helps nobody.
 5. **One stranger can fill the server's memory.** One new account's raids on the largest giant added about
    90 MB. With `STET_MEMORY=100M` its 70th got 507, and someone else's sign-up then got 503.
+
+## 2027-01-07, at 6f7fef3
+One more bug, which takes a determined stranger. The code hasn't changed since the review above, so its bug
+and its gaps are still open.
+
+**Tried on the built server:** the operator's and designers' routes, odd player names from sign-up to a place
+in a party and out of the guild again, misspelled actions, retries after leaving or being dismissed, deleting
+accounts that strangers had invited, and one guild's 60 raids on the largest giant, each with a trophy and 100
+raiders. The slowest felling blow took 0.04 s, and the lists paged through all 60. I also upgraded from the
+build before trophies with 90 raids underway or fallen, which all divided their loot as that build does, and
+went back to it, which it refused once a giant had a trophy.
+
+**On a simulated clock:** about 17,000 random steps, over weeks of play in several guilds, with kills,
+removals and deleted accounts. The replies agreed with a scratch model of the blows, nights, parties, bonds
+and loot. Its trophy giants had pieces of equal worth. A raid that's started after a restart with the clock
+set back still counts as the guild's latest.
+
+### Bug: a deleted account that has many invitations keeps them all, and slows everyone's writes
+1. A stranger signs up 200 accounts, and founds 100 guilds with each. Each guild invites the same 99 players:
+   Vic, and 98 more of the stranger's accounts. That's within every quota. It took 2 million requests and
+   about 11 minutes from one address, and the server then used about 340 MB.
+2. Ann leads a guild of 99 members that has nothing to do with them. She has invited Vic too.
+3. Vic deletes his account, and gets 204.
+4. Ann invites Bo.
+
+Ann should get 204, since a roster holds 100 and hers shows 99 members and no invitations. **She got 409
+`guild_full`,** and 404 when she tried to remove Vic. It was the same 20 minutes and two restarts later. The
+log says again and again that `members.clean_up_removed is stuck`, because "a change can write at most
+67108864 bytes".
+
+5. The stranger deletes the other 98 accounts, and sends nothing more.
+
+That should cost other players a moment at most. **A visit in Ann's guild went from 0.002 s to typically 0.8 s,
+and up to 2.5 s.** It was no better after 18 minutes, when I stopped, and the server was still retrying about
+23 times a minute. Reads stayed fast, and no visit was refused.
+
+With 10,000 such guilds, or 50,000 that had invited only Vic, his place was free within a second.
+
+### More for the owner to decide
+I saw each of these. They may be deliberate, but each can hurt a user.
+1. **A wrong password deletes an account.** For ten minutes after logging in or signing up, `DELETE /me` with
+   `{"password": "not my password"}`, or with no body, gets 204. README.md says to send the password, and
+   neither it nor NOTES.md mentions the ten minutes. A client that asks for the password as a last check
+   would delete the account, and its list of loot, whatever was typed.
+2. **The only operator can delete their own account,** in the same way. A restart with the same
+   `OPERATOR_NAME` doesn't bring it back, and any stranger can sign up as `operator`, though with no role.
+   Starting with a new name does make a new operator, as the log says and README.md doesn't.
+3. **A raid that nobody can visit holds its guild for a week,** since it can't be abandoned. Ann and Bo had both
+   won from a giant that's made for 2. In a new guild of just those two, starting on it got 201 with an empty
+   party, and a start on another giant then got `raid_underway`. Likewise, when both holders of a raid's two
+   places climbed once and left the guild, the leader could neither free a place nor start again.
