@@ -44,6 +44,21 @@ test "an old session needs the password to delete the account" with scenarios {
   })
 }
 
+test "so does a session that has just begun" with scenarios {
+  with_server(() => {
+    joined = sign_up("ann")
+    guild = form_guild([joined])
+    ann = if each(false, true) { log_in("ann") } else { joined }
+    for body in [`{"password":"a wrong guess"}`, `{}`, ""] {
+      expect answer(ann.call("DELETE", "/me", body)) == "403 bad_password"
+      expect ann.get(guild).json_at("members") == `["ann"]`
+    }
+
+    expect ann.call("DELETE", "/me", `{"password":"ann password"}`).status() == 204
+    expect ann.get("/guilds").status() == 401
+  })
+}
+
 test "a name can't look like an email address" with scenarios {
   with_server(() => {
     refused = anonymous().post("/join", `{"name":"ann@example.com","password":"a long password"}`)
