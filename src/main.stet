@@ -31,6 +31,7 @@
 //   privacy.stet proves, and `State.rules` refuses the change.
 // - A deleted account still leads a guild, or its invitations still work. `State.delete_account`
 //   claims to leave it in no guild, and a claim below allows no other way to delete one.
+// - An account is deleted without its password. Claims below have every deletion check that first.
 // - A stranger takes away the reply to someone's retry. `State.remove_from_guild` claims to do that
 //   just to a member who goes, and a claim below lets nothing else do it.
 
@@ -50,6 +51,13 @@ import ./state { database, designer_role, operator_role, State }
 
 // `on_removed` runs some time after an account has gone, which is too late to end its rights.
 claim never uses members.remove_account except [State.delete_account]
+
+// An account is only deleted by a request that has shown its password.
+claim before State.delete_account(_, _) inside accounts.leave {
+  members.confirm_password returned _
+}
+
+claim never uses State.delete_account except [accounts.leave]
 
 claim never uses saved_state.Tx.withhold_stored_responses except [State.remove_from_guild]
 
