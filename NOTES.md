@@ -31,8 +31,13 @@
 12. Once I've visited a raid, nobody else can have my place.
 13. A fallen giant that has a trophy awards exactly one, and it stays with whoever won it.
 14. A giant with no trophy divides its loot just as it did before there were trophies.
+15. No account is deleted without its password.
 
 ## Other rules
+Accounts
+- `DELETE /me` with a wrong password or none gets 403 `bad_password`, however new the session is. A body
+  that can't be read at all gets 400 or 415. After five wrong passwords, tries are 30 seconds apart.
+
 Giants
 - A giant has to be one connected body with a vital part, and every part has to be within six actions
   of the ground.

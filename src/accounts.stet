@@ -40,10 +40,11 @@ fn log_out(caller: SignedIn<Text>, request: Request) -> Response {
   members.log_out(request, caller, database)
 }
 
-// Ten minutes after logging in, a member has to send their password to do this.
+// Even a session that has just begun needs the password. Sending none is refused like a wrong one.
 fn leave(caller: SignedIn<Text>, request: Request) -> Response {
   password = account.password_if_sent(request)
-  members.confirm_caller(request, caller, password, database, grace: 600s)
+    else fail error.forbidden("the password is wrong", code: "bad_password")
+  members.confirm_password(request, caller, password, database)
   database.write(request, caller, (state, tx) => {
     tx.allow_when_full()
     state.delete_account(edit tx)

@@ -9,18 +9,24 @@ import server/scenarios {
   Reply, TestClient, anonymous, as_user, checkpoint, day, kill, move_clock, start, wait, write_file,
 }
 
+// Everyone has the same one, so that the search at the end can delete any of their accounts.
+const password = "a-long-password"
+
 fn with_server(scenario: fn()) {
-  settings = ["OPERATOR_NAME=operator", "OPERATOR_PASSWORD=operator password"]
+  settings = ["OPERATOR_NAME=operator", "OPERATOR_PASSWORD={password}"]
   scenarios.run(main, settings: settings, scenario)
 }
 
 fn sign_up(name: Str) -> TestClient {
-  as_user(name).with_login(anonymous().post("/join", "name={name}&password={name}+password", :form))
+  as_user(name).with_login(anonymous().post("/join", "name={name}&password={password}", :form))
 }
 
 fn log_in(name: Str) -> TestClient {
-  as_user(name)
-    .with_login(anonymous().post("/login", "name={name}&password={name}+password", :form))
+  as_user(name).with_login(anonymous().post("/login", "name={name}&password={password}", :form))
+}
+
+fn delete_account(player: TestClient) -> Reply {
+  player.call("DELETE", "/me", json.object().put("password", password).finish())
 }
 
 // ## Accounts and giants
@@ -39,7 +45,7 @@ test "an old session needs the password to delete the account" with scenarios {
     wait(day)
     expect ann.delete("/me").status() == 403
     expect ann.call("DELETE", "/me", `{"password":"a wrong guess"}`).status() == 403
-    expect ann.call("DELETE", "/me", `{"password":"ann password"}`).status() == 204
+    expect delete_account(ann).status() == 204
     expect ann.get("/guilds").status() == 401
   })
 }
@@ -54,8 +60,17 @@ test "so does a session that has just begun" with scenarios {
       expect ann.get(guild).json_at("members") == `["ann"]`
     }
 
-    expect ann.call("DELETE", "/me", `{"password":"ann password"}`).status() == 204
+    expect delete_account(ann).status() == 204
     expect ann.get("/guilds").status() == 401
+  })
+}
+
+test "so does one that begins in the future, once the clock has been set back" with scenarios {
+  with_server(() => {
+    ann = sign_up("ann")
+    move_clock(-1h)
+    expect answer(ann.delete("/me")) == "403 bad_password"
+    expect delete_account(ann).status() == 204
   })
 }
 
@@ -163,7 +178,7 @@ test "a leader who deletes their account hands the guild on" with scenarios {
   with_server(() => {
     (ann, bo) = (sign_up("ann"), sign_up("bo"))
     guild = form_guild([ann, bo])
-    expect ann.delete("/me").status() == 204
+    expect delete_account(ann).status() == 204
     expect bo.get(guild).json_at("members") == `["bo"]`
   })
 }
@@ -174,7 +189,7 @@ test "a leader's place and invitations end as their account is deleted" with sce
     (alone, with_bo) = (form_guild([ann]), form_guild([ann, bo]))
     for guild in [alone, with_bo] { expect ann.put("{guild}/invitations/cy", "").status() == 204 }
     simulate(only: [], () => {
-      expect ann.delete("/me").status() == 204
+      expect delete_account(ann).status() == 204
       expect cy.post("{alone}/members", "").status() == 404
       expect cy.post("{with_bo}/members", "").status() == 404
       expect bo.put("{with_bo}/invitations/cy", "").status() == 204
@@ -512,7 +527,7 @@ test "a deleted account's share keeps its place, without its name" with scenario
     (ann, bo) = (sign_up("ann"), sign_up("bo"))
     raid = start_raid(ann, form_guild([ann, bo]), publish(imp))
     _ = visit(bo, raid, [leave("crack", "leg")])
-    expect bo.delete("/me").status() == 204
+    expect delete_account(bo).status() == 204
     _ = visit(ann, raid, [cracked_kick, kick, kick])
     expect ann.get(raid).json_at("shares.1.member") == "null"
     expect ann.get(raid).int_at("shares.1.worth") == 20
@@ -912,7 +927,7 @@ test "someone who goes loses their place, unless they've visited" with scenarios
     expect size_of(ann.get(raid)) == "4 602 [2, 6]"
     for player in [bo, cy] { expect outcome(visit(player, raid, [step_up])) == "accepted" }
     expect bo.delete("{guild}/members/bo").status() == 204
-    for player in [cy, di] { expect player.delete("/me").status() == 204 }
+    for player in [cy, di] { expect delete_account(player).status() == 204 }
     expect ann.get(raid).json_at("party") == `["ann","bo",null]`
     expect give(ann, raid, "bo") == "204" and free(ann, raid, "bo") == "409 already_raided"
     expect ann.get(raid).json_at("party") == `["ann","bo",null]`
@@ -942,7 +957,7 @@ test "a deleted account loses its place in each guild's raid, but not in one tha
     escaped = raid_by([ann, bo], giant_id)
     move_clock(day * 8)
     raids = [start_raid(ann, guild_of(escaped), giant_id), raid_by([bo, ann], giant_id)]
-    expect log_in("bo").delete("/me").status() == 204
+    expect delete_account(log_in("bo")).status() == 204
     for raid in raids { expect ann.get(raid).json_at("party") == `["ann"]` }
     expect ann.get(escaped).json_at("party") == `["ann",null]`
   })
@@ -1336,7 +1351,7 @@ test "the trophy stays with a winner who leaves, or deletes their account" with 
     won = bo.get("/loot").json_at("items.0.pieces")
     expect bo.delete("{guild_of(raid)}/members/bo").status() == 204
     expect bo.get("/loot").json_at("items.0.pieces") == won
-    expect bo.delete("/me").status() == 204
+    expect delete_account(bo).status() == 204
     expect ann.get(raid).json_at("shares.1.pieces") == won and pieces_won(ann) == 6
   })
 }
@@ -1593,6 +1608,9 @@ fn set_up_customer(name: Str) -> Customer {
   (rope, frost, crack) = (leave("rope", "head"), leave("frost", "head"), leave("crack", "head"))
   _ = visit(spare, raid, [leave("crack", "leg")])
   _ = visit(member, raid, [climb, cracked_kick, rope, frost, crack])
+  quitter = sign_up("{name}4")
+  join_guild(leader, guild, quitter)
+  expect delete_account(quitter).status() == 204
   Customer {
     people: [leader, member],
     staff: [operator],
@@ -1656,5 +1674,6 @@ test "outsiders can't tell who has a place, or has used it" with scenarios {
 // This sends thousands of generated requests, and fails if one breaks a rule in state.stet, causes
 // a panic or gets a 500.
 test "no sequence of requests breaks a rule" (seed: request_search.Seed) with scenarios {
+  set_time_limit(120s)
   request_search.run(with_server, seed, set_up_customer)
 }
