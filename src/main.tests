@@ -1365,6 +1365,56 @@ test "a giant that escapes takes its trophy with it" with scenarios {
   })
 }
 
+// ## Raids that nobody could visit
+
+test "a guild of winners can't start on their giant, until someone else has joined" with scenarios {
+  with_server(() => {
+    (ann, bo, cy) = (sign_up("ann"), sign_up("bo"), sign_up("cy"))
+    design = wyrm([coins.replace("7", "10")])
+    giant_id = publish(design.replace(`"Wyrm",`, `"Wyrm", "made_for": 2,`))
+    first = raid_by([ann, bo], giant_id)
+    for player in [ann, bo] { _ = visit(player, first, stamps(5)) }
+    expect answer(try_raid(ann, guild_of(first), giant_id)) == "409 already_felled"
+
+    guild = form_guild([ann, bo])
+    expect ann.put("{guild}/invitations/cy", "").status() == 204
+    expect answer(try_raid(ann, guild, giant_id)) == "409 already_won"
+    expect answer(try_party(ann, guild, giant_id, [])) == "409 already_won"
+    expect answer(try_party(ann, guild, giant_id, ["ann", "bo"])) == "409 already_won"
+    expect ann.get("{guild}/raids").json_at("items") == "[]"
+
+    // The other refusals come first.
+    expect answer(try_raid(bo, guild, giant_id)) == "403 not_leader"
+    expect field_at_fault(try_party(ann, guild, giant_id, ["cy"])) == "party"
+
+    expect cy.post("{guild}/members", "").status() == 200
+    started = try_raid(ann, guild, giant_id)
+    expect started.status() == 201 and started.json_at("party") == `["cy"]`
+
+    // A raid goes on even when the last who could visit it has left.
+    expect cy.delete("{guild}/members/cy").status() == 204
+    expect answer(try_raid(ann, guild, giant_id)) == "409 raid_underway"
+  })
+}
+
+test "only a piece from that same giant makes a member a winner" with scenarios {
+  with_server(() => {
+    (ann, bo, won, climbed) =
+      (sign_up("ann"), sign_up("bo"), publish(crowned_imp), publish(crowned_imp))
+    first = raid_by([ann, bo], won)
+    _ = visit(ann, first, stamps(2))
+    _ = visit(bo, first, stamps(1))
+    _ = visit(ann, raid_by([ann], climbed), [step_up])
+
+    guild = form_guild([ann])
+    expect answer(try_raid(ann, guild, won)) == "409 already_won"
+    expect answer(try_raid(ann, guild, climbed)) == "201"
+
+    // Bo has a share, with nothing in it.
+    expect answer(try_raid(bo, form_guild([bo]), won)) == "201"
+  })
+}
+
 // ## Names
 
 fn found_named(founder: TestClient, name: Str) -> Reply {
