@@ -19,6 +19,8 @@
 //   `loot.divide` has claims against both.
 // - A player wins the same giant's loot again in another guild. `State.visit` refuses a visit that
 //   could lead to that, and `State.rules` has stakes.stet proved of every route.
+// - A guild loses a week to a raid on a giant that all of its members have won from.
+//   `State.start_raid` refuses it, and stakes.stet has that proved of every route too.
 // - More people visit a raid than it has places, or a raider's place goes to someone else.
 //   `State.rules` refuses both, and has places.stet proved of every route.
 // - A raid's health or loot grows or shrinks after its start, or its party changes after its end.

@@ -1,5 +1,6 @@
-// Nobody wins loot from the same giant twice. Nothing here runs: `State.rules` has it proved of
-// every route, including those that are added later.
+// Nobody wins loot from the same giant twice, and no raid begins that only its giant's winners
+// could visit. Nothing here runs: `State.rules` has it proved of every route, including those that
+// are added later.
 part of state
 
 // A change never lets someone win from two raids on one giant, unless they already could. So only
@@ -13,6 +14,22 @@ spec fn State.doubles_no_stake(self, before: State) -> Bool {
         }
       }
     }
+  }
+}
+
+// Each new raid's guild has a member who could still win from its giant.
+spec fn State.starts_no_futile_raid(self, before: State) -> Bool {
+  every key: (Text, Text) {
+    if before.raids.row(key) is none and @raids.row(key) is some(raid) {
+      before.guilds.row(key.0) is some(guild)
+        and any member in guild.members { not before.has_ever_paid(member, raid.giant_id) }
+    }
+  }
+}
+
+spec fn State.has_ever_paid(self, member: Str, giant_id: Str) -> Bool {
+  any key: (Text, Text) {
+    @raids.row(key) is some(raid) and raid.giant_id == giant_id and raid.has_paid(member)
   }
 }
 

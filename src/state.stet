@@ -303,6 +303,7 @@ pub State is saved_state.Stored {
       proved require after.visits_follow(before, tx.now)
       proved require after.repeats_no_visit(before)
       proved require after.doubles_no_stake(before)
+      proved require after.starts_no_futile_raid(before)
       proved require if before.seats_all_raiders() { after.seats_all_raiders() }
     }
   }
