@@ -32,6 +32,7 @@
 13. A fallen giant that has a trophy awards exactly one, and it stays with whoever won it.
 14. A giant with no trophy divides its loot just as it did before there were trophies.
 15. No account is deleted without its password.
+16. No raid starts on a giant that every member of the guild has already won from.
 
 ## Other rules
 Accounts
@@ -55,6 +56,8 @@ Guilds
 Raids
 - A guild has one raid underway at a time, and can't abandon it. It can fell each giant once, and can
   try again at one that escaped.
+- `already_won` is the last of a start's refusals. It looks at all of the guild's members, whoever is named
+  in the `party`.
 - The first night is the first one at least 24 hours after the start, so that every shift gets a first
   visit.
 - A visit that isn't made is lost at nightfall, and one of fewer than six actions still counts.
@@ -87,8 +90,8 @@ Bonds
   game's others. `bound_elsewhere` names no guild or raid.
 - Visits and awards from before there were bonds bind in the same way. Someone who had already visited
   several raids on one giant may finish those.
-- A bound player can still join guilds, start and read raids, and be named in a party. Having a place
-  binds nobody.
+- A bound player can still join guilds, read raids and be named in a party, and can start a raid unless
+  that's `already_won`. Having a place binds nobody.
 - `you_can_visit` is false just when the caller's visit would be refused whatever its actions.
 - If the clock is set back after one of an escaped raid's raiders has moved on, that raid reads as
   underway, but counts as over for its visits and its party.

@@ -175,6 +175,10 @@ pub fn State.start_raid(
     if latest.fight.status() == :escaped { @raids.put((viewer.guild_id, latest_id), latest) }
   }
 
+  if viewer.guild.members.all(member => @has_won(member, giant_id)) {
+    fail error.conflict("Everyone in your guild has won from that giant.", code: "already_won")
+  }
+
   id = tx.new_id()
   var scale = Scale {}
   if design.made_for is some(made_for) {
@@ -362,11 +366,20 @@ fn State.is_bound(self, member: Str, giant_id: Str, now: Moment) -> Bool {
   claim result == @has_any_stake(member, giant_id, now)
 
   @bonds_of(member, giant_id).any(
-    key => @raids.read(key, raid => {
-      raid.shares.any(share => share.member == member and not share.pieces.is_empty())
-        or raid.fight.is_underway_at(now)
-    }) == true
+    key => @raids.read(key, raid => raid.is_won_by(member) or raid.fight.is_underway_at(now))
+      == true
   )
+}
+
+// Whether the member has won a piece from this giant, in any guild.
+fn State.has_won(self, member: Str, giant_id: Str) -> Bool {
+  claim result == @has_ever_paid(member, giant_id)
+
+  @bonds_of(member, giant_id).any(key => @raids.read(key, raid => raid.is_won_by(member)) == true)
+}
+
+fn Raid.is_won_by(self, member: Str) -> Bool {
+  @shares.any(share => share.member == member and not share.pieces.is_empty())
 }
 
 // Whether one of its raiders has been bound to another raid since its seventh night. The escape

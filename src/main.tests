@@ -590,7 +590,8 @@ test "a winner is bound for good, and the rest of another guild can still win" w
     expect outcome(visit(ann, second, [stamp])) == "raid_over"
 
     move_clock(day * 8)
-    expect outcome(visit(ann, raid_by([ann], giant_id), [stamp])) == "bound_elsewhere"
+    expect outcome(visit(ann, raid_by([ann, sign_up("cy")], giant_id), [stamp]))
+      == "bound_elsewhere"
   })
 }
 
@@ -1314,7 +1315,8 @@ test "the trophy binds its feller, who only gets it if greater credit can match 
   with_wyrm(design, (ann, bo, raid) => {
     _ = visit(ann, raid, stamps(6))
     _ = visit(bo, raid, [stamp])
-    again = outcome(visit(bo, raid_by([bo], bo.get(raid).text_at("giant_id")), [stamp]))
+    next_raid = raid_by([bo, sign_up("cy")], bo.get(raid).text_at("giant_id"))
+    again = outcome(visit(bo, next_raid, [stamp]))
     if is_matched {
       expect shares_of(ann, raid) == "ann 600: 3 Coins; bo 1: Fang 1*, 0 Coins"
       expect again == "bound_elsewhere"
@@ -1494,9 +1496,10 @@ test "old names keep their control characters, and work as before" with scenario
 }
 
 test "old awards are kept, and bind their winner" with scenarios {
-  with_old_data((ann, _) => {
+  with_old_data((ann, bo) => {
     giant_id = ann.get(latest_raid(ann, 1)).text_at("giant_id")
-    expect outcome(visit(ann, raid_by([ann], giant_id), [stamp])) == "bound_elsewhere"
+    expect answer(try_raid(ann, form_guild([ann]), giant_id)) == "409 already_won"
+    expect outcome(visit(ann, raid_by([ann, bo], giant_id), [stamp])) == "bound_elsewhere"
     expect pieces_won(ann) == 3
   })
 }
