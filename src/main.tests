@@ -294,6 +294,60 @@ test "whatever others do, each list of my guilds has just its own kind, in full 
   })
 }
 
+// ## A deleted account's invitations
+
+// It takes two million requests to invite someone to more guilds than one change may write. This
+// server lets a change write a thousandth as much.
+fn serve_with_small_changes() {
+  with saved_state.Store = database.open(saved_state.Options { max_change_bytes: 64 << 10 }) {
+    http.serve(
+      "127.0.0.1",
+      scenarios.port,
+      http.Config { staff_role: designer_role },
+      sign_in,
+      http.coded_errors,
+      add_routes,
+      store: database.upkeep(),
+    )
+  }
+}
+
+fn with_small_changes(scenario: fn()) {
+  scenarios.run(() => {
+    serve_with_small_changes() catch _ { return 1 }
+    0
+  }, scenario)
+}
+
+// Strangers found this many guilds, each of which invites all of these players.
+fn invite_to_many(players: [TestClient], guilds: Int) {
+  for first in 0..guilds by 100 {
+    stranger = sign_up("stranger{first}")
+    for _ in first..min(first + 100, guilds) {
+      guild = form_guild([stranger])
+      for player in players {
+        expect stranger.put("{guild}/invitations/{player.name}", "").status() == 204
+      }
+    }
+  }
+}
+
+test "a deleted account frees its place in a full guild, however many others have invited it"
+    with scenarios {
+  with_small_changes(() => {
+    (vic, _) = (sign_up("vic"), sign_up("bo"))
+    invite_to_many([vic], 800)
+    people = List.filled_by(99, at => sign_up("member{at}"))
+    (ann, guild) = (people[0], form_guild(people))
+    expect ann.put("{guild}/invitations/vic", "").status() == 204
+    expect answer(ann.put("{guild}/invitations/bo", "")) == "409 guild_full"
+
+    expect delete_account(vic).status() == 204
+    wait(60s)
+    expect answer(ann.put("{guild}/invitations/bo", "")) == "204"
+  })
+}
+
 // ## Raids
 
 fn publish(design: Str) -> Text { log_in("operator").post("/giants", design).text_at("id") }
