@@ -6,7 +6,8 @@ import server/access_test { Customer }
 import server/request_search
 import server/two_worlds
 import server/scenarios {
-  Reply, TestClient, anonymous, as_user, checkpoint, day, kill, move_clock, start, wait, write_file,
+  Reply, TestClient, anonymous, as_user, checkpoint, day, kill, move_clock, power_loss,
+  set_disk_fault, start, stored_rows, wait, write_file,
 }
 
 // Everyone has the same one, so that the search at the end can delete any of their accounts.
@@ -21,9 +22,11 @@ fn sign_up(name: Str) -> TestClient {
   as_user(name).with_login(anonymous().post("/join", "name={name}&password={password}", :form))
 }
 
-fn log_in(name: Str) -> TestClient {
-  as_user(name).with_login(anonymous().post("/login", "name={name}&password={password}", :form))
+fn try_log_in(name: Str) -> Reply {
+  anonymous().post("/login", "name={name}&password={password}", :form)
 }
+
+fn log_in(name: Str) -> TestClient { as_user(name).with_login(try_log_in(name)) }
 
 fn delete_account(player: TestClient) -> Reply {
   player.call("DELETE", "/me", json.object().put("password", password).finish())
@@ -297,9 +300,9 @@ test "whatever others do, each list of my guilds has just its own kind, in full 
 // ## A deleted account's invitations
 
 // It takes two million requests to invite someone to more guilds than one change may write. This
-// server lets a change write a thousandth as much.
+// server lets a change write so little that about 100 guilds are enough.
 fn serve_with_small_changes() {
-  with saved_state.Store = database.open(saved_state.Options { max_change_bytes: 64 << 10 }) {
+  with saved_state.Store = database.open(saved_state.Options { max_change_bytes: 16 << 10 }) {
     http.serve(
       "127.0.0.1",
       scenarios.port,
@@ -345,6 +348,48 @@ test "a deleted account frees its place in a full guild, however many others hav
     expect delete_account(vic).status() == 204
     wait(60s)
     expect answer(ann.put("{guild}/invitations/bo", "")) == "204"
+  })
+}
+
+// No reply shows a deleted account's invitation, so this looks in the store.
+fn rosters_with(id: Str) -> Int { stored_rows("guilds").count(row => row.value.contains(id)) }
+
+type GuildCount = Int where 0 <= it <= 200
+type Leavers = Int where 1 <= it <= 3
+type Mishap = nothing | killed | power_lost | disk_full
+
+test "whatever happens meanwhile, deleted accounts' invitations all go, and nobody else's do" (
+  guilds: GuildCount,
+  leavers: Leavers,
+  mishap: Mishap,
+) with scenarios {
+  set_time_limit(120s)
+  with_small_changes(() => {
+    (bo, going) = (sign_up("bo"), List.filled_by(leavers, at => sign_up("vic{at}")))
+    invite_to_many(going + [bo], guilds)
+    ids = going.map(player => try_log_in(player.name).text_at("id"))
+    expect ids.all(id => rosters_with(id) == guilds)
+
+    // A slow disk keeps the work from being over by the time of the mishap.
+    set_disk_fault(:slow(100ms))
+    expect tasks.map_index(leavers, at => delete_account(going[at]).status())
+      == List.filled(leavers, 204)
+    match mishap {
+      :nothing => {}
+      :killed | :power_lost => {
+        if mishap is :killed { kill() } else { power_loss() }
+        start([])
+      }
+      :disk_full => {
+        set_disk_fault(:full, optional: true)
+        wait(10s)
+      }
+    }
+
+    set_disk_fault(:ok)
+    wait(2m)
+    expect ids.all(id => rosters_with(id) == 0)
+    expect all_listed(bo, "&joined=false", 200).size == guilds
   })
 }
 
