@@ -33,6 +33,7 @@
 14. A giant with no trophy divides its loot just as it did before there were trophies.
 15. No account is deleted without its password.
 16. No raid starts on a giant that every member of the guild has already won from.
+17. A deleted account's invitations never hold a place on a roster for good.
 
 ## Other rules
 Accounts
@@ -48,6 +49,8 @@ Giants
 Guilds
 - A player can be in several guilds. A player's name can't have an @.
 - Anyone can be invited, to any number of guilds.
+- A deleted account's invitations are hidden at once, but hold their places until they've been cleared.
+  That's done 20 guilds at a time, between other writes, and goes on after a restart.
 - The longest-serving member leads. When a leader goes, the invitations that are still open go too.
 - A guild's name and night hour can't be changed. Once its last member has left, nobody can get into it.
 - Once a member leaves a guild or is removed, a retry of any earlier write of theirs gets 409

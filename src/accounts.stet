@@ -18,7 +18,9 @@ pub fn add_routes(edit router: http.Router<Text>) {
     group.write("DELETE /me", leave)
   })
 
-  members.on_removed(edit router, database, State.remove_member)
+  database.background(edit router, operator => {
+    members.clean_up_removed(operator, database, State.remove_member)
+  })
 }
 
 // server/members limits these two itself. Give any other route that lets anyone write a rate limit

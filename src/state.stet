@@ -23,6 +23,9 @@ pub const operator_role = 2
 
 const max_guilds_founded = 100  // by one account
 
+// How many guilds one change clears of a deleted account. Everyone else's writes wait for that.
+const guilds_per_batch = 20
+
 pub data GuildIndexes {
   listed: store.Index<Text>,  // by each member and invitee
   member: store.Index<Text>,
@@ -36,7 +39,19 @@ pub GuildIndexes is store.Indexes<Text, Guild> {
       @member.has(id) == ((old @member).has(id) or guild.members.has(id))
     }
 
-    for id in guild.members + guild.invited { @listed.add(id) }
+    claim every id: Text {
+      @listed.has(id) == ((old @listed).has(id) or guild.lists(id))
+    }
+
+    roster = guild.members + guild.invited
+    for done, listed in roster {
+      invariant every id: Text {
+        @listed.has(id) == ((old @listed).has(id) or roster[..done].has(id))
+      }
+
+      @listed.add(listed)
+    }
+
     for id in guild.members { @member.add(id) }
     for id in guild.invited { @invitee.add(id) }
     @founder.add(guild.founder)
@@ -144,15 +159,30 @@ pub fn State.delete_account(edit self, edit tx: Tx) {
   members.remove_account(edit tx, tx.user_id, members.as_self(), database)
 }
 
-// The library calls this soon after an account has been deleted. The invitations that it was sent
-// wait until now, since strangers could send so many that deleting it would fail.
-pub fn State.remove_member(edit self, edit tx: Tx, _member_id: Str) {
+// The library calls this soon after an account has been deleted, and again for as long as it
+// returns true, even after a restart. The invitations that the account was sent wait until now, and
+// go a batch at a time, since strangers can send any number of them.
+pub fn State.remove_member(edit self, edit tx: Tx, _member_id: Str) -> Bool {
+  claim if not result {
+    every id: Text {
+      @guilds.row(id) is not some(guild) or not guild.lists(tx.user_id)
+    }
+  }
+
   // A new table won't compile until it's listed here. Raids, parties and visits are the guild's
   // history, and keep the account's id so that their credit still adds up.
   State { giants: _, guilds: _, raids: _, parties: _, visits: _ } = self
-  for id in @guilds.all_with_key(it => it.listed, tx.user_id).keys() {
-    _ = @guilds.update(id, guild => guild.remove(tx.user_id))
+  batch = @guilds.all_with_key(it => it.listed, tx.user_id).limit(guilds_per_batch).keys()
+  for id in batch {
+    _ = @guilds.update(id, guild => {
+      guild.remove(tx.user_id)
+
+      // Other deleted accounts go too, so that the roster isn't saved again for each of them.
+      guild.invited.retain(invitee => tx.members.get(invitee) is not none)
+    })
   }
+
+  not batch.is_empty()
 }
 
 pub State is saved_state.Stored {
