@@ -129,6 +129,26 @@ test "the deal bends to keep the trophy with the feller" {
   expect dealt_around(3, [10], [51, 49], 0) == "0=13* 1=0"
 }
 
+fn gems(kinds: [(Size, Worth)]) -> List<Worth> {
+  kinds.flat_map(((count, worth)) => List.filled(count, worth))
+}
+
+// Who has the trophy. There's always just one.
+fn winner_of(shares: [Share]) -> Text {
+  shares
+    .filter(share => share.pieces.any(piece => piece.trophy))
+    .map(share => share.member)
+    .join(" ")
+}
+
+test "the feller wins a trophy that 22 others can easily match" {
+  worths = gems([(10, 70), (8, 60), (13, 55), (8, 20), (10, 15), (25, 5)])
+  credits: List<Size> = [Size(600)] + List.filled(21, Size(200)) + [Size(100)]
+  shares = divide(hoard_with(100, worths), members(credits), "22")
+  expect winner_of(shares) == "22"
+  expect shares.all(share => worth_of(share.pieces) >= worth_of(shares[22].pieces))
+}
+
 // Whether any way of adding these pieces to hands of these worths follows credit.
 fn can_follow_credit(totals: [Int], worths: [Worth], credits: [Size]) -> Bool {
   if worths.first() is some(worth) {
