@@ -51,6 +51,30 @@ test "groups are found just when trying every way finds them" {
   }
 }
 
+// How many players get the prize's worth, if each in turn takes the best piece that's left and then
+// the least ones.
+fn served_in_turn(worths: [Worth], prize: Worth) -> Size {
+  var left = worths.sorted(), served = 0
+  while left.pop() is some(best) {
+    var total = Int(best)
+    while total < prize and not left.is_empty() { total += left.remove(0) }
+    if total >= prize { served += 1 }
+  }
+
+  served
+}
+
+test "in a large hoard, as many groups are found as taking turns would make" {
+  var rng = random.new(19)
+  best = each(75, 120)
+  for _ in 0..1_000 {
+    kinds = List.filled_by(10, _ => List.filled(5 + rng.below(20), Worth(1 + rng.below(best))))
+    worths = kinds.flat_map(kind => kind)
+    count = served_in_turn(worths, 100)
+    expect_sound(matches(worths, 100, count) else [], worths, 100, count)
+  }
+}
+
 test "99 groups are found with nothing to spare" {
   // The only ways to make 100 of these are 45, 30 and 25, or four 25s.
   worths: List<Worth> =
