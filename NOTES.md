@@ -1,17 +1,7 @@
 # Notes
 
 ## Open questions
-- Who should get the trophy when the feller can't have it under rule 4? If Ann has 900 credit, Bo fells
-  the giant with 100, and the loot is a trophy worth 700 and three Coins worth 100, then any share with
-  the trophy beats Ann's. Rule 4 wins, on just such raids: the loot is divided as if nothing were marked,
-  so Ann gets the trophy.
-- How far should shares move from their due to let the feller have the trophy? As far as it takes.
-  Everyone with more credit is raised to at least the feller's share, and the rest pay for that. So a
-  share can now miss its due by more than one piece.
-- Is a bounded search good enough? Whether everyone ahead can be given the trophy's worth is bin covering,
-  which can take too long to decide. After 100,000 steps the answer is taken to be no. That takes many
-  pieces, with less than one to spare for each of those players. There a feller can miss a trophy that
-  they could have had.
+None.
 
 ## Rules that must always hold
 1. The credit for a blow, mine and my helpers' together, is exactly the damage that it did.

@@ -104,6 +104,11 @@ share. So everyone with more credit than the feller gets at least as much as the
 their due. If the other pieces can't be split to give each of them the trophy's worth, the loot is divided
 as if nothing were marked, and someone else gets the trophy.
 
+Finding such a split can take too long, so the search gives up after 100,000 steps. It then tries a simple
+deal, in which each of those ahead in turn takes the best piece left, and then the least ones until they
+have the trophy's worth. If that runs short too, the loot is divided as if nothing were marked, even though
+some other split might have worked.
+
 **A player wins from each giant once.** Each guild fights its own copy of a giant, for its own copy of
 the loot. But your first accepted visit to a raid binds you to it, and your visits to other raids on
 that giant then get 409 `bound_elsewhere`, even if you leave the guild. If it falls and you win a piece,

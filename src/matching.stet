@@ -7,8 +7,33 @@ import ./giant { Worth }
 const max_steps = 100_000
 
 // Returns `count` groups, each as the worths of its pieces. Returns none if there aren't that many,
-// or if the search runs out of steps.
+// or if the search runs out of steps and taking turns doesn't make them either.
 pub fn matches(worths: [Worth], prize: Worth, count: Size) -> List<List<Worth>>? {
+  claim if count == 0 { result is not none }
+
+  search_for(worths, prize, count) else take_turns(worths, prize, count)
+}
+
+// Each group in turn takes the best piece that's left, and then the least ones until it has enough.
+fn take_turns(worths: [Worth], prize: Worth, count: Size) -> List<List<Worth>>? {
+  var left = Deque<Worth>(), groups = List<List<Worth>>()
+  for worth in worths.sorted() { left.push_back(worth) }
+  for _ in 0..count {
+    var group: List<Worth> = [try left.pop_back()]
+    var short = prize - group[0]
+    while short > 0 {
+      least = try left.pop_front()
+      group.push(least)
+      short -= least
+    }
+
+    groups.push(group)
+  }
+
+  groups
+}
+
+fn search_for(worths: [Worth], prize: Worth, count: Size) -> List<List<Worth>>? {
   claim if count == 0 { result is not none }
 
   // A piece that's worth more than the prize makes a group by itself. Those are used last, since
