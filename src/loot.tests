@@ -170,6 +170,34 @@ fn can_follow_credit(totals: [Int], worths: [Worth], credits: [Size]) -> Bool {
   true
 }
 
+// The sum of each share's distance from its due, times all of the credit to keep it whole.
+fn miss_of(worths: [Int], credits: [Size]) -> Int {
+  (all_worth, all_credit) = (worths.sum(), credits.sum(credit => Int(credit)))
+  List.filled_by(worths.size, at => (worths[at] * all_credit - credits[at] * all_worth).abs()).sum()
+}
+
+// The same for the division of this loot, whose trophy has to go to the feller.
+fn miss_around(prize: Worth, worths: [Worth], credits: [Size], feller: Size) -> Int {
+  shares = divide(hoard_with(prize, worths), members(credits), "{feller}")
+  expect winner_of(shares) == "{feller}"
+  miss_of(shares.map(share => worth_of(share.pieces)), shares.map(share => share.credit))
+}
+
+test "a trophy leaves nobody with nothing needlessly" {
+  credits: [Size] = [600, 600, 500, 400, 400, 200, 100]
+  expect miss_around(300, gems([(3, 400), (12, 50)]), credits, 2) / 2_800 == 250
+}
+
+test "a feller with the most credit doesn't take the best piece as well, needlessly" {
+  worths = gems([(1, 600), (3, 100)])
+  expect dealt_around(500, worths, [600, 500, 500, 400], 0) == "0=600* 1=600 2=100 3=100"
+}
+
+test "the best raider pays for a trophy that the others can just match" {
+  expect dealt_around(700, gems([(13, 100)]), [600, 200, 100], 2) == "0=1300* 1=500 2=200"
+  expect dealt_around(300, gems([(9, 100)]), [600, 200, 200, 100], 3) == "0=300 1=300 2=300 3=300*"
+}
+
 test "the feller gets the trophy just when some division allows it" {
   var rng = random.new(19)
   for _ in 0..3_000 {
