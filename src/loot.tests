@@ -220,6 +220,91 @@ test "the feller gets the trophy just when some division allows it" {
   }
 }
 
+// Tries every division that gives the feller the trophy. Returns the least miss of those that
+// follow credit, or none if none does. `credits` are in order, most first.
+fn least_miss(prize: Worth, worths: [Worth], credits: [Size], feller: Size) -> Int? {
+  // Each is the feller's worth and then the others', which can only go to them in order.
+  var divisions = Set.of([[Int(prize)] + List.filled(credits.size - 1, 0)])
+  for worth in worths {
+    var next = Set<List<Int>>()
+    for division in divisions {
+      for at in 0..credits.size {
+        var grown = copy division
+        grown[at] += worth
+        grown[1..].sort_by(total => -total)
+        next.add(grown)
+      }
+    }
+
+    divisions = next
+  }
+
+  divisions
+    .filter_map(division => {
+      totals = division[1..feller + 1] + [division[0]] + division[feller + 1..]
+      if can_follow_credit(totals, [], credits) { miss_of(totals, credits) } else { none }
+    })
+    .min()
+}
+
+// Some have ties, and some are far apart.
+fn draw_credits(edit rng: random.Rng, count: Size) -> List<Size> {
+  most = if rng.chance(0.5) { 6 } else { 3_000 }
+  List.filled_by(count, _ => Size(1 + rng.below(most))).sorted_by(credit => -credit)
+}
+
+// Lesser pieces are commoner.
+fn draw_worths(edit rng: random.Rng, count: Size, kinds: Size) -> List<Worth> {
+  choices = List.filled_by(kinds, _ => Worth(1 + rng.below(1 + rng.below(600)))).sorted()
+  List.filled_by(count, _ => choices[min(rng.below(kinds), rng.below(kinds))])
+}
+
+test "with up to five raiders and eight pieces, no division misses by less" {
+  var rng = random.new(28)
+  for _ in 0..3_000 {
+    var credits = draw_credits(edit rng, 1 + rng.below(5))
+    (feller, prize) = (rng.below(credits.size), 1 + rng.below(400))
+    if credits.size < 5 and rng.chance(0.2) { credits.push(0) }
+    worths = draw_worths(edit rng, rng.below(8), 1 + rng.below(20))
+    if least_miss(prize, worths, credits, feller) is some(least) {
+      expect miss_around(prize, worths, credits, feller) == least
+    }
+  }
+}
+
+// That percentage of the loot's whole worth, scaled as a miss is.
+fn percent_of(percent: Int, prize: Worth, worths: [Worth], credits: [Size]) -> Int {
+  worth_of(hoard_with(prize, worths)) * credits.sum(credit => Int(credit)) * percent / 100
+}
+
+test "in a raid that's a little larger, none misses by much less" {
+  set_time_limit(120s)
+  var rng = random.new(28)
+  for _ in 0..200 {
+    credits = draw_credits(edit rng, 4 + rng.below(5))
+    (feller, prize) = (rng.below(credits.size), 1 + rng.below(400))
+    worths = draw_worths(edit rng, 8 + rng.below(9), 1 + rng.below(4))
+    if least_miss(prize, worths, credits, feller) is some(least) {
+      expect miss_around(prize, worths, credits, feller)
+        <= least + percent_of(1, prize, worths, credits)
+    }
+  }
+}
+
+test "in a large raid where everyone could have just their due, they come close to it" {
+  set_time_limit(120s)
+  var rng = random.new(28)
+  for _ in 0..100 {
+    // Everyone's credit is the worth of a run of these pieces, and the feller's has the trophy too.
+    (raiders, each_has) = (6 + rng.below(95), 1 + rng.below(1 + rng.below(50)))
+    (feller, prize) = (rng.below(raiders), 1 + rng.below(400))
+    worths = draw_worths(edit rng, raiders * each_has, 1 + rng.below(8))
+    var credits = worths.chunks(each_has).map(run => Size(run.sum(worth => Int(worth))))
+    credits[feller] += prize
+    expect miss_around(prize, worths, credits, feller) <= percent_of(1, prize, worths, credits)
+  }
+}
+
 test "with a trophy, every piece is won once, by some credit, and shares follow credit" (
   prize: Worth,
   worths: List<Worth>,
