@@ -24,6 +24,8 @@ None.
 15. No account is deleted without its password.
 16. No raid starts on a giant that every member of the guild has already won from.
 17. A deleted account's invitations never hold a place on a roster for good.
+18. When the feller wins the trophy in a raid of up to five raiders and eight pieces, no division that keeps
+    these rules has a smaller miss.
 
 ## Other rules
 Accounts
@@ -96,6 +98,8 @@ Loot
   account, which is shown with a null name, and whose pieces go to nobody else.
 - No credit earns no loot. Between equal credits, the better share goes to whoever took part in a blow
   first, except that a feller who gets the trophy may come out on either side of a tie.
+- Raiders with no credit don't count toward rule 18's five, and its eight pieces are the grown loot, with the
+  trophy. Of several divisions with the same miss, any may be chosen.
 - Rule 4 counts the trophy at its worth, and counts those who have left and deleted accounts among those
   with more credit than the feller. Equal credit never keeps the trophy from the feller.
 

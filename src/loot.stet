@@ -100,7 +100,7 @@ pub fn divide(pieces: [Piece], credits: Map<Text, Size>, feller: Str) -> List<Sh
 
 // Dealing comes close to everyone's due, but can leave two hands the wrong way round. So the hands
 // are then ranked, and the best goes to the most credit.
-fn deal_by_credit(pieces: [Piece], credits: [Size]) -> List<List<Piece>> {
+pub fn deal_by_credit(pieces: [Piece], credits: [Size]) -> List<List<Piece>> {
   deal(pieces, credits).sorted_by(hand => -worth_of(hand))
 }
 

@@ -17,6 +17,8 @@
 //   `State.rules` refuses a giant with two and checks each piece that's saved.
 // - A trophy lifts its feller above greater credit, or changes the loot of a giant that has none.
 //   `loot.divide` has claims against both.
+// - A trophy puts shares further from their due than it has to. redeal.stet searches for the
+//   closest, and loot.tests compares that with trying every division.
 // - A player wins the same giant's loot again in another guild. `State.visit` refuses a visit that
 //   could lead to that, and `State.rules` has stakes.stet proved of every route.
 // - A guild loses a week to a raid on a giant that all of its members have won from.

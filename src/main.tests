@@ -1445,6 +1445,23 @@ test "a feller with the most credit wins the trophy" with scenarios {
   })
 }
 
+test "a trophy among pieces of mixed worth leaves each share close to its due" with scenarios {
+  with_server(() => {
+    axes = `{"name": "Axe", "worth": 400, "count": 3}`
+    small_coins = `{"name": "Coin", "worth": 50, "count": 12}`
+    design = wyrm([fang, axes, small_coins], [wyrm_toe.replace("1000", "2800")])
+    people = ["ann", "bo", "di", "ed", "flo", "gus", "cy"].map(name => sign_up(name))
+    raid = raid_by(people, publish(design))
+    for at, strikes in [6, 6, 4, 4, 2, 1, 5] { _ = visit(people[at], raid, stamps(strikes)) }
+
+    fallen = people[0].get(raid)
+    dues = [450, 450, 375, 300, 300, 150, 75]
+    expect List.filled_by(7, at => (fallen.int_at("shares.{at}.worth") - dues[at]).abs()).sum()
+      == 250
+    expect shares_of(people[0], raid).contains("cy 500: Fang 1*")
+  })
+}
+
 test "the trophy stays with a winner who leaves, or deletes their account" with scenarios {
   with_wyrm(wyrm(), (ann, bo, raid) => {
     _ = visit(ann, raid, stamps(6))

@@ -15,7 +15,7 @@ pub fn matches(worths: [Worth], prize: Worth, count: Size) -> List<List<Worth>>?
 }
 
 // Each group in turn takes the best piece that's left, and then the least ones until it has enough.
-fn take_turns(worths: [Worth], prize: Worth, count: Size) -> List<List<Worth>>? {
+pub fn take_turns(worths: [Worth], prize: Int, count: Size) -> List<List<Worth>>? {
   var left = Deque<Worth>(), groups = List<List<Worth>>()
   for worth in worths.sorted() { left.push_back(worth) }
   for _ in 0..count {

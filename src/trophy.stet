@@ -1,11 +1,13 @@
 // Deals the loot around a trophy, which goes to whoever felled the giant. Here `credits` are in
 // order, most first, and `feller` is a position in them.
 import ./giant { Worth }
-import ./loot { Piece, worth_of }
-import ./matching { matches }
+import ./loot { Piece, deal_by_credit, worth_of }
+import ./matching { matches, take_turns }
+import ./redeal { closer }
 
-// Returns a hand for each credit. Returns none if there's no trophy, or if it can't go to the
-// feller without leaving someone with a worse hand than a member who has less credit.
+// Returns a hand for each credit, as close to its due as can be found. Returns none if there's no
+// trophy, or if it can't go to the feller without leaving someone with a worse hand than a member
+// who has less credit.
 pub fn deal_around(pieces: [Piece], credits: [Size], feller: Size) -> List<List<Piece>>? {
   require feller < credits.size
   proved require is_ranked(credits)
@@ -25,29 +27,131 @@ pub fn deal_around(pieces: [Piece], credits: [Size], feller: Size) -> List<List<
   }
 
   found = try pieces.find_where(piece => piece.trophy)
+  prize = pieces[found].worth
   var others = copy pieces, hands = List.filled(credits.size, List<Piece>())
   hands[feller].push(others.remove(found))
+  prove every piece: Piece {
+    copies_in(hands, piece) + others.count(held => held == piece)
+      == pieces.count(held => held == piece)
+  }
 
-  // Dealing freely comes closest to everyone's due, so that's tried first.
+  // `closer` changes a few hands at a time, and can seldom shift the feller's far when many others
+  // have to stay above or below it. So it gets up to three deals to start from: a free one, one
+  // that has those ahead match the trophy, and one that has them match what the feller would get
+  // with nothing marked.
+  var deals = List<List<List<Piece>>>()
   freely = deal_rest(hands, others, credits, (_, _, _) => true)
-  if rank_around(freely, credits, feller) is some(ranked) { return ranked }
+  if rank_around(freely, credits, feller) is some(ranked) { deals.push(ranked) }
 
-  // Everyone with more credit needs the trophy's worth. Once they have it, the rest can be dealt
-  // without anyone crossing the feller, since whoever has the most credit can take any piece.
-  ahead = credits.count(credit => credit > credits[feller])
-  groups = try matches(others.map(piece => piece.worth), pieces[found].worth, ahead)
-  rest = hand_out(edit hands, others, groups.sorted_by(group => -group.sum(worth => Int(worth))))
-  carefully = deal_rest(hands, rest, credits, (worths, at, worth) => {
+  (worths, ahead) = (worths_in(others), credits.count(credit => credit > credits[feller]))
+  if matches(worths, prize, ahead) is some(groups) {
+    best_first = groups.sorted_by(group => -group.sum(worth => Int(worth)))
+    deals.push(deal_groups(hands, others, best_first, credits, feller))
+  }
+
+  unmarked = worth_of(deal_by_credit(pieces, credits)[feller])
+  if groups_up_to(unmarked, worths, prize, ahead, feller) is some(groups) {
+    deals.push(deal_groups(hands, others, groups, credits, feller))
+  }
+
+  for start in copy deals {
+    invariant every dealt in deals { is_deal(dealt, hands, others, credits, feller) }
+
+    groups = closer(start.map(hand => worths_in(hand)), prize, credits, feller)
+    deals.push(deal_groups(hands, others, groups, credits, feller))
+  }
+
+  closest = try deals.min_by(dealt => miss_of(dealt, credits))
+  prove is_deal(closest, hands, others, credits, feller)
+  closest
+}
+
+// The worth of each piece but the trophy.
+fn worths_in(pieces: [Piece]) -> List<Worth> {
+  pieces.filter(piece => not piece.trophy).map(piece => piece.worth)
+}
+
+// The sum of each hand's distance from its due, multiplied by all of the credit.
+fn miss_of(hands: [List<Piece>], credits: [Size]) -> Int {
+  (all_worth, all_credit) = (hands.sum(hand => worth_of(hand)), credits.sum(credit => Int(credit)))
+  List
+    .filled_by(hands.size, at => (worth_of(hands[at]) * all_credit - credits[at] * all_worth).abs())
+    .sum()
+}
+
+// Returns a group that brings the feller's hand up to `level`, at their position, and one that
+// matches it for each of those who are `ahead`. Returns none if taking turns doesn't make that
+// many.
+fn groups_up_to(
+  level: Int,
+  worths: [Worth],
+  prize: Worth,
+  ahead: Size,
+  feller: Size,
+) -> List<List<Worth>>? {
+  var own = List<Worth>(), left = List<Worth>(), own_worth = Int(prize)
+  for worth in worths.sorted_by(each => -each) {
+    if own_worth + worth <= level {
+      own.push(worth)
+      own_worth += worth
+    } else {
+      left.push(worth)
+    }
+  }
+
+  if own_worth < level and left.pop() is some(least) {
+    own.push(least)
+    own_worth += least
+  }
+
+  var groups = try take_turns(left, own_worth, ahead)
+  groups.grow_to(feller, [])
+  groups.push(own)
+  groups
+}
+
+// Gives each hand the pieces that its group lists, which mustn't leave it on the wrong side of the
+// feller's. Any other pieces are dealt so as to keep it that way.
+fn deal_groups(
+  take hands: List<List<Piece>>,
+  others: [Piece],
+  groups: [List<Worth>],
+  credits: [Size],
+  feller: Size,
+) -> List<List<Piece>> {
+  require hands.size == credits.size and feller < credits.size
+  proved require is_ranked(credits)
+  claim is_deal(result, old hands, others, credits, feller)
+
+  rest = hand_out(edit hands, others, groups)
+  dealt = deal_rest(hands, rest, credits, (worths, at, worth) => {
     keeps_place(worths, credits, feller, at, worth)
   })
 
-  rank_around(carefully, credits, feller) else panic("nobody crossed the feller")
+  rank_around(dealt, credits, feller) else panic("nobody crossed the feller")
 }
 
 spec fn is_ranked(credits: [Size]) -> Bool {
   every one, credit in credits {
     every other in one..credits.size { credit >= credits[other] }
   }
+}
+
+// `dealt` follows credit, and is `hands` with all of `others` added.
+spec fn is_deal(
+  dealt: [List<Piece>],
+  hands: [List<Piece>],
+  others: [Piece],
+  credits: [Size],
+  feller: Size,
+) -> Bool {
+  follows_credit(dealt, credits)
+    and feller < dealt.size
+    and feller < hands.size
+    and dealt[feller].starts_with(hands[feller])
+    and every piece: Piece {
+      copies_in(dealt, piece) == copies_in(hands, piece) + others.count(held => held == piece)
+    }
 }
 
 spec fn copies_in(hands: [List<Piece>], piece: Piece) -> Int {
@@ -126,18 +230,11 @@ fn deal_rest(
   hands
 }
 
-// Whether the hand at `at` can gain `worth` without the feller passing someone who has more credit,
-// or being passed by someone who has less.
+// Whether the hand at `at` may gain `worth`. Nobody with less credit may pass the feller, who only
+// gains if there's nobody with more.
 fn keeps_place(worths: [Int], credits: [Size], feller: Size, at: Size, worth: Worth) -> Bool {
-  if at != feller {
-    return credits[at] >= credits[feller] or worths[at] + worth <= worths[feller]
-  }
-
-  for other, credit in credits {
-    if credit > credits[feller] and worths[other] < worths[feller] + worth { return false }
-  }
-
-  true
+  if at == feller { return credits[feller] == credits[0] }
+  credits[at] >= credits[feller] or worths[at] + worth <= worths[feller]
 }
 
 // The feller keeps their hand, and the best of the others goes to the most credit. Returns none if
