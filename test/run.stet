@@ -158,7 +158,11 @@ fn raid_as_party(
   })
 
   _ = leader.request("/guilds/{guild}/raids/{raid}/party/operator", web.Request { method: "PUT" })
+  sent = Clock.monotonic()
   _ = leader.post("/guilds/{guild}/raids/{raid}/visits", :json(json.encode(plan_for(raiders - 1))))
+  took = Clock.monotonic() - sent
+  Console.print("the felling blow took {took}")
+  if took >= 1s { panic("the felling blow is too slow") }
   (guild, raid)
 }
 
@@ -203,6 +207,12 @@ fn check_trophies(leader: web.Client, members: [web.Client]) {
   })
 
   check_trophy(leader, members, gems + [Treasure { ..fang, worth: 531_109 }], 99, is_won: false)
+
+  // The most dealing again: a few pieces outweigh the rest, so no deal comes close to everyone's
+  // due.
+  trinkets = List.filled_by(98, at => Treasure { name: "Trinket", worth: 100 + 7 * at, count: 10 })
+  axes = Treasure { name: "Axe", worth: 40_000, count: 19 }
+  check_trophy(leader, members, trinkets + [axes, fang], 99, is_won: true)
 }
 
 fn main() {
