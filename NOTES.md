@@ -1,7 +1,11 @@
 # Notes
 
 ## Open questions
-None.
+- What should happen when an account that has *joined* very many guilds is deleted? It leaves them all in
+  one change, so that a deleted leader never goes on leading. For a member of 20,000 full guilds that change
+  is too large: `DELETE /me` gets 413 and changes nothing, after holding up other writes for about two
+  seconds. Only the player can get into that state, by accepting every invitation, and they can get out by
+  leaving guilds first. A quota on joining would end it, but the quotas are to stay as they are.
 
 ## Rules that must always hold
 1. The credit for a blow, mine and my helpers' together, is exactly the damage that it did.
@@ -25,7 +29,7 @@ None.
 16. No raid starts on a giant that every member of the guild has already won from.
 17. A deleted account's invitations never hold a place on a roster for good.
 18. When the feller wins the trophy in a raid of up to five raiders and eight pieces, no division that keeps
-    these rules has a smaller miss.
+    these rules has a smaller miss (README.md defines that).
 
 ## Other rules
 Accounts

@@ -52,6 +52,9 @@ api $ann $raid
   a visit or an award, or let anyone win twice: if one of those raiders has since gone on to another raid
   on that giant, the old raid shows as underway, but its visits and party routes get `raid_over` while
   that one binds them.
+- **A deleted account's invitations are cleared in the background,** and hold their places until then.
+  That's a moment for an ordinary account. It took 5 seconds for one that 20,000 guilds had invited, and 25
+  for 99 such accounts, while other writes took about 0.02 seconds. It goes on after a restart.
 - **Giants that are already published don't grow or have a trophy,** and can't be edited. To change that,
   publish one again with `made_for` or `trophy`. That's a new giant, whose loot the old one's winners can
   win too.
@@ -76,6 +79,9 @@ that giant. Only they may visit, and other members get 409 `not_in_party`. While
 the leader can give a free place to a member. Until you've visited, you or the leader can free yours, and
 you lose it if you leave the guild, are removed or delete your account. After that it's yours for good. A
 giant without `made_for` doesn't grow, its raids have null `places` and `party`, and any member may visit.
+
+**A raid can't be abandoned,** even if all of its raiders leave. Its guild can't start another until the giant
+falls or escapes. So a start gets 409 `already_won` if every member has already won a piece from that giant.
 
 **A visit** is up to six actions, each a `climb`, a `leave` or a `strike`. You start on the ground,
 and each action moves you to its part, which has to be the one that you're on or joined to it. If any
@@ -109,6 +115,16 @@ deal, in which each of those ahead in turn takes the best piece left, and then t
 have the trophy's worth. If that runs short too, the loot is divided as if nothing were marked, even though
 some other split might have worked.
 
+**Shares move as far as it takes to give the feller the trophy, and no further.** A share's due is the
+loot's whole worth, times its part of the credit, and a division's *miss* is the sum of each share's
+distance from its due. With up to five raiders and eight pieces, every division is considered, and the miss
+is the least that these rules allow. Beyond that limit the search stops after about 1.2 million steps, or a
+tenth of a second, so the miss may not be the least. In trials on thousands of random raids it usually was,
+and was never further from the best known than 1% of the loot's worth.
+
+**Designers should put plenty of small pieces beside a trophy.** They let those ahead match it without
+overshooting. With only a few large pieces, the feller may miss the trophy, or the best raider pay for it.
+
 **A player wins from each giant once.** Each guild fights its own copy of a giant, for its own copy of
 the loot. But your first accepted visit to a raid binds you to it, and your visits to other raids on
 that giant then get 409 `bound_elsewhere`, even if you leave the guild. If it falls and you win a piece,
@@ -123,7 +139,7 @@ header, so that it's safe to retry.
 | Route | Who | What |
 |-|-|-|
 | `POST /join`, `POST /login` | anyone | `name` and `password`, for a token |
-| `POST /logout`, `DELETE /me` | a player | end the session, or delete the account (send the `password`) |
+| `POST /logout`, `DELETE /me` | a player | end the session, or delete the account, which gets 403 without the right `password` |
 | `PUT`, `DELETE /designers/:name` | the operator | appoint or dismiss a designer |
 | `POST /giants` | a designer or the operator | publish a giant |
 | `GET /giants`, `GET /giants/:id` | a player | browse the giants |
@@ -170,7 +186,7 @@ A day's tally counts just that day's blows, and the giant braces against its com
   as if nothing were marked.
 
 It isn't proved that a share is close to what its credit is due, or that a feller with less credit than
-someone else ever wins the trophy. Both are only tested, and both can fail (below).
+someone else ever wins the trophy. Both are only tested (below).
 
 **Proved of parties,** for every route, including any that's added later:
 - A raid on a giant with `made_for` begins with a party, and with places, health and loot as above. Any
@@ -185,6 +201,8 @@ someone else ever wins the trophy. Both are only tested, and both can fail (belo
 - A bond refuses a visit in just two cases. One is a player's first visit to a raid while another binds
   them. The other needs the clock to be set back: the giant had escaped, and one of its raiders has since
   been bound to another raid on it.
+- No route, including any that's added later, starts a raid unless some member of the guild has yet to win
+  from its giant.
 - `you_can_visit` is false just when a bond, the party, the raid's end, today's visit or a full raid rules
   out the caller's visit.
 
@@ -204,8 +222,10 @@ The last three of those are also checked as each change is saved. So are the sha
 every piece once and as designed, the trophy included, one share for each member's credit, and none out of
 order. So is what's proved of parties, apart from the size that a raid begins with.
 
-**Proved of leaving.** Deleting an account takes it out of all its guilds in the same change. The service
-withholds the replies to a player's retries only when they leave a guild or are removed from it.
+**Proved of leaving.** Only `DELETE /me` deletes an account, and only after a password has passed its check.
+That takes the account out of all the guilds that it has joined, in the same change. The clearing of its
+invitations never reports that it's done while a roster still has one. The service withholds the replies to
+a player's retries only when they leave a guild or are removed from it.
 
 **Proved of privacy.** To anyone but a member, a guild's roster, raids and visits are refused just as if
 it didn't exist, and they can't fetch its raid under a guild of their own. That proof (src/privacy.stet)
@@ -228,11 +248,13 @@ another guild does show through a bond: in `you_can_visit`, and in who's left ou
   before trophies, on old data too (src/data_before_trophies). That no credit earns no loot, and who wins
   a tie.
 - That a feller with less credit than someone else gets the trophy whenever some division allows it. That's
-  tested against trying every division of small hoards. On larger ones the search can give up, and has
-  done so with 23 raiders and 75 pieces (see REVIEWS.md).
-- That shares stay close to their due around a trophy. That's tested just where the trophy fits the
-  feller's due and the other pieces are alike. With pieces of mixed worth, a share can be much further
-  from its due than it needs to be (see REVIEWS.md).
+  tested against trying every division of small hoards, and against the simple deal on larger ones.
+- That the miss around a trophy is the least, against trying every division for up to five raiders and eight
+  pieces. That it's within 1% of the loot's worth of the least in larger raids, of up to 100 raiders.
+- That a deleted account's invitations do all get cleared, through kills, power cuts and a full disk, and
+  that nobody else's do. slow/invitations.stet tries 20,000 guilds on the built server, and times other writes.
+- That `already_won` refuses no other start, and comes after the other refusals. Which refusal a wrong or
+  missing password gets.
 - Who is a designer, what only a leader may do, that a leader's invitations go with them, one raid at a
   time, felling a giant once, which giants can be published, and the quotas on guilds.
 - Races, crashes and disk faults, and the largest raids, on the built server.

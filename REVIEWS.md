@@ -1,4 +1,6 @@
 # Reviews
+Both bugs below have since been mended, as have the missed trophy, the wrong password and the raid that only
+winners could visit. README.md and NOTES.md say what holds today.
 
 ## 2027-01-07, at 16b19b1
 One bug, in how the loot is dealt around a trophy.
