@@ -55,6 +55,9 @@ api $ann $raid
 - **A deleted account's invitations are cleared in the background,** and hold their places until then.
   That's a moment for an ordinary account. It took 5 seconds for one that 20,000 guilds had invited, and 25
   for 99 such accounts, while other writes took about 0.02 seconds. It goes on after a restart.
+- **An account that has joined very many guilds may have to leave some before it can be deleted.** It leaves
+  them all in one change, and for 20,000 full guilds that's too large. `DELETE /me` then gets 413 and changes
+  nothing, and each such try holds up other writes for about two seconds.
 - **Giants that are already published don't grow or have a trophy,** and can't be edited. To change that,
   publish one again with `made_for` or `trophy`. That's a new giant, whose loot the old one's winners can
   win too.
