@@ -77,6 +77,39 @@ test "so does one that begins in the future, once the clock has been set back" w
   })
 }
 
+test "logging out ends just that session" with scenarios {
+  with_server(() => {
+    (first, second) = (sign_up("cy"), log_in("cy"))
+    expect first.post("/logout", "").status() == 204
+    expect first.get("/guilds").status() == 401
+    expect second.get("/guilds").status() == 200
+  })
+}
+
+test "a body that can't be read deletes no account" with scenarios {
+  with_server(() => {
+    cy = sign_up("cy")
+    expect cy.call("DELETE", "/me", `{`).status() == 400
+    expect cy.get("/guilds").status() == 200
+  })
+}
+
+test "once the operator's account is deleted, only a new OPERATOR_NAME makes another"
+    with scenarios {
+  with_server(() => {
+    _ = sign_up("dee")
+    expect delete_account(log_in("operator")).status() == 204
+
+    kill()
+    start([])
+    expect try_log_in("operator").status() == 401
+
+    kill()
+    start(["OPERATOR_NAME=keeper"])
+    expect log_in("keeper").put("/designers/dee", "").status() == 204
+  })
+}
+
 test "a name can't look like an email address" with scenarios {
   with_server(() => {
     refused = anonymous().post("/join", `{"name":"ann@example.com","password":"a long password"}`)
@@ -634,6 +667,37 @@ test "a deleted account's share keeps its place, without its name" with scenario
   })
 }
 
+test "a player's awards are listed newest first, up to 200 at a time" with scenarios {
+  with_server(() => {
+    cy = sign_up("cy")
+    for name in ["First", "Second", "Third"] {
+      _ = visit(cy, raid_by([cy], publish(imp.replace("Imp", name))), List.filled(6, kick))
+    }
+
+    first = cy.get("/loot?limit=2")
+    second = cy.get("/loot?limit=2&from={first.text_at("next")}")
+    expect each_listed(first, "giant") == ["Third", "Second"]
+    expect each_listed(second, "giant") == ["First"] and second.json_at("next") == "null"
+    expect cy.get("/loot?limit=200").status() == 200
+    for limit in [0, 201] {
+      expect field_at_fault(cy.get("/loot?limit={limit}")) == "limit"
+    }
+  })
+}
+
+test "a helper whose credit rounds down to 0 gets an empty award, and isn't a winner"
+    with scenarios {
+  design = wyrm([`{"name": "Coin", "worth": 10, "count": 2}`], [wyrm_toe.replace("1000", "1")])
+  with_wyrm(design, (ann, bo, raid) => {
+    _ = visit(bo, raid, [leave("crack", "toe")])
+    blow = visit(ann, raid, [cracked_kick.replace("leg", "toe")])
+    expect blow.int_at("events.0.damage") == 1 and blow.int_at("events.0.credit") == 1
+    expect blow.int_at("events.0.helpers.0.credit") == 0
+    expect latest_award(ann) == (1, [1, 2]) and latest_award(bo) == (0, [])
+    expect answer(try_raid(bo, form_guild([bo]), bo.get(raid).text_at("giant_id"))) == "201"
+  })
+}
+
 // ## One win from each giant
 
 // Three stamps fell it.
@@ -939,6 +1003,23 @@ test "a party that the leader names is of different members, or nothing starts" 
     empty = try_party(ann, guild, giant_id, [])
     expect empty.status() == 201 and size_of(empty) == "2 301 [1, 3]"
     expect empty.json_at("party") == "[]"
+  })
+}
+
+test "a null party is the whole guild, and a bad one is refused before any conflict"
+    with scenarios {
+  with_server(() => {
+    (ann, bo, giant_id) = (sign_up("ann"), sign_up("bo"), publish(ogre.replace("301", "100")))
+    guild = form_guild([ann, bo])
+    body = `{"party": null, "giant_id": ` + json.quote(giant_id) + "}"
+    started = ann.post("{guild}/raids", body)
+    expect started.status() == 201 and started.json_at("party") == `["ann","bo"]`
+    expect try_party(ann, guild, giant_id, ["nobody"]).text_at("error") == "bad_party"
+    expect answer(try_raid(ann, guild, giant_id)) == "409 raid_underway"
+
+    _ = visit(ann, "{guild}/raids/{started.text_at("id")}", [stamp])
+    expect try_party(ann, guild, giant_id, ["nobody"]).text_at("error") == "bad_party"
+    expect answer(try_raid(ann, guild, giant_id)) == "409 already_felled"
   })
 }
 
@@ -1325,7 +1406,7 @@ fn with_wyrm(design: Str, scenario: fn(TestClient, TestClient, Str)) {
   })
 }
 
-data ShownPiece is json.Json { number: Int, name: Text, trophy: Bool }
+data ShownPiece is json.Json { number: Int, name: Text, worth: Int, trophy: Bool }
 
 // Each share's member, credit and pieces. A Fang has its number, and the trophy has a star.
 fn shares_of(player: TestClient, raid: Str) -> Text {
@@ -1459,6 +1540,53 @@ test "a trophy among pieces of mixed worth leaves each share close to its due" w
     expect List.filled_by(7, at => (fallen.int_at("shares.{at}.worth") - dues[at]).abs()).sum()
       == 250
     expect shares_of(people[0], raid).contains("cy 500: Fang 1*")
+  })
+}
+
+// A new player for each of `strikes` strikes that often, in order, and the last of them fells the
+// giant. Returns the worth of each one's award, with a star if it's just the trophy.
+fn worths_won(design: Str, strikes: [Int]) -> Text {
+  people = List.filled_by(strikes.size, at => sign_up("raider{at}"))
+  raid = raid_by(people, publish(design))
+  for at, count in strikes {
+    expect visit(people[at], raid, stamps(count)).status() == 201
+  }
+
+  people
+    .map(player => {
+      pieces = json.decode<List<ShownPiece>>(player.get("/loot").json_at("items.0.pieces"))
+      star = if pieces.size == 1 and pieces[0].trophy { "*" } else { "" }
+      "{pieces.sum(piece => piece.worth)}{star}"
+    })
+    .join(" ")
+}
+
+test "22 raiders with more credit than the feller each match the trophy" with scenarios {
+  with_server(() => {
+    gems = [(10, 70), (8, 60), (13, 55), (8, 20), (10, 15), (25, 5)].map(((count, worth)) => {
+      json.object().put("name", "Gem").put("worth", worth).put("count", count).finish()
+    })
+
+    crown = `{"name": "Crown", "worth": 100, "trophy": true}`
+    design = wyrm([crown] + gems.map(gem => gem[..]), [wyrm_toe.replace("1000", "4900")])
+    expect worths_won(design, [6] + List.filled(21, 2) + [1])
+      == "135 " + "115 ".repeat(3) + "110 ".repeat(5) + "100 ".repeat(13) + "100*"
+  })
+}
+
+test "a trophy that's over the feller's due moves everyone else's share" with scenarios {
+  with_server(() => {
+    is_marked = each(true, false)
+    hoard = [
+      `{"name": "Crown", "worth": 500, "trophy": true}`.replace("true", "{is_marked}"),
+      `{"name": "Shield", "worth": 300}`,
+      `{"name": "Tooth", "worth": 80, "count": 6}`,
+      `{"name": "Pouch", "worth": 25, "count": 40}`,
+    ]
+
+    design = wyrm(hoard.map(entry => entry[..]), [wyrm_toe.replace("1000", "2100")])
+    expect worths_won(design, [6, 5, 4, 2, 1, 3])
+      == if is_marked { "590 515 500 150 25 500*" } else { "650 530 440 225 100 335" }
   })
 }
 
