@@ -1,14 +1,9 @@
-// Divides a fallen giant's loot. Pieces can't be cut, so a share is measured by their total worth.
-import ./giant { Worth }
+// Divides a fallen giant's loot.
+import ./dealing { deal_by_credit, Piece }
 import ./growth { Lot }
 import ./trophy { deal_around }
 
-// `number` tells a piece from others like it.
-pub data Piece { number: Size, name: Text, worth: Worth, trophy: Bool = false }
-
 pub data Share { member: Text, credit: Size, pieces: List<Piece> }
-
-pub fn worth_of(pieces: [Piece]) -> Int { pieces.sum(piece => piece.worth) }
 
 // Numbers the pieces from 1, in the designer's order. The trophy is the first of its entry.
 pub fn pieces_of(hoard: [Lot]) -> List<Piece> {
@@ -96,37 +91,4 @@ pub fn divide(pieces: [Piece], credits: Map<Text, Size>, feller: Str) -> List<Sh
   }
 
   shares
-}
-
-// Dealing comes close to everyone's due, but can leave two hands the wrong way round. So the hands
-// are then ranked, and the best goes to the most credit.
-pub fn deal_by_credit(pieces: [Piece], credits: [Size]) -> List<List<Piece>> {
-  deal(pieces, credits).sorted_by(hand => -worth_of(hand))
-}
-
-// Deals the best piece first, and each to the hand that's furthest short of its due.
-fn deal(pieces: [Piece], credits: [Size]) -> List<List<Piece>> {
-  require not credits.is_empty()
-  claim result.size == credits.size
-  claim every piece: Piece {
-    result.sum(hand => hand.count(held => held == piece)) == pieces.count(held => held == piece)
-  }
-
-  // What each is owed is multiplied by all of the credit, which keeps it a whole number.
-  (all_worth, all_credit) = (worth_of(pieces), credits.sum(credit => Int(credit)))
-  var owed = credits.map(credit => credit * all_worth)
-  var hands = List.filled(credits.size, List<Piece>())
-  best_first = pieces.sorted_by(piece => -piece.worth)
-  for dealt, piece in best_first {
-    invariant every one: Piece {
-      hands.sum(hand => hand.count(held => held == one))
-        == best_first[..dealt].count(held => held == one)
-    }
-
-    at = owed.find_max_by(amount => amount) else panic("there's at least one hand")
-    hands[at].push(piece)
-    owed[at] -= piece.worth * all_credit
-  }
-
-  hands
 }

@@ -1,4 +1,6 @@
 import random
+import ./dealing { worth_of }
+import ./giant { Worth }
 
 fn hoard(worths: [Worth]) -> List<Piece> {
   pieces_of(worths.map(worth => Lot { name: "gem", worth, count: 1 }))

@@ -2,10 +2,11 @@
 import json { Json }
 import server/members { Members }
 import ./accounts { name_of }
+import ./dealing { Piece, worth_of }
 import ./fight { Fight, Limb, Status }
 import ./giant { OpeningKind }
 import ./growth { Lot }
-import ./loot { Piece, Share, worth_of }
+import ./loot { Share }
 import ./state { Raid, RaidView }
 import ./tactics { Tactic, Tally }
 import ./visit_replies { describe_opening, OpeningReply }

@@ -2,6 +2,7 @@
 // time. A deal's miss is the sum of each hand's distance from its due. Here `credits` are in order,
 // most first, and `feller` is a position in them.
 import random
+import ./dealing { Dues }
 import ./giant { Worth }
 
 // A raid of up to this many hands and pieces is searched in full.
@@ -20,12 +21,13 @@ const max_steps = 400_000      // for all of the rounds
 pub fn closer(
   take hands: List<List<Worth>>,
   prize: Worth,
+  dues: Dues,
   credits: [Size],
   feller: Size,
 ) -> List<List<Worth>> {
   is_small = 1 + hands.sum(hand => hand.size) <= max_pieces
   earners = List.filled_by(credits.count(credit => credit > 0), at => at)
-  var deal = Deal(hands, prize, credits, feller)
+  var deal = Deal(hands, prize, dues, credits, feller)
   if is_small and earners.size <= max_hands {
     deal.redeal(earners, retries: none)
     return deal.hands
@@ -42,9 +44,8 @@ pub fn closer(
   deal.hands
 }
 
-// Where a hand stands. Its `due` and `worth` are multiplied by all of the credit, which keeps them
-// whole numbers. The feller's hand is both above and below itself, and one with equal credit is
-// neither.
+// Where a hand stands. Its `due` and `worth` are scaled by Dues. The feller's hand is both above
+// and below itself, and one with equal credit is neither.
 data Seat {
   due: Int,
   worth: Int,
@@ -52,29 +53,28 @@ data Seat {
   is_below: Bool,  // or at most as much
 }
 
-type Deal {
-  hands: List<List<Worth>>,
-  seats: List<Seat>,
-  feller: Size,
-  all_credit: Int,
-  steps: Int = 0,
-}
+type Deal { hands: List<List<Worth>>, seats: List<Seat>, feller: Size, dues: Dues, steps: Int = 0 }
 
-fn Deal.new(take hands: List<List<Worth>>, prize: Worth, credits: [Size], feller: Size) -> Deal {
+fn Deal.new(
+  take hands: List<List<Worth>>,
+  prize: Worth,
+  dues: Dues,
+  credits: [Size],
+  feller: Size,
+) -> Deal {
   var worths = hands.map(hand => hand.sum(worth => Int(worth)))
   worths[feller] += prize
-  (all_worth, all_credit) = (worths.sum(), credits.sum(credit => Int(credit)))
   seats = List.filled_by(credits.size, at => Seat {
-    due: credits[at] * all_worth,
-    worth: worths[at] * all_credit,
+    due: dues.due(at),
+    worth: dues.scaled(worths[at]),
     is_above: at == feller or credits[at] > credits[feller],
     is_below: at == feller or credits[at] < credits[feller],
   })
 
-  Deal { hands, seats, feller, all_credit }
+  Deal { hands, seats, feller, dues }
 }
 
-fn Deal.scaled(self, worths: [Worth]) -> Int { worths.sum(worth => Int(worth)) * @all_credit }
+fn Deal.scaled(self, worths: [Worth]) -> Int { @dues.scaled(worths.sum(worth => Int(worth))) }
 
 // Pools the chosen hands and deals them again, if it finds a way that misses by less. With no limit
 // on `retries`, that's the least.
@@ -89,7 +89,7 @@ fn Deal.redeal(edit self, chosen: [Int], retries: Int?) {
   (lowest, highest) = @room_for_feller(chosen)
   emptied = chosen.map(at => Seat { ..@seats[at], worth: @seats[at].worth - @scaled(@hands[at]) })
   var search = Search {
-    worths: kinds.map(kind => kind[0] * @all_credit),
+    worths: kinds.map(kind => @dues.scaled(kind[0])),
     left: kinds.map(kind => Int(kind.size)),
     seats: emptied,
     lowest,

@@ -9,11 +9,12 @@ import server/members
 import server/saved_state { Tx }
 import server/store
 import ./action { Actions, Event, Reason, Refusal }
+import ./dealing { Piece }
 import ./fight { Fight }
 import ./giant { Giant, Name, Treasure }
 import ./growth { Lot, Scale }
 import ./guild { Guild, Hour, max_roster }
-import ./loot { Piece, Share }
+import ./loot { Share }
 import ./paging { Page, Wanted }
 import ./week { Week }
 
@@ -347,7 +348,7 @@ fn State.seats_raiders_of(self, key: (Text, Text)) -> Bool {
   }) == true
 }
 
-// These two use no function of loot.stet or growth.stet, so that a slip in one is caught here.
+// These two use no function of the loot's or of growth.stet, so that a slip in one is caught here.
 fn Raid.awards_all_of(self, design: Giant) -> Bool {
   if not @fight.has_fallen() { return @shares.is_empty() }
   awarded = @shares.flat_map(share => share.pieces).sorted_by(piece => piece.number)

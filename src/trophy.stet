@@ -1,7 +1,7 @@
 // Deals the loot around a trophy, which goes to whoever felled the giant. Here `credits` are in
 // order, most first, and `feller` is a position in them.
+import ./dealing { copies_in, deal, deal_by_credit, Dues, Piece, worth_of }
 import ./giant { Worth }
-import ./loot { Piece, deal_by_credit, worth_of }
 import ./matching { matches, take_turns }
 import ./redeal { closer }
 
@@ -27,7 +27,7 @@ pub fn deal_around(pieces: [Piece], credits: [Size], feller: Size) -> List<List<
   }
 
   found = try pieces.find_where(piece => piece.trophy)
-  prize = pieces[found].worth
+  (prize, dues) = (pieces[found].worth, Dues(pieces, credits))
   var others = copy pieces, hands = List.filled(credits.size, List<Piece>())
   hands[feller].push(others.remove(found))
   prove every piece: Piece {
@@ -40,28 +40,28 @@ pub fn deal_around(pieces: [Piece], credits: [Size], feller: Size) -> List<List<
   // that has those ahead match the trophy, and one that has them match what the feller would get
   // with nothing marked.
   var deals = List<List<List<Piece>>>()
-  freely = deal_rest(hands, others, credits, (_, _, _) => true)
+  freely = deal(hands, others, dues, (_, _, _) => true)
   if rank_around(freely, credits, feller) is some(ranked) { deals.push(ranked) }
 
   (worths, ahead) = (worths_in(others), credits.count(credit => credit > credits[feller]))
   if matches(worths, prize, ahead) is some(groups) {
     best_first = groups.sorted_by(group => -group.sum(worth => Int(worth)))
-    deals.push(deal_groups(hands, others, best_first, credits, feller))
+    deals.push(deal_groups(hands, others, best_first, dues, credits, feller))
   }
 
   unmarked = worth_of(deal_by_credit(pieces, credits)[feller])
   if groups_up_to(unmarked, worths, prize, ahead, feller) is some(groups) {
-    deals.push(deal_groups(hands, others, groups, credits, feller))
+    deals.push(deal_groups(hands, others, groups, dues, credits, feller))
   }
 
   for start in copy deals {
     invariant every dealt in deals { is_deal(dealt, hands, others, credits, feller) }
 
-    groups = closer(start.map(hand => worths_in(hand)), prize, credits, feller)
-    deals.push(deal_groups(hands, others, groups, credits, feller))
+    groups = closer(start.map(hand => worths_in(hand)), prize, dues, credits, feller)
+    deals.push(deal_groups(hands, others, groups, dues, credits, feller))
   }
 
-  closest = try deals.min_by(dealt => miss_of(dealt, credits))
+  closest = try deals.min_by(dealt => dues.miss(dealt))
   prove is_deal(closest, hands, others, credits, feller)
   closest
 }
@@ -69,14 +69,6 @@ pub fn deal_around(pieces: [Piece], credits: [Size], feller: Size) -> List<List<
 // The worth of each piece but the trophy.
 fn worths_in(pieces: [Piece]) -> List<Worth> {
   pieces.filter(piece => not piece.trophy).map(piece => piece.worth)
-}
-
-// The sum of each hand's distance from its due, multiplied by all of the credit.
-fn miss_of(hands: [List<Piece>], credits: [Size]) -> Int {
-  (all_worth, all_credit) = (hands.sum(hand => worth_of(hand)), credits.sum(credit => Int(credit)))
-  List
-    .filled_by(hands.size, at => (worth_of(hands[at]) * all_credit - credits[at] * all_worth).abs())
-    .sum()
 }
 
 // Returns a group that brings the feller's hand up to `level`, at their position, and one that
@@ -116,6 +108,7 @@ fn deal_groups(
   take hands: List<List<Piece>>,
   others: [Piece],
   groups: [List<Worth>],
+  dues: Dues,
   credits: [Size],
   feller: Size,
 ) -> List<List<Piece>> {
@@ -124,7 +117,7 @@ fn deal_groups(
   claim is_deal(result, old hands, others, credits, feller)
 
   rest = hand_out(edit hands, others, groups)
-  dealt = deal_rest(hands, rest, credits, (worths, at, worth) => {
+  dealt = deal(hands, rest, dues, (worths, at, worth) => {
     keeps_place(worths, credits, feller, at, worth)
   })
 
@@ -152,10 +145,6 @@ spec fn is_deal(
     and every piece: Piece {
       copies_in(dealt, piece) == copies_in(hands, piece) + others.count(held => held == piece)
     }
-}
-
-spec fn copies_in(hands: [List<Piece>], piece: Piece) -> Int {
-  hands.sum(hand => hand.count(held => held == piece))
 }
 
 spec fn follows_credit(hands: [List<Piece>], credits: [Size]) -> Bool {
@@ -193,46 +182,10 @@ fn hand_out(edit hands: List<List<Piece>>, pieces: [Piece], groups: [List<Worth>
   rest
 }
 
-// Deals the best piece first, and each to the hand that's furthest short of its due, of those that
-// may take it. `may_take` is given what each hand is worth, one's position and the piece's worth.
-fn deal_rest(
-  take hands: List<List<Piece>>,
-  rest: [Piece],
-  credits: [Size],
-  may_take: fn([Int], Size, Worth) -> Bool,
-) -> List<List<Piece>> {
-  require hands.size == credits.size
-  claim result.size == credits.size
-  claim every at, hand in old hands { result[at].starts_with(hand) }
-  claim every piece: Piece {
-    copies_in(result, piece) == copies_in(old hands, piece) + rest.count(held => held == piece)
-  }
-
-  var worths = hands.map(hand => worth_of(hand))
-  (all_worth, all_credit) = (worths.sum() + worth_of(rest), credits.sum(credit => Int(credit)))
-  earners = List.filled_by(credits.size, at => at).filter(at => credits[at] > 0)
-  best_first = rest.sorted_by(piece => -piece.worth)
-  for dealt, piece in best_first {
-    invariant every one: Piece {
-      copies_in(hands, one)
-        == copies_in(old hands, one) + best_first[..dealt].count(held => held == one)
-    }
-
-    // What each is owed is multiplied by all of the credit, which keeps it a whole number.
-    neediest = earners
-        .filter(at => may_take(worths, at, piece.worth))
-        .max_by(at => credits[at] * all_worth - worths[at] * all_credit)
-      else panic("whoever has the most credit can take it")
-    hands[neediest].push(piece)
-    worths[neediest] += piece.worth
-  }
-
-  hands
-}
-
 // Whether the hand at `at` may gain `worth`. Nobody with less credit may pass the feller, who only
-// gains if there's nobody with more.
+// gains if there's nobody with more. No credit earns nothing.
 fn keeps_place(worths: [Int], credits: [Size], feller: Size, at: Size, worth: Worth) -> Bool {
+  if credits[at] == 0 { return false }
   if at == feller { return credits[feller] == credits[0] }
   credits[at] >= credits[feller] or worths[at] + worth <= worths[feller]
 }

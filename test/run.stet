@@ -6,8 +6,8 @@ import settings
 import unix
 import web
 import ../src/action { Action, Climb, Leave, Strike }
+import ../src/dealing { Piece }
 import ../src/giant { Giant, Hoard, Name, Part, Treasure }
-import ../src/loot { Piece }
 
 data Login is Json { name: Text, password: Text }
 data Session is Json { token: Text }
