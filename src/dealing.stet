@@ -38,6 +38,17 @@ pub fn Dues.miss(self, hands: [List<Piece>]) -> Int {
 // Dealing comes close to everyone's due, but can leave two hands the wrong way round. So the hands
 // are then ranked, and the best goes to the most credit, which has to be first in `credits`.
 pub fn deal_by_credit(pieces: [Piece], credits: [Size]) -> List<List<Piece>> {
+  claim result.size == credits.size
+  claim every piece: Piece {
+    copies_in(result, piece) == pieces.count(held => held == piece)
+  }
+
+  claim every one, hand in result {
+    every other in one..result.size {
+      hand.sum(piece => piece.worth) >= result[other].sum(piece => piece.worth)
+    }
+  }
+
   empty_hands = List.filled(credits.size, List<Piece>())
   deal(empty_hands, pieces, Dues(pieces, credits), (_, _, _) => true)
     .sorted_by(hand => -worth_of(hand))

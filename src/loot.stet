@@ -1,4 +1,10 @@
-// Divides a fallen giant's loot.
+// Divides a fallen giant's loot. The work is done by these modules, each of which uses only those
+// below it:
+// - trophy.stet deals around a trophy. It makes a few deals, improves them, and keeps the closest.
+// - matching.stet searches for pieces with which others can match the trophy.
+// - redeal.stet searches for a way to bring a deal closer to everyone's due.
+// - dealing.stet works out those dues, and has the plain deal, which is all that's needed when
+//   there's no trophy.
 import ./dealing { deal_by_credit, Piece }
 import ./growth { Lot }
 import ./trophy { deal_around }
@@ -33,8 +39,8 @@ pub fn pieces_of(hoard: [Lot]) -> List<Piece> {
 }
 
 // Returns a share for each member, most credit first. A tie goes to whoever is first in `credits`.
-// Any trophy goes to `feller`, unless greater credit would then have to earn a smaller share. In
-// that case it's dealt like any other piece.
+// Any trophy goes to `feller` if a deal is found in which greater credit still earns no less. If
+// there's none, or the search for one gives up, the trophy is dealt like any other piece.
 pub fn divide(pieces: [Piece], credits: Map<Text, Size>, feller: Str) -> List<Share> {
   require not credits.is_empty()
 
@@ -75,8 +81,9 @@ pub fn divide(pieces: [Piece], credits: Map<Text, Size>, feller: Str) -> List<Sh
 
   ranked = credits.entry_list().sorted_by(entry => -entry.value)
   amounts = ranked.map(entry => entry.value)
-  place = ranked.find_where(entry => entry.key == feller) else panic("a felling blow earns credit")
-  hands = deal_around(pieces, amounts, place) else deal_by_credit(pieces, amounts)
+  feller_at =
+    ranked.find_where(entry => entry.key == feller) else panic("a felling blow earns credit")
+  hands = deal_around(pieces, amounts, feller_at) else deal_by_credit(pieces, amounts)
   shares = List.filled_by(ranked.size, at => {
     Share { member: ranked[at].key, credit: ranked[at].value, pieces: hands[at] }
   })

@@ -1,13 +1,13 @@
 // Deals the loot around a trophy, which goes to whoever felled the giant. Here `credits` are in
-// order, most first, and `feller` is a position in them.
+// order, most first, and `feller` is a position in them. Those with more credit are "ahead".
 import ./dealing { copies_in, deal, deal_by_credit, Dues, Piece, worth_of }
 import ./giant { Worth }
 import ./matching { matches, take_turns }
 import ./redeal { closer }
 
 // Returns a hand for each credit, as close to its due as can be found. Returns none if there's no
-// trophy, or if it can't go to the feller without leaving someone with a worse hand than a member
-// who has less credit.
+// trophy, or if it finds no way to give each of those ahead as much as the feller. There may be a
+// way even so, since `matches` gives up on a long search.
 pub fn deal_around(pieces: [Piece], credits: [Size], feller: Size) -> List<List<Piece>>? {
   require feller < credits.size
   proved require is_ranked(credits)
@@ -27,43 +27,40 @@ pub fn deal_around(pieces: [Piece], credits: [Size], feller: Size) -> List<List<
   }
 
   found = try pieces.find_where(piece => piece.trophy)
-  (prize, dues) = (pieces[found].worth, Dues(pieces, credits))
-  var others = copy pieces, hands = List.filled(credits.size, List<Piece>())
-  hands[feller].push(others.remove(found))
-  prove every piece: Piece {
-    copies_in(hands, piece) + others.count(held => held == piece)
-      == pieces.count(held => held == piece)
+  var others = copy pieces
+  trophy = others.remove(found)
+  dealer = Dealer { trophy, others, credits: copy credits, feller, dues: Dues(pieces, credits) }
+
+  // `improved` changes a few hands at a time, and can seldom shift the feller's far when many
+  // others have to stay above or below it. So it gets up to three different deals to start from.
+  var starts = List<List<List<Piece>>>()
+  if dealer.deal_freely() is some(dealt) { starts.push(dealt) }
+  if dealer.deal_to_match_trophy() is some(dealt) { starts.push(dealt) }
+  worth_if_unmarked = worth_of(deal_by_credit(pieces, credits)[feller])
+  if dealer.deal_to_match(worth_if_unmarked) is some(dealt) { starts.push(dealt) }
+
+  var closest = copy try starts.min_by(start => dealer.dues.miss(start))
+  for start in starts {
+    invariant dealer.is_fair(closest)
+
+    improved = dealer.improved(start)
+    if dealer.dues.miss(improved) < dealer.dues.miss(closest) { closest = improved }
   }
 
-  // `closer` changes a few hands at a time, and can seldom shift the feller's far when many others
-  // have to stay above or below it. So it gets up to three deals to start from: a free one, one
-  // that has those ahead match the trophy, and one that has them match what the feller would get
-  // with nothing marked.
-  var deals = List<List<List<Piece>>>()
-  freely = deal(hands, others, dues, (_, _, _) => true)
-  if rank_around(freely, credits, feller) is some(ranked) { deals.push(ranked) }
-
-  (worths, ahead) = (worths_in(others), credits.count(credit => credit > credits[feller]))
-  if matches(worths, prize, ahead) is some(groups) {
-    best_first = groups.sorted_by(group => -group.sum(worth => Int(worth)))
-    deals.push(deal_groups(hands, others, best_first, dues, credits, feller))
-  }
-
-  unmarked = worth_of(deal_by_credit(pieces, credits)[feller])
-  if groups_up_to(unmarked, worths, prize, ahead, feller) is some(groups) {
-    deals.push(deal_groups(hands, others, groups, dues, credits, feller))
-  }
-
-  for start in copy deals {
-    invariant every dealt in deals { is_deal(dealt, hands, others, credits, feller) }
-
-    groups = closer(start.map(hand => worths_in(hand)), prize, dues, credits, feller)
-    deals.push(deal_groups(hands, others, groups, dues, credits, feller))
-  }
-
-  closest = try deals.min_by(dealt => dues.miss(dealt))
-  prove is_deal(closest, hands, others, credits, feller)
   closest
+}
+
+// What every deal of this loot has in common.
+type Dealer { trophy: Piece, others: List<Piece>, credits: List<Size>, feller: Size, dues: Dues }
+  where feller < credits.size
+  claim is_ranked(@credits)
+
+// Pieces that are set aside for one hand, by their worths.
+data Pick { hand: Size, worths: List<Worth> }
+
+// The first group is for the first hand, and so on.
+fn picks_in_order(groups: [List<Worth>]) -> List<Pick> {
+  List.filled_by(groups.size, hand => Pick { hand, worths: groups[hand] })
 }
 
 // The worth of each piece but the trophy.
@@ -71,18 +68,33 @@ fn worths_in(pieces: [Piece]) -> List<Worth> {
   pieces.filter(piece => not piece.trophy).map(piece => piece.worth)
 }
 
-// Returns a group that brings the feller's hand up to `level`, at their position, and one that
-// matches it for each of those who are `ahead`. Returns none if taking turns doesn't make that
-// many.
-fn groups_up_to(
-  level: Int,
-  worths: [Worth],
-  prize: Worth,
-  ahead: Size,
-  feller: Size,
-) -> List<List<Worth>>? {
-  var own = List<Worth>(), left = List<Worth>(), own_worth = Int(prize)
-  for worth in worths.sorted_by(each => -each) {
+fn Dealer.count_ahead(self) -> Size { @credits.count(credit => credit > @credits[@feller]) }
+
+// ## The three starting deals, and the improvement of one
+
+// Deals by what's due alone. Returns none if that leaves a hand on the wrong side of the feller's.
+fn Dealer.deal_freely(self) -> List<List<Piece>>? {
+  claim if result is some(dealt) { @is_fair(dealt) }
+
+  rank_around(deal(@trophy_alone(), @others, @dues, (_, _, _) => true), @credits, @feller)
+}
+
+// Each of those ahead first gets the trophy's worth. Returns none if no way to do that is found.
+fn Dealer.deal_to_match_trophy(self) -> List<List<Piece>>? {
+  claim if result is some(dealt) { @is_fair(dealt) }
+  claim if @credits[@feller] == @credits[0] { result is not none }
+
+  groups = try matches(worths_in(@others), @trophy.worth, @count_ahead())
+  @deal_after(picks_in_order(groups.sorted_by(group => -group.sum(worth => Int(worth)))))
+}
+
+// The feller's hand is first brought up to `level`, and each of those ahead takes a turn to match
+// it. Returns none if the pieces run short.
+fn Dealer.deal_to_match(self, level: Int) -> List<List<Piece>>? {
+  claim if result is some(dealt) { @is_fair(dealt) }
+
+  var own = List<Worth>(), left = List<Worth>(), own_worth = Int(@trophy.worth)
+  for worth in worths_in(@others).sorted_by(each => -each) {
     if own_worth + worth <= level {
       own.push(worth)
       own_worth += worth
@@ -96,69 +108,45 @@ fn groups_up_to(
     own_worth += least
   }
 
-  var groups = try take_turns(left, own_worth, ahead)
-  groups.grow_to(feller, [])
-  groups.push(own)
-  groups
+  groups = try take_turns(left, own_worth, @count_ahead())
+  @deal_after(picks_in_order(groups) + [Pick { hand: @feller, worths: own }])
 }
 
-// Gives each hand the pieces that its group lists, which mustn't leave it on the wrong side of the
-// feller's. Any other pieces are dealt so as to keep it that way.
-fn deal_groups(
-  take hands: List<List<Piece>>,
-  others: [Piece],
-  groups: [List<Worth>],
-  dues: Dues,
-  credits: [Size],
-  feller: Size,
-) -> List<List<Piece>> {
-  require hands.size == credits.size and feller < credits.size
-  proved require is_ranked(credits)
-  claim is_deal(result, old hands, others, credits, feller)
+// The same pieces, in hands that miss their dues by no more than `start` does.
+fn Dealer.improved(self, start: [List<Piece>]) -> List<List<Piece>> {
+  claim @is_fair(result)
 
-  rest = hand_out(edit hands, others, groups)
-  dealt = deal(hands, rest, dues, (worths, at, worth) => {
-    keeps_place(worths, credits, feller, at, worth)
-  })
-
-  rank_around(dealt, credits, feller) else panic("nobody crossed the feller")
+  worths = start.map(hand => worths_in(hand))
+  @deal_after(picks_in_order(closer(worths, @trophy.worth, @dues, @credits, @feller)))
 }
 
-spec fn is_ranked(credits: [Size]) -> Bool {
-  every one, credit in credits {
-    every other in one..credits.size { credit >= credits[other] }
+// ## The steps of a deal
+
+// The hands before any other piece is dealt.
+fn Dealer.trophy_alone(self) -> List<List<Piece>> {
+  claim result.size == @credits.size and result[@feller] == [@trophy]
+  claim every piece: Piece {
+    copies_in(result, piece) == if piece == @trophy { 1 } else { 0 }
   }
+
+  var hands = List.filled(@credits.size, List<Piece>())
+  hands[@feller].push(@trophy)
+  hands
 }
 
-// `dealt` follows credit, and is `hands` with all of `others` added.
-spec fn is_deal(
-  dealt: [List<Piece>],
-  hands: [List<Piece>],
-  others: [Piece],
-  credits: [Size],
-  feller: Size,
-) -> Bool {
-  follows_credit(dealt, credits)
-    and feller < dealt.size
-    and feller < hands.size
-    and dealt[feller].starts_with(hands[feller])
-    and every piece: Piece {
-      copies_in(dealt, piece) == copies_in(hands, piece) + others.count(held => held == piece)
-    }
+// Hands out the picks, which mustn't leave a hand on the wrong side of the feller's. Any other
+// pieces are dealt so as to keep it that way.
+fn Dealer.deal_after(self, picks: [Pick]) -> List<List<Piece>> {
+  claim @is_fair(result)
+
+  var hands = @trophy_alone()
+  rest = hand_out(edit hands, @others, picks)
+  dealt = deal(hands, rest, @dues, (worths, at, worth) => @keeps_order(worths, at, worth))
+  rank_around(dealt, @credits, @feller) else panic("nobody crossed the feller")
 }
 
-spec fn follows_credit(hands: [List<Piece>], credits: [Size]) -> Bool {
-  hands.size == credits.size and every one, credit in credits {
-    every other, other_credit in credits {
-      if credit > other_credit {
-        hands[one].sum(piece => piece.worth) >= hands[other].sum(piece => piece.worth)
-      }
-    }
-  }
-}
-
-// Gives each of the first hands the pieces that its group lists. Returns the other pieces.
-fn hand_out(edit hands: List<List<Piece>>, pieces: [Piece], groups: [List<Worth>]) -> List<Piece> {
+// Gives each hand the pieces that were picked for it. Returns the other pieces.
+fn hand_out(edit hands: List<List<Piece>>, pieces: [Piece], picks: [Pick]) -> List<Piece> {
   claim hands.size == (old hands).size
   claim every at, hand in old hands { hands[at].starts_with(hand) }
   claim every piece: Piece {
@@ -167,8 +155,8 @@ fn hand_out(edit hands: List<List<Piece>>, pieces: [Piece], groups: [List<Worth>
   }
 
   var wanted_by = Map<Worth, List<Size>>()
-  for at, group in reverse groups {
-    for worth in group { wanted_by.get_or_insert(worth, []).push(at) }
+  for pick in reverse picks {
+    for worth in pick.worths { wanted_by.get_or_insert(worth, []).push(pick.hand) }
   }
 
   var rest = List<Piece>()
@@ -182,12 +170,12 @@ fn hand_out(edit hands: List<List<Piece>>, pieces: [Piece], groups: [List<Worth>
   rest
 }
 
-// Whether the hand at `at` may gain `worth`. Nobody with less credit may pass the feller, who only
-// gains if there's nobody with more. No credit earns nothing.
-fn keeps_place(worths: [Int], credits: [Size], feller: Size, at: Size, worth: Worth) -> Bool {
-  if credits[at] == 0 { return false }
-  if at == feller { return credits[feller] == credits[0] }
-  credits[at] >= credits[feller] or worths[at] + worth <= worths[feller]
+// Whether the hand at `at` can gain `worth` and stay in order with the feller's. Nobody with less
+// credit may pass the feller, who only gains if nobody is ahead. No credit earns nothing.
+fn Dealer.keeps_order(self, worths: [Int], at: Size, worth: Worth) -> Bool {
+  if @credits[at] == 0 { return false }
+  if at == @feller { return @credits[at] == @credits[0] }
+  @credits[at] >= @credits[@feller] or worths[at] + worth <= worths[@feller]
 }
 
 // The feller keeps their hand, and the best of the others goes to the most credit. Returns none if
@@ -219,4 +207,30 @@ fn rank_around(take hands: List<List<Piece>>, credits: [Size], feller: Size) -> 
   }
 
   ranked
+}
+
+// ## The terms of the claims
+
+// The feller has the trophy, each other piece is in one hand, and the hands follow credit.
+spec fn Dealer.is_fair(self, dealt: [List<Piece>]) -> Bool {
+  follows_credit(dealt, @credits) and dealt[@feller].starts_with([@trophy]) and every piece: Piece {
+    copies_in(dealt, piece)
+      == @others.count(held => held == piece) + if piece == @trophy { 1 } else { 0 }
+  }
+}
+
+spec fn follows_credit(hands: [List<Piece>], credits: [Size]) -> Bool {
+  hands.size == credits.size and every one, credit in credits {
+    every other, other_credit in credits {
+      if credit > other_credit {
+        hands[one].sum(piece => piece.worth) >= hands[other].sum(piece => piece.worth)
+      }
+    }
+  }
+}
+
+spec fn is_ranked(credits: [Size]) -> Bool {
+  every one, credit in credits {
+    every other in one..credits.size { credit >= credits[other] }
+  }
 }
