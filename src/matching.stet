@@ -4,7 +4,7 @@ import ./giant { Worth }
 
 // The search runs inside the felling visit's change, which fails if it takes about a second. It
 // only backtracks when the pieces have less to spare than one piece for each group.
-const max_steps = 100_000
+const steps_to_find_groups = 100_000
 
 // Returns `count` groups, each as the worths of its pieces. Returns none if there aren't that many,
 // or if the search runs out of steps and taking turns doesn't make them either.
@@ -39,7 +39,7 @@ fn search_for(worths: [Worth], prize: Worth, count: Size) -> List<List<Worth>>? 
   // A piece that's worth more than the prize makes a group by itself. Those are used last, since
   // they overshoot.
   var large = worths.filter(worth => worth > prize).sorted_by(worth => -worth)
-  var search = Search(worths.filter(worth => worth <= prize), prize)
+  var search = GroupSearch(worths.filter(worth => worth <= prize), prize)
   if not search.add_groups(max(count - large.size, 0)) { return none }
   while search.groups.size < count {
     if not search.add_groups(1) {
@@ -51,7 +51,7 @@ fn search_for(worths: [Worth], prize: Worth, count: Size) -> List<List<Worth>>? 
 }
 
 // Pieces of one worth are a kind, and it doesn't matter which of them is used.
-type Search {
+type GroupSearch {
   prize: Worth,
   worths: List<Worth>,  // of each kind, best first
   left: List<Size>,     // how many of each kind are in no group
@@ -61,14 +61,14 @@ type Search {
   steps: Size = 0,
 }
 
-fn Search.new(worths: [Worth], prize: Worth) -> Search {
+fn GroupSearch.new(worths: [Worth], prize: Worth) -> GroupSearch {
   best_first = worths.sorted_by(worth => -worth)
   kinds = best_first.chunks_by(worth => worth)
-  Search { prize, worths: kinds.map(kind => kind[0]), left: kinds.map(kind => kind.size) }
+  GroupSearch { prize, worths: kinds.map(kind => kind[0]), left: kinds.map(kind => kind.size) }
 }
 
 // What's left of this kind and the lesser ones.
-fn Search.worth_from(self, first: Size) -> Int {
+fn GroupSearch.worth_from(self, first: Size) -> Int {
   var total = 0
   for kind in first..@worths.size { total += @worths[kind] * @left[kind] }
   total
@@ -76,7 +76,7 @@ fn Search.worth_from(self, first: Size) -> Int {
 
 // Adds `count` groups, or returns false and adds none.
 // allow(may-not-terminate): each level uses up a piece, and a raid has at most 5,000
-fn Search.add_groups(edit self, count: Size) -> Bool {
+fn GroupSearch.add_groups(edit self, count: Size) -> Bool {
   claim if count == 0 { result }
 
   if count == 0 { return true }
@@ -99,9 +99,9 @@ fn Search.add_groups(edit self, count: Size) -> Bool {
 
 // Adds a piece of this kind to the last group, which is `short` of the prize and may pass it by
 // `waste`. Then it finishes that group, and adds `later` others. If it can't, it adds nothing.
-fn Search.add_piece(edit self, kind: Size, short: Int, waste: Int, later: Size) -> Bool {
+fn GroupSearch.add_piece(edit self, kind: Size, short: Int, waste: Int, later: Size) -> Bool {
   @steps += 1
-  if @steps > max_steps { return false }
+  if @steps > steps_to_find_groups { return false }
 
   (group, still_short) = (@groups.size - 1, short - @worths[kind])
   @left[kind] -= 1
@@ -121,7 +121,7 @@ fn Search.add_piece(edit self, kind: Size, short: Int, waste: Int, later: Size) 
 
 // The kinds to try next in a group, which is filled best first. Of those that would finish it, only
 // the least needs trying.
-fn Search.choices(self, first: Size, short: Int) -> List<Size> {
+fn GroupSearch.choices(self, first: Size, short: Int) -> List<Size> {
   var kinds = List<Size>()
   if @worth_from(first) < short { return kinds }
   for kind in first..@worths.size {

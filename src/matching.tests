@@ -90,8 +90,8 @@ test "one group can take all of the largest loot" {
 test "a hopeless search runs out of steps" {
   // The worths are even and the prize is odd, so each group wastes at least 1 of the 97 to spare.
   worths: List<Worth> = List.filled_by(4_950, at => 19_000 + 2 * (at % 99)) + [196]
-  var search = Search(worths, 954_901)
+  var search = GroupSearch(worths, 954_901)
   expect search.worth_from(0) == 99 * 954_901 + 97
   expect not search.add_groups(99) and search.groups.is_empty()
-  expect max_steps < search.steps < 2 * max_steps
+  expect steps_to_find_groups < search.steps < 2 * steps_to_find_groups
 }

@@ -5,15 +5,16 @@ import random
 import ./dealing { Dues }
 import ./giant { Worth }
 
-// A raid of up to this many hands and pieces is searched in full.
-const max_hands = 5
-const max_pieces = 8
+const hands_per_pool = 5  // the most that are dealt again at once
 
-// A larger one gets rounds, each of which deals up to `max_hands` again. They run inside the
-// felling visit's change, which other writes wait for.
+// A raid is searched in full if its hands fit in one pool, and it has no more pieces than this.
+const small_raid_pieces = 8
+
+// A larger one gets rounds, each of which deals one pool again. They run inside the felling visit's
+// change, which other writes wait for.
 const rounds_per_hand = 100
 const retries_per_round = 200  // steps, beyond those that it takes to deal them once
-const max_steps = 400_000      // for all of the rounds
+const steps_for_all_rounds = 400_000
 
 // Each of `hands` has the worths of its pieces, apart from the trophy. None with more credit than
 // the feller may be worth less than theirs, nor any with less credit be worth more. The result
@@ -25,10 +26,10 @@ pub fn closer(
   credits: [Size],
   feller: Size,
 ) -> List<List<Worth>> {
-  is_small = 1 + hands.sum(hand => hand.size) <= max_pieces
+  is_small = 1 + hands.sum(hand => hand.size) <= small_raid_pieces
   earners = List.filled_by(credits.count(credit => credit > 0), at => at)
   var deal = Deal(hands, prize, dues, credits, feller)
-  if is_small and earners.size <= max_hands {
+  if is_small and earners.size <= hands_per_pool {
     deal.redeal(earners, retries: none)
     return deal.hands
   }
@@ -36,8 +37,8 @@ pub fn closer(
   // The seed is fixed, so that the shares depend on nothing but the raid.
   var rng = random.new(0)
   for round in 0..rounds_per_hand * earners.size {
-    if deal.steps >= max_steps { break }
-    count = min(2 + round % (max_hands - 1), earners.size)
+    if deal.steps >= steps_for_all_rounds { break }
+    count = min(2 + round % (hands_per_pool - 1), earners.size)
     deal.redeal(rng.sample(earners, count), retries: retries_per_round)
   }
 
@@ -88,14 +89,14 @@ fn Deal.redeal(edit self, chosen: [Int], retries: Int?) {
   kinds = pool.chunks_by(worth => worth)
   (lowest, highest) = @room_for_feller(chosen)
   emptied = chosen.map(at => Seat { ..@seats[at], worth: @seats[at].worth - @scaled(@hands[at]) })
-  var search = Search {
+  var search = PoolSearch {
     worths: kinds.map(kind => @dues.scaled(kind[0])),
     left: kinds.map(kind => Int(kind.size)),
     seats: emptied,
     lowest,
     highest,
     surplus,
-    max_steps: retries.map(steps => steps + kinds.size * chosen.size),
+    step_limit: retries.map(steps => steps + kinds.size * chosen.size),
     best_miss: miss,
   }
 
@@ -125,9 +126,9 @@ fn Deal.room_for_feller(self, chosen: [Int]) -> (Int, Int) {
   (lowest, highest)
 }
 
-// Pieces of one worth are a kind. A step gives a seat its count of one kind, and the best kind is
-// dealt first.
-type Search {
+// Searches for the closest way to deal a pool of hands again. Pieces of one worth are a kind. A
+// step gives a seat its count of one kind, and the best kind is dealt first.
+type PoolSearch {
   worths: List<Int>,  // of each kind, scaled as a seat's is
   left: List<Int>,    // how many of each kind are in no hand
   seats: List<Seat>,
@@ -136,19 +137,19 @@ type Search {
   surplus: Int,            // how far the seats together will be over their due
   counts: List<Int> = [],  // of each step so far
   steps: Int = 0,
-  max_steps: Int?,
+  step_limit: Int?,
   best_miss: Int,
   best_counts: List<Int>? = none,
 }
 
-// How far from a seat's due its count of a kind is tried, nearest first. With `max_pieces`, one of
-// which is the trophy, that's every count.
+// How far from a seat's due its count of a kind is tried, nearest first. With `small_raid_pieces`,
+// one of which is the trophy, that's every count.
 const offsets: List<Int> =
-  List.filled_by(2 * max_pieces - 1, at => if at % 2 == 0 { -at / 2 } else { (at + 1) / 2 })
+  List.filled_by(2 * small_raid_pieces - 1, at => if at % 2 == 0 { -at / 2 } else { (at + 1) / 2 })
 
 // Goes on from this seat's turn at this kind. `undealt` is the worth of all that's left.
 // allow(may-not-terminate): each level moves on a seat, and there are 5 for each of at most 100 kinds
-fn Search.deal_from(edit self, kind: Size, seat: Size, undealt: Int) {
+fn PoolSearch.deal_from(edit self, kind: Size, seat: Size, undealt: Int) {
   @steps += 1
   least = @least_miss(kind, seat, undealt) else return
   if least >= @best_miss { return }
@@ -163,13 +164,13 @@ fn Search.deal_from(edit self, kind: Size, seat: Size, undealt: Int) {
 
   fitting = ((@aim_of(@seats[seat]) - @seats[seat].worth) / @worths[kind]).clamp(0, @left[kind])
   for offset in offsets {
-    if least >= @best_miss or (@max_steps is some(limit) and @steps >= limit) { return }
+    if least >= @best_miss or (@step_limit is some(limit) and @steps >= limit) { return }
     if 0 <= fitting + offset <= @left[kind] { @give(kind, seat, fitting + offset, undealt) }
   }
 }
 
 // Tries giving the seat this many of the kind, and then takes them back.
-fn Search.give(edit self, kind: Size, seat: Size, count: Int, undealt: Int) {
+fn PoolSearch.give(edit self, kind: Size, seat: Size, count: Int, undealt: Int) {
   worth = count * @worths[kind]
   @left[kind] -= count
   @seats[seat].worth += worth
@@ -186,7 +187,7 @@ fn Search.give(edit self, kind: Size, seat: Size, count: Int, undealt: Int) {
 }
 
 // The least that the feller's hand can now end up worth.
-fn Search.level(self) -> Int {
+fn PoolSearch.level(self) -> Int {
   var level = @lowest
   for seat in @seats {
     if seat.is_below { level = max(level, seat.worth) }
@@ -196,14 +197,14 @@ fn Search.level(self) -> Int {
 }
 
 // A seat's due, or as near to that as the feller's hand lets it be.
-fn Search.aim_of(self, seat: Seat) -> Int {
+fn PoolSearch.aim_of(self, seat: Seat) -> Int {
   if seat.is_above { return max(seat.due, @level()) }
   if seat.is_below { min(seat.due, @highest) } else { seat.due }
 }
 
 // No way of going on from here misses by less, and once all is dealt it's the miss. Returns none if
 // every way would leave a hand on the wrong side of the feller's.
-fn Search.least_miss(self, kind: Size, turn: Size, undealt: Int) -> Int? {
+fn PoolSearch.least_miss(self, kind: Size, turn: Size, undealt: Int) -> Int? {
   level = @level()
   if level > @highest { return none }
 
