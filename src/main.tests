@@ -32,6 +32,17 @@ fn delete_account(player: TestClient) -> Reply {
   player.call("DELETE", "/me", json.object().put("password", password).finish())
 }
 
+data Refusal is json.Json { error: Text, field: Text? }
+
+// A reply's status, such as "201". A refusal's is followed by its code and any field at fault, as
+// in "409 raid_over" or "400 bad_party at party".
+fn answer(reply: Reply) -> Text {
+  if reply.status() < 400 { return "{reply.status()}" }
+  refusal = json.decode<Refusal>(reply.body)
+  at_field = refusal.field.map(field => " at {field}") else ""
+  "{reply.status()} {refusal.error}{at_field}"
+}
+
 // ## Accounts and giants
 
 const troll = `
@@ -46,10 +57,10 @@ test "an old session needs the password to delete the account" with scenarios {
   with_server(() => {
     ann = sign_up("ann")
     wait(day)
-    expect ann.delete("/me").status() == 403
-    expect ann.call("DELETE", "/me", `{"password":"a wrong guess"}`).status() == 403
+    expect answer(ann.delete("/me")) == "403 bad_password"
+    expect answer(ann.call("DELETE", "/me", `{"password":"a wrong guess"}`)) == "403 bad_password"
     expect delete_account(ann).status() == 204
-    expect ann.get("/guilds").status() == 401
+    expect answer(ann.get("/guilds")) == "401 bad_key"
   })
 }
 
@@ -64,7 +75,7 @@ test "so does a session that has just begun" with scenarios {
     }
 
     expect delete_account(ann).status() == 204
-    expect ann.get("/guilds").status() == 401
+    expect answer(ann.get("/guilds")) == "401 bad_key"
   })
 }
 
@@ -81,7 +92,7 @@ test "logging out ends just that session" with scenarios {
   with_server(() => {
     (first, second) = (sign_up("cy"), log_in("cy"))
     expect first.post("/logout", "").status() == 204
-    expect first.get("/guilds").status() == 401
+    expect answer(first.get("/guilds")) == "401 bad_key"
     expect second.get("/guilds").status() == 200
   })
 }
@@ -89,7 +100,7 @@ test "logging out ends just that session" with scenarios {
 test "a body that can't be read deletes no account" with scenarios {
   with_server(() => {
     cy = sign_up("cy")
-    expect cy.call("DELETE", "/me", `{`).status() == 400
+    expect answer(cy.call("DELETE", "/me", `{`)) == "400 bad_request"
     expect cy.get("/guilds").status() == 200
   })
 }
@@ -102,7 +113,7 @@ test "once the operator's account is deleted, only a new OPERATOR_NAME makes ano
 
     kill()
     start([])
-    expect try_log_in("operator").status() == 401
+    expect answer(try_log_in("operator")) == "401 bad_password"
 
     kill()
     start(["OPERATOR_NAME=keeper"])
@@ -113,7 +124,7 @@ test "once the operator's account is deleted, only a new OPERATOR_NAME makes ano
 test "a name can't look like an email address" with scenarios {
   with_server(() => {
     refused = anonymous().post("/join", `{"name":"ann@example.com","password":"a long password"}`)
-    expect refused.status() == 400 and refused.text_at("field") == "name"
+    expect answer(refused) == "400 bad_name at name"
   })
 }
 
@@ -121,21 +132,21 @@ test "the operator can publish a giant, and a player can't" with scenarios {
   with_server(() => {
     published = log_in("operator").post("/giants", troll)
     expect published.status() == 201 and published.text_at("parts.1.name") == "head"
-    expect sign_up("ann").post("/giants", troll).status() == 403
-    expect anonymous().post("/giants", troll).status() == 401
+    expect answer(sign_up("ann").post("/giants", troll)) == "403 forbidden"
+    expect answer(anonymous().post("/giants", troll)) == "401 bad_key"
   })
 }
 
 test "a designer publishes for as long as the operator lets them" with scenarios {
   with_server(() => {
     (operator, dee, ann) = (log_in("operator"), sign_up("dee"), sign_up("ann"))
-    expect ann.put("/designers/ann", "").status() == 403
+    expect answer(ann.put("/designers/ann", "")) == "403 forbidden"
     expect operator.put("/designers/dee", "").status() == 204
     expect dee.post("/giants", troll).status() == 201
-    expect dee.put("/designers/ann", "").status() == 403
-    expect operator.delete("/designers/operator").status() == 403
+    expect answer(dee.put("/designers/ann", "")) == "403 not_operator"
+    expect answer(operator.delete("/designers/operator")) == "403 outranked"
     expect operator.delete("/designers/dee").status() == 204
-    expect dee.post("/giants", troll).status() == 403
+    expect answer(dee.post("/giants", troll)) == "403 forbidden"
   })
 }
 
@@ -148,22 +159,22 @@ test "any player can browse the giants, newest first" with scenarios {
     expect first_page.text_at("items.0.name") == "Ogre"
     expect ann.get("/giants?from={first_page.text_at("next")}").text_at("items.0.id") == id
     expect ann.get("/giants/{id}").int_at("loot.1.count") == 4
-    expect ann.get("/giants/nothing").status() == 404
+    expect answer(ann.get("/giants/nothing")) == "404 not_found"
   })
 }
 
 test "a number out of range is refused, by the name of its field" with scenarios {
   with_server(() => {
     refused = log_in("operator").post("/giants", troll.replace("5000", "0"))
-    expect refused.status() == 400 and refused.text_at("field") == "parts[0].health"
+    expect answer(refused) == "400 bad_request at parts[0].health"
   })
 }
 
 test "a giant that can't be fought is refused, with the part at fault" with scenarios {
   with_server(() => {
     refused = log_in("operator").post("/giants", troll.replace(`"joins": ["leg"],`, ""))
-    expect refused.status() == 400 and refused.text_at("error") == "flawed_giant"
-    expect refused.text_at("field") == "parts[1]" and refused.contains("isn't connected")
+    expect answer(refused) == "400 flawed_giant at parts[1]"
+    expect refused.contains("isn't connected")
   })
 }
 
@@ -187,11 +198,11 @@ test "only the leader invites, and only the invited get in" with scenarios {
   with_server(() => {
     (ann, bo, cy) = (sign_up("ann"), sign_up("bo"), sign_up("cy"))
     guild = form_guild([ann, bo])
-    expect cy.post("{guild}/members", "").status() == 404
-    expect bo.put("{guild}/invitations/cy", "").status() == 403
+    expect answer(cy.post("{guild}/members", "")) == "404 not_found"
+    expect answer(bo.put("{guild}/invitations/cy", "")) == "403 not_leader"
     expect ann.put("{guild}/invitations/cy", "").status() == 204
     expect cy.get("/guilds").json_at("items.0.joined") == "false"
-    expect cy.get(guild).status() == 404
+    expect answer(cy.get(guild)) == "404 not_found"
     expect cy.post("{guild}/members", "").json_at("members") == `["ann","bo","cy"]`
   })
 }
@@ -202,11 +213,12 @@ test "people leave or decline by themselves, and only the leader removes others"
     guild = form_guild([ann, bo, cy])
     _ = ann.put("{guild}/invitations/di", "")
     expect di.delete("{guild}/members/di").status() == 204
-    expect di.post("{guild}/members", "").status() == 404
-    expect bo.delete("{guild}/members/cy").status() == 403
+    expect answer(di.post("{guild}/members", "")) == "404 not_found"
+    expect answer(bo.delete("{guild}/members/cy")) == "403 not_leader"
     expect bo.delete("{guild}/members/bo").status() == 204
     expect ann.delete("{guild}/members/cy").status() == 204
-    expect cy.get(guild).status() == 404 and ann.get(guild).json_at("members") == `["ann"]`
+    expect answer(cy.get(guild)) == "404 not_found"
+      and ann.get(guild).json_at("members") == `["ann"]`
   })
 }
 
@@ -226,8 +238,8 @@ test "a leader's place and invitations end as their account is deleted" with sce
     for guild in [alone, with_bo] { expect ann.put("{guild}/invitations/cy", "").status() == 204 }
     simulate(only: [], () => {
       expect delete_account(ann).status() == 204
-      expect cy.post("{alone}/members", "").status() == 404
-      expect cy.post("{with_bo}/members", "").status() == 404
+      expect answer(cy.post("{alone}/members", "")) == "404 not_found"
+      expect answer(cy.post("{with_bo}/members", "")) == "404 not_found"
       expect bo.put("{with_bo}/invitations/cy", "").status() == 204
     })
 
@@ -267,8 +279,7 @@ test "`joined` is true or false, or is left out" with scenarios {
   with_server(() => {
     bo = sign_up("bo")
     for value in ["maybe", "", "1", "0", "on", "off", "yes", "TRUE", "null", "true&joined=false"] {
-      refused = bo.get("/guilds?joined={value}")
-      expect refused.status() == 400 and refused.text_at("field") == "joined"
+      expect answer(bo.get("/guilds?joined={value}")) == "400 bad_request at joined"
     }
   })
 }
@@ -444,8 +455,8 @@ test "the leader starts one raid at a time, and the giant escapes on its seventh
   with_server(() => {
     (ann, bo, giant_id) = (sign_up("ann"), sign_up("bo"), publish(troll))
     guild = form_guild([ann, bo])
-    expect try_raid(bo, guild, giant_id).status() == 403
-    expect try_raid(ann, guild, "nothing").status() == 404
+    expect answer(try_raid(bo, guild, giant_id)) == "403 not_leader"
+    expect answer(try_raid(ann, guild, "nothing")) == "404 not_found"
 
     // It's Monday 1 March, just after 09:00.
     raid = start_raid(ann, guild, giant_id)
@@ -455,7 +466,7 @@ test "the leader starts one raid at a time, and the giant escapes on its seventh
 
     move_clock(day * 7)
     expect bo.get(raid).int_at("day") == 7
-    expect try_raid(ann, guild, giant_id).text_at("error") == "raid_underway"
+    expect answer(try_raid(ann, guild, giant_id)) == "409 raid_underway"
 
     move_clock(day)
     expect bo.get("{guild}/raids").text_at("items.0.status") == "escaped"
@@ -490,7 +501,7 @@ test "a visit's blows show on the giant, in the standings and in the history" wi
     expect seen.json_at("standings")
       == `[{"member":"bo","credit":200},{"member":"ann","credit":150}]`
     expect ann.get("{raid}/visits").text_at("items.0.member") == "bo"
-    expect visit(ann, raid, [kick]).text_at("error") == "already_visited"
+    expect answer(visit(ann, raid, [kick])) == "409 already_visited"
   })
 }
 
@@ -499,10 +510,9 @@ test "a refused visit says which action is at fault, and costs nothing" with sce
     ann = sign_up("ann")
     raid = start_raid(ann, form_guild([ann]), publish(troll))
     refused = visit(ann, raid, [kick, `{"do":"climb","part":"tail"}`])
-    expect refused.status() == 409 and refused.text_at("error") == "no_such_part"
-    expect refused.text_at("field") == "actions[1]"
-    expect visit(ann, raid, []).status() == 400
-    expect visit(ann, raid, List.filled(7, kick)).status() == 400
+    expect answer(refused) == "409 no_such_part at actions[1]"
+    expect answer(visit(ann, raid, [])) == "400 bad_request at actions"
+    expect answer(visit(ann, raid, List.filled(7, kick))) == "400 bad_request at actions"
     expect ann.get(raid).int_at("parts.0.health_left") == 5_000
     expect visit(ann, raid, List.filled(6, kick)).status() == 201
   })
@@ -536,7 +546,8 @@ test "a blow names its helpers, who keep their credit after they've left the gui
     raid = start_raid(ann, guild, publish(troll))
     _ = visit(bo, raid, [leave("crack", "leg")])
     _ = bo.delete("{guild}/members/bo")
-    expect visit(ann, raid, [cracked_kick.replace(`"crack"`, `"crack","crack"`)]).status() == 400
+    expect answer(visit(ann, raid, [cracked_kick.replace(`"crack"`, `"crack","crack"`)]))
+      == "400 bad_request at actions[0].using"
 
     blow = visit(ann, raid, [cracked_kick, kick])
     expect blow.int_at("events.0.damage") == 400 and blow.int_at("events.0.credit") == 200
@@ -557,14 +568,14 @@ test "a used or expired rope carries nobody, after a restart or with the clock s
 
     kill()
     start([])
-    expect visit(cy, raid, [swing]).text_at("error") == "no_opening"
+    expect answer(visit(cy, raid, [swing])) == "409 no_opening at actions[0]"
     expect visit(cy, raid, [climb, leave("rope", "head")]).status() == 201
 
     move_clock(72h)
-    expect visit(bo, raid, [swing]).text_at("error") == "no_opening"
+    expect answer(visit(bo, raid, [swing])) == "409 no_opening at actions[0]"
     expect visit(ann, raid, [climb]).status() == 201
     move_clock(-2h)
-    expect visit(bo, raid, [swing]).text_at("error") == "no_opening"
+    expect answer(visit(bo, raid, [swing])) == "409 no_opening at actions[0]"
     expect visit(bo, raid, [climb]).status() == 201
   })
 }
@@ -575,14 +586,15 @@ test "when two members reach for one crack, one gets it, and the other keeps the
     people = [sign_up("ann"), sign_up("bo"), sign_up("cy")]
     raid = start_raid(people[0], form_guild(people), publish(troll))
     _ = visit(people[2], raid, [leave("crack", "leg")])
-    statuses = simulate(only: [], () => {
-      tasks.map_index(2, at => visit(people[at], raid, [cracked_kick]).status())
+    answers = simulate(only: [], () => {
+      tasks.map_index(2, at => answer(visit(people[at], raid, [cracked_kick])))
     })
 
-    expect statuses.sorted() == [201, 409]
+    expect answers.sorted() == ["201", "409 no_opening at actions[0]"]
     expect people[0].get(raid).int_at("parts.0.health_left") == 4_600
-    for at, status in statuses {
-      expect visit(people[at], raid, [kick]).status() == if status == 409 { 201 } else { 409 }
+    for at, first in answers {
+      expect answer(visit(people[at], raid, [kick]))
+        == if first == "201" { "409 already_visited" } else { "201" }
     }
   })
 }
@@ -636,8 +648,8 @@ test "the loot is divided when the giant falls, and a guild fells each giant onc
     expect bo.get("/loot").int_at("items.0.pieces.size") == 2
     expect cy.get("/loot").json_at("items") == "[]"
 
-    expect visit(cy, raid, [kick]).text_at("error") == "raid_over"
-    expect try_raid(ann, guild, giant_id).text_at("error") == "already_felled"
+    expect answer(visit(cy, raid, [kick])) == "409 raid_over"
+    expect answer(try_raid(ann, guild, giant_id)) == "409 already_felled"
     expect try_raid(ann, guild, publish(troll)).status() == 201
   })
 }
@@ -680,7 +692,7 @@ test "a player's awards are listed newest first, up to 200 at a time" with scena
     expect each_listed(second, "giant") == ["First"] and second.json_at("next") == "null"
     expect cy.get("/loot?limit=200").status() == 200
     for limit in [0, 201] {
-      expect field_at_fault(cy.get("/loot?limit={limit}")) == "limit"
+      expect answer(cy.get("/loot?limit={limit}")) == "400 bad_request at limit"
     }
   })
 }
@@ -717,13 +729,6 @@ fn raid_by(people: [TestClient], giant_id: Str) -> Text {
 
 fn guild_of(raid: Str) -> Str { raid.cut_text("/raids/").0 }
 
-// "accepted", or the code of the game's refusal.
-fn outcome(reply: Reply) -> Text {
-  if reply.status() == 201 { return "accepted" }
-  expect reply.status() == 409
-  reply.text_at("error")
-}
-
 fn can_visit(player: TestClient, raid: Str) -> Bool {
   player.get(raid).json_at("you_can_visit") == "true"
 }
@@ -741,20 +746,20 @@ fn set_clock(to: Str) {
 test "a winner is bound for good, and the rest of another guild can still win" with scenarios {
   with_server(() => {
     (ann, bo, giant_id) = (sign_up("ann"), sign_up("bo"), publish(crowned_imp))
-    expect outcome(visit(ann, raid_by([ann], giant_id), [stamp, stamp, stamp])) == "accepted"
+    expect answer(visit(ann, raid_by([ann], giant_id), [stamp, stamp, stamp])) == "201"
     second = raid_by([ann, bo], giant_id)
-    expect outcome(visit(ann, second, [stamp])) == "bound_elsewhere"
+    expect answer(visit(ann, second, [stamp])) == "409 bound_elsewhere"
 
     kill()
     start([])
-    expect outcome(visit(ann, second, [stamp])) == "bound_elsewhere"
-    expect outcome(visit(bo, second, [stamp, stamp, stamp])) == "accepted"
+    expect answer(visit(ann, second, [stamp])) == "409 bound_elsewhere"
+    expect answer(visit(bo, second, [stamp, stamp, stamp])) == "201"
     expect pieces_won(ann) == 1 and pieces_won(bo) == 1
-    expect outcome(visit(ann, second, [stamp])) == "raid_over"
+    expect answer(visit(ann, second, [stamp])) == "409 raid_over"
 
     move_clock(day * 8)
-    expect outcome(visit(ann, raid_by([ann, sign_up("cy")], giant_id), [stamp]))
-      == "bound_elsewhere"
+    expect answer(visit(ann, raid_by([ann, sign_up("cy")], giant_id), [stamp]))
+      == "409 bound_elsewhere"
   })
 }
 
@@ -764,11 +769,11 @@ test "a climb binds a player on that giant alone, even after they've left the gu
     (ann, bo, giant_id) = (sign_up("ann"), sign_up("bo"), publish(crowned_imp))
     (first, second) = (raid_by([bo, ann], giant_id), raid_by([ann], giant_id))
     twin = raid_by([ann], publish(crowned_imp))
-    expect outcome(visit(ann, first, [step_up])) == "accepted"
+    expect answer(visit(ann, first, [step_up])) == "201"
 
     // The refusal names no guild or raid, and changes nothing.
     refused = visit(ann, second, [stamp])
-    expect refused.status() == 409
+    expect answer(refused) == "409 bound_elsewhere"
       and refused.body
         == json.object()
           .put("error", "bound_elsewhere")
@@ -778,8 +783,8 @@ test "a climb binds a player on that giant alone, even after they've left the gu
     expect ann.get("{second}/visits").json_at("items") == "[]"
 
     expect each(ann, bo).delete("{guild_of(first)}/members/ann").status() == 204
-    expect outcome(visit(ann, second, [step_up])) == "bound_elsewhere"
-    expect outcome(visit(ann, twin, [step_up])) == "accepted"
+    expect answer(visit(ann, second, [step_up])) == "409 bound_elsewhere"
+    expect answer(visit(ann, twin, [step_up])) == "201"
   })
 }
 
@@ -807,9 +812,9 @@ test "a refused visit binds nobody, and a bond comes before the game's other ref
     (ann, giant_id) = (sign_up("ann"), publish(crowned_imp))
     (first, second) = (raid_by([ann], giant_id), raid_by([ann], giant_id))
     miss = stamp.replace("toe", "nose")
-    expect outcome(visit(ann, first, [miss])) == "no_such_part"
-    expect outcome(visit(ann, second, [stamp])) == "accepted"
-    expect outcome(visit(ann, first, [miss])) == "bound_elsewhere"
+    expect answer(visit(ann, first, [miss])) == "409 no_such_part at actions[0]"
+    expect answer(visit(ann, second, [stamp])) == "201"
+    expect answer(visit(ann, first, [miss])) == "409 bound_elsewhere"
   })
 }
 
@@ -819,7 +824,7 @@ test "of two first visits that are sent at once, one binds and the other is refu
     (ann, bo, giant_id) = (sign_up("ann"), sign_up("bo"), publish(crowned_imp))
     raids = [raid_by([ann, bo], giant_id), raid_by([ann, bo], giant_id)]
     replies = simulate(only: [], () => tasks.map_index(2, at => visit(bo, raids[at], [step_up])))
-    expect replies.map(reply => outcome(reply)).sorted() == ["accepted", "bound_elsewhere"]
+    expect replies.map(reply => answer(reply)).sorted() == ["201", "409 bound_elsewhere"]
   })
 }
 
@@ -829,7 +834,7 @@ test "an escape frees a player at the seventh night, though nobody touches that 
     set_clock("2028-01-06T10:00:00Z")
     (ann, giant_id) = (sign_up("ann"), publish(crowned_imp))
     first = raid_by([ann], giant_id)
-    expect outcome(visit(ann, first, [step_up])) == "accepted"
+    expect answer(visit(ann, first, [step_up])) == "201"
     if each(false, true) {
       expect ann.delete("{guild_of(first)}/members/ann").status() == 204
     }
@@ -837,9 +842,9 @@ test "an escape frees a player at the seventh night, though nobody touches that 
     set_clock("2028-01-12T10:00:00Z")
     second = raid_by([ann], giant_id)
     set_clock("2028-01-13T23:59:00Z")
-    expect outcome(visit(ann, second, [step_up])) == "bound_elsewhere"
+    expect answer(visit(ann, second, [step_up])) == "409 bound_elsewhere"
     set_clock("2028-01-14T00:00:00Z")
-    expect outcome(visit(ann, second, [step_up])) == "accepted"
+    expect answer(visit(ann, second, [step_up])) == "201"
   })
 }
 
@@ -856,17 +861,17 @@ test "setting the clock back reopens no raid that a player has moved on from" wi
     move_clock(day * 8)
     fells = each(true, false)
     blows = List.filled(if fells { 3 } else { 1 }, stamp)
-    expect outcome(visit(ann, raid_by([ann], giant_id), blows)) == "accepted"
+    expect answer(visit(ann, raid_by([ann], giant_id), blows)) == "201"
 
     // Ann has the most credit in the first raid, so Bo's blows would win her another Crown.
     move_clock(-day * 2)
     expect not can_visit(bo, first) and can_visit(cy, untouched)
     late = visit(bo, first, List.filled(6, stamp))
     expect pieces_won(ann) == if fells { 1 } else { 0 }
-    expect outcome(late) == "raid_over"
+    expect answer(late) == "409 raid_over"
 
     // Nothing that was saved rests on this escape, so it's undone.
-    expect outcome(visit(cy, untouched, List.filled(6, stamp))) == "accepted"
+    expect answer(visit(cy, untouched, List.filled(6, stamp))) == "201"
   })
 }
 
@@ -880,8 +885,8 @@ test "a fall frees those who won no piece" with scenarios {
       == `[{"member":"bo","credit":200},{"member":"ann","credit":100}]`
     expect pieces_won(ann) == 0 and pieces_won(bo) == 1
 
-    expect outcome(visit(bo, second, [stamp])) == "bound_elsewhere"
-    expect outcome(visit(ann, second, [stamp, stamp, stamp])) == "accepted"
+    expect answer(visit(bo, second, [stamp])) == "409 bound_elsewhere"
+    expect answer(visit(ann, second, [stamp, stamp, stamp])) == "201"
     expect pieces_won(ann) == 1
   })
 }
@@ -904,16 +909,17 @@ test "a giant can be made for 1 to 100 raiders, if its loot can't grow past 5,00
     expect operator.post("/giants", ogre_for(100)).int_at("made_for") == 100
     expect operator.post("/giants", troll).json_at("made_for") == "null"
     for made_for in [0, 101] {
-      expect field_at_fault(operator.post("/giants", ogre_for(made_for))) == "made_for"
+      expect answer(operator.post("/giants", ogre_for(made_for))) == "400 bad_request at made_for"
     }
 
     // The Crown makes these 50 and 51 pieces.
     expect operator.post("/giants", ogre_for(1).replace(": 3}", ": 49}")).status() == 201
-    expect field_at_fault(operator.post("/giants", ogre_for(1).replace(": 3}", ": 50}"))) == "loot"
+    expect answer(operator.post("/giants", ogre_for(1).replace(": 3}", ": 50}")))
+      == "400 flawed_giant at loot"
 
     // Only a raid's parts can have more health than this.
-    expect field_at_fault(operator.post("/giants", ogre.replace("301", "1000001")))
-      == "parts[0].health"
+    expect answer(operator.post("/giants", ogre.replace("301", "1000001")))
+      == "400 bad_request at parts[0].health"
   })
 }
 
@@ -944,7 +950,7 @@ test "a giant's health and loot grow to fit the guild that starts on it" with sc
     expect started.json_at("party") == `["ann","bo","cy","di","ed"]`
     expect started.json_at("loot.0") == `{"name":"Crown","worth":1000,"count":2,"trophy":false}`
 
-    expect outcome(visit(ann, raid, List.filled(6, stamp))) == "accepted"
+    expect answer(visit(ann, raid, List.filled(6, stamp))) == "201"
     expect visit(bo, raid, [stamp, stamp]).int_at("events.1.damage") == 53
     expect ed.get(raid).text_at("status") == "fallen" and size_of(ed.get(raid)) == "5 753 [2, 7]"
     expect latest_award(ann) == (600, [1, 2]) and latest_award(bo) == (153, [3, 4, 5, 6, 7, 8, 9])
@@ -966,11 +972,11 @@ test "the party leaves out those who are bound, and only it may visit" with scen
     raid = raid_by([ann, bo, cy], giant_id)
     expect ann.get(raid).int_at("places") == 2 and ann.get(raid).json_at("party") == `["bo","cy"]`
     expect not can_visit(ann, raid) and can_visit(bo, raid)
-    expect outcome(visit(ann, raid, [step_up])) == "not_in_party"
+    expect answer(visit(ann, raid, [step_up])) == "409 not_in_party"
 
     // An escape frees her for the next party, though nobody has touched that raid.
     move_clock(day * 8)
-    expect outcome(visit(ann, raid, [step_up])) == "raid_over"
+    expect answer(visit(ann, raid, [step_up])) == "409 raid_over"
     expect ann.get(start_raid(ann, guild_of(raid), giant_id)).json_at("party")
       == `["ann","bo","cy"]`
   })
@@ -991,13 +997,13 @@ test "a party that the leader names is of different members, or nothing starts" 
     ((ann, bo, _, _, _), giant_id) = (five_players(), publish(ogre))
     guild = form_guild([ann, bo])
     expect ann.put("{guild}/invitations/cy", "").status() == 204
-    expect field_at_fault(try_party(ann, guild, giant_id, ["bo", "BO"])) == "party"
+    expect answer(try_party(ann, guild, giant_id, ["bo", "BO"])) == "400 bad_party at party"
     for outsider in ["cy", "di", "nobody", ""] {
-      expect field_at_fault(try_party(ann, guild, giant_id, ["bo", outsider])) == "party"
+      expect answer(try_party(ann, guild, giant_id, ["bo", outsider])) == "400 bad_party at party"
     }
 
-    expect field_at_fault(try_party(ann, guild, publish(troll), [])) == "party"
-    expect try_party(bo, guild, giant_id, ["nobody"]).status() == 403
+    expect answer(try_party(ann, guild, publish(troll), [])) == "400 bad_party at party"
+    expect answer(try_party(bo, guild, giant_id, ["nobody"])) == "403 not_leader"
     expect ann.get("{guild}/raids").json_at("items") == "[]"
 
     empty = try_party(ann, guild, giant_id, [])
@@ -1014,11 +1020,11 @@ test "a null party is the whole guild, and a bad one is refused before any confl
     body = `{"party": null, "giant_id": ` + json.quote(giant_id) + "}"
     started = ann.post("{guild}/raids", body)
     expect started.status() == 201 and started.json_at("party") == `["ann","bo"]`
-    expect try_party(ann, guild, giant_id, ["nobody"]).text_at("error") == "bad_party"
+    expect answer(try_party(ann, guild, giant_id, ["nobody"])) == "400 bad_party at party"
     expect answer(try_raid(ann, guild, giant_id)) == "409 raid_underway"
 
     _ = visit(ann, "{guild}/raids/{started.text_at("id")}", [stamp])
-    expect try_party(ann, guild, giant_id, ["nobody"]).text_at("error") == "bad_party"
+    expect answer(try_party(ann, guild, giant_id, ["nobody"])) == "400 bad_party at party"
     expect answer(try_raid(ann, guild, giant_id)) == "409 already_felled"
   })
 }
@@ -1031,17 +1037,12 @@ test "a bound player can be named, and having a place binds nobody" with scenari
     named = raid_with(["ann", "BO", "cy"], [ann, bo, cy], giant_id)
     expect ann.get(named).int_at("places") == 3
     expect ann.get(named).json_at("party") == `["ann","bo","cy"]`
-    expect not can_visit(ann, named) and outcome(visit(ann, named, [step_up])) == "bound_elsewhere"
+    expect not can_visit(ann, named)
+      and answer(visit(ann, named, [step_up])) == "409 bound_elsewhere"
 
-    expect outcome(visit(bo, named, [step_up])) == "accepted"
+    expect answer(visit(bo, named, [step_up])) == "201"
     expect bo.get(unnamed).json_at("party") == `["bo","cy"]` and not can_visit(bo, unnamed)
   })
-}
-
-// The status, and the code if it's a 403 or a 409.
-fn answer(reply: Reply) -> Text {
-  status = reply.status()
-  if status is 403 | 409 { "{status} {reply.text_at("error")}" } else { "{status}" }
 }
 
 fn give(caller: TestClient, raid: Str, name: Str) -> Text {
@@ -1058,26 +1059,27 @@ test "the leader gives a free place to a member, and the giant grows no more" wi
     raid = raid_by([ann], publish(ogre))
     expect size_of(ann.get(raid)) == "2 301 [1, 3]"
     for player in [bo, cy] { join_guild(ann, guild_of(raid), player) }
-    expect not can_visit(bo, raid) and outcome(visit(bo, raid, [step_up])) == "not_in_party"
+    expect not can_visit(bo, raid) and answer(visit(bo, raid, [step_up])) == "409 not_in_party"
     expect give(bo, raid, "bo") == "403 not_leader"
     expect give(ann, raid, "bo") == "204" and give(ann, raid, "bo") == "204"
     expect give(ann, raid, "cy") == "409 party_full"
-    expect outcome(visit(bo, raid, [step_up])) == "accepted"
+    expect answer(visit(bo, raid, [step_up])) == "201"
     expect size_of(ann.get(raid)) == "2 301 [1, 3]"
     expect ann.get(raid).json_at("party") == `["ann","bo"]`
 
     // Di is only invited, and Ed is a stranger.
     expect ann.put("{guild_of(raid)}/invitations/di", "").status() == 204
     for name in ["di", "ed", "nobody"] {
-      expect give(ann, raid, name) == "404" and free(ann, raid, name) == "404"
+      expect give(ann, raid, name) == "404 not_found" and free(ann, raid, name) == "404 not_found"
       expect give(bo, raid, name) == "403 not_leader" and free(bo, raid, name) == "403 not_leader"
     }
 
     for outsider in [di, ed] {
-      expect give(outsider, raid, outsider.name) == "404" and free(outsider, raid, "ann") == "404"
+      expect give(outsider, raid, outsider.name) == "404 not_found"
+        and free(outsider, raid, "ann") == "404 not_found"
     }
 
-    expect give(ann, "{guild_of(raid)}/raids/nothing", "bo") == "404"
+    expect give(ann, "{guild_of(raid)}/raids/nothing", "bo") == "404 not_found"
   })
 }
 
@@ -1086,17 +1088,17 @@ test "a place can be freed by its holder or the leader, until they've visited" w
     (ann, bo, cy, di, ed) = five_players()
     raid = raid_with(["cy", "bo", "di"], [ann, bo, cy, di, ed], publish(ogre))
     expect size_of(ann.get(raid)) == "3 452 [1, 4]"
-    expect outcome(visit(ann, raid, [step_up])) == "not_in_party"
-    expect outcome(visit(bo, raid, [step_up])) == "accepted"
+    expect answer(visit(ann, raid, [step_up])) == "409 not_in_party"
+    expect answer(visit(bo, raid, [step_up])) == "201"
     for caller in [ann, bo] { expect free(caller, raid, "bo") == "409 already_raided" }
     expect free(di, raid, "cy") == "403 not_leader"
-    expect free(cy, raid, "cy") == "204" and free(cy, raid, "cy") == "404"
+    expect free(cy, raid, "cy") == "204" and free(cy, raid, "cy") == "404 not_found"
     expect give(ann, raid, "ed") == "204"
 
     kill()
     start([])
     expect ann.get(raid).json_at("party") == `["bo","di","ed"]`
-    expect outcome(visit(cy, raid, [step_up])) == "not_in_party"
+    expect answer(visit(cy, raid, [step_up])) == "409 not_in_party"
   })
 }
 
@@ -1106,7 +1108,7 @@ test "someone who goes loses their place, unless they've visited" with scenarios
     raid = raid_by([ann, bo, cy, di], publish(ogre))
     guild = guild_of(raid)
     expect size_of(ann.get(raid)) == "4 602 [2, 6]"
-    for player in [bo, cy] { expect outcome(visit(player, raid, [step_up])) == "accepted" }
+    for player in [bo, cy] { expect answer(visit(player, raid, [step_up])) == "201" }
     expect bo.delete("{guild}/members/bo").status() == 204
     for player in [cy, di] { expect delete_account(player).status() == 204 }
     expect ann.get(raid).json_at("party") == `["ann","bo",null]`
@@ -1118,16 +1120,16 @@ test "someone who goes loses their place, unless they've visited" with scenarios
     expect give(ann, raid, "ed") == "204" and give(ann, raid, "flo") == "409 party_full"
     join_guild(ann, guild, bo)
     move_clock(day * 2)
-    expect outcome(visit(bo, raid, [step_up])) == "accepted"
+    expect answer(visit(bo, raid, [step_up])) == "201"
 
     expect each(ed, ann).delete("{guild}/members/ed").status() == 204
     join_guild(ann, guild, ed)
-    expect outcome(visit(ed, raid, [step_up])) == "not_in_party"
+    expect answer(visit(ed, raid, [step_up])) == "409 not_in_party"
 
     // A new account with Cy's name doesn't get her place.
     new_cy = sign_up("cy")
     join_guild(ann, guild, new_cy)
-    expect outcome(visit(new_cy, raid, [step_up])) == "not_in_party"
+    expect answer(visit(new_cy, raid, [step_up])) == "409 not_in_party"
   })
 }
 
@@ -1197,14 +1199,14 @@ test "an escape closes the party, as does a raider's moving on before the clock 
     _ = visit(ann, raid, [step_up])
     move_clock(day * 8)
     if each(false, true) {
-      expect outcome(visit(ann, raid_by([ann], giant_id), [step_up])) == "accepted"
+      expect answer(visit(ann, raid_by([ann], giant_id), [step_up])) == "201"
       move_clock(-day * 2)
     }
 
     for caller in [ann, cy] {
       expect give(caller, raid, "cy") == "409 raid_over"
       expect free(caller, raid, "bo") == "409 raid_over"
-      expect outcome(visit(caller, raid, [step_up])) == "raid_over"
+      expect answer(visit(caller, raid, [step_up])) == "409 raid_over"
     }
 
     expect ann.delete("{guild_of(raid)}/members/bo").status() == 204
@@ -1236,7 +1238,7 @@ test "a giant that's made for one grows a hundredfold for a full guild" with sce
     (ann, raid) = (people[0], raid_by(people, publish(colossus)))
     expect size_of(ann.get(raid)) == "100 100000000 [5000]"
     expect ann.get(raid).int_at("parts.1.health") == 100
-    expect outcome(visit(ann, raid, [stamp.replace("toe", "eye")])) == "accepted"
+    expect answer(visit(ann, raid, [stamp.replace("toe", "eye")])) == "201"
     all_pieces = List.filled_by(5_000, at => at + 1)
     expect latest_award(ann) == (100, all_pieces)
 
@@ -1267,18 +1269,18 @@ fn PartyModel.step(edit self, step: PartyStep) -> Text {
     :add(who) => {
       if is_over { return "409 raid_over" }
       if @party.has(who) { return "204" }
-      if not @members.has(who) { return "404" }
+      if not @members.has(who) { return "404 not_found" }
       if @party.size == 2 { return "409 party_full" }
       @party.push(who)
     }
     :drop(who) => {
       if is_over { return "409 raid_over" }
-      if not @party.has(who) { return "404" }
+      if not @party.has(who) { return "404 not_found" }
       if @has_come(who) { return "409 already_raided" }
       @party.retain(other => other != who)
     }
     :come(who) => {
-      if not @members.has(who) { return "404" }
+      if not @members.has(who) { return "404 not_found" }
       if is_over { return "409 raid_over" }
       if not @party.has(who) { return "409 not_in_party" }
       if @visits.has((who, @days)) { return "409 already_visited" }
@@ -1375,10 +1377,10 @@ test "a designer can mark one entry of the loot as the trophy" with scenarios {
   with_server(() => {
     (operator, ann) = (log_in("operator"), sign_up("ann"))
     both = wyrm([fang, coins.replace("7", `7, "trophy": true`)])
-    expect field_at_fault(operator.post("/giants", both)) == "loot"
+    expect answer(operator.post("/giants", both)) == "400 flawed_giant at loot"
     for value in [`"yes"`, "1", "null"] {
       odd = wyrm([fang.replace("true", value), coins])
-      expect field_at_fault(operator.post("/giants", odd)) == "loot[0].trophy"
+      expect answer(operator.post("/giants", odd)) == "400 bad_request at loot[0].trophy"
     }
 
     expect operator.get("/giants").json_at("items") == "[]"
@@ -1496,13 +1498,13 @@ test "the trophy binds its feller, who only gets it if greater credit can match 
     _ = visit(ann, raid, stamps(6))
     _ = visit(bo, raid, [stamp])
     next_raid = raid_by([bo, sign_up("cy")], bo.get(raid).text_at("giant_id"))
-    again = outcome(visit(bo, next_raid, [stamp]))
+    again = answer(visit(bo, next_raid, [stamp]))
     if is_matched {
       expect shares_of(ann, raid) == "ann 600: 3 Coins; bo 1: Fang 1*, 0 Coins"
-      expect again == "bound_elsewhere"
+      expect again == "409 bound_elsewhere"
     } else {
       expect shares_of(ann, raid) == "ann 600: Fang 1*, 2 Coins; bo 1: 0 Coins"
-      expect again == "accepted"
+      expect again == "201"
     }
   })
 }
@@ -1606,7 +1608,7 @@ test "a giant that escapes takes its trophy with it" with scenarios {
   with_wyrm(wyrm(), (ann, bo, raid) => {
     _ = visit(ann, raid, stamps(6))
     move_clock(day * 8)
-    expect outcome(visit(bo, raid, stamps(4))) == "raid_over"
+    expect answer(visit(bo, raid, stamps(4))) == "409 raid_over"
     expect shares_of(ann, raid) == "" and pieces_won(ann) == 0 and pieces_won(bo) == 0
   })
 }
@@ -1631,7 +1633,7 @@ test "a guild of winners can't start on their giant, until someone else has join
 
     // The other refusals come first.
     expect answer(try_raid(bo, guild, giant_id)) == "403 not_leader"
-    expect field_at_fault(try_party(ann, guild, giant_id, ["cy"])) == "party"
+    expect answer(try_party(ann, guild, giant_id, ["cy"])) == "400 bad_party at party"
 
     expect cy.post("{guild}/members", "").status() == 200
     started = try_raid(ann, guild, giant_id)
@@ -1667,16 +1669,11 @@ fn found_named(founder: TestClient, name: Str) -> Reply {
   founder.post("/guilds", json.object().put("name", name).finish())
 }
 
-fn field_at_fault(reply: Reply) -> Text {
-  expect reply.status() == 400
-  reply.text_at("field")
-}
-
 test "a new guild's name can be in any script, but has no control characters" with scenarios {
   with_server(() => {
     ann = sign_up("ann")
     for name in ["a\nb", "a\u{0}", "\u{1b}[2Jx", "a\u{85}b"] {
-      expect field_at_fault(found_named(ann, name)) == "name"
+      expect answer(found_named(ann, name)) == "400 bad_request at name"
     }
 
     expect ann.get("/guilds").json_at("items") == "[]"
@@ -1695,7 +1692,7 @@ test "nor does the name of a new giant, or of its parts or loot" with scenarios 
       (troll.replace("head", `he\rad`), "parts[1].name"),
       (troll.replace("coin", `co\u009fin`), "loot[1].name"),
     ] {
-      expect field_at_fault(operator.post("/giants", design)) == field
+      expect answer(operator.post("/giants", design)) == "400 flawed_giant at {field}"
     }
 
     expect operator.get("/giants").json_at("items") == "[]"
@@ -1731,7 +1728,7 @@ fn latest_raid(player: TestClient, position: Int) -> Text {
 test "old names keep their control characters, and work as before" with scenarios {
   with_old_data((ann, bo) => {
     raid = latest_raid(ann, 0)
-    expect outcome(visit(ann, raid, [stamp.replace("toe", `t\toe`)])) == "accepted"
+    expect answer(visit(ann, raid, [stamp.replace("toe", `t\toe`)])) == "201"
     expect ann.put("{guild_of(raid)}/invitations/bo", "").status() == 204
     expect bo.post("{guild_of(raid)}/members", "").text_at("name") == "a\nb"
     expect bo.get(raid_by([bo], bo.get(raid).text_at("giant_id"))).text_at("parts.0.name")
@@ -1743,7 +1740,7 @@ test "old awards are kept, and bind their winner" with scenarios {
   with_old_data((ann, bo) => {
     giant_id = ann.get(latest_raid(ann, 1)).text_at("giant_id")
     expect answer(try_raid(ann, form_guild([ann]), giant_id)) == "409 already_won"
-    expect outcome(visit(ann, raid_by([ann, bo], giant_id), [stamp])) == "bound_elsewhere"
+    expect answer(visit(ann, raid_by([ann, bo], giant_id), [stamp])) == "409 bound_elsewhere"
     expect pieces_won(ann) == 3
   })
 }
@@ -1752,15 +1749,15 @@ test "old visits bind their visitor, who may still finish each of those raids" w
   with_old_data((_, bo) => {
     raids = [latest_raid(bo, 0), latest_raid(bo, 1)]
     third = raid_by([bo], bo.get(raids[0]).text_at("giant_id"))
-    expect outcome(visit(bo, third, [stamp])) == "bound_elsewhere"
+    expect answer(visit(bo, third, [stamp])) == "409 bound_elsewhere"
     for raid in raids {
-      expect outcome(visit(bo, raid, List.filled(6, stamp))) == "accepted"
+      expect answer(visit(bo, raid, List.filled(6, stamp))) == "201"
     }
 
     // The Imp is braced against bare blows, so that takes another day.
     move_clock(day)
     for raid in raids {
-      expect outcome(visit(bo, raid, List.filled(6, stamp))) == "accepted"
+      expect answer(visit(bo, raid, List.filled(6, stamp))) == "201"
     }
 
     expect pieces_won(bo) == 2
@@ -1789,9 +1786,9 @@ test "a raid from before there were parties plays as it did" with scenarios {
 
     join_guild(ann, guild_of(raid), cy)
     expect give(ann, raid, "cy") == "409 no_party"
-    expect field_at_fault(try_party(cy, form_guild([cy]), seen.text_at("giant_id"), ["cy"]))
-      == "party"
-    expect outcome(visit(cy, raid, [stamp, stamp, stamp])) == "accepted"
+    expect answer(try_party(cy, form_guild([cy]), seen.text_at("giant_id"), ["cy"]))
+      == "400 bad_party at party"
+    expect answer(visit(cy, raid, [stamp, stamp, stamp])) == "201"
     expect ann.get(raid).int_at("shares.0.worth") + ann.get(raid).int_at("shares.1.worth") == 1_030
   })
 }
@@ -1810,7 +1807,7 @@ test "raids from before there were trophies divide their loot as they did" with 
 
     (fallen, underway) = (latest_raid(ann, 0), latest_raid(ann, 1))
     expect latest_award(ann) == (600, [1, 3, 5, 7]) and latest_award(bo) == (400, [2, 4, 6, 8])
-    expect outcome(visit(bo, underway, stamps(4))) == "accepted"
+    expect answer(visit(bo, underway, stamps(4))) == "201"
     expect ann.get(underway).json_at("shares") == ann.get(fallen).json_at("shares")
     for raid in [fallen, underway] {
       expect marks(ann.get(raid)) == "false false"
@@ -1825,8 +1822,8 @@ test "a member who sends two visits at once gets one" with scenarios {
   with_server(() => {
     ann = sign_up("ann")
     raid = start_raid(ann, form_guild([ann]), publish(troll))
-    statuses = simulate(only: [], () => tasks.map_index(2, _ => visit(ann, raid, [kick]).status()))
-    expect statuses.sorted() == [201, 409]
+    answers = simulate(only: [], () => tasks.map_index(2, _ => answer(visit(ann, raid, [kick]))))
+    expect answers.sorted() == ["201", "409 already_visited"]
     expect ann.get(raid).int_at("standings.0.credit") == 100
   })
 }
@@ -1836,7 +1833,7 @@ test "a leader who starts two raids at once gets one" with scenarios {
     (ann, giant_id) = (sign_up("ann"), publish(troll))
     guild = form_guild([ann])
     replies = simulate(only: [], () => tasks.map_index(2, _ => try_raid(ann, guild, giant_id)))
-    expect replies.map(reply => reply.status()).sorted() == [201, 409]
+    expect replies.map(reply => answer(reply)).sorted() == ["201", "409 raid_underway"]
   })
 }
 
@@ -1855,7 +1852,7 @@ test "a retried visit gets its first reply, unless the visitor has lost a member
     expect visit(keyed, raid, [kick]).body == first.body
 
     expect each(ann, bo).delete("{guild}/members/bo").status() == 204
-    expect visit(keyed, raid, [kick]).text_at("error") == "already_done"
+    expect answer(visit(keyed, raid, [kick])) == "409 already_done"
   })
 }
 
@@ -1872,7 +1869,7 @@ test "whatever fails as three members race for the last blow, the loot is awarde
 
     // A client that got no reply can't tell whether its visit was saved, so it tries again.
     retries = tasks.map_index(3, at => visit(keyed[at], raid, kicks))
-    expect retries.map(reply => reply.status()).sorted() == [201, 201, 409]
+    expect retries.map(reply => answer(reply)).sorted() == ["201", "201", "409 raid_over"]
     for at, reply in replies {
       if reply.end is :status(201) { expect retries[at].body == reply.body }
     }
