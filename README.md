@@ -241,7 +241,7 @@ another guild does show through a bond: in `you_can_visit`, and in who's left ou
   whole server has been.
 - That `joined` lists the right guilds, in order and in full pages, whatever strangers do.
 - Which refusal a bound player gets, that other scripts and emoji are welcome in names, and that data from
-  before bonds and clean names still works (src/old_data).
+  before bonds and clean names still works (src/data_before_bonds).
 - Who is in a starting party, who may give or free a place, the refusals of those routes, and that someone
   who goes loses an unused place. Random comings and goings are tested against a plain model.
 - That data from before parties still works (src/data_before_parties).

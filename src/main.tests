@@ -441,13 +441,15 @@ test "whatever happens meanwhile, deleted accounts' invitations all go, and nobo
 
 fn publish(design: Str) -> Text { log_in("operator").post("/giants", design).text_at("id") }
 
-fn try_raid(leader: TestClient, guild: Str, giant_id: Str) -> Reply {
-  leader.post("{guild}/raids", json.object().put("giant_id", giant_id).finish())
+fn try_raid(leader: TestClient, guild: Str, giant_id: Str, party: [Str]? = none) -> Reply {
+  var body = json.object().put("giant_id", giant_id)
+  if party is some(names) { body = body.put("party", names) }
+  leader.post("{guild}/raids", body.finish())
 }
 
 // Returns the raid's path.
-fn start_raid(leader: TestClient, guild: Str, giant_id: Str) -> Text {
-  "{guild}/raids/{try_raid(leader, guild, giant_id).text_at("id")}"
+fn start_raid(leader: TestClient, guild: Str, giant_id: Str, party: [Str]? = none) -> Text {
+  "{guild}/raids/{try_raid(leader, guild, giant_id, party).text_at("id")}"
 }
 
 test "the leader starts one raid at a time, and the giant escapes on its seventh night"
@@ -723,8 +725,8 @@ const step_up = `{"do":"climb","part":"toe"}`
 const stamp = `{"do":"strike","part":"toe"}`
 
 // These people form a new guild, which starts a raid. Returns the raid's path.
-fn raid_by(people: [TestClient], giant_id: Str) -> Text {
-  start_raid(people[0], form_guild(people, night_hour: 0), giant_id)
+fn raid_by(people: [TestClient], giant_id: Str, party: [Str]? = none) -> Text {
+  start_raid(people[0], form_guild(people, night_hour: 0), giant_id, party)
 }
 
 fn guild_of(raid: Str) -> Str { raid.cut_text("/raids/").0 }
@@ -933,13 +935,17 @@ fn size_of(raid: Reply) -> Text {
   "{raid.json_at("places")} {raid.int_at("parts.0.health")} {counts}"
 }
 
-// The credit and the pieces' numbers in a player's latest award.
-fn latest_award(player: TestClient) -> (Int, List<Int>) {
-  pieces = json.decode<List<Numbered>>(player.get("/loot").json_at("items.0.pieces"))
-  (player.get("/loot").int_at("items.0.credit"), pieces.map(piece => piece.number))
+data ShownPiece is json.Json { number: Int, name: Text, worth: Int, trophy: Bool }
+
+fn pieces_at(reply: Reply, path: Str) -> List<ShownPiece> {
+  json.decode<List<ShownPiece>>(reply.json_at(path))
 }
 
-data Numbered is json.Json { number: Int }
+// The credit and the pieces' numbers in a player's latest award.
+fn latest_award(player: TestClient) -> (Int, List<Int>) {
+  awards = player.get("/loot")
+  (awards.int_at("items.0.credit"), pieces_at(awards, "items.0.pieces").map(piece => piece.number))
+}
 
 test "a giant's health and loot grow to fit the guild that starts on it" with scenarios {
   with_server(() => {
@@ -982,31 +988,22 @@ test "the party leaves out those who are bound, and only it may visit" with scen
   })
 }
 
-fn try_party(leader: TestClient, guild: Str, giant_id: Str, party: [Str]) -> Reply {
-  leader.post("{guild}/raids", json.object().put("giant_id", giant_id).put("party", party).finish())
-}
-
-// These people form a new guild, which starts a raid with that party. Returns the raid's path.
-fn raid_with(party: [Str], people: [TestClient], giant_id: Str) -> Text {
-  guild = form_guild(people, night_hour: 0)
-  "{guild}/raids/{try_party(people[0], guild, giant_id, party).text_at("id")}"
-}
-
 test "a party that the leader names is of different members, or nothing starts" with scenarios {
   with_server(() => {
     ((ann, bo, _, _, _), giant_id) = (five_players(), publish(ogre))
     guild = form_guild([ann, bo])
     expect ann.put("{guild}/invitations/cy", "").status() == 204
-    expect answer(try_party(ann, guild, giant_id, ["bo", "BO"])) == "400 bad_party at party"
+    expect answer(try_raid(ann, guild, giant_id, party: ["bo", "BO"])) == "400 bad_party at party"
     for outsider in ["cy", "di", "nobody", ""] {
-      expect answer(try_party(ann, guild, giant_id, ["bo", outsider])) == "400 bad_party at party"
+      expect answer(try_raid(ann, guild, giant_id, party: ["bo", outsider]))
+        == "400 bad_party at party"
     }
 
-    expect answer(try_party(ann, guild, publish(troll), [])) == "400 bad_party at party"
-    expect answer(try_party(bo, guild, giant_id, ["nobody"])) == "403 not_leader"
+    expect answer(try_raid(ann, guild, publish(troll), party: [])) == "400 bad_party at party"
+    expect answer(try_raid(bo, guild, giant_id, party: ["nobody"])) == "403 not_leader"
     expect ann.get("{guild}/raids").json_at("items") == "[]"
 
-    empty = try_party(ann, guild, giant_id, [])
+    empty = try_raid(ann, guild, giant_id, party: [])
     expect empty.status() == 201 and size_of(empty) == "2 301 [1, 3]"
     expect empty.json_at("party") == "[]"
   })
@@ -1020,11 +1017,11 @@ test "a null party is the whole guild, and a bad one is refused before any confl
     body = `{"party": null, "giant_id": ` + json.quote(giant_id) + "}"
     started = ann.post("{guild}/raids", body)
     expect started.status() == 201 and started.json_at("party") == `["ann","bo"]`
-    expect answer(try_party(ann, guild, giant_id, ["nobody"])) == "400 bad_party at party"
+    expect answer(try_raid(ann, guild, giant_id, party: ["nobody"])) == "400 bad_party at party"
     expect answer(try_raid(ann, guild, giant_id)) == "409 raid_underway"
 
     _ = visit(ann, "{guild}/raids/{started.text_at("id")}", [stamp])
-    expect answer(try_party(ann, guild, giant_id, ["nobody"])) == "400 bad_party at party"
+    expect answer(try_raid(ann, guild, giant_id, party: ["nobody"])) == "400 bad_party at party"
     expect answer(try_raid(ann, guild, giant_id)) == "409 already_felled"
   })
 }
@@ -1034,7 +1031,7 @@ test "a bound player can be named, and having a place binds nobody" with scenari
     ((ann, bo, cy, _, _), giant_id) = (five_players(), publish(ogre))
     _ = visit(ann, raid_by([ann], giant_id), [step_up])
     unnamed = raid_by([ann, bo, cy], giant_id)
-    named = raid_with(["ann", "BO", "cy"], [ann, bo, cy], giant_id)
+    named = raid_by([ann, bo, cy], giant_id, party: ["ann", "BO", "cy"])
     expect ann.get(named).int_at("places") == 3
     expect ann.get(named).json_at("party") == `["ann","bo","cy"]`
     expect not can_visit(ann, named)
@@ -1086,7 +1083,7 @@ test "the leader gives a free place to a member, and the giant grows no more" wi
 test "a place can be freed by its holder or the leader, until they've visited" with scenarios {
   with_server(() => {
     (ann, bo, cy, di, ed) = five_players()
-    raid = raid_with(["cy", "bo", "di"], [ann, bo, cy, di, ed], publish(ogre))
+    raid = raid_by([ann, bo, cy, di, ed], publish(ogre), party: ["cy", "bo", "di"])
     expect size_of(ann.get(raid)) == "3 452 [1, 4]"
     expect answer(visit(ann, raid, [step_up])) == "409 not_in_party"
     expect answer(visit(bo, raid, [step_up])) == "201"
@@ -1166,7 +1163,7 @@ test "a first visit that races the freeing of its place either keeps it or is re
     with scenarios {
   with_server(() => {
     (ann, bo) = (sign_up("ann"), sign_up("bo"))
-    raid = raid_with([], [ann, bo], publish(ogre))
+    raid = raid_by([ann, bo], publish(ogre), party: [])
     expect give(ann, raid, "bo") == "204"
     answers = simulate(only: [], () => tasks.map_index(2, at => {
       if at == 0 { answer(visit(bo, raid, [step_up])) } else { free(ann, raid, "bo") }
@@ -1181,7 +1178,7 @@ test "a first visit that races the freeing of its place either keeps it or is re
 test "of two members who are given the last place at once, one gets it" with scenarios {
   with_server(() => {
     people = ["ann", "bo", "cy"].map(name => sign_up(name))
-    raid = raid_with(["ann"], people, publish(ogre))
+    raid = raid_by(people, publish(ogre), party: ["ann"])
     answers = simulate(only: [], () => {
       tasks.map_index(2, at => give(people[0], raid, people[at + 1].name))
     })
@@ -1195,7 +1192,7 @@ test "an escape closes the party, as does a raider's moving on before the clock 
     with scenarios {
   with_server(() => {
     ((ann, bo, cy, _, _), giant_id) = (five_players(), publish(ogre_for(3)))
-    raid = raid_with(["ann", "bo"], [ann, bo, cy], giant_id)
+    raid = raid_by([ann, bo, cy], giant_id, party: ["ann", "bo"])
     _ = visit(ann, raid, [step_up])
     move_clock(day * 8)
     if each(false, true) {
@@ -1217,7 +1214,7 @@ test "an escape closes the party, as does a raider's moving on before the clock 
 test "setting the clock back undoes no night that a party route saw" with scenarios {
   with_server(() => {
     (ann, bo) = (sign_up("ann"), sign_up("bo"))
-    raid = raid_with(["ann"], [ann, bo], publish(ogre))
+    raid = raid_by([ann, bo], publish(ogre), party: ["ann"])
     move_clock(day * 2)
     expect (if each(true, false) { give(ann, raid, "bo") } else { free(ann, raid, "ann") }) == "204"
     move_clock(-day * 2)
@@ -1306,7 +1303,7 @@ test "whoever comes and goes, a party goes as it does in the model" (steps: Part
     with scenarios {
   with_server(() => {
     people = ["ann", "bo", "cy", "di"].map(name => sign_up(name))
-    (ann, raid) = (people[0], raid_with(["bo"], people, publish(ogre)))
+    (ann, raid) = (people[0], raid_by(people, publish(ogre), party: ["bo"]))
     var model = PartyModel {}
     for step in steps {
       got = match step {
@@ -1408,14 +1405,12 @@ fn with_wyrm(design: Str, scenario: fn(TestClient, TestClient, Str)) {
   })
 }
 
-data ShownPiece is json.Json { number: Int, name: Text, worth: Int, trophy: Bool }
-
 // Each share's member, credit and pieces. A Fang has its number, and the trophy has a star.
 fn shares_of(player: TestClient, raid: Str) -> Text {
   seen = player.get(raid)
   List
     .filled_by(seen.int_at("shares.size"), at => {
-      pieces = json.decode<List<ShownPiece>>(seen.json_at("shares.{at}.pieces"))
+      pieces = pieces_at(seen, "shares.{at}.pieces")
       fangs = pieces.filter(piece => piece.name == "Fang" or piece.trophy)
       names =
         fangs.map(piece => "{piece.name} {piece.number}{if piece.trophy { "*" } else { "" }}, ")
@@ -1556,7 +1551,7 @@ fn worths_won(design: Str, strikes: [Int]) -> Text {
 
   people
     .map(player => {
-      pieces = json.decode<List<ShownPiece>>(player.get("/loot").json_at("items.0.pieces"))
+      pieces = pieces_at(player.get("/loot"), "items.0.pieces")
       star = if pieces.size == 1 and pieces[0].trophy { "*" } else { "" }
       "{pieces.sum(piece => piece.worth)}{star}"
     })
@@ -1627,13 +1622,13 @@ test "a guild of winners can't start on their giant, until someone else has join
     guild = form_guild([ann, bo])
     expect ann.put("{guild}/invitations/cy", "").status() == 204
     expect answer(try_raid(ann, guild, giant_id)) == "409 already_won"
-    expect answer(try_party(ann, guild, giant_id, [])) == "409 already_won"
-    expect answer(try_party(ann, guild, giant_id, ["ann", "bo"])) == "409 already_won"
+    expect answer(try_raid(ann, guild, giant_id, party: [])) == "409 already_won"
+    expect answer(try_raid(ann, guild, giant_id, party: ["ann", "bo"])) == "409 already_won"
     expect ann.get("{guild}/raids").json_at("items") == "[]"
 
     // The other refusals come first.
     expect answer(try_raid(bo, guild, giant_id)) == "403 not_leader"
-    expect answer(try_party(ann, guild, giant_id, ["cy"])) == "400 bad_party at party"
+    expect answer(try_raid(ann, guild, giant_id, party: ["cy"])) == "400 bad_party at party"
 
     expect cy.post("{guild}/members", "").status() == 200
     started = try_raid(ann, guild, giant_id)
@@ -1701,21 +1696,34 @@ test "nor does the name of a new giant, or of its parts or loot" with scenarios 
 
 // ## Old data
 
-// The server saved these files on 7 January 2027, before visits bound anyone or names were checked.
-// Ann has won the Imp's Crown three times, and her first guild, "a\nb", is raiding a giant whose
-// part is "t\toe". Bo has struck the Imp once in each of his two guilds.
-const old_files = embed "old_data/"
+// Each of these folders holds what an earlier build really saved, on 7 January 2027.
+const data_before_bonds = embed "data_before_bonds/"
+const data_before_parties = embed "data_before_parties/"
+const data_before_trophies = embed "data_before_trophies/"
 
-// The scenario is given Ann and Bo, two days later.
-fn with_old_data(scenario: fn(TestClient, TestClient)) {
+// Starts today's server on those files, at the time `now`.
+fn with_saved_data(files: [(Str, [u8])], now: Str, scenario: fn()) {
   scenarios.run(main, autostart: false, () => {
-    for (name, contents) in old_files { write_file("data/{name}", contents) }
-    set_clock("2027-01-09T09:00:00Z")
+    for (name, contents) in files { write_file("data/{name}", contents) }
+    set_clock(now)
     start(["DATA=data"])
-    scenario(
-      as_user("ann").with_header("authorization", "Bearer [REDACTED]"),
-      as_user("bo").with_header("authorization", "Bearer [REDACTED]"),
-    )
+    scenario()
+  })
+}
+
+// A player whose session is in the saved data.
+fn resume(name: Str, token: Str) -> TestClient {
+  as_user(name).with_header("authorization", "Bearer {token}")
+}
+
+// This data is from before visits bound anyone or names were checked. Ann has won the Imp's Crown
+// three times, and her first guild, "a\nb", is raiding a giant whose part is "t\toe". Bo has struck
+// the Imp once in each of his two guilds. The scenario is given Ann and Bo, two days later.
+fn with_data_before_bonds(scenario: fn(TestClient, TestClient)) {
+  with_saved_data(data_before_bonds, "2027-01-09T09:00:00Z", () => {
+    ann = resume("ann", "[REDACTED]")
+    bo = resume("bo", "[REDACTED]")
+    scenario(ann, bo)
   })
 }
 
@@ -1726,7 +1734,7 @@ fn latest_raid(player: TestClient, position: Int) -> Text {
 }
 
 test "old names keep their control characters, and work as before" with scenarios {
-  with_old_data((ann, bo) => {
+  with_data_before_bonds((ann, bo) => {
     raid = latest_raid(ann, 0)
     expect answer(visit(ann, raid, [stamp.replace("toe", `t\toe`)])) == "201"
     expect ann.put("{guild_of(raid)}/invitations/bo", "").status() == 204
@@ -1737,7 +1745,7 @@ test "old names keep their control characters, and work as before" with scenario
 }
 
 test "old awards are kept, and bind their winner" with scenarios {
-  with_old_data((ann, bo) => {
+  with_data_before_bonds((ann, bo) => {
     giant_id = ann.get(latest_raid(ann, 1)).text_at("giant_id")
     expect answer(try_raid(ann, form_guild([ann]), giant_id)) == "409 already_won"
     expect answer(visit(ann, raid_by([ann, bo], giant_id), [stamp])) == "409 bound_elsewhere"
@@ -1746,7 +1754,7 @@ test "old awards are kept, and bind their winner" with scenarios {
 }
 
 test "old visits bind their visitor, who may still finish each of those raids" with scenarios {
-  with_old_data((_, bo) => {
+  with_data_before_bonds((_, bo) => {
     raids = [latest_raid(bo, 0), latest_raid(bo, 1)]
     third = raid_by([bo], bo.get(raids[0]).text_at("giant_id"))
     expect answer(visit(bo, third, [stamp])) == "409 bound_elsewhere"
@@ -1764,17 +1772,11 @@ test "old visits bind their visitor, who may still finish each of those raids" w
   })
 }
 
-// The server saved these on 7 January 2027, before raids had parties. In Ann's guild's raid on the
-// Ogre, Bo has struck once and left a rope. Cy is in no guild.
-const files_before_parties = embed "data_before_parties/"
-
+// In Ann's guild's raid on the Ogre, Bo has struck once and left a rope. Cy is in no guild.
 test "a raid from before there were parties plays as it did" with scenarios {
-  scenarios.run(main, autostart: false, () => {
-    for (name, contents) in files_before_parties { write_file("data/{name}", contents) }
-    set_clock("2027-01-08T09:00:00Z")
-    start(["DATA=data"])
-    ann = as_user("ann").with_header("authorization", "Bearer [REDACTED]")
-    cy = as_user("cy").with_header("authorization", "Bearer [REDACTED]")
+  with_saved_data(data_before_parties, "2027-01-08T09:00:00Z", () => {
+    ann = resume("ann", "[REDACTED]")
+    cy = resume("cy", "[REDACTED]")
 
     raid = latest_raid(ann, 0)
     seen = ann.get(raid)
@@ -1786,24 +1788,19 @@ test "a raid from before there were parties plays as it did" with scenarios {
 
     join_guild(ann, guild_of(raid), cy)
     expect give(ann, raid, "cy") == "409 no_party"
-    expect answer(try_party(cy, form_guild([cy]), seen.text_at("giant_id"), ["cy"]))
+    expect answer(try_raid(cy, form_guild([cy]), seen.text_at("giant_id"), party: ["cy"]))
       == "400 bad_party at party"
     expect answer(visit(cy, raid, [stamp, stamp, stamp])) == "201"
     expect ann.get(raid).int_at("shares.0.worth") + ann.get(raid).int_at("shares.1.worth") == 1_030
   })
 }
 
-// The server saved these on 7 January 2027, before there were trophies. Ann and Bo are in two
-// guilds, each with a Wyrm of its own. Ann has struck both six times, and Bo has felled the first.
-const files_before_trophies = embed "data_before_trophies/"
-
+// Ann and Bo are in two guilds, each with a Wyrm of its own. Ann has struck both six times, and Bo
+// has felled the first.
 test "raids from before there were trophies divide their loot as they did" with scenarios {
-  scenarios.run(main, autostart: false, () => {
-    for (name, contents) in files_before_trophies { write_file("data/{name}", contents) }
-    set_clock("2027-01-08T09:00:00Z")
-    start(["DATA=data"])
-    ann = as_user("ann").with_header("authorization", "Bearer [REDACTED]")
-    bo = as_user("bo").with_header("authorization", "Bearer [REDACTED]")
+  with_saved_data(data_before_trophies, "2027-01-08T09:00:00Z", () => {
+    ann = resume("ann", "[REDACTED]")
+    bo = resume("bo", "[REDACTED]")
 
     (fallen, underway) = (latest_raid(ann, 0), latest_raid(ann, 1))
     expect latest_award(ann) == (600, [1, 3, 5, 7]) and latest_award(bo) == (400, [2, 4, 6, 8])
@@ -1953,9 +1950,9 @@ test "outsiders can't tell who has a place, or has used it" with scenarios {
   set_time_limit(5m)
   two_worlds.run(with_server, worlds => {
     (ann, di, giant_id) = (sign_up("ann"), sign_up("di"), publish(ogre))
-    raid = raid_with(["ann"], [ann, di], giant_id)
+    raid = raid_by([ann, di], giant_id, party: ["ann"])
     expect di.delete("{guild_of(raid)}/members/di").status() == 204
-    expect give(di, raid_with([], [di], giant_id), "di") == "204"
+    expect give(di, raid_by([di], giant_id, party: []), "di") == "204"
     _ = worlds.secretly_either(
       owner: ann,
       outsiders: [di],
