@@ -9,6 +9,10 @@ import server/scenarios {
   Reply, TestClient, anonymous, as_user, checkpoint, day, kill, move_clock, power_loss,
   set_disk_fault, start, stored_rows, wait, write_file,
 }
+import ./scenes/designs {
+  climb, coins, cracked_kick, crown, crowned_imp, Design, fang, imp, kick, kicks, leave, LootDesign,
+  ogre, PartDesign, plain_fang, stamp, stamps, step_up, strike, troll, vital_part, wyrm,
+}
 
 // Everyone has the same one, so that the search at the end can delete any of their accounts.
 const password = "a-long-password"
@@ -44,14 +48,6 @@ fn answer(reply: Reply) -> Text {
 }
 
 // ## Accounts and giants
-
-const troll = `
-  {"name": "Troll",
-   "parts": [{"name": "leg", "health": 5000, "low": true},
-             {"name": "head", "health": 1000, "vital": true, "joins": ["leg"],
-              "guard": 50, "guarded_by": ["leg"], "weak_to": ["rope"]}],
-   "loot": [{"name": "club", "worth": 60}, {"name": "coin", "worth": 10, "count": 4}]}
-  `
 
 test "an old session needs the password to delete the account" with scenarios {
   with_server(() => {
@@ -130,10 +126,10 @@ test "a name can't look like an email address" with scenarios {
 
 test "the operator can publish a giant, and a player can't" with scenarios {
   with_server(() => {
-    published = log_in("operator").post("/giants", troll)
+    published = try_publish(log_in("operator"), troll)
     expect published.status() == 201 and published.text_at("parts.1.name") == "head"
-    expect answer(sign_up("ann").post("/giants", troll)) == "403 forbidden"
-    expect answer(anonymous().post("/giants", troll)) == "401 bad_key"
+    expect answer(try_publish(sign_up("ann"), troll)) == "403 forbidden"
+    expect answer(try_publish(anonymous(), troll)) == "401 bad_key"
   })
 }
 
@@ -142,19 +138,19 @@ test "a designer publishes for as long as the operator lets them" with scenarios
     (operator, dee, ann) = (log_in("operator"), sign_up("dee"), sign_up("ann"))
     expect answer(ann.put("/designers/ann", "")) == "403 forbidden"
     expect operator.put("/designers/dee", "").status() == 204
-    expect dee.post("/giants", troll).status() == 201
+    expect try_publish(dee, troll).status() == 201
     expect answer(dee.put("/designers/ann", "")) == "403 not_operator"
     expect answer(operator.delete("/designers/operator")) == "403 outranked"
     expect operator.delete("/designers/dee").status() == 204
-    expect answer(dee.post("/giants", troll)) == "403 forbidden"
+    expect answer(try_publish(dee, troll)) == "403 forbidden"
   })
 }
 
 test "any player can browse the giants, newest first" with scenarios {
   with_server(() => {
     (operator, ann) = (log_in("operator"), sign_up("ann"))
-    id = operator.post("/giants", troll).text_at("id")
-    _ = operator.post("/giants", troll.replace("Troll", "Ogre"))
+    id = try_publish(operator, troll).text_at("id")
+    _ = try_publish(operator, Design { ..troll, name: "Ogre" })
     first_page = ann.get("/giants?limit=1")
     expect first_page.text_at("items.0.name") == "Ogre"
     expect ann.get("/giants?from={first_page.text_at("next")}").text_at("items.0.id") == id
@@ -165,14 +161,16 @@ test "any player can browse the giants, newest first" with scenarios {
 
 test "a number out of range is refused, by the name of its field" with scenarios {
   with_server(() => {
-    refused = log_in("operator").post("/giants", troll.replace("5000", "0"))
+    refused = try_publish(log_in("operator"), wyrm(health: 0))
     expect answer(refused) == "400 bad_request at parts[0].health"
   })
 }
 
 test "a giant that can't be fought is refused, with the part at fault" with scenarios {
   with_server(() => {
-    refused = log_in("operator").post("/giants", troll.replace(`"joins": ["leg"],`, ""))
+    var detached = troll
+    detached.parts[1].joins = none
+    refused = try_publish(log_in("operator"), detached)
     expect answer(refused) == "400 flawed_giant at parts[1]"
     expect refused.contains("isn't connected")
   })
@@ -439,7 +437,12 @@ test "whatever happens meanwhile, deleted accounts' invitations all go, and nobo
 
 // ## Raids
 
-fn publish(design: Str) -> Text { log_in("operator").post("/giants", design).text_at("id") }
+fn try_publish(designer: TestClient, design: Design) -> Reply {
+  designer.post("/giants", json.encode(design))
+}
+
+// Returns the giant's id.
+fn publish(design: Design) -> Text { try_publish(log_in("operator"), design).text_at("id") }
 
 fn try_raid(leader: TestClient, guild: Str, giant_id: Str, party: [Str]? = none) -> Reply {
   var body = json.object().put("giant_id", giant_id)
@@ -480,9 +483,6 @@ test "the leader starts one raid at a time, and the giant escapes on its seventh
 
 // ## Visits
 
-const climb = `{"do":"climb","part":"leg"}`
-const kick = `{"do":"strike","part":"leg"}`
-
 fn visit(visitor: TestClient, raid: Str, actions: [Str]) -> Reply {
   visitor.post("{raid}/visits", `{"actions":[` + actions.join(",") + "]}")
 }
@@ -491,7 +491,7 @@ test "a visit's blows show on the giant, in the standings and in the history" wi
   with_server(() => {
     (ann, bo) = (sign_up("ann"), sign_up("bo"))
     raid = start_raid(ann, form_guild([ann, bo]), publish(troll))
-    expect visit(ann, raid, [kick, `{"do":"strike","part":"head"}`]).int_at("events.1.damage") == 50
+    expect visit(ann, raid, [kick, strike("head")]).int_at("events.1.damage") == 50
     expect ann.get(raid).json_at("you_can_visit") == "false"
     expect bo.get(raid).json_at("you_can_visit") == "true"
     expect visit(bo, raid, [kick, kick]).status() == 201
@@ -514,17 +514,13 @@ test "a refused visit says which action is at fault, and costs nothing" with sce
     refused = visit(ann, raid, [kick, `{"do":"climb","part":"tail"}`])
     expect answer(refused) == "409 no_such_part at actions[1]"
     expect answer(visit(ann, raid, [])) == "400 bad_request at actions"
-    expect answer(visit(ann, raid, List.filled(7, kick))) == "400 bad_request at actions"
+    expect answer(visit(ann, raid, kicks(7))) == "400 bad_request at actions"
     expect ann.get(raid).int_at("parts.0.health_left") == 5_000
-    expect visit(ann, raid, List.filled(6, kick)).status() == 201
+    expect visit(ann, raid, kicks(6)).status() == 201
   })
 }
 
 // ## Openings
-
-fn leave(opening: Str, part: Str) -> Text {
-  json.object().put("do", "leave").put("opening", opening).put("part", part).finish()
-}
 
 test "the guild sees an opening until it expires" with scenarios {
   with_server(() => {
@@ -539,8 +535,6 @@ test "the guild sees an opening until it expires" with scenarios {
   })
 }
 
-const cracked_kick = `{"do":"strike","part":"leg","using":["crack"]}`
-
 test "a blow names its helpers, who keep their credit after they've left the guild" with scenarios {
   with_server(() => {
     (ann, bo) = (sign_up("ann"), sign_up("bo"))
@@ -548,7 +542,7 @@ test "a blow names its helpers, who keep their credit after they've left the gui
     raid = start_raid(ann, guild, publish(troll))
     _ = visit(bo, raid, [leave("crack", "leg")])
     _ = bo.delete("{guild}/members/bo")
-    expect answer(visit(ann, raid, [cracked_kick.replace(`"crack"`, `"crack","crack"`)]))
+    expect answer(visit(ann, raid, [strike("leg", using: ["crack", "crack"])]))
       == "400 bad_request at actions[0].using"
 
     blow = visit(ann, raid, [cracked_kick, kick])
@@ -564,7 +558,7 @@ test "a used or expired rope carries nobody, after a restart or with the clock s
   with_server(() => {
     (ann, bo, cy) = (sign_up("ann"), sign_up("bo"), sign_up("cy"))
     raid = start_raid(ann, form_guild([ann, bo, cy]), publish(troll))
-    swing = `{"do":"strike","part":"head","using":["rope"]}`
+    swing = strike("head", using: ["rope"])
     _ = visit(ann, raid, [leave("rope", "leg"), leave("rope", "head")])
     expect visit(bo, raid, [swing]).int_at("events.0.helpers.0.credit") == 120
 
@@ -625,13 +619,6 @@ test "the giant adapts overnight, even if the server is down" with scenarios {
 
 // ## Loot
 
-// One cracked kick and two bare ones fell it.
-const imp = `
-  {"name": "Imp",
-   "parts": [{"name": "leg", "health": 600, "low": true, "vital": true}],
-   "loot": [{"name": "horn", "worth": 30}, {"name": "coin", "worth": 10, "count": 3}]}
-  `
-
 test "the loot is divided when the giant falls, and a guild fells each giant once" with scenarios {
   with_server(() => {
     (ann, bo, cy, giant_id) = (sign_up("ann"), sign_up("bo"), sign_up("cy"), publish(imp))
@@ -660,7 +647,7 @@ test "an award outlasts its guild's last member" with scenarios {
   with_server(() => {
     ann = sign_up("ann")
     guild = form_guild([ann])
-    _ = visit(ann, start_raid(ann, guild, publish(imp)), List.filled(6, kick))
+    _ = visit(ann, start_raid(ann, guild, publish(imp)), kicks(6))
     expect ann.delete("{guild}/members/ann").status() == 204
     awards = ann.get("/loot")
     expect awards.text_at("items.0.guild") == "ann's guild"
@@ -685,7 +672,7 @@ test "a player's awards are listed newest first, up to 200 at a time" with scena
   with_server(() => {
     cy = sign_up("cy")
     for name in ["First", "Second", "Third"] {
-      _ = visit(cy, raid_by([cy], publish(imp.replace("Imp", name))), List.filled(6, kick))
+      _ = visit(cy, raid_by([cy], publish(Design { ..imp, name })), kicks(6))
     }
 
     first = cy.get("/loot?limit=2")
@@ -701,10 +688,9 @@ test "a player's awards are listed newest first, up to 200 at a time" with scena
 
 test "a helper whose credit rounds down to 0 gets an empty award, and isn't a winner"
     with scenarios {
-  design = wyrm([`{"name": "Coin", "worth": 10, "count": 2}`], [wyrm_toe.replace("1000", "1")])
-  with_wyrm(design, (ann, bo, raid) => {
+  with_wyrm(wyrm([coins(2, worth: 10)], health: 1), (ann, bo, raid) => {
     _ = visit(bo, raid, [leave("crack", "toe")])
-    blow = visit(ann, raid, [cracked_kick.replace("leg", "toe")])
+    blow = visit(ann, raid, [strike("toe", using: ["crack"])])
     expect blow.int_at("events.0.damage") == 1 and blow.int_at("events.0.credit") == 1
     expect blow.int_at("events.0.helpers.0.credit") == 0
     expect latest_award(ann) == (1, [1, 2]) and latest_award(bo) == (0, [])
@@ -713,16 +699,6 @@ test "a helper whose credit rounds down to 0 gets an empty award, and isn't a wi
 }
 
 // ## One win from each giant
-
-// Three stamps fell it.
-const crowned_imp = `
-  {"name": "Imp",
-   "parts": [{"name": "toe", "health": 300, "low": true, "vital": true}],
-   "loot": [{"name": "Crown", "worth": 1000}]}
-  `
-
-const step_up = `{"do":"climb","part":"toe"}`
-const stamp = `{"do":"strike","part":"toe"}`
 
 // These people form a new guild, which starts a raid. Returns the raid's path.
 fn raid_by(people: [TestClient], giant_id: Str, party: [Str]? = none) -> Text {
@@ -813,7 +789,7 @@ test "a refused visit binds nobody, and a bond comes before the game's other ref
   with_server(() => {
     (ann, giant_id) = (sign_up("ann"), publish(crowned_imp))
     (first, second) = (raid_by([ann], giant_id), raid_by([ann], giant_id))
-    miss = stamp.replace("toe", "nose")
+    miss = strike("nose")
     expect answer(visit(ann, first, [miss])) == "409 no_such_part at actions[0]"
     expect answer(visit(ann, second, [stamp])) == "201"
     expect answer(visit(ann, first, [miss])) == "409 bound_elsewhere"
@@ -862,18 +838,18 @@ test "setting the clock back reopens no raid that a player has moved on from" wi
 
     move_clock(day * 8)
     fells = each(true, false)
-    blows = List.filled(if fells { 3 } else { 1 }, stamp)
+    blows = stamps(if fells { 3 } else { 1 })
     expect answer(visit(ann, raid_by([ann], giant_id), blows)) == "201"
 
     // Ann has the most credit in the first raid, so Bo's blows would win her another Crown.
     move_clock(-day * 2)
     expect not can_visit(bo, first) and can_visit(cy, untouched)
-    late = visit(bo, first, List.filled(6, stamp))
+    late = visit(bo, first, stamps(6))
     expect pieces_won(ann) == if fells { 1 } else { 0 }
     expect answer(late) == "409 raid_over"
 
     // Nothing that was saved rests on this escape, so it's undone.
-    expect answer(visit(cy, untouched, List.filled(6, stamp))) == "201"
+    expect answer(visit(cy, untouched, stamps(6))) == "201"
   })
 }
 
@@ -895,32 +871,26 @@ test "a fall frees those who won no piece" with scenarios {
 
 // ## Parties
 
-const ogre = `
-  {"name": "Ogre", "made_for": 2,
-   "parts": [{"name": "toe", "health": 301, "low": true, "vital": true}],
-   "loot": [{"name": "Crown", "worth": 1000}, {"name": "Coin", "worth": 10, "count": 3}]}
-  `
-
-fn ogre_for(made_for: Int) -> Text { ogre.replace(`"made_for": 2`, `"made_for": ` + "{made_for}") }
-
 test "a giant can be made for 1 to 100 raiders, if its loot can't grow past 5,000 pieces"
     with scenarios {
   with_server(() => {
     operator = log_in("operator")
     expect operator.get("/giants/{publish(ogre)}").int_at("made_for") == 2
-    expect operator.post("/giants", ogre_for(100)).int_at("made_for") == 100
-    expect operator.post("/giants", troll).json_at("made_for") == "null"
+    expect try_publish(operator, Design { ..ogre, made_for: 100 }).int_at("made_for") == 100
+    expect try_publish(operator, troll).json_at("made_for") == "null"
     for made_for in [0, 101] {
-      expect answer(operator.post("/giants", ogre_for(made_for))) == "400 bad_request at made_for"
+      expect answer(try_publish(operator, Design { ..ogre, made_for }))
+        == "400 bad_request at made_for"
     }
 
     // The Crown makes these 50 and 51 pieces.
-    expect operator.post("/giants", ogre_for(1).replace(": 3}", ": 49}")).status() == 201
-    expect answer(operator.post("/giants", ogre_for(1).replace(": 3}", ": 50}")))
-      == "400 flawed_giant at loot"
+    largest = Design { ..ogre, made_for: 1, loot: [crown, coins(49, worth: 10)] }
+    too_large = Design { ..largest, loot: [crown, coins(50, worth: 10)] }
+    expect try_publish(operator, largest).status() == 201
+    expect answer(try_publish(operator, too_large)) == "400 flawed_giant at loot"
 
     // Only a raid's parts can have more health than this.
-    expect answer(operator.post("/giants", ogre.replace("301", "1000001")))
+    expect answer(try_publish(operator, Design { ..ogre, parts: [vital_part("toe", 1_000_001)] }))
       == "400 bad_request at parts[0].health"
   })
 }
@@ -956,7 +926,7 @@ test "a giant's health and loot grow to fit the guild that starts on it" with sc
     expect started.json_at("party") == `["ann","bo","cy","di","ed"]`
     expect started.json_at("loot.0") == `{"name":"Crown","worth":1000,"count":2,"trophy":false}`
 
-    expect answer(visit(ann, raid, List.filled(6, stamp))) == "201"
+    expect answer(visit(ann, raid, stamps(6))) == "201"
     expect visit(bo, raid, [stamp, stamp]).int_at("events.1.damage") == 53
     expect ed.get(raid).text_at("status") == "fallen" and size_of(ed.get(raid)) == "5 753 [2, 7]"
     expect latest_award(ann) == (600, [1, 2]) and latest_award(bo) == (153, [3, 4, 5, 6, 7, 8, 9])
@@ -1012,7 +982,8 @@ test "a party that the leader names is of different members, or nothing starts" 
 test "a null party is the whole guild, and a bad one is refused before any conflict"
     with scenarios {
   with_server(() => {
-    (ann, bo, giant_id) = (sign_up("ann"), sign_up("bo"), publish(ogre.replace("301", "100")))
+    (ann, bo) = (sign_up("ann"), sign_up("bo"))
+    giant_id = publish(Design { ..wyrm(health: 100), made_for: 2 })
     guild = form_guild([ann, bo])
     body = `{"party": null, "giant_id": ` + json.quote(giant_id) + "}"
     started = ann.post("{guild}/raids", body)
@@ -1191,7 +1162,7 @@ test "of two members who are given the last place at once, one gets it" with sce
 test "an escape closes the party, as does a raider's moving on before the clock is set back"
     with scenarios {
   with_server(() => {
-    ((ann, bo, cy, _, _), giant_id) = (five_players(), publish(ogre_for(3)))
+    ((ann, bo, cy, _, _), giant_id) = (five_players(), publish(Design { ..ogre, made_for: 3 }))
     raid = raid_by([ann, bo, cy], giant_id, party: ["ann", "bo"])
     _ = visit(ann, raid, [step_up])
     move_clock(day * 8)
@@ -1222,12 +1193,15 @@ test "setting the clock back undoes no night that a party route saw" with scenar
   })
 }
 
-const colossus = `
-  {"name": "Colossus", "made_for": 1,
-   "parts": [{"name": "hide", "health": 1000000, "low": true},
-             {"name": "eye", "health": 1, "low": true, "vital": true, "joins": ["hide"]}],
-   "loot": [{"name": "Coin", "worth": 1, "count": 50}]}
-  `
+const colossus = Design {
+  name: "Colossus",
+  made_for: 1,
+  parts: [
+    PartDesign { name: "hide", health: 1_000_000, low: true },
+    PartDesign { ..vital_part("eye", 1), joins: ["hide"] },
+  ],
+  loot: [coins(50, worth: 1)],
+}
 
 test "a giant that's made for one grows a hundredfold for a full guild" with scenarios {
   with_server(() => {
@@ -1235,7 +1209,7 @@ test "a giant that's made for one grows a hundredfold for a full guild" with sce
     (ann, raid) = (people[0], raid_by(people, publish(colossus)))
     expect size_of(ann.get(raid)) == "100 100000000 [5000]"
     expect ann.get(raid).int_at("parts.1.health") == 100
-    expect answer(visit(ann, raid, [stamp.replace("toe", "eye")])) == "201"
+    expect answer(visit(ann, raid, [strike("eye")])) == "201"
     all_pieces = List.filled_by(5_000, at => at + 1)
     expect latest_award(ann) == (100, all_pieces)
 
@@ -1356,15 +1330,6 @@ test "a giant that's made for no number doesn't grow, and has no party" with sce
 
 // ## Trophies
 
-const wyrm_toe = `{"name": "toe", "health": 1000, "low": true, "vital": true}`
-const fang = `{"name": "Fang", "worth": 300, "trophy": true}`
-const plain_fang = `{"name": "Fang", "worth": 300}`
-const coins = `{"name": "Coin", "worth": 100, "count": 7}`
-
-fn wyrm(hoard: [Str] = [fang, coins], parts: [Str] = [wyrm_toe]) -> Text {
-  `{"name": "Wyrm", "parts": [` + parts.join(",") + `], "loot": [` + hoard.join(",") + "]}"
-}
-
 // The `trophy` of the two entries of a giant's or a raid's loot.
 fn marks(reply: Reply) -> Text {
   "{reply.json_at("loot.0.trophy")} {reply.json_at("loot.1.trophy")}"
@@ -1373,21 +1338,26 @@ fn marks(reply: Reply) -> Text {
 test "a designer can mark one entry of the loot as the trophy" with scenarios {
   with_server(() => {
     (operator, ann) = (log_in("operator"), sign_up("ann"))
-    both = wyrm([fang, coins.replace("7", `7, "trophy": true`)])
-    expect answer(operator.post("/giants", both)) == "400 flawed_giant at loot"
+    both = wyrm([fang, LootDesign { ..coins(7), trophy: true }])
+    expect answer(try_publish(operator, both)) == "400 flawed_giant at loot"
+
+    // No Design can hold these.
     for value in [`"yes"`, "1", "null"] {
-      odd = wyrm([fang.replace("true", value), coins])
+      odd = `{"name": "Wyrm", "parts": [{"name": "toe", "health": 1, "low": true, "vital": true}],`
+        + `"loot": [{"name": "Fang", "worth": 300, "trophy": `
+        + value
+        + "}]}"
       expect answer(operator.post("/giants", odd)) == "400 bad_request at loot[0].trophy"
     }
 
     expect operator.get("/giants").json_at("items") == "[]"
     for (design, shown) in [
       (wyrm(), "true false"),
-      (wyrm([coins, fang]), "false true"),
-      (wyrm([plain_fang, coins]), "false false"),
-      (wyrm([fang.replace("true", "false"), coins]), "false false"),
+      (wyrm([coins(7), fang]), "false true"),
+      (wyrm([plain_fang, coins(7)]), "false false"),
+      (wyrm([LootDesign { ..fang, trophy: false }, coins(7)]), "false false"),
     ] {
-      published = operator.post("/giants", design)
+      published = try_publish(operator, design)
       expect published.status() == 201 and marks(published) == shown
       expect marks(ann.get("/giants/{published.text_at("id")}")) == shown
       expect marks(ann.get(raid_by([ann], published.text_at("id")))) == shown
@@ -1395,10 +1365,8 @@ test "a designer can mark one entry of the loot as the trophy" with scenarios {
   })
 }
 
-fn stamps(count: Int) -> List<Str> { List.filled(count, stamp) }
-
 // Ann and Bo start a raid on this giant. The scenario is given them, and the raid's path.
-fn with_wyrm(design: Str, scenario: fn(TestClient, TestClient, Str)) {
+fn with_wyrm(design: Design, scenario: fn(TestClient, TestClient, Str)) {
   with_server(() => {
     (ann, bo) = (sign_up("ann"), sign_up("bo"))
     scenario(ann, bo, raid_by([ann, bo], publish(design)))
@@ -1421,7 +1389,7 @@ fn shares_of(player: TestClient, raid: Str) -> Text {
 }
 
 test "a giant with nothing marked awards no trophy" with scenarios {
-  with_wyrm(wyrm([plain_fang, coins]), (ann, bo, raid) => {
+  with_wyrm(wyrm([plain_fang, coins(7)]), (ann, bo, raid) => {
     _ = visit(ann, raid, stamps(6))
     _ = visit(bo, raid, stamps(4))
     expect shares_of(ann, raid) == "ann 600: Fang 1, 3 Coins; bo 400: 4 Coins"
@@ -1448,7 +1416,7 @@ test "the feller wins the trophy as part of their share, and keeps it" with scen
 test "the trophy goes to the striker, and not to the blow's helper" with scenarios {
   with_wyrm(wyrm(), (ann, bo, raid) => {
     _ = visit(ann, raid, [leave("crack", "toe"), stamp, stamp, stamp, stamp])
-    last = visit(bo, raid, [stamp, stamp, cracked_kick.replace("leg", "toe")])
+    last = visit(bo, raid, [stamp, stamp, strike("toe", using: ["crack"])])
     expect last.int_at("events.2.damage") == 400 and last.int_at("events.2.credit") == 200
     expect last.int_at("events.2.helpers.0.credit") == 200
     expect shares_of(ann, raid) == "ann 600: 6 Coins; bo 400: Fang 1*, 1 Coin"
@@ -1456,18 +1424,16 @@ test "the trophy goes to the striker, and not to the blow's helper" with scenari
 }
 
 test "the trophy is for breaking the last vital part, even with actions to spare" with scenarios {
-  heel = `{"name": "heel", "health": 400, "low": true, "vital": true, "joins": ["toe"]}`
-  with_wyrm(wyrm(parts: [wyrm_toe.replace("1000", "600"), heel]), (ann, bo, raid) => {
+  heel = PartDesign { ..vital_part("heel", 400), joins: ["toe"] }
+  with_wyrm(Design { ..wyrm(), parts: [vital_part("toe", 600), heel] }, (ann, bo, raid) => {
     _ = visit(ann, raid, stamps(6))
-    expect visit(bo, raid, List.filled(6, `{"do":"strike","part":"heel"}`)).int_at("events.size")
-      == 4
+    expect visit(bo, raid, List.filled(6, strike("heel"))).int_at("events.size") == 4
     expect shares_of(ann, raid) == "ann 600: 6 Coins; bo 400: Fang 1*, 1 Coin"
   })
 }
 
 test "an entry that has grown still has one trophy" with scenarios {
-  design = wyrm(parts: [wyrm_toe.replace("1000", "500")])
-  with_wyrm(design.replace(`"Wyrm",`, `"Wyrm", "made_for": 1,`), (ann, bo, raid) => {
+  with_wyrm(Design { ..wyrm(health: 500), made_for: 1 }, (ann, bo, raid) => {
     expect size_of(ann.get(raid)) == "2 1000 [2, 14]" and marks(ann.get(raid)) == "true false"
     _ = visit(ann, raid, stamps(6))
     _ = visit(bo, raid, stamps(4))
@@ -1478,7 +1444,7 @@ test "an entry that has grown still has one trophy" with scenarios {
 }
 
 test "the trophy is numbered where its entry is listed" with scenarios {
-  with_wyrm(wyrm([coins, fang]), (ann, bo, raid) => {
+  with_wyrm(wyrm([coins(7), fang]), (ann, bo, raid) => {
     _ = visit(ann, raid, stamps(6))
     _ = visit(bo, raid, stamps(4))
     expect shares_of(ann, raid) == "ann 600: 6 Coins; bo 400: Fang 8*, 1 Coin"
@@ -1487,8 +1453,7 @@ test "the trophy is numbered where its entry is listed" with scenarios {
 
 test "the trophy binds its feller, who only gets it if greater credit can match it" with scenarios {
   is_matched = each(true, false)
-  few_coins = coins.replace("7", if is_matched { "3" } else { "2" })
-  design = wyrm([fang, few_coins], [wyrm_toe.replace("1000", "601")])
+  design = wyrm([fang, coins(if is_matched { 3 } else { 2 })], health: 601)
   with_wyrm(design, (ann, bo, raid) => {
     _ = visit(ann, raid, stamps(6))
     _ = visit(bo, raid, [stamp])
@@ -1525,9 +1490,8 @@ test "a feller with the most credit wins the trophy" with scenarios {
 
 test "a trophy among pieces of mixed worth leaves each share close to its due" with scenarios {
   with_server(() => {
-    axes = `{"name": "Axe", "worth": 400, "count": 3}`
-    small_coins = `{"name": "Coin", "worth": 50, "count": 12}`
-    design = wyrm([fang, axes, small_coins], [wyrm_toe.replace("1000", "2800")])
+    axes = LootDesign { name: "Axe", worth: 400, count: 3 }
+    design = wyrm([fang, axes, coins(12, worth: 50)], health: 2_800)
     people = ["ann", "bo", "di", "ed", "flo", "gus", "cy"].map(name => sign_up(name))
     raid = raid_by(people, publish(design))
     for at, strikes in [6, 6, 4, 4, 2, 1, 5] { _ = visit(people[at], raid, stamps(strikes)) }
@@ -1542,7 +1506,7 @@ test "a trophy among pieces of mixed worth leaves each share close to its due" w
 
 // A new player for each of `strikes` strikes that often, in order, and the last of them fells the
 // giant. Returns the worth of each one's award, with a star if it's just the trophy.
-fn worths_won(design: Str, strikes: [Int]) -> Text {
+fn worths_won(design: Design, strikes: [Int]) -> Text {
   people = List.filled_by(strikes.size, at => sign_up("raider{at}"))
   raid = raid_by(people, publish(design))
   for at, count in strikes {
@@ -1560,12 +1524,10 @@ fn worths_won(design: Str, strikes: [Int]) -> Text {
 
 test "22 raiders with more credit than the feller each match the trophy" with scenarios {
   with_server(() => {
-    gems = [(10, 70), (8, 60), (13, 55), (8, 20), (10, 15), (25, 5)].map(((count, worth)) => {
-      json.object().put("name", "Gem").put("worth", worth).put("count", count).finish()
-    })
-
-    crown = `{"name": "Crown", "worth": 100, "trophy": true}`
-    design = wyrm([crown] + gems.map(gem => gem[..]), [wyrm_toe.replace("1000", "4900")])
+    gems = [(10, 70), (8, 60), (13, 55), (8, 20), (10, 15), (25, 5)].map(
+      ((count, worth)) => LootDesign { name: "Gem", worth, count }
+    )
+    design = wyrm([LootDesign { name: "Crown", worth: 100, trophy: true }] + gems, health: 4_900)
     expect worths_won(design, [6] + List.filled(21, 2) + [1])
       == "135 " + "115 ".repeat(3) + "110 ".repeat(5) + "100 ".repeat(13) + "100*"
   })
@@ -1575,14 +1537,13 @@ test "a trophy that's over the feller's due moves everyone else's share" with sc
   with_server(() => {
     is_marked = each(true, false)
     hoard = [
-      `{"name": "Crown", "worth": 500, "trophy": true}`.replace("true", "{is_marked}"),
-      `{"name": "Shield", "worth": 300}`,
-      `{"name": "Tooth", "worth": 80, "count": 6}`,
-      `{"name": "Pouch", "worth": 25, "count": 40}`,
+      LootDesign { name: "Crown", worth: 500, trophy: is_marked },
+      LootDesign { name: "Shield", worth: 300 },
+      LootDesign { name: "Tooth", worth: 80, count: 6 },
+      LootDesign { name: "Pouch", worth: 25, count: 40 },
     ]
 
-    design = wyrm(hoard.map(entry => entry[..]), [wyrm_toe.replace("1000", "2100")])
-    expect worths_won(design, [6, 5, 4, 2, 1, 3])
+    expect worths_won(wyrm(hoard, health: 2_100), [6, 5, 4, 2, 1, 3])
       == if is_marked { "590 515 500 150 25 500*" } else { "650 530 440 225 100 335" }
   })
 }
@@ -1613,8 +1574,7 @@ test "a giant that escapes takes its trophy with it" with scenarios {
 test "a guild of winners can't start on their giant, until someone else has joined" with scenarios {
   with_server(() => {
     (ann, bo, cy) = (sign_up("ann"), sign_up("bo"), sign_up("cy"))
-    design = wyrm([coins.replace("7", "10")])
-    giant_id = publish(design.replace(`"Wyrm",`, `"Wyrm", "made_for": 2,`))
+    giant_id = publish(Design { ..wyrm([coins(10)]), made_for: 2 })
     first = raid_by([ann, bo], giant_id)
     for player in [ann, bo] { _ = visit(player, first, stamps(5)) }
     expect answer(try_raid(ann, guild_of(first), giant_id)) == "409 already_felled"
@@ -1680,14 +1640,16 @@ test "a new guild's name can be in any script, but has no control characters" wi
 test "nor does the name of a new giant, or of its parts or loot" with scenarios {
   with_server(() => {
     operator = log_in("operator")
+    odd_head = PartDesign { ..troll.parts[1], name: "he\rad" }
+    odd_coins = LootDesign { ..troll.loot[1], name: "co\u{9f}in" }
     for (design, field) in [
-      (crowned_imp.replace("Imp", `I\u007fmp`), "name"),
-      (crowned_imp.replace("toe", `t\toe`), "parts[0].name"),
-      (crowned_imp.replace("Crown", `Cr\nown`), "loot[0].name"),
-      (troll.replace("head", `he\rad`), "parts[1].name"),
-      (troll.replace("coin", `co\u009fin`), "loot[1].name"),
+      (Design { ..crowned_imp, name: "I\u{7f}mp" }, "name"),
+      (Design { ..crowned_imp, parts: [vital_part("t\toe", 300)] }, "parts[0].name"),
+      (Design { ..crowned_imp, loot: [LootDesign { ..crown, name: "Cr\nown" }] }, "loot[0].name"),
+      (Design { ..troll, parts: [troll.parts[0], odd_head] }, "parts[1].name"),
+      (Design { ..troll, loot: [troll.loot[0], odd_coins] }, "loot[1].name"),
     ] {
-      expect answer(operator.post("/giants", design)) == "400 flawed_giant at {field}"
+      expect answer(try_publish(operator, design)) == "400 flawed_giant at {field}"
     }
 
     expect operator.get("/giants").json_at("items") == "[]"
@@ -1736,7 +1698,7 @@ fn latest_raid(player: TestClient, position: Int) -> Text {
 test "old names keep their control characters, and work as before" with scenarios {
   with_data_before_bonds((ann, bo) => {
     raid = latest_raid(ann, 0)
-    expect answer(visit(ann, raid, [stamp.replace("toe", `t\toe`)])) == "201"
+    expect answer(visit(ann, raid, [strike("t\toe")])) == "201"
     expect ann.put("{guild_of(raid)}/invitations/bo", "").status() == 204
     expect bo.post("{guild_of(raid)}/members", "").text_at("name") == "a\nb"
     expect bo.get(raid_by([bo], bo.get(raid).text_at("giant_id"))).text_at("parts.0.name")
@@ -1758,15 +1720,11 @@ test "old visits bind their visitor, who may still finish each of those raids" w
     raids = [latest_raid(bo, 0), latest_raid(bo, 1)]
     third = raid_by([bo], bo.get(raids[0]).text_at("giant_id"))
     expect answer(visit(bo, third, [stamp])) == "409 bound_elsewhere"
-    for raid in raids {
-      expect answer(visit(bo, raid, List.filled(6, stamp))) == "201"
-    }
+    for raid in raids { expect answer(visit(bo, raid, stamps(6))) == "201" }
 
     // The Imp is braced against bare blows, so that takes another day.
     move_clock(day)
-    for raid in raids {
-      expect answer(visit(bo, raid, List.filled(6, stamp))) == "201"
-    }
+    for raid in raids { expect answer(visit(bo, raid, stamps(6))) == "201" }
 
     expect pieces_won(bo) == 2
   })
@@ -1861,11 +1819,10 @@ test "whatever fails as three members race for the last blow, the loot is awarde
     people = ["ann", "bo", "cy"].map(name => sign_up(name))
     raid = start_raid(people[0], form_guild(people), publish(imp))
     keyed = people.map(person => person.with_header("idempotency-key", "visit"))
-    kicks = List.filled(4, kick)
-    replies = simulate(() => tasks.map_index(3, at => visit(keyed[at], raid, kicks)))
+    replies = simulate(() => tasks.map_index(3, at => visit(keyed[at], raid, kicks(4))))
 
     // A client that got no reply can't tell whether its visit was saved, so it tries again.
-    retries = tasks.map_index(3, at => visit(keyed[at], raid, kicks))
+    retries = tasks.map_index(3, at => visit(keyed[at], raid, kicks(4)))
     expect retries.map(reply => answer(reply)).sorted() == ["201", "201", "409 raid_over"]
     for at, reply in replies {
       if reply.end is :status(201) { expect retries[at].body == reply.body }
@@ -1892,9 +1849,10 @@ fn set_up_customer(name: Str) -> Customer {
   _ = operator.put("/designers/{name}", "")
   _ = operator.delete("/designers/{name}")
   guild = form_guild([leader, member, spare])
-  horned_imp = imp.replace("30}", `30, "trophy": true}`)
-  _ = visit(leader, start_raid(leader, guild, publish(horned_imp)), List.filled(6, kick))
-  raid = start_raid(leader, guild, publish(troll.replace(`"Troll",`, `"Troll", "made_for": 2,`)))
+  var horned_imp = imp
+  horned_imp.loot[0].trophy = true
+  _ = visit(leader, start_raid(leader, guild, publish(horned_imp)), kicks(6))
+  raid = start_raid(leader, guild, publish(Design { ..troll, made_for: 2 }))
   expect free(leader, raid, leader.name) == "204" and give(leader, raid, leader.name) == "204"
   (rope, frost, crack) = (leave("rope", "head"), leave("frost", "head"), leave("crack", "head"))
   _ = visit(spare, raid, [leave("crack", "leg")])
@@ -1939,7 +1897,7 @@ test "outsiders can't tell whether a visit felled the giant, or what it left" wi
     _ = worlds.secretly_either(
       owner: ann,
       outsiders: [cy, di, eve, anonymous()],
-      () => visit(ann, raid, List.filled(6, kick)),
+      () => visit(ann, raid, kicks(6)),
       () => visit(ann, raid, [leave("crack", "leg")]),
     )
   })
