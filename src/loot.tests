@@ -279,7 +279,7 @@ fn percent_of(percent: Int, prize: Worth, worths: [Worth], credits: [Size]) -> I
   worth_of(hoard_with(prize, worths)) * credits.sum(credit => Int(credit)) * percent / 100
 }
 
-test "in a raid that's a little larger, none misses by much less" {
+test "with up to eight raiders and 17 pieces, no division misses by much less" {
   set_time_limit(120s)
   var rng = random.new(28)
   for _ in 0..200 {

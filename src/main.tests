@@ -1,50 +1,63 @@
 // These tests run the real server on a simulated network, disk and clock.
 import json
 import tasks
-import time
 import server/access_test { Customer }
 import server/request_search
-import server/two_worlds
 import server/scenarios {
-  Reply, TestClient, anonymous, as_user, checkpoint, day, kill, move_clock, power_loss,
-  set_disk_fault, start, stored_rows, wait, write_file,
+  anonymous, as_user, day, kill, move_clock, power_loss, Reply, set_disk_fault, start, stored_rows,
+  TestClient, wait, write_file,
 }
+import server/two_worlds
 import ./scenes/designs {
   climb, coins, cracked_kick, crown, crowned_imp, Design, fang, imp, kick, kicks, leave, LootDesign,
   ogre, PartDesign, plain_fang, stamp, stamps, step_up, strike, troll, vital_part, wyrm,
 }
+import ./scenes/helpers {
+  all_listed, answer, can_visit, delete_account, each_listed, five_players, form_guild, free, give,
+  guild_of, join_guild, latest_award, log_in, marks, pieces_at, pieces_won, publish, raid_by,
+  set_clock, shares_of, sign_up, size_of, start_raid, try_log_in, try_publish, try_raid, visit,
+  with_wyrm,
+}
 
 // Everyone has the same one, so that the search at the end can delete any of their accounts.
-const password = "a-long-password"
+pub const password = "a-long-password"
 
-fn with_server(scenario: fn()) {
+pub fn with_server(scenario: fn()) {
   settings = ["OPERATOR_NAME=operator", "OPERATOR_PASSWORD={password}"]
   scenarios.run(main, settings: settings, scenario)
 }
 
-fn sign_up(name: Str) -> TestClient {
-  as_user(name).with_login(anonymous().post("/join", "name={name}&password={password}", :form))
+// Starts today's server on those files, at the time `now`.
+pub fn with_saved_data(files: [(Str, [u8])], now: Str, scenario: fn()) {
+  scenarios.run(main, autostart: false, () => {
+    for (name, contents) in files { write_file("data/{name}", contents) }
+    set_clock(now)
+    start(["DATA=data"])
+    scenario()
+  })
 }
 
-fn try_log_in(name: Str) -> Reply {
-  anonymous().post("/login", "name={name}&password={password}", :form)
+// It takes two million requests to invite someone to more guilds than one change may write. This
+// server lets a change write so little that about 100 guilds are enough.
+fn serve_with_small_changes() {
+  with saved_state.Store = database.open(saved_state.Options { max_change_bytes: 16 << 10 }) {
+    http.serve(
+      "127.0.0.1",
+      scenarios.port,
+      http.Config { staff_role: designer_role },
+      sign_in,
+      http.coded_errors,
+      add_routes,
+      store: database.upkeep(),
+    )
+  }
 }
 
-fn log_in(name: Str) -> TestClient { as_user(name).with_login(try_log_in(name)) }
-
-fn delete_account(player: TestClient) -> Reply {
-  player.call("DELETE", "/me", json.object().put("password", password).finish())
-}
-
-data Refusal is json.Json { error: Text, field: Text? }
-
-// A reply's status, such as "201". A refusal's is followed by its code and any field at fault, as
-// in "409 raid_over" or "400 bad_party at party".
-fn answer(reply: Reply) -> Text {
-  if reply.status() < 400 { return "{reply.status()}" }
-  refusal = json.decode<Refusal>(reply.body)
-  at_field = refusal.field.map(field => " at {field}") else ""
-  "{reply.status()} {refusal.error}{at_field}"
+pub fn with_small_changes(scenario: fn()) {
+  scenarios.run(() => {
+    serve_with_small_changes() catch _ { return 1 }
+    0
+  }, scenario)
 }
 
 // ## Accounts and giants
@@ -60,7 +73,7 @@ test "an old session needs the password to delete the account" with scenarios {
   })
 }
 
-test "so does a session that has just begun" with scenarios {
+test "a session that has just begun needs the password to delete the account" with scenarios {
   with_server(() => {
     joined = sign_up("ann")
     guild = form_guild([joined])
@@ -75,7 +88,7 @@ test "so does a session that has just begun" with scenarios {
   })
 }
 
-test "so does one that begins in the future, once the clock has been set back" with scenarios {
+test "deleting an account needs the password after the clock has been set back" with scenarios {
   with_server(() => {
     ann = sign_up("ann")
     move_clock(-1h)
@@ -117,7 +130,7 @@ test "once the operator's account is deleted, only a new OPERATOR_NAME makes ano
   })
 }
 
-test "a name can't look like an email address" with scenarios {
+test "a player's name can't look like an email address" with scenarios {
   with_server(() => {
     refused = anonymous().post("/join", `{"name":"ann@example.com","password":"a long password"}`)
     expect answer(refused) == "400 bad_name at name"
@@ -159,7 +172,7 @@ test "any player can browse the giants, newest first" with scenarios {
   })
 }
 
-test "a number out of range is refused, by the name of its field" with scenarios {
+test "a giant with a number out of range is refused, by the name of its field" with scenarios {
   with_server(() => {
     refused = try_publish(log_in("operator"), wyrm(health: 0))
     expect answer(refused) == "400 bad_request at parts[0].health"
@@ -177,20 +190,6 @@ test "a giant that can't be fought is refused, with the part at fault" with scen
 }
 
 // ## Guilds
-
-// The first of `people` founds a guild, and the others join it. Returns the guild's path.
-fn form_guild(people: [TestClient], night_hour: Int = 4) -> Text {
-  name = "{people[0].name}'s guild"
-  body = json.object().put("name", name).put("night_hour", night_hour).finish()
-  path = "/guilds/{people[0].post("/guilds", body).text_at("id")}"
-  for person in people[1..] { join_guild(people[0], path, person) }
-  path
-}
-
-fn join_guild(leader: TestClient, guild: Str, player: TestClient) {
-  expect leader.put("{guild}/invitations/{player.name}", "").status() == 204
-  expect player.post("{guild}/members", "").status() == 200
-}
 
 test "only the leader invites, and only the invited get in" with scenarios {
   with_server(() => {
@@ -247,11 +246,6 @@ test "a leader's place and invitations end as their account is deleted" with sce
   })
 }
 
-// The `id` or another field of each guild on a page.
-fn each_listed(page: Reply, field: Str) -> List<Text> {
-  List.filled_by(page.int_at("items.size"), at => page.text_at("items.{at}.{field}"))
-}
-
 test "a player can list their own guilds apart from their invitations" with scenarios {
   with_server(() => {
     (bo, eve) = (sign_up("bo"), sign_up("eve"))
@@ -273,28 +267,13 @@ test "a player can list their own guilds apart from their invitations" with scen
   })
 }
 
-test "`joined` is true or false, or is left out" with scenarios {
+test "a list of guilds takes `joined` only as true or false" with scenarios {
   with_server(() => {
     bo = sign_up("bo")
     for value in ["maybe", "", "1", "0", "on", "off", "yes", "TRUE", "null", "true&joined=false"] {
       expect answer(bo.get("/guilds?joined={value}")) == "400 bad_request at joined"
     }
   })
-}
-
-// Follows `next` to the end. Returns each guild's id, and whether the player has joined it.
-fn all_listed(player: TestClient, filter: Str, limit: Int) -> List<(Text, Bool)> {
-  var listed = List<(Text, Bool)>(), from = ""
-  loop {
-    page = player.get("/guilds?limit={limit}&from={from}{filter}")
-    for at, id in each_listed(page, "id") {
-      listed.push((id, page.json_at("items.{at}.joined") == "true"))
-    }
-
-    if page.json_at("next") == "null" { return listed }
-    expect page.int_at("items.size") == limit
-    from = page.text_at("next")
-  }
 }
 
 type Seat = Int where 0 <= it < 4  // one of Eve's guilds
@@ -340,29 +319,6 @@ test "whatever others do, each list of my guilds has just its own kind, in full 
 }
 
 // ## A deleted account's invitations
-
-// It takes two million requests to invite someone to more guilds than one change may write. This
-// server lets a change write so little that about 100 guilds are enough.
-fn serve_with_small_changes() {
-  with saved_state.Store = database.open(saved_state.Options { max_change_bytes: 16 << 10 }) {
-    http.serve(
-      "127.0.0.1",
-      scenarios.port,
-      http.Config { staff_role: designer_role },
-      sign_in,
-      http.coded_errors,
-      add_routes,
-      store: database.upkeep(),
-    )
-  }
-}
-
-fn with_small_changes(scenario: fn()) {
-  scenarios.run(() => {
-    serve_with_small_changes() catch _ { return 1 }
-    0
-  }, scenario)
-}
 
 // Strangers found this many guilds, each of which invites all of these players.
 fn invite_to_many(players: [TestClient], guilds: Int) {
@@ -437,24 +393,6 @@ test "whatever happens meanwhile, deleted accounts' invitations all go, and nobo
 
 // ## Raids
 
-fn try_publish(designer: TestClient, design: Design) -> Reply {
-  designer.post("/giants", json.encode(design))
-}
-
-// Returns the giant's id.
-fn publish(design: Design) -> Text { try_publish(log_in("operator"), design).text_at("id") }
-
-fn try_raid(leader: TestClient, guild: Str, giant_id: Str, party: [Str]? = none) -> Reply {
-  var body = json.object().put("giant_id", giant_id)
-  if party is some(names) { body = body.put("party", names) }
-  leader.post("{guild}/raids", body.finish())
-}
-
-// Returns the raid's path.
-fn start_raid(leader: TestClient, guild: Str, giant_id: Str, party: [Str]? = none) -> Text {
-  "{guild}/raids/{try_raid(leader, guild, giant_id, party).text_at("id")}"
-}
-
 test "the leader starts one raid at a time, and the giant escapes on its seventh night"
     with scenarios {
   with_server(() => {
@@ -482,10 +420,6 @@ test "the leader starts one raid at a time, and the giant escapes on its seventh
 }
 
 // ## Visits
-
-fn visit(visitor: TestClient, raid: Str, actions: [Str]) -> Reply {
-  visitor.post("{raid}/visits", `{"actions":[` + actions.join(",") + "]}")
-}
 
 test "a visit's blows show on the giant, in the standings and in the history" with scenarios {
   with_server(() => {
@@ -700,27 +634,6 @@ test "a helper whose credit rounds down to 0 gets an empty award, and isn't a wi
 
 // ## One win from each giant
 
-// These people form a new guild, which starts a raid. Returns the raid's path.
-fn raid_by(people: [TestClient], giant_id: Str, party: [Str]? = none) -> Text {
-  start_raid(people[0], form_guild(people, night_hour: 0), giant_id, party)
-}
-
-fn guild_of(raid: Str) -> Str { raid.cut_text("/raids/").0 }
-
-fn can_visit(player: TestClient, raid: Str) -> Bool {
-  player.get(raid).json_at("you_can_visit") == "true"
-}
-
-fn pieces_won(player: TestClient) -> Int {
-  awards = player.get("/loot")
-  List.filled_by(awards.int_at("items.size"), at => awards.int_at("items.{at}.pieces.size")).sum()
-}
-
-fn set_clock(to: Str) {
-  moment = time.parse(to) else panic("that's not a time")
-  move_clock(moment - Moment.from_ms(checkpoint().at))
-}
-
 test "a winner is bound for good, and the rest of another guild can still win" with scenarios {
   with_server(() => {
     (ann, bo, giant_id) = (sign_up("ann"), sign_up("bo"), publish(crowned_imp))
@@ -853,7 +766,7 @@ test "setting the clock back reopens no raid that a player has moved on from" wi
   })
 }
 
-test "a fall frees those who won no piece" with scenarios {
+test "a giant's fall frees the raiders who won no piece" with scenarios {
   with_server(() => {
     (ann, bo, giant_id) = (sign_up("ann"), sign_up("bo"), publish(crowned_imp))
     (first, second) = (raid_by([ann, bo], giant_id), raid_by([ann, bo], giant_id))
@@ -893,28 +806,6 @@ test "a giant can be made for 1 to 100 raiders, if its loot can't grow past 5,00
     expect answer(try_publish(operator, Design { ..ogre, parts: [vital_part("toe", 1_000_001)] }))
       == "400 bad_request at parts[0].health"
   })
-}
-
-fn five_players() -> (TestClient, TestClient, TestClient, TestClient, TestClient) {
-  (sign_up("ann"), sign_up("bo"), sign_up("cy"), sign_up("di"), sign_up("ed"))
-}
-
-// A raid's places, its first part's health, and the count of each entry of its loot.
-fn size_of(raid: Reply) -> Text {
-  counts = List.filled_by(raid.int_at("loot.size"), at => raid.int_at("loot.{at}.count"))
-  "{raid.json_at("places")} {raid.int_at("parts.0.health")} {counts}"
-}
-
-data ShownPiece is json.Json { number: Int, name: Text, worth: Int, trophy: Bool }
-
-fn pieces_at(reply: Reply, path: Str) -> List<ShownPiece> {
-  json.decode<List<ShownPiece>>(reply.json_at(path))
-}
-
-// The credit and the pieces' numbers in a player's latest award.
-fn latest_award(player: TestClient) -> (Int, List<Int>) {
-  awards = player.get("/loot")
-  (awards.int_at("items.0.credit"), pieces_at(awards, "items.0.pieces").map(piece => piece.number))
 }
 
 test "a giant's health and loot grow to fit the guild that starts on it" with scenarios {
@@ -1013,14 +904,6 @@ test "a bound player can be named, and having a place binds nobody" with scenari
   })
 }
 
-fn give(caller: TestClient, raid: Str, name: Str) -> Text {
-  answer(caller.put("{raid}/party/{name}", ""))
-}
-
-fn free(caller: TestClient, raid: Str, name: Str) -> Text {
-  answer(caller.delete("{raid}/party/{name}"))
-}
-
 test "the leader gives a free place to a member, and the giant grows no more" with scenarios {
   with_server(() => {
     (ann, bo, cy, di, ed) = five_players()
@@ -1070,7 +953,7 @@ test "a place can be freed by its holder or the leader, until they've visited" w
   })
 }
 
-test "someone who goes loses their place, unless they've visited" with scenarios {
+test "someone who leaves the guild loses their place, unless they've visited" with scenarios {
   with_server(() => {
     ((ann, bo, cy, di, ed), flo) = (five_players(), sign_up("flo"))
     raid = raid_by([ann, bo, cy, di], publish(ogre))
@@ -1330,11 +1213,6 @@ test "a giant that's made for no number doesn't grow, and has no party" with sce
 
 // ## Trophies
 
-// The `trophy` of the two entries of a giant's or a raid's loot.
-fn marks(reply: Reply) -> Text {
-  "{reply.json_at("loot.0.trophy")} {reply.json_at("loot.1.trophy")}"
-}
-
 test "a designer can mark one entry of the loot as the trophy" with scenarios {
   with_server(() => {
     (operator, ann) = (log_in("operator"), sign_up("ann"))
@@ -1363,29 +1241,6 @@ test "a designer can mark one entry of the loot as the trophy" with scenarios {
       expect marks(ann.get(raid_by([ann], published.text_at("id")))) == shown
     }
   })
-}
-
-// Ann and Bo start a raid on this giant. The scenario is given them, and the raid's path.
-fn with_wyrm(design: Design, scenario: fn(TestClient, TestClient, Str)) {
-  with_server(() => {
-    (ann, bo) = (sign_up("ann"), sign_up("bo"))
-    scenario(ann, bo, raid_by([ann, bo], publish(design)))
-  })
-}
-
-// Each share's member, credit and pieces. A Fang has its number, and the trophy has a star.
-fn shares_of(player: TestClient, raid: Str) -> Text {
-  seen = player.get(raid)
-  List
-    .filled_by(seen.int_at("shares.size"), at => {
-      pieces = pieces_at(seen, "shares.{at}.pieces")
-      fangs = pieces.filter(piece => piece.name == "Fang" or piece.trophy)
-      names =
-        fangs.map(piece => "{piece.name} {piece.number}{if piece.trophy { "*" } else { "" }}, ")
-      "{seen.text_at("shares.{at}.member")} {seen.int_at("shares.{at}.credit")}: {names.join("")}"
-        + (pieces.size - fangs.size).with_noun("Coin", "Coins")
-    })
-    .join("; ")
 }
 
 test "a giant with nothing marked awards no trophy" with scenarios {
@@ -1432,7 +1287,7 @@ test "the trophy is for breaking the last vital part, even with actions to spare
   })
 }
 
-test "an entry that has grown still has one trophy" with scenarios {
+test "a marked loot entry that has grown still has one trophy" with scenarios {
   with_wyrm(Design { ..wyrm(health: 500), made_for: 1 }, (ann, bo, raid) => {
     expect size_of(ann.get(raid)) == "2 1000 [2, 14]" and marks(ann.get(raid)) == "true false"
     _ = visit(ann, raid, stamps(6))
@@ -1637,7 +1492,7 @@ test "a new guild's name can be in any script, but has no control characters" wi
   })
 }
 
-test "nor does the name of a new giant, or of its parts or loot" with scenarios {
+test "the names of a new giant, its parts and its loot have no control characters" with scenarios {
   with_server(() => {
     operator = log_in("operator")
     odd_head = PartDesign { ..troll.parts[1], name: "he\rad" }
@@ -1663,16 +1518,6 @@ const data_before_bonds = embed "data_before_bonds/"
 const data_before_parties = embed "data_before_parties/"
 const data_before_trophies = embed "data_before_trophies/"
 
-// Starts today's server on those files, at the time `now`.
-fn with_saved_data(files: [(Str, [u8])], now: Str, scenario: fn()) {
-  scenarios.run(main, autostart: false, () => {
-    for (name, contents) in files { write_file("data/{name}", contents) }
-    set_clock(now)
-    start(["DATA=data"])
-    scenario()
-  })
-}
-
 // A player whose session is in the saved data.
 fn resume(name: Str, token: Str) -> TestClient {
   as_user(name).with_header("authorization", "Bearer {token}")
@@ -1695,7 +1540,7 @@ fn latest_raid(player: TestClient, position: Int) -> Text {
   "{raids}/{player.get(raids).text_at("items.0.id")}"
 }
 
-test "old names keep their control characters, and work as before" with scenarios {
+test "names that were saved with control characters keep them, and still work" with scenarios {
   with_data_before_bonds((ann, bo) => {
     raid = latest_raid(ann, 0)
     expect answer(visit(ann, raid, [strike("t\toe")])) == "201"
@@ -1706,7 +1551,7 @@ test "old names keep their control characters, and work as before" with scenario
   })
 }
 
-test "old awards are kept, and bind their winner" with scenarios {
+test "awards from before there were bonds are kept, and bind their winner" with scenarios {
   with_data_before_bonds((ann, bo) => {
     giant_id = ann.get(latest_raid(ann, 1)).text_at("giant_id")
     expect answer(try_raid(ann, form_guild([ann]), giant_id)) == "409 already_won"
@@ -1715,7 +1560,8 @@ test "old awards are kept, and bind their winner" with scenarios {
   })
 }
 
-test "old visits bind their visitor, who may still finish each of those raids" with scenarios {
+test "visits from before there were bonds bind a player, who may finish each of those raids"
+    with scenarios {
   with_data_before_bonds((_, bo) => {
     raids = [latest_raid(bo, 0), latest_raid(bo, 1)]
     third = raid_by([bo], bo.get(raids[0]).text_at("giant_id"))
