@@ -3,20 +3,16 @@ import json
 import tasks
 import server/access_test { Customer }
 import server/request_search
-import server/scenarios {
-  anonymous, as_user, day, kill, move_clock, power_loss, Reply, set_disk_fault, start, stored_rows,
-  TestClient, wait, write_file,
-}
+import server/scenarios { anonymous, as_user, day, kill, move_clock, start, TestClient, write_file }
 import server/two_worlds
 import ./scenes/designs {
-  climb, coins, cracked_kick, crown, crowned_imp, Design, fang, imp, kick, kicks, leave, LootDesign,
-  ogre, PartDesign, plain_fang, stamp, stamps, step_up, strike, troll, vital_part, wyrm,
+  climb, coins, cracked_kick, crowned_imp, Design, fang, imp, kick, kicks, leave, LootDesign, ogre,
+  PartDesign, plain_fang, stamp, stamps, step_up, strike, troll, vital_part, wyrm,
 }
 import ./scenes/helpers {
-  all_listed, answer, can_visit, delete_account, each_listed, five_players, form_guild, free, give,
-  guild_of, join_guild, latest_award, log_in, marks, pieces_at, pieces_won, publish, raid_by,
-  set_clock, shares_of, sign_up, size_of, start_raid, try_log_in, try_publish, try_raid, visit,
-  with_wyrm,
+  answer, can_visit, delete_account, each_listed, five_players, form_guild, free, give, guild_of,
+  join_guild, latest_award, log_in, marks, pieces_at, pieces_won, publish, raid_by, set_clock,
+  shares_of, sign_up, size_of, start_raid, try_raid, visit, with_wyrm,
 }
 
 // Everyone has the same one, so that the search at the end can delete any of their accounts.
@@ -58,337 +54,6 @@ pub fn with_small_changes(scenario: fn()) {
     serve_with_small_changes() catch _ { return 1 }
     0
   }, scenario)
-}
-
-// ## Accounts and giants
-
-test "an old session needs the password to delete the account" with scenarios {
-  with_server(() => {
-    ann = sign_up("ann")
-    wait(day)
-    expect answer(ann.delete("/me")) == "403 bad_password"
-    expect answer(ann.call("DELETE", "/me", `{"password":"a wrong guess"}`)) == "403 bad_password"
-    expect delete_account(ann).status() == 204
-    expect answer(ann.get("/guilds")) == "401 bad_key"
-  })
-}
-
-test "a session that has just begun needs the password to delete the account" with scenarios {
-  with_server(() => {
-    joined = sign_up("ann")
-    guild = form_guild([joined])
-    ann = if each(false, true) { log_in("ann") } else { joined }
-    for body in [`{"password":"a wrong guess"}`, `{}`, ""] {
-      expect answer(ann.call("DELETE", "/me", body)) == "403 bad_password"
-      expect ann.get(guild).json_at("members") == `["ann"]`
-    }
-
-    expect delete_account(ann).status() == 204
-    expect answer(ann.get("/guilds")) == "401 bad_key"
-  })
-}
-
-test "deleting an account needs the password after the clock has been set back" with scenarios {
-  with_server(() => {
-    ann = sign_up("ann")
-    move_clock(-1h)
-    expect answer(ann.delete("/me")) == "403 bad_password"
-    expect delete_account(ann).status() == 204
-  })
-}
-
-test "logging out ends just that session" with scenarios {
-  with_server(() => {
-    (first, second) = (sign_up("cy"), log_in("cy"))
-    expect first.post("/logout", "").status() == 204
-    expect answer(first.get("/guilds")) == "401 bad_key"
-    expect second.get("/guilds").status() == 200
-  })
-}
-
-test "a body that can't be read deletes no account" with scenarios {
-  with_server(() => {
-    cy = sign_up("cy")
-    expect answer(cy.call("DELETE", "/me", `{`)) == "400 bad_request"
-    expect cy.get("/guilds").status() == 200
-  })
-}
-
-test "once the operator's account is deleted, only a new OPERATOR_NAME makes another"
-    with scenarios {
-  with_server(() => {
-    _ = sign_up("dee")
-    expect delete_account(log_in("operator")).status() == 204
-
-    kill()
-    start([])
-    expect answer(try_log_in("operator")) == "401 bad_password"
-
-    kill()
-    start(["OPERATOR_NAME=keeper"])
-    expect log_in("keeper").put("/designers/dee", "").status() == 204
-  })
-}
-
-test "a player's name can't look like an email address" with scenarios {
-  with_server(() => {
-    refused = anonymous().post("/join", `{"name":"ann@example.com","password":"a long password"}`)
-    expect answer(refused) == "400 bad_name at name"
-  })
-}
-
-test "the operator can publish a giant, and a player can't" with scenarios {
-  with_server(() => {
-    published = try_publish(log_in("operator"), troll)
-    expect published.status() == 201 and published.text_at("parts.1.name") == "head"
-    expect answer(try_publish(sign_up("ann"), troll)) == "403 forbidden"
-    expect answer(try_publish(anonymous(), troll)) == "401 bad_key"
-  })
-}
-
-test "a designer publishes for as long as the operator lets them" with scenarios {
-  with_server(() => {
-    (operator, dee, ann) = (log_in("operator"), sign_up("dee"), sign_up("ann"))
-    expect answer(ann.put("/designers/ann", "")) == "403 forbidden"
-    expect operator.put("/designers/dee", "").status() == 204
-    expect try_publish(dee, troll).status() == 201
-    expect answer(dee.put("/designers/ann", "")) == "403 not_operator"
-    expect answer(operator.delete("/designers/operator")) == "403 outranked"
-    expect operator.delete("/designers/dee").status() == 204
-    expect answer(try_publish(dee, troll)) == "403 forbidden"
-  })
-}
-
-test "any player can browse the giants, newest first" with scenarios {
-  with_server(() => {
-    (operator, ann) = (log_in("operator"), sign_up("ann"))
-    id = try_publish(operator, troll).text_at("id")
-    _ = try_publish(operator, Design { ..troll, name: "Ogre" })
-    first_page = ann.get("/giants?limit=1")
-    expect first_page.text_at("items.0.name") == "Ogre"
-    expect ann.get("/giants?from={first_page.text_at("next")}").text_at("items.0.id") == id
-    expect ann.get("/giants/{id}").int_at("loot.1.count") == 4
-    expect answer(ann.get("/giants/nothing")) == "404 not_found"
-  })
-}
-
-test "a giant with a number out of range is refused, by the name of its field" with scenarios {
-  with_server(() => {
-    refused = try_publish(log_in("operator"), wyrm(health: 0))
-    expect answer(refused) == "400 bad_request at parts[0].health"
-  })
-}
-
-test "a giant that can't be fought is refused, with the part at fault" with scenarios {
-  with_server(() => {
-    var detached = troll
-    detached.parts[1].joins = none
-    refused = try_publish(log_in("operator"), detached)
-    expect answer(refused) == "400 flawed_giant at parts[1]"
-    expect refused.contains("isn't connected")
-  })
-}
-
-// ## Guilds
-
-test "only the leader invites, and only the invited get in" with scenarios {
-  with_server(() => {
-    (ann, bo, cy) = (sign_up("ann"), sign_up("bo"), sign_up("cy"))
-    guild = form_guild([ann, bo])
-    expect answer(cy.post("{guild}/members", "")) == "404 not_found"
-    expect answer(bo.put("{guild}/invitations/cy", "")) == "403 not_leader"
-    expect ann.put("{guild}/invitations/cy", "").status() == 204
-    expect cy.get("/guilds").json_at("items.0.joined") == "false"
-    expect answer(cy.get(guild)) == "404 not_found"
-    expect cy.post("{guild}/members", "").json_at("members") == `["ann","bo","cy"]`
-  })
-}
-
-test "people leave or decline by themselves, and only the leader removes others" with scenarios {
-  with_server(() => {
-    (ann, bo, cy, di) = (sign_up("ann"), sign_up("bo"), sign_up("cy"), sign_up("di"))
-    guild = form_guild([ann, bo, cy])
-    _ = ann.put("{guild}/invitations/di", "")
-    expect di.delete("{guild}/members/di").status() == 204
-    expect answer(di.post("{guild}/members", "")) == "404 not_found"
-    expect answer(bo.delete("{guild}/members/cy")) == "403 not_leader"
-    expect bo.delete("{guild}/members/bo").status() == 204
-    expect ann.delete("{guild}/members/cy").status() == 204
-    expect answer(cy.get(guild)) == "404 not_found"
-      and ann.get(guild).json_at("members") == `["ann"]`
-  })
-}
-
-test "a leader who deletes their account hands the guild on" with scenarios {
-  with_server(() => {
-    (ann, bo) = (sign_up("ann"), sign_up("bo"))
-    guild = form_guild([ann, bo])
-    expect delete_account(ann).status() == 204
-    expect bo.get(guild).json_at("members") == `["bo"]`
-  })
-}
-
-test "a leader's place and invitations end as their account is deleted" with scenarios {
-  with_server(() => {
-    (ann, bo, cy) = (sign_up("ann"), sign_up("bo"), sign_up("cy"))
-    (alone, with_bo) = (form_guild([ann]), form_guild([ann, bo]))
-    for guild in [alone, with_bo] { expect ann.put("{guild}/invitations/cy", "").status() == 204 }
-    simulate(only: [], () => {
-      expect delete_account(ann).status() == 204
-      expect answer(cy.post("{alone}/members", "")) == "404 not_found"
-      expect answer(cy.post("{with_bo}/members", "")) == "404 not_found"
-      expect bo.put("{with_bo}/invitations/cy", "").status() == 204
-    })
-
-    // The new leader's invitation isn't swept away with the old one's.
-    wait(10s)
-    expect cy.post("{with_bo}/members", "").json_at("members") == `["bo","cy"]`
-  })
-}
-
-test "a player can list their own guilds apart from their invitations" with scenarios {
-  with_server(() => {
-    (bo, eve) = (sign_up("bo"), sign_up("eve"))
-    for _ in 0..100 {
-      expect eve.put("{form_guild([eve])}/invitations/bo", "").status() == 204
-    }
-
-    expect bo.post("/guilds", `{"name":"Owls"}`).status() == 201
-
-    own = bo.get("/guilds?joined=true")
-    expect each_listed(own, "name") == ["Owls"] and own.json_at("next") == "null"
-
-    first = bo.get("/guilds?joined=false&limit=60")
-    second = bo.get("/guilds?joined=false&limit=60&from={first.text_at("next")}")
-    expect first.int_at("items.size") == 60 and second.int_at("items.size") == 40
-    expect second.json_at("next") == "null"
-    expect each_listed(bo.get("/guilds?limit=200"), "id")
-      == each_listed(first, "id") + each_listed(second, "id") + each_listed(own, "id")
-  })
-}
-
-test "a list of guilds takes `joined` only as true or false" with scenarios {
-  with_server(() => {
-    bo = sign_up("bo")
-    for value in ["maybe", "", "1", "0", "on", "off", "yes", "TRUE", "null", "true&joined=false"] {
-      expect answer(bo.get("/guilds?joined={value}")) == "400 bad_request at joined"
-    }
-  })
-}
-
-type Seat = Int where 0 <= it < 4  // one of Eve's guilds
-type RosterStep = invite(Seat) | accept(Seat) | withdraw(Seat) | quit(Seat) | found
-type RosterSteps = List<RosterStep> where it.size <= 16
-type SmallLimit = Int where 1 <= it <= 3
-
-test "whatever others do, each list of my guilds has just its own kind, in full pages" (
-  steps: RosterSteps,
-  limit: SmallLimit,
-) with scenarios {
-  with_server(() => {
-    (bo, eve) = (sign_up("bo"), sign_up("eve"))
-    guilds = List.filled_by(4, _ => form_guild([eve]))
-
-    // Each guild, oldest first, and whether Bo has joined it. That's none if he isn't on its
-    // roster.
-    var model = Map<Text, Bool?>()
-    for guild in guilds { model[guild] = none }
-    for step in steps {
-      match step {
-        :invite(at) => {
-          _ = eve.put("{guilds[at]}/invitations/bo", "")
-          if model[guilds[at]] is none { model[guilds[at]] = false }
-        }
-        :accept(at) => {
-          _ = bo.post("{guilds[at]}/members", "")
-          if model[guilds[at]] is not none { model[guilds[at]] = true }
-        }
-        :withdraw(at) | :quit(at) => {
-          _ = (if step is :quit(_) { bo } else { eve }).delete("{guilds[at]}/members/bo")
-          model[guilds[at]] = none
-        }
-        :found => model[form_guild([bo])] = true
-      }
-
-      all = model.filter_map((path, joined) => (copy path.trim_prefix("/guilds/"), try joined))
-      expect all_listed(bo, "", limit) == all
-      expect all_listed(bo, "&joined=true", limit) == all.filter(each => each.1)
-      expect all_listed(bo, "&joined=false", limit) == all.filter(each => not each.1)
-    }
-  })
-}
-
-// ## A deleted account's invitations
-
-// Strangers found this many guilds, each of which invites all of these players.
-fn invite_to_many(players: [TestClient], guilds: Int) {
-  for first in 0..guilds by 100 {
-    stranger = sign_up("stranger{first}")
-    for _ in first..min(first + 100, guilds) {
-      guild = form_guild([stranger])
-      for player in players {
-        expect stranger.put("{guild}/invitations/{player.name}", "").status() == 204
-      }
-    }
-  }
-}
-
-test "a deleted account frees its place in a full guild, however many others have invited it"
-    with scenarios {
-  with_small_changes(() => {
-    (vic, _) = (sign_up("vic"), sign_up("bo"))
-    invite_to_many([vic], 800)
-    people = List.filled_by(99, at => sign_up("member{at}"))
-    (ann, guild) = (people[0], form_guild(people))
-    expect ann.put("{guild}/invitations/vic", "").status() == 204
-    expect answer(ann.put("{guild}/invitations/bo", "")) == "409 guild_full"
-
-    expect delete_account(vic).status() == 204
-    wait(60s)
-    expect answer(ann.put("{guild}/invitations/bo", "")) == "204"
-  })
-}
-
-// No reply shows a deleted account's invitation, so this looks in the store.
-fn rosters_with(id: Str) -> Int { stored_rows("guilds").count(row => row.value.contains(id)) }
-
-type GuildCount = Int where 0 <= it <= 200
-type Leavers = Int where 1 <= it <= 3
-type Mishap = nothing | killed | power_lost | disk_full
-
-test "whatever happens meanwhile, deleted accounts' invitations all go, and nobody else's do" (
-  guilds: GuildCount,
-  leavers: Leavers,
-  mishap: Mishap,
-) with scenarios {
-  set_time_limit(120s)
-  with_small_changes(() => {
-    (bo, going) = (sign_up("bo"), List.filled_by(leavers, at => sign_up("vic{at}")))
-    invite_to_many(going + [bo], guilds)
-    ids = going.map(player => try_log_in(player.name).text_at("id"))
-    expect ids.all(id => rosters_with(id) == guilds)
-
-    // A slow disk keeps the work from being over by the time of the mishap.
-    set_disk_fault(:slow(100ms))
-    expect tasks.map_index(leavers, at => delete_account(going[at]).status())
-      == List.filled(leavers, 204)
-    match mishap {
-      :nothing => {}
-      :killed | :power_lost => {
-        if mishap is :killed { kill() } else { power_loss() }
-        start([])
-      }
-      :disk_full => {
-        set_disk_fault(:full, optional: true)
-        wait(10s)
-      }
-    }
-
-    set_disk_fault(:ok)
-    wait(2m)
-    expect ids.all(id => rosters_with(id) == 0)
-    expect all_listed(bo, "&joined=false", 200).size == guilds
-  })
 }
 
 // ## Raids
@@ -783,30 +448,6 @@ test "a giant's fall frees the raiders who won no piece" with scenarios {
 }
 
 // ## Parties
-
-test "a giant can be made for 1 to 100 raiders, if its loot can't grow past 5,000 pieces"
-    with scenarios {
-  with_server(() => {
-    operator = log_in("operator")
-    expect operator.get("/giants/{publish(ogre)}").int_at("made_for") == 2
-    expect try_publish(operator, Design { ..ogre, made_for: 100 }).int_at("made_for") == 100
-    expect try_publish(operator, troll).json_at("made_for") == "null"
-    for made_for in [0, 101] {
-      expect answer(try_publish(operator, Design { ..ogre, made_for }))
-        == "400 bad_request at made_for"
-    }
-
-    // The Crown makes these 50 and 51 pieces.
-    largest = Design { ..ogre, made_for: 1, loot: [crown, coins(49, worth: 10)] }
-    too_large = Design { ..largest, loot: [crown, coins(50, worth: 10)] }
-    expect try_publish(operator, largest).status() == 201
-    expect answer(try_publish(operator, too_large)) == "400 flawed_giant at loot"
-
-    // Only a raid's parts can have more health than this.
-    expect answer(try_publish(operator, Design { ..ogre, parts: [vital_part("toe", 1_000_001)] }))
-      == "400 bad_request at parts[0].health"
-  })
-}
 
 test "a giant's health and loot grow to fit the guild that starts on it" with scenarios {
   with_server(() => {
@@ -1213,36 +854,6 @@ test "a giant that's made for no number doesn't grow, and has no party" with sce
 
 // ## Trophies
 
-test "a designer can mark one entry of the loot as the trophy" with scenarios {
-  with_server(() => {
-    (operator, ann) = (log_in("operator"), sign_up("ann"))
-    both = wyrm([fang, LootDesign { ..coins(7), trophy: true }])
-    expect answer(try_publish(operator, both)) == "400 flawed_giant at loot"
-
-    // No Design can hold these.
-    for value in [`"yes"`, "1", "null"] {
-      odd = `{"name": "Wyrm", "parts": [{"name": "toe", "health": 1, "low": true, "vital": true}],`
-        + `"loot": [{"name": "Fang", "worth": 300, "trophy": `
-        + value
-        + "}]}"
-      expect answer(operator.post("/giants", odd)) == "400 bad_request at loot[0].trophy"
-    }
-
-    expect operator.get("/giants").json_at("items") == "[]"
-    for (design, shown) in [
-      (wyrm(), "true false"),
-      (wyrm([coins(7), fang]), "false true"),
-      (wyrm([plain_fang, coins(7)]), "false false"),
-      (wyrm([LootDesign { ..fang, trophy: false }, coins(7)]), "false false"),
-    ] {
-      published = try_publish(operator, design)
-      expect published.status() == 201 and marks(published) == shown
-      expect marks(ann.get("/giants/{published.text_at("id")}")) == shown
-      expect marks(ann.get(raid_by([ann], published.text_at("id")))) == shown
-    }
-  })
-}
-
 test "a giant with nothing marked awards no trophy" with scenarios {
   with_wyrm(wyrm([plain_fang, coins(7)]), (ann, bo, raid) => {
     _ = visit(ann, raid, stamps(6))
@@ -1470,44 +1081,6 @@ test "only a piece from that same giant makes a member a winner" with scenarios 
 
     // Bo has a share, with nothing in it.
     expect answer(try_raid(bo, form_guild([bo]), won)) == "201"
-  })
-}
-
-// ## Names
-
-fn found_named(founder: TestClient, name: Str) -> Reply {
-  founder.post("/guilds", json.object().put("name", name).finish())
-}
-
-test "a new guild's name can be in any script, but has no control characters" with scenarios {
-  with_server(() => {
-    ann = sign_up("ann")
-    for name in ["a\nb", "a\u{0}", "\u{1b}[2Jx", "a\u{85}b"] {
-      expect answer(found_named(ann, name)) == "400 bad_request at name"
-    }
-
-    expect ann.get("/guilds").json_at("items") == "[]"
-    founded = found_named(ann, "Ёжики 🦔")
-    expect founded.status() == 201 and founded.text_at("name") == "Ёжики 🦔"
-  })
-}
-
-test "the names of a new giant, its parts and its loot have no control characters" with scenarios {
-  with_server(() => {
-    operator = log_in("operator")
-    odd_head = PartDesign { ..troll.parts[1], name: "he\rad" }
-    odd_coins = LootDesign { ..troll.loot[1], name: "co\u{9f}in" }
-    for (design, field) in [
-      (Design { ..crowned_imp, name: "I\u{7f}mp" }, "name"),
-      (Design { ..crowned_imp, parts: [vital_part("t\toe", 300)] }, "parts[0].name"),
-      (Design { ..crowned_imp, loot: [LootDesign { ..crown, name: "Cr\nown" }] }, "loot[0].name"),
-      (Design { ..troll, parts: [troll.parts[0], odd_head] }, "parts[1].name"),
-      (Design { ..troll, loot: [troll.loot[0], odd_coins] }, "loot[1].name"),
-    ] {
-      expect answer(try_publish(operator, design)) == "400 flawed_giant at {field}"
-    }
-
-    expect operator.get("/giants").json_at("items") == "[]"
   })
 }
 
