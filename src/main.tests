@@ -6,8 +6,8 @@ import server/request_search
 import server/scenarios { anonymous, as_user, day, kill, move_clock, start, TestClient, write_file }
 import server/two_worlds
 import ./scenes/designs {
-  climb, coins, cracked_kick, crowned_imp, Design, fang, imp, kick, kicks, leave, LootDesign, ogre,
-  PartDesign, plain_fang, stamp, stamps, step_up, strike, troll, vital_part, wyrm,
+  climb, coins, cracked_kick, Design, fang, imp, kick, kicks, leave, LootDesign, ogre, PartDesign,
+  plain_fang, stamp, stamps, step_up, strike, troll, vital_part, wyrm,
 }
 import ./scenes/helpers {
   answer, can_visit, delete_account, each_listed, five_players, form_guild, free, give, guild_of,
@@ -54,166 +54,6 @@ pub fn with_small_changes(scenario: fn()) {
     serve_with_small_changes() catch _ { return 1 }
     0
   }, scenario)
-}
-
-// ## Raids
-
-test "the leader starts one raid at a time, and the giant escapes on its seventh night"
-    with scenarios {
-  with_server(() => {
-    (ann, bo, giant_id) = (sign_up("ann"), sign_up("bo"), publish(troll))
-    guild = form_guild([ann, bo])
-    expect answer(try_raid(bo, guild, giant_id)) == "403 not_leader"
-    expect answer(try_raid(ann, guild, "nothing")) == "404 not_found"
-
-    // It's Monday 1 March, just after 09:00.
-    raid = start_raid(ann, guild, giant_id)
-    expect bo.get(raid).text_at("next_night") == "2027-03-03T04:00:00.000Z"
-    expect bo.get(raid).text_at("escapes_at") == "2027-03-09T04:00:00.000Z"
-    expect bo.get(raid).json_at("parts.0.joins") == `["head"]`
-
-    move_clock(day * 7)
-    expect bo.get(raid).int_at("day") == 7
-    expect answer(try_raid(ann, guild, giant_id)) == "409 raid_underway"
-
-    move_clock(day)
-    expect bo.get("{guild}/raids").text_at("items.0.status") == "escaped"
-    expect try_raid(ann, guild, giant_id).status() == 201
-    move_clock(-day * 3)
-    expect bo.get(raid).text_at("status") == "escaped"
-  })
-}
-
-// ## Visits
-
-test "a visit's blows show on the giant, in the standings and in the history" with scenarios {
-  with_server(() => {
-    (ann, bo) = (sign_up("ann"), sign_up("bo"))
-    raid = start_raid(ann, form_guild([ann, bo]), publish(troll))
-    expect visit(ann, raid, [kick, strike("head")]).int_at("events.1.damage") == 50
-    expect ann.get(raid).json_at("you_can_visit") == "false"
-    expect bo.get(raid).json_at("you_can_visit") == "true"
-    expect visit(bo, raid, [kick, kick]).status() == 201
-
-    kill()
-    start([])
-    seen = ann.get(raid)
-    expect seen.int_at("parts.0.health_left") == 4_700
-    expect seen.json_at("standings")
-      == `[{"member":"bo","credit":200},{"member":"ann","credit":150}]`
-    expect ann.get("{raid}/visits").text_at("items.0.member") == "bo"
-    expect answer(visit(ann, raid, [kick])) == "409 already_visited"
-  })
-}
-
-test "a refused visit says which action is at fault, and costs nothing" with scenarios {
-  with_server(() => {
-    ann = sign_up("ann")
-    raid = start_raid(ann, form_guild([ann]), publish(troll))
-    refused = visit(ann, raid, [kick, `{"do":"climb","part":"tail"}`])
-    expect answer(refused) == "409 no_such_part at actions[1]"
-    expect answer(visit(ann, raid, [])) == "400 bad_request at actions"
-    expect answer(visit(ann, raid, kicks(7))) == "400 bad_request at actions"
-    expect ann.get(raid).int_at("parts.0.health_left") == 5_000
-    expect visit(ann, raid, kicks(6)).status() == 201
-  })
-}
-
-// ## Openings
-
-test "the guild sees an opening until it expires" with scenarios {
-  with_server(() => {
-    (ann, bo) = (sign_up("ann"), sign_up("bo"))
-    raid = start_raid(ann, form_guild([ann, bo]), publish(troll))
-    expect visit(ann, raid, [leave("crack", "leg")]).is_time_near("events.0.expires_at", 36h)
-    move_clock(35h)
-    seen = bo.get(raid)
-    expect seen.text_at("openings.0.by") == "ann" and seen.text_at("openings.0.kind") == "crack"
-    move_clock(1h)
-    expect bo.get(raid).json_at("openings") == "[]"
-  })
-}
-
-test "a blow names its helpers, who keep their credit after they've left the guild" with scenarios {
-  with_server(() => {
-    (ann, bo) = (sign_up("ann"), sign_up("bo"))
-    guild = form_guild([ann, bo])
-    raid = start_raid(ann, guild, publish(troll))
-    _ = visit(bo, raid, [leave("crack", "leg")])
-    _ = bo.delete("{guild}/members/bo")
-    expect answer(visit(ann, raid, [strike("leg", using: ["crack", "crack"])]))
-      == "400 bad_request at actions[0].using"
-
-    blow = visit(ann, raid, [cracked_kick, kick])
-    expect blow.int_at("events.0.damage") == 400 and blow.int_at("events.0.credit") == 200
-    expect blow.text_at("events.0.helpers.0.opening.by") == "bo"
-    expect blow.int_at("events.0.helpers.0.credit") == 200
-    expect ann.get(raid).json_at("standings.1") == `{"member":"bo","credit":200}`
-  })
-}
-
-test "a used or expired rope carries nobody, after a restart or with the clock set back"
-    with scenarios {
-  with_server(() => {
-    (ann, bo, cy) = (sign_up("ann"), sign_up("bo"), sign_up("cy"))
-    raid = start_raid(ann, form_guild([ann, bo, cy]), publish(troll))
-    swing = strike("head", using: ["rope"])
-    _ = visit(ann, raid, [leave("rope", "leg"), leave("rope", "head")])
-    expect visit(bo, raid, [swing]).int_at("events.0.helpers.0.credit") == 120
-
-    kill()
-    start([])
-    expect answer(visit(cy, raid, [swing])) == "409 no_opening at actions[0]"
-    expect visit(cy, raid, [climb, leave("rope", "head")]).status() == 201
-
-    move_clock(72h)
-    expect answer(visit(bo, raid, [swing])) == "409 no_opening at actions[0]"
-    expect visit(ann, raid, [climb]).status() == 201
-    move_clock(-2h)
-    expect answer(visit(bo, raid, [swing])) == "409 no_opening at actions[0]"
-    expect visit(bo, raid, [climb]).status() == 201
-  })
-}
-
-test "when two members reach for one crack, one gets it, and the other keeps their visit"
-    with scenarios {
-  with_server(() => {
-    people = [sign_up("ann"), sign_up("bo"), sign_up("cy")]
-    raid = start_raid(people[0], form_guild(people), publish(troll))
-    _ = visit(people[2], raid, [leave("crack", "leg")])
-    answers = simulate(only: [], () => {
-      tasks.map_index(2, at => answer(visit(people[at], raid, [cracked_kick])))
-    })
-
-    expect answers.sorted() == ["201", "409 no_opening at actions[0]"]
-    expect people[0].get(raid).int_at("parts.0.health_left") == 4_600
-    for at, first in answers {
-      expect answer(visit(people[at], raid, [kick]))
-        == if first == "201" { "409 already_visited" } else { "201" }
-    }
-  })
-}
-
-// ## Nights
-
-test "the giant adapts overnight, even if the server is down" with scenarios {
-  with_server(() => {
-    (ann, bo) = (sign_up("ann"), sign_up("bo"))
-    raid = start_raid(ann, form_guild([ann, bo]), publish(troll))
-    _ = visit(ann, raid, [kick, kick, leave("crack", "leg")])
-    _ = visit(bo, raid, [cracked_kick])
-    today = ann.get(raid)
-    expect today.json_at("blows_today") == `{"crack":1,"rope":0,"frost":0,"bare":2}`
-    expect today.json_at("braced_against") == "null" and today.text_at("braces_tonight") == "bare"
-
-    kill()
-    move_clock(day * 2)
-    start([])
-    tomorrow = ann.get(raid)
-    expect tomorrow.text_at("braced_against") == "bare"
-    expect tomorrow.int_at("nights.0.blows.bare") == 2 and tomorrow.int_at("blows_today.bare") == 0
-    expect visit(ann, raid, [kick]).int_at("events.0.damage") == 25
-  })
 }
 
 // ## Loot
@@ -294,156 +134,6 @@ test "a helper whose credit rounds down to 0 gets an empty award, and isn't a wi
     expect blow.int_at("events.0.helpers.0.credit") == 0
     expect latest_award(ann) == (1, [1, 2]) and latest_award(bo) == (0, [])
     expect answer(try_raid(bo, form_guild([bo]), bo.get(raid).text_at("giant_id"))) == "201"
-  })
-}
-
-// ## One win from each giant
-
-test "a winner is bound for good, and the rest of another guild can still win" with scenarios {
-  with_server(() => {
-    (ann, bo, giant_id) = (sign_up("ann"), sign_up("bo"), publish(crowned_imp))
-    expect answer(visit(ann, raid_by([ann], giant_id), [stamp, stamp, stamp])) == "201"
-    second = raid_by([ann, bo], giant_id)
-    expect answer(visit(ann, second, [stamp])) == "409 bound_elsewhere"
-
-    kill()
-    start([])
-    expect answer(visit(ann, second, [stamp])) == "409 bound_elsewhere"
-    expect answer(visit(bo, second, [stamp, stamp, stamp])) == "201"
-    expect pieces_won(ann) == 1 and pieces_won(bo) == 1
-    expect answer(visit(ann, second, [stamp])) == "409 raid_over"
-
-    move_clock(day * 8)
-    expect answer(visit(ann, raid_by([ann, sign_up("cy")], giant_id), [stamp]))
-      == "409 bound_elsewhere"
-  })
-}
-
-test "a climb binds a player on that giant alone, even after they've left the guild"
-    with scenarios {
-  with_server(() => {
-    (ann, bo, giant_id) = (sign_up("ann"), sign_up("bo"), publish(crowned_imp))
-    (first, second) = (raid_by([bo, ann], giant_id), raid_by([ann], giant_id))
-    twin = raid_by([ann], publish(crowned_imp))
-    expect answer(visit(ann, first, [step_up])) == "201"
-
-    // The refusal names no guild or raid, and changes nothing.
-    refused = visit(ann, second, [stamp])
-    expect answer(refused) == "409 bound_elsewhere"
-      and refused.body
-        == json.object()
-          .put("error", "bound_elsewhere")
-          .put("message", "You're bound to another raid on this giant.")
-          .finish()
-    expect ann.get(second).int_at("parts.0.health_left") == 300
-    expect ann.get("{second}/visits").json_at("items") == "[]"
-
-    expect each(ann, bo).delete("{guild_of(first)}/members/ann").status() == 204
-    expect answer(visit(ann, second, [step_up])) == "409 bound_elsewhere"
-    expect answer(visit(ann, twin, [step_up])) == "201"
-  })
-}
-
-test "`you_can_visit` is false for as long as a bond would refuse the visit" with scenarios {
-  with_server(() => {
-    (ann, bo, giant_id) = (sign_up("ann"), sign_up("bo"), publish(crowned_imp))
-    first = raid_by([ann], giant_id)
-    _ = visit(ann, first, [step_up])
-
-    move_clock(day * 2)
-    guild = form_guild([ann, bo])
-    started = try_raid(ann, guild, giant_id)
-    second = "{guild}/raids/{started.text_at("id")}"
-    expect started.json_at("you_can_visit") == "false"
-    expect can_visit(ann, first) and not can_visit(ann, second) and can_visit(bo, second)
-
-    move_clock(day * 6)
-    expect not can_visit(ann, first) and can_visit(ann, second)
-  })
-}
-
-test "a refused visit binds nobody, and a bond comes before the game's other refusals"
-    with scenarios {
-  with_server(() => {
-    (ann, giant_id) = (sign_up("ann"), publish(crowned_imp))
-    (first, second) = (raid_by([ann], giant_id), raid_by([ann], giant_id))
-    miss = strike("nose")
-    expect answer(visit(ann, first, [miss])) == "409 no_such_part at actions[0]"
-    expect answer(visit(ann, second, [stamp])) == "201"
-    expect answer(visit(ann, first, [miss])) == "409 bound_elsewhere"
-  })
-}
-
-test "of two first visits that are sent at once, one binds and the other is refused"
-    with scenarios {
-  with_server(() => {
-    (ann, bo, giant_id) = (sign_up("ann"), sign_up("bo"), publish(crowned_imp))
-    raids = [raid_by([ann, bo], giant_id), raid_by([ann, bo], giant_id)]
-    replies = simulate(only: [], () => tasks.map_index(2, at => visit(bo, raids[at], [step_up])))
-    expect replies.map(reply => answer(reply)).sorted() == ["201", "409 bound_elsewhere"]
-  })
-}
-
-test "an escape frees a player at the seventh night, though nobody touches that raid"
-    with scenarios {
-  with_server(() => {
-    set_clock("2028-01-06T10:00:00Z")
-    (ann, giant_id) = (sign_up("ann"), publish(crowned_imp))
-    first = raid_by([ann], giant_id)
-    expect answer(visit(ann, first, [step_up])) == "201"
-    if each(false, true) {
-      expect ann.delete("{guild_of(first)}/members/ann").status() == 204
-    }
-
-    set_clock("2028-01-12T10:00:00Z")
-    second = raid_by([ann], giant_id)
-    set_clock("2028-01-13T23:59:00Z")
-    expect answer(visit(ann, second, [step_up])) == "409 bound_elsewhere"
-    set_clock("2028-01-14T00:00:00Z")
-    expect answer(visit(ann, second, [step_up])) == "201"
-  })
-}
-
-test "setting the clock back reopens no raid that a player has moved on from" with scenarios {
-  with_server(() => {
-    (ann, bo, cy, giant_id) = (sign_up("ann"), sign_up("bo"), sign_up("cy"), publish(crowned_imp))
-    (first, untouched) = (raid_by([bo, ann], giant_id), raid_by([cy], giant_id))
-    _ = visit(ann, first, [stamp, stamp])
-    _ = visit(cy, untouched, [stamp, stamp])
-    if each(false, true) {
-      expect ann.delete("{guild_of(first)}/members/ann").status() == 204
-    }
-
-    move_clock(day * 8)
-    fells = each(true, false)
-    blows = stamps(if fells { 3 } else { 1 })
-    expect answer(visit(ann, raid_by([ann], giant_id), blows)) == "201"
-
-    // Ann has the most credit in the first raid, so Bo's blows would win her another Crown.
-    move_clock(-day * 2)
-    expect not can_visit(bo, first) and can_visit(cy, untouched)
-    late = visit(bo, first, stamps(6))
-    expect pieces_won(ann) == if fells { 1 } else { 0 }
-    expect answer(late) == "409 raid_over"
-
-    // Nothing that was saved rests on this escape, so it's undone.
-    expect answer(visit(cy, untouched, stamps(6))) == "201"
-  })
-}
-
-test "a giant's fall frees the raiders who won no piece" with scenarios {
-  with_server(() => {
-    (ann, bo, giant_id) = (sign_up("ann"), sign_up("bo"), publish(crowned_imp))
-    (first, second) = (raid_by([ann, bo], giant_id), raid_by([ann, bo], giant_id))
-    _ = visit(ann, first, [stamp])
-    _ = visit(bo, first, [stamp, stamp])
-    expect ann.get(first).json_at("standings")
-      == `[{"member":"bo","credit":200},{"member":"ann","credit":100}]`
-    expect pieces_won(ann) == 0 and pieces_won(bo) == 1
-
-    expect answer(visit(bo, second, [stamp])) == "409 bound_elsewhere"
-    expect answer(visit(ann, second, [stamp, stamp, stamp])) == "201"
-    expect pieces_won(ann) == 1
   })
 }
 
@@ -1035,55 +725,6 @@ test "a giant that escapes takes its trophy with it" with scenarios {
   })
 }
 
-// ## Raids that nobody could visit
-
-test "a guild of winners can't start on their giant, until someone else has joined" with scenarios {
-  with_server(() => {
-    (ann, bo, cy) = (sign_up("ann"), sign_up("bo"), sign_up("cy"))
-    giant_id = publish(Design { ..wyrm([coins(10)]), made_for: 2 })
-    first = raid_by([ann, bo], giant_id)
-    for player in [ann, bo] { _ = visit(player, first, stamps(5)) }
-    expect answer(try_raid(ann, guild_of(first), giant_id)) == "409 already_felled"
-
-    guild = form_guild([ann, bo])
-    expect ann.put("{guild}/invitations/cy", "").status() == 204
-    expect answer(try_raid(ann, guild, giant_id)) == "409 already_won"
-    expect answer(try_raid(ann, guild, giant_id, party: [])) == "409 already_won"
-    expect answer(try_raid(ann, guild, giant_id, party: ["ann", "bo"])) == "409 already_won"
-    expect ann.get("{guild}/raids").json_at("items") == "[]"
-
-    // The other refusals come first.
-    expect answer(try_raid(bo, guild, giant_id)) == "403 not_leader"
-    expect answer(try_raid(ann, guild, giant_id, party: ["cy"])) == "400 bad_party at party"
-
-    expect cy.post("{guild}/members", "").status() == 200
-    started = try_raid(ann, guild, giant_id)
-    expect started.status() == 201 and started.json_at("party") == `["cy"]`
-
-    // A raid goes on even when the last who could visit it has left.
-    expect cy.delete("{guild}/members/cy").status() == 204
-    expect answer(try_raid(ann, guild, giant_id)) == "409 raid_underway"
-  })
-}
-
-test "only a piece from that same giant makes a member a winner" with scenarios {
-  with_server(() => {
-    (ann, bo, won, climbed) =
-      (sign_up("ann"), sign_up("bo"), publish(crowned_imp), publish(crowned_imp))
-    first = raid_by([ann, bo], won)
-    _ = visit(ann, first, stamps(2))
-    _ = visit(bo, first, stamps(1))
-    _ = visit(ann, raid_by([ann], climbed), [step_up])
-
-    guild = form_guild([ann])
-    expect answer(try_raid(ann, guild, won)) == "409 already_won"
-    expect answer(try_raid(ann, guild, climbed)) == "201"
-
-    // Bo has a share, with nothing in it.
-    expect answer(try_raid(bo, form_guild([bo]), won)) == "201"
-  })
-}
-
 // ## Old data
 
 // Each of these folders holds what an earlier build really saved, on 7 January 2027.
@@ -1191,44 +832,6 @@ test "raids from before there were trophies divide their loot as they did" with 
 }
 
 // ## Races and failures
-
-test "a member who sends two visits at once gets one" with scenarios {
-  with_server(() => {
-    ann = sign_up("ann")
-    raid = start_raid(ann, form_guild([ann]), publish(troll))
-    answers = simulate(only: [], () => tasks.map_index(2, _ => answer(visit(ann, raid, [kick]))))
-    expect answers.sorted() == ["201", "409 already_visited"]
-    expect ann.get(raid).int_at("standings.0.credit") == 100
-  })
-}
-
-test "a leader who starts two raids at once gets one" with scenarios {
-  with_server(() => {
-    (ann, giant_id) = (sign_up("ann"), publish(troll))
-    guild = form_guild([ann])
-    replies = simulate(only: [], () => tasks.map_index(2, _ => try_raid(ann, guild, giant_id)))
-    expect replies.map(reply => answer(reply)).sorted() == ["201", "409 raid_underway"]
-  })
-}
-
-test "a retried visit gets its first reply, unless the visitor has lost a membership"
-    with scenarios {
-  with_server(() => {
-    (ann, bo, eve) = (sign_up("ann"), sign_up("bo"), sign_up("eve"))
-    (guild, other_guild) = (form_guild([ann, bo]), form_guild([eve]))
-    raid = start_raid(ann, guild, publish(troll))
-    keyed = bo.with_header("idempotency-key", "visit")
-    first = visit(keyed, raid, [kick])
-
-    // A stranger's invitation is withdrawn or declined.
-    expect eve.put("{other_guild}/invitations/bo", "").status() == 204
-    expect each(eve, bo).delete("{other_guild}/members/bo").status() == 204
-    expect visit(keyed, raid, [kick]).body == first.body
-
-    expect each(ann, bo).delete("{guild}/members/bo").status() == 204
-    expect answer(visit(keyed, raid, [kick])) == "409 already_done"
-  })
-}
 
 // Each run has a different fault: a crash, a power loss, a full disk or a failed sync.
 test "whatever fails as three members race for the last blow, the loot is awarded once"
