@@ -241,14 +241,14 @@ another guild does show through a bond: in `you_can_visit`, and in who's left ou
   whole server has been.
 - That `joined` lists the right guilds, in order and in full pages, whatever strangers do.
 - Which refusal a bound player gets, that other scripts and emoji are welcome in names, and that data from
-  before bonds and clean names still works (src/data_before_bonds).
+  before bonds and clean names still works (src/scenes/data_before_bonds).
 - Who is in a starting party, who may give or free a place, the refusals of those routes, and that someone
   who goes loses an unused place. Random comings and goings are tested against a plain model.
-- That data from before parties still works (src/data_before_parties).
+- That data from before parties still works (src/scenes/data_before_parties).
 - The replies. It's proved only that a blow's reply has its damage and each person's credit, and that an
   award is made from that member's own share.
 - That with no trophy a share is within one piece of its exact due, and the loot is divided just as it was
-  before trophies, on old data too (src/data_before_trophies). That no credit earns no loot, and who wins
+  before trophies, on old data too (src/scenes/data_before_trophies). That no credit earns no loot, and who wins
   a tie.
 - That a feller with less credit than someone else gets the trophy whenever some division allows it. That's
   tested against trying every division of small hoards, and against the simple deal on larger ones.
