@@ -1,6 +1,13 @@
-// The stored data, and the rules that every change to it has to follow. access.stet says who may
-// see and do what.
-part access, history, places, privacy, stakes
+// The stored data, and the rules that every change to it has to follow.
+
+// Who may see and do what.
+part access
+
+// What the routes do with the tables.
+part awards, bonds, parties, raids, visits
+
+// What's proved of them. Nothing in these runs.
+part history, places, privacy, stakes
 
 import error
 import json { Json }
@@ -73,19 +80,6 @@ pub data Raid {
 // `made_for`. It's a row of its own because one player can be in many, and their raids may be too
 // large to save again in the one change that deletes an account.
 pub data Party { members: List<Text> }
-
-fn Party.without(self, id: Str) -> Party {
-  Party { members: @members.filter(member => member != id) }
-}
-
-// Those who can't join another raid on its giant: its raiders while it's underway, and whoever has
-// won a piece.
-fn Raid.bound_members(self) -> List<Text> {
-  claim every member: Text { result.has(member) == @binds(member) }
-
-  winners = @shares.filter(share => not share.pieces.is_empty()).map(share => share.member)
-  if @fight.status() == :underway { winners + @fight.raiders() } else { winners }
-}
 
 pub data RaidIndexes {
   felled: store.Index<(Text, Text)>,    // by guild and giant

@@ -1,0 +1,89 @@
+// Starting a guild's raids, and reading them.
+part of state
+
+fn Raid.as_of(self, now: Moment) -> Raid { Raid { ..self, fight: @fight.as_of(now) } }
+
+// A raid as one member sees it.
+pub data RaidView { raid: Raid, party: Party?, loot: List<Lot>, can_visit: Bool }
+
+pub fn State.raid(self, viewer: Viewer, id: Str, now: Moment) -> RaidView {
+  // `can_visit` is false just when `State.visit` would refuse whatever the actions.
+  claim if succeeds {
+    @raids.row((viewer.guild_id, id)) is some(saved)
+      and result.can_visit
+        == (saved.fight.as_of(now).is_open_to(viewer.id)
+          and not @keeps_out((viewer.guild_id, id), saved, viewer.id, now))
+  }
+
+  key: (Text, Text) = (viewer.guild_id, id)
+  raid = error.found(@raids.get(key)).as_of(now)
+  can_visit =
+    raid.fight.bar_to_visit(viewer.id) is none and @bar_to_visit(key, raid, viewer.id, now) is none
+  RaidView { party: @parties.get(key), loot: @loot_of(raid), raid, can_visit }
+}
+
+// This is fixed when the raid starts, since neither its giant nor its scale ever changes.
+fn State.loot_of(self, raid: Raid) -> List<Lot> {
+  @giants.read(raid.giant_id, design => raid.scale.loot(design.loot))
+    else panic("a published giant is never removed")
+}
+
+// The guild's raids with their ids, newest first.
+pub fn State.raids_of(self, viewer: Viewer, wanted: Wanted, now: Moment) -> Page<(Text, Raid)> {
+  rows = @raids.all().under(viewer.guild_id).reversed()
+  page =
+    rows.page<(Text, Raid)>(wanted.from, wanted.limit, ((_, id), raid) => (id, raid.as_of(now)))
+  Page { items: page.items, next: page.next }
+}
+
+// `names` is the party, if the leader chose it. Returns the new raid's id.
+pub fn State.start_raid(
+  edit self,
+  edit tx: Tx,
+  viewer: Viewer,
+  giant_id: Str,
+  names: List<Text>?,
+) -> Text {
+  viewer.require_leader()
+  design = error.found(@giants.get(giant_id))
+  if names is not none and design.made_for is none {
+    fail bad_party("can't be sent for a giant that has no made_for")
+  }
+
+  chosen = names.map(each => viewer.members_named(each, tx.members))
+  if @raids.count_by(it => it.felled, (viewer.guild_id, giant_id)) > 0 {
+    fail error.conflict("Your guild has already felled that giant.", code: "already_felled")
+  }
+
+  for (_, latest_id) in @raids.all().under(viewer.guild_id).reversed().limit(1).keys() {
+    latest = error.found(@raids.get((viewer.guild_id, latest_id))).as_of(tx.now)
+    if latest.fight.status() == :underway {
+      fail error.conflict("Your guild is in the middle of a raid.", code: "raid_underway")
+    }
+
+    // Saving an escape makes it final, even if the clock is set back.
+    if latest.fight.status() == :escaped { @raids.put((viewer.guild_id, latest_id), latest) }
+  }
+
+  if viewer.guild.members.all(member => @has_won(member, giant_id)) {
+    fail error.conflict("Everyone in your guild has won from that giant.", code: "already_won")
+  }
+
+  id = tx.new_id()
+  var scale = Scale {}
+  if design.made_for is some(made_for) {
+    party =
+      chosen else viewer.guild.members.filter(member => not @is_bound(member, giant_id, tx.now))
+    scale = Scale(made_for, party.size)
+    @parties.insert((viewer.guild_id, id), Party { members: party })
+  }
+
+  fight = Fight(design.parts, Week(tx.now, viewer.guild.night_hour), scale)
+  raid = Raid { giant_id, giant_name: design.name, started_at: tx.now, fight, scale }
+  @raids.insert((viewer.guild_id, id), raid)
+  id
+}
+
+fn State.is_over(self, raid: Raid, now: Moment) -> Bool {
+  not raid.fight.is_underway_at(now) or @is_left_behind(raid)
+}
