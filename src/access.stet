@@ -34,6 +34,11 @@ pub fn Viewer.require_leader(self) {
   }
 }
 
+// `id` is the player whom the request is about, or none if there's no such account.
+fn Viewer.require_self_or_leader(self, id: Text?) {
+  if id != @id { @require_leader() }
+}
+
 // ## Rosters
 
 pub data GuildSummary is Json { id: Text, name: Text, joined: Bool }

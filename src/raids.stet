@@ -1,6 +1,8 @@
 // Starting a guild's raids, and reading them.
 part of state
 
+// ## Reading
+
 fn Raid.as_of(self, now: Moment) -> Raid { Raid { ..self, fight: @fight.as_of(now) } }
 
 // A raid as one member sees it.
@@ -36,6 +38,18 @@ pub fn State.raids_of(self, viewer: Viewer, wanted: Wanted, now: Moment) -> Page
   Page { items: page.items, next: page.next }
 }
 
+fn State.is_over(self, raid: Raid, now: Moment) -> Bool {
+  not raid.fight.is_underway_at(now) or @is_left_behind(raid)
+}
+
+// Only this one can be underway, since a raid has to be over before the next starts.
+fn State.latest_raid_id(self, guild_id: Str) -> Text? {
+  (_, id) = try @raids.all().under(guild_id).reversed().limit(1).keys().first()
+  id
+}
+
+// ## Starting
+
 // `names` is the party, if the leader chose it. Returns the new raid's id.
 pub fn State.start_raid(
   edit self,
@@ -46,36 +60,16 @@ pub fn State.start_raid(
 ) -> Text {
   viewer.require_leader()
   design = error.found(@giants.get(giant_id))
-  if names is not none and design.made_for is none {
-    fail bad_party("can't be sent for a giant that has no made_for")
-  }
-
-  chosen = names.map(each => viewer.members_named(each, tx.members))
-  if @raids.count_by(it => it.felled, (viewer.guild_id, giant_id)) > 0 {
-    fail error.conflict("Your guild has already felled that giant.", code: "already_felled")
-  }
-
-  for (_, latest_id) in @raids.all().under(viewer.guild_id).reversed().limit(1).keys() {
-    latest = error.found(@raids.get((viewer.guild_id, latest_id))).as_of(tx.now)
-    if latest.fight.status() == :underway {
-      fail error.conflict("Your guild is in the middle of a raid.", code: "raid_underway")
-    }
-
-    // Saving an escape makes it final, even if the clock is set back.
-    if latest.fight.status() == :escaped { @raids.put((viewer.guild_id, latest_id), latest) }
-  }
-
-  if viewer.guild.members.all(member => @has_won(member, giant_id)) {
-    fail error.conflict("Everyone in your guild has won from that giant.", code: "already_won")
-  }
+  chosen = names.map(each => viewer.chosen_party(each, design, tx.members))
+  @require_free_to_raid(viewer, giant_id, tx.now)
+  @save_escape(viewer.guild_id, tx.now)
 
   id = tx.new_id()
   var scale = Scale {}
   if design.made_for is some(made_for) {
-    party =
-      chosen else viewer.guild.members.filter(member => not @is_bound(member, giant_id, tx.now))
-    scale = Scale(made_for, party.size)
-    @parties.insert((viewer.guild_id, id), Party { members: party })
+    party = chosen else @default_party(viewer.guild, giant_id, tx.now)
+    scale = Scale(made_for, party.members.size)
+    @parties.insert((viewer.guild_id, id), party)
   }
 
   fight = Fight(design.parts, Week(tx.now, viewer.guild.night_hour), scale)
@@ -84,6 +78,26 @@ pub fn State.start_raid(
   id
 }
 
-fn State.is_over(self, raid: Raid, now: Moment) -> Bool {
-  not raid.fight.is_underway_at(now) or @is_left_behind(raid)
+// Fails with 409 if the guild's other raids, or its members' wins, rule out a raid on this giant.
+fn State.require_free_to_raid(self, viewer: Viewer, giant_id: Str, now: Moment) {
+  if @raids.count_by(it => it.felled, (viewer.guild_id, giant_id)) > 0 {
+    fail error.conflict("Your guild has already felled that giant.", code: "already_felled")
+  }
+
+  if @latest_raid_id(viewer.guild_id) is some(id)
+      and @raids.read((viewer.guild_id, id), raid => raid.fight.is_underway_at(now)) == true {
+    fail error.conflict("Your guild is in the middle of a raid.", code: "raid_underway")
+  }
+
+  if viewer.guild.members.all(member => @has_won(member, giant_id)) {
+    fail error.conflict("Everyone in your guild has won from that giant.", code: "already_won")
+  }
+}
+
+// If the guild's latest giant has escaped, saving that makes it final, even if the clock is set
+// back.
+fn State.save_escape(edit self, guild_id: Str, now: Moment) {
+  id = @latest_raid_id(guild_id) else return
+  latest = error.found(@raids.get((guild_id, id))).as_of(now)
+  if latest.fight.status() == :escaped { @raids.put((guild_id, id), latest) }
 }
