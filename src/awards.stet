@@ -24,7 +24,7 @@ fn State.award(self, member: Str, key: (Text, Text), raid: Raid) -> Award {
 
   (guild_id, raid_id) = key
   share = raid.shares.first_where(each => each.member == member)
-    else panic("the index lists only winners")
+    else panic("the index lists only those with a share")
   Award {
     raid_id,
     guild: @guilds.get(guild_id)?.name else panic("a guild is never removed"),

@@ -11,6 +11,9 @@ import ./trophy { deal_around }
 
 pub data Share { member: Text, credit: Size, pieces: List<Piece> }
 
+// A share can be empty, even for some credit. That isn't a win, so it binds nobody.
+pub fn Share.is_win(self) -> Bool { not @pieces.is_empty() }
+
 // Numbers the pieces from 1, in the designer's order. The trophy is the first of its entry.
 pub fn pieces_of(hoard: [Lot]) -> List<Piece> {
   claim result.size == hoard.sum(lot => lot.count)

@@ -14,7 +14,7 @@ pub fn State.raid(self, viewer: Viewer, id: Str, now: Moment) -> RaidView {
     @raids.row((viewer.guild_id, id)) is some(saved)
       and result.can_visit
         == (saved.fight.as_of(now).is_open_to(viewer.id)
-          and not @keeps_out((viewer.guild_id, id), saved, viewer.id, now))
+          and not @bars_visit((viewer.guild_id, id), saved, viewer.id, now))
   }
 
   key: (Text, Text) = (viewer.guild_id, id)

@@ -1,6 +1,7 @@
 // Nobody wins loot from the same giant twice, and no raid begins that only its giant's winners
 // could visit. Nothing here runs: `State.rules` has it proved of every route, including those that
-// are added later.
+// are added later. A name that ends in `_spec` states what its namesake in bonds.stet has to
+// return, and mustn't share code with it.
 part of state
 
 // A change never lets someone win from two raids on one giant, unless they already could. So only
@@ -22,14 +23,14 @@ spec fn State.starts_no_futile_raid(self, before: State) -> Bool {
   every key: (Text, Text) {
     if before.raids.row(key) is none and @raids.row(key) is some(raid) {
       before.guilds.row(key.0) is some(guild)
-        and any member in guild.members { not before.has_ever_paid(member, raid.giant_id) }
+        and any member in guild.members { not before.has_won_spec(member, raid.giant_id) }
     }
   }
 }
 
-spec fn State.has_ever_paid(self, member: Str, giant_id: Str) -> Bool {
+spec fn State.has_won_spec(self, member: Str, giant_id: Str) -> Bool {
   any key: (Text, Text) {
-    @raids.row(key) is some(raid) and raid.giant_id == giant_id and raid.has_paid(member)
+    @raids.row(key) is some(raid) and raid.giant_id == giant_id and raid.is_won_by_spec(member)
   }
 }
 
@@ -44,27 +45,27 @@ spec fn State.could_pay_twice(self, member: Str, one: (Text, Text), other: (Text
 
 // The member has won a piece here, or has visited and the giant has neither fallen nor escaped.
 spec fn Raid.has_stake(self, member: Str, now: Moment) -> Bool {
-  @has_paid(member)
+  @is_won_by_spec(member)
     or (@fight.has_raider(member) and not @fight.has_fallen() and @fight.week.lasts_past(now))
 }
 
-spec fn Raid.has_paid(self, member: Str) -> Bool {
+spec fn Raid.is_won_by_spec(self, member: Str) -> Bool {
   any share in @shares { share.member == member and not share.pieces.is_empty() }
 }
 
-spec fn State.has_any_stake(self, member: Str, giant_id: Str, now: Moment) -> Bool {
+spec fn State.is_bound_spec(self, member: Str, giant_id: Str, now: Moment) -> Bool {
   any key: (Text, Text) {
     @raids.row(key) is some(raid) and raid.giant_id == giant_id and raid.has_stake(member, now)
   }
 }
 
 spec fn State.is_bound_elsewhere(self, raid: Raid, member: Str, now: Moment) -> Bool {
-  not raid.fight.has_raider(member) and @has_any_stake(member, raid.giant_id, now)
+  not raid.fight.has_raider(member) and @is_bound_spec(member, raid.giant_id, now)
 }
 
 // A raid that binds one of this one's raiders has been saved since this one's seventh night. Only
 // a clock that's been set back can then find this one underway.
-spec fn State.has_outlived(self, raid: Raid) -> Bool {
+spec fn State.is_left_behind_spec(self, raid: Raid) -> Bool {
   any raider: Text {
     raid.fight.has_raider(raider) and any key: (Text, Text) {
       @raids.row(key) is some(other)
@@ -77,7 +78,7 @@ spec fn State.has_outlived(self, raid: Raid) -> Bool {
 
 // As of when the raid was saved.
 spec fn Raid.binds(self, member: Str) -> Bool {
-  @has_paid(member) or (@fight.has_raider(member) and @fight.status() == :underway)
+  @is_won_by_spec(member) or (@fight.has_raider(member) and @fight.status() == :underway)
 }
 
 proof fn visit_doubles_no_stake(
@@ -93,11 +94,11 @@ proof fn visit_doubles_no_stake(
   require after.raids.row(key) is some(saved) and identical(saved, raid)
   require after.raids.differs_only_at(before.raids, key)
   require raid.giant_id == was.giant_id and raid.fight.week.now == max(was.fight.week.now, now)
-  require not before.has_outlived(was) and not before.is_bound_elsewhere(was, visitor, now)
+  require not before.is_left_behind_spec(was) and not before.is_bound_elsewhere(was, visitor, now)
   require not was.fight.has_fallen() and was.fight.week.nights.size < 7
   require every member: Text {
     if raid.binds(member) {
-      was.has_paid(member) or was.fight.has_raider(member) or member == visitor
+      was.is_won_by_spec(member) or was.fight.has_raider(member) or member == visitor
     }
   }
 

@@ -83,7 +83,7 @@ pub data Party { members: List<Text> }
 
 pub data RaidIndexes {
   felled: store.Index<(Text, Text)>,    // by guild and giant
-  winner: store.Index<(Text, Moment)>,  // by member, and when the giant fell
+  winner: store.Index<(Text, Moment)>,  // by each member with a share, and when the giant fell
   bound: store.Index<(Text, Text)>,     // by member and giant, as of when the raid was saved
 }
 

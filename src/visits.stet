@@ -42,7 +42,7 @@ pub fn State.visit(
   // A visit that the game allows is refused just when the party or another raid stands in its way.
   claim if (old @raids).row(key) is some(was)
       and was.fight.as_of(tx.now).allows(viewer.id, actions) {
-    fails == (old self).keeps_out(key, was, viewer.id, tx.now)
+    fails == (old self).bars_visit(key, was, viewer.id, tx.now)
   }
 
   claim if fails { identical(self, old self) }
@@ -70,7 +70,7 @@ pub fn State.visit(
 // The refusals that come before the game's own, in their order. Returns none if there isn't one.
 fn State.bar_to_visit(self, key: (Text, Text), raid: Raid, member: Str, now: Moment) -> Reason? {
   claim (result is none)
-    == (raid.fight.is_underway_at(now) and not @keeps_out(key, raid, member, now))
+    == (raid.fight.is_underway_at(now) and not @bars_visit(key, raid, member, now))
 
   if @is_over(raid, now) { return :raid_over }
   if @parties.get(key) is some(party) and not party.members.has(member) { return :not_in_party }
@@ -81,8 +81,9 @@ fn State.bar_to_visit(self, key: (Text, Text), raid: Raid, member: Str, now: Mom
   none
 }
 
-spec fn State.keeps_out(self, key: (Text, Text), raid: Raid, member: Str, now: Moment) -> Bool {
-  @has_outlived(raid)
+// Whether the party or another raid rules out the member's visit.
+spec fn State.bars_visit(self, key: (Text, Text), raid: Raid, member: Str, now: Moment) -> Bool {
+  @is_left_behind_spec(raid)
     or (@parties.row(key) is some(party) and not party.members.has(member))
     or @is_bound_elsewhere(raid, member, now)
 }
