@@ -95,12 +95,12 @@ pub fn State.accept_invitation(edit self, tx: Tx, guild_id: Str) {
 pub fn State.remove_from_guild(edit self, edit tx: Tx, guild_id: Str, id: Str) {
   // A member who goes can't read the guild again by repeating a write. Nobody else's retries
   // change.
-  claim if succeeds and (old self).has_member(guild_id, id) {
+  claim if succeeds and (old self).has_member_spec(guild_id, id) {
     Tx.withhold_stored_responses(user: id) called
   }
 
   claim before Tx.withhold_stored_responses(_, user) {
-    user == id and (old self).has_member(guild_id, id)
+    user == id and (old self).has_member_spec(guild_id, id)
   }
 
   if id != tx.user_id { @writer(tx, guild_id).require_leader() }

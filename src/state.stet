@@ -1,7 +1,7 @@
-// The stored data, and the rules that every change to it has to follow.
+// The stored data, and how an account is taken out of it.
 
-// Who may see and do what.
-part access
+// Who may see and do what, and the rules that every change has to follow.
+part access, rules
 
 // What the routes do with the tables.
 part awards, bonds, parties, raids, visits
@@ -126,7 +126,7 @@ pub State is store.Tables
 
 pub const database = saved_state.Database<State>.new()
 
-spec fn State.has_member(self, guild_id: Str, id: Str) -> Bool {
+spec fn State.has_member_spec(self, guild_id: Str, id: Str) -> Bool {
   @guilds.row(guild_id) is some(guild) and guild.members.has(id)
 }
 
@@ -134,17 +134,17 @@ spec fn State.has_member(self, guild_id: Str, id: Str) -> Bool {
 // invitations never outlast it, and nor does an unused place in a party.
 pub fn State.delete_account(edit self, edit tx: Tx) {
   claim if succeeds {
-    every id: Text { not @has_member(id, old tx.user_id) }
+    every id: Text { not @has_member_spec(id, old tx.user_id) }
   }
 
   joined = @guilds.all_with_key(it => it.member, tx.user_id).keys()
   for done, id in joined {
     invariant every other: Text {
-      if @has_member(other, tx.user_id) { joined[done..].has(other) }
+      if @has_member_spec(other, tx.user_id) { joined[done..].has(other) }
     }
 
     invariant every key: (Text, Text) {
-      @parties.row(key) == (old @parties).row(key) or (old self).has_member(key.0, tx.user_id)
+      @parties.row(key) == (old @parties).row(key) or (old self).has_member_spec(key.0, tx.user_id)
     }
 
     @forfeit_place(id, tx.user_id, tx.now)
@@ -178,192 +178,4 @@ pub fn State.remove_member(edit self, edit tx: Tx, _member_id: Str) -> Bool {
   }
 
   not batch.is_empty()
-}
-
-pub State is saved_state.Stored {
-  keeps_members = true
-
-  fn rules(before: State, after: State, edit tx: Tx) {
-    // A new table won't compile until it's listed here.
-    State { giants, guilds, raids, parties, visits } = after
-
-    by_designer = giants.all_changes(before.giants, (_, _, _) => tx.role >= designer_role)
-    kept_by_designer = tx.keeps_rule("only a designer publishes a giant", by_designer)
-    proved require kept_by_designer
-
-    is_fixed = giants.all_old_rows(before.giants, _ => false)
-    kept_is_fixed = tx.keeps_rule("a published giant never changes", is_fixed)
-    proved require kept_is_fixed
-
-    has_one_trophy = giants.all_changes(before.giants, (_, _, now) => {
-      now is not some(design) or design.loot.count(treasure => treasure.trophy) <= 1
-    })
-
-    kept_has_one_trophy = tx.keeps_rule("a giant has at most one trophy", has_one_trophy)
-    proved require kept_has_one_trophy
-
-    // This isn't part of the type Name, since some names that were saved earlier would break it.
-    is_clean = guilds.all_new_values(
-      before.guilds,
-      guild => guild.name,
-      name => not name.has_controls(),
-    )
-      and giants.all_changes(before.giants, (_, _, now) => {
-        now is not some(design)
-          or (not design.name.has_controls()
-            and design.parts.all(part => not part.name.has_controls())
-            and design.loot.all(treasure => not treasure.name.has_controls()))
-      })
-
-    kept_is_clean = tx.keeps_rule("a new name has no control characters", is_clean)
-    proved require kept_is_clean
-
-    by_insider = guilds.all_old_rows(before.guilds, guild => guild.lists(tx.user_id))
-    kept_by_insider = tx.keeps_rule("only someone on a guild's roster changes it", by_insider)
-    proved require kept_by_insider
-
-    // An award can't be read without its guild, even after everyone has left.
-    stays = guilds.all_changes(before.guilds, (_, _, now) => now is not none)
-    kept_stays = tx.keeps_rule("a guild is never removed", stays)
-    proved require kept_stays
-
-    by_consent = guilds.all_changes(before.guilds, (_, was, now) => {
-      now is not some(guild) or guild.members.all(id => match was {
-        some(earlier) => earlier.members.has(id) or (id == tx.user_id and earlier.invited.has(id))
-        none => id == tx.user_id
-      })
-    })
-
-    kept_by_consent = tx.keeps_rule("people join a guild themselves, and by invitation", by_consent)
-    proved require kept_by_consent
-
-    // So a stranger, even one who's invited, can't change anyone's list of the guilds they've
-    // joined.
-    by_fellow = guilds.all_changes(before.guilds, (_, was, now) => {
-      was is not some(earlier)
-        or earlier.members.has(tx.user_id)
-        or (now is some(guild)
-          and guild.name == earlier.name
-          and earlier.members.all(id => guild.members.has(id)))
-    })
-
-    kept_by_fellow = tx.keeps_rule("only a member renames a guild or removes a member", by_fellow)
-    proved require kept_by_fellow
-
-    by_member = raids.all_changes(before.raids, ((guild_id, _), _, _) => {
-      before.guilds.get(guild_id) is some(guild) and guild.members.has(tx.user_id)
-    })
-      and parties.all_changes(before.parties, ((guild_id, _), _, _) => {
-        before.guilds.get(guild_id) is some(guild) and guild.members.has(tx.user_id)
-      })
-
-    kept_by_member = tx.keeps_rule("only a guild's members touch its raids", by_member)
-    proved require kept_by_member
-
-    is_own = visits.all_changes(before.visits, (_, was, now) => {
-      was is none and now is some(visit) and visit.member == tx.user_id
-    })
-
-    kept_is_own = tx.keeps_rule("a visit is recorded under its visitor, for good", is_own)
-    proved require kept_is_own
-
-    still_open = raids.all_old_rows(before.raids, raid => not raid.fight.has_fallen())
-    kept_still_open = tx.keeps_rule("a raid is final once its loot is awarded", still_open)
-    proved require kept_still_open
-
-    goes_forward = raids.all_changes(before.raids, (_, was, now) => {
-      was is not some(earlier) or (now is some(raid) and raid.fight.is_no_older_than(earlier.fight))
-    })
-
-    kept_goes_forward = tx.keeps_rule("a raid is never removed or put back", goes_forward)
-    proved require kept_goes_forward
-
-    keeps_size = raids.all_changes(before.raids, (_, was, now) => {
-      was is not some(earlier)
-        or (now is some(raid)
-          and raid.giant_id == earlier.giant_id
-          and raid.scale == earlier.scale
-          and raid.fight.full_healths() == earlier.fight.full_healths())
-    })
-
-    kept_keeps_size = tx.keeps_rule("a raid's full health and loot never change", keeps_size)
-    proved require kept_keeps_size
-
-    with_raid = parties.all_changes(before.parties, (key, was, now) => {
-      now is not none and (was is not none or not before.raids.has(key))
-    })
-
-    kept_with_raid = tx.keeps_rule("a party begins with its raid, and is never removed", with_raid)
-    proved require kept_with_raid
-
-    in_time = parties.all_changes(before.parties, (key, _, _) => {
-      before.raids.read(key, raid => raid.fight.is_underway_at(tx.now)) != false
-    })
-
-    kept_in_time = tx.keeps_rule("a party is final once its raid is over", in_time)
-    proved require kept_in_time
-
-    all_seated = parties.all_changes(before.parties, (key, _, _) => after.seats_raiders_of(key))
-      and raids.all_changes(before.raids, (key, _, _) => after.seats_raiders_of(key))
-
-    tx.guard_rule("a party fits its places, and has everyone who has visited", all_seated)
-
-    all_awarded = raids.all_changes(before.raids, (_, _, now) => {
-      now is not some(raid)
-        or (giants.get(raid.giant_id) is some(design) and raid.awards_all_of(design))
-    })
-
-    tx.guard_rule("each piece of loot is awarded once, when the giant falls", all_awarded)
-
-    by_credit = raids.all_changes(before.raids, (_, _, now) => {
-      now is not some(raid) or raid.shares_follow_credit()
-    })
-
-    tx.guard_rule("shares follow the raid's credit", by_credit)
-
-    // The tests that break a rule on purpose skip the proofs, and package.stet lets no route do so.
-    if not tx.skips_proof {
-      proved require after.raids_follow(before, tx.user_id, tx.now)
-      proved require after.revives_no_opening(before)
-      proved require after.visits_follow(before, tx.now)
-      proved require after.repeats_no_visit(before)
-      proved require after.doubles_no_stake(before)
-      proved require after.starts_no_futile_raid(before)
-      proved require if before.seats_all_raiders() { after.seats_all_raiders() }
-    }
-  }
-}
-
-fn State.seats_raiders_of(self, key: (Text, Text)) -> Bool {
-  party = @parties.get(key) else return true
-  @raids.read(key, raid => {
-    party.members.size <= raid.scale.places
-      and raid.fight.raiders().all(raider => party.members.has(raider))
-  }) == true
-}
-
-// These two use no function of the loot's or of growth.stet, so that a slip in one is caught here.
-fn Raid.awards_all_of(self, design: Giant) -> Bool {
-  if not @fight.has_fallen() { return @shares.is_empty() }
-  awarded = @shares.flat_map(share => share.pieces).sorted_by(piece => piece.number)
-  designed = design.loot.flat_map(treasure => {
-    List.filled_by(treasure.count * @scale.places / @scale.made_for, at => {
-      Treasure { ..treasure, trophy: treasure.trophy and at == 0 }
-    })
-  })
-
-  awarded == List.filled_by(designed.size, at => {
-    Treasure { name, worth, trophy, .. } = designed[at]
-    Piece { number: at + 1, name, worth, trophy }
-  })
-}
-
-fn Raid.shares_follow_credit(self) -> Bool {
-  if not @fight.has_fallen() { return true }
-  worths = @shares.map(share => (share.credit, share.pieces.sum(piece => Int(piece.worth))))
-  @shares.size == @fight.credits.size
-    and Map.of(@shares, share => (share.member, share.credit)) == @fight.credits
-    and worths.all(((credit, worth)) => {
-      worths.all(((other_credit, other_worth)) => credit <= other_credit or worth >= other_worth)
-    })
 }
