@@ -19,7 +19,7 @@ pub fn add_routes(edit router: http.Router<Text>) {
   })
 
   database.background(edit router, operator => {
-    members.clean_up_removed(operator, database, State.remove_member)
+    members.clean_up_removed(operator, database, State.clear_invitations)
   })
 }
 

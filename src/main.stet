@@ -36,7 +36,8 @@
 // - A deleted account still leads a guild, or its invitations still work. `State.delete_account`
 //   claims to leave it in no guild, and a claim below allows no other way to delete one.
 // - A deleted account's invitations hold their places for good, or hold up other writes.
-//   `State.remove_member` clears them in small changes, and claims to stop only when none is left.
+//   `State.clear_invitations` clears them in small changes, and claims to stop only when none is
+//   left.
 // - An account is deleted without its password. Claims below have every deletion check that first.
 // - A stranger takes away the reply to someone's retry. `State.remove_from_guild` claims to do that
 //   just to a member who goes, and a claim below lets nothing else do it.

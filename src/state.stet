@@ -157,7 +157,7 @@ pub fn State.delete_account(edit self, edit tx: Tx) {
 // The library calls this soon after an account has been deleted, and again for as long as it
 // returns true, even after a restart. The invitations that the account was sent wait until now, and
 // go a batch at a time, since strangers can send any number of them.
-pub fn State.remove_member(edit self, edit tx: Tx, _member_id: Str) -> Bool {
+pub fn State.clear_invitations(edit self, edit tx: Tx, _member_id: Str) -> Bool {
   claim if not result {
     every id: Text {
       @guilds.row(id) is not some(guild) or not guild.lists(tx.user_id)

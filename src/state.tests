@@ -110,9 +110,9 @@ test "one account founds at most 100 guilds" {
 
 test "a deleted account's invitations give up their places on the roster" {
   var state = with_guild(), tx = saved_state.fake_tx("cy", Moment.epoch())
-  expect state.remove_member(edit tx, "cy")
+  expect state.clear_invitations(edit tx, "cy")
   expect state.guilds.get("owls") is some(guild) and guild.invited.is_empty()
-  expect not state.remove_member(edit tx, "cy")
+  expect not state.clear_invitations(edit tx, "cy")
 }
 
 const raid_key: (Text, Text) = ("owls", "r")
