@@ -1,17 +1,14 @@
 // Takes the built server through the largest raids that its limits allow, on real sockets and
-// files. It runs in an empty folder, with the program's path in PROGRAM and its address in URL.
+// files.
 import exec
 import json { Json }
-import settings
 import unix
 import web
 import ../src/action { Action, Climb, Leave, Strike }
 import ../src/dealing { Piece }
 import ../src/giant { Giant, Hoard, Name, Part, Treasure }
+import ./served { log_in_as_operator, Player, sign_up, start }
 
-data Login is Json { name: Text, password: Text }
-data Session is Json { token: Text }
-data Made is Json { id: Text }
 data Plan is Json { actions: List<Action> }
 data Share is Json { member: Text, credit: Int, worth: Int, pieces: List<Piece> }
 data Wound is Json { health: Int, health_left: Int }
@@ -24,33 +21,6 @@ data Raid is Json {
 }
 
 const raiders = 500
-const password = "a long password"
-
-// Starts the server, and waits until it says that it's ready.
-fn start() -> exec.Child {
-  program = settings.program("PROGRAM") else panic("PROGRAM isn't set")
-  options = exec.Start {
-    output: :pipe,
-    error: :inherit,
-    overrides: exec.any_environment(),
-    settings: [
-      exec.EnvVar { name: "OPERATOR_NAME", value: "operator" },
-      exec.EnvVar { name: "OPERATOR_PASSWORD", value: "a long password" },
-    ],
-  }
-
-  :started(server) = exec.start(program, options) else panic("the server didn't start")
-  if Exec.stream(server, :output)?.next() is none { panic("the server didn't start") }
-  server
-}
-
-fn sign_in(path: Url, name: Str) -> web.Client {
-  url = settings.url("URL") else panic("URL isn't set")
-  var api = web.Client { site: web.site(url) }
-  token = api.post_json<Session>(path, json.encode(Login { name, password })).token
-  api.auth = web.bearer_from_secret(copy token, url)
-  api
-}
 
 // 60 characters, most of which take four bytes.
 fn long_name(number: Int) -> Name { number.zero_pad(2) + "🦴".repeat(58) }
@@ -103,87 +73,79 @@ fn check_shares(raid: Raid, sharers: Int, pieces: Int) {
   }
 }
 
+// A raid, and the guild that it belongs to.
+data Venue { guild: Text, raid: Text }
+
+fn Venue.path(self) -> Url { "/guilds/{@guild}/raids/{@raid}" }
+
+// The leader founds a guild, and starts a raid. Any `party` joins first, and raids with the leader.
+fn start_raid(leader: Player, giant_id: Str, party: [Player] = []) -> Venue {
+  guild = leader.found_guild()
+  for member in party { leader.recruit(guild, member) }
+  var body = json.object().put("giant_id", giant_id)
+  if not party.is_empty() {
+    body = body.put("party", party.map(member => member.name) + [leader.name])
+  }
+
+  Venue { raid: leader.create("/guilds/{guild}/raids", body.finish()), guild }
+}
+
+fn visit(player: Player, venue: Venue, plan: Plan) {
+  _ = player.api.post("{venue.path()}/visits", :json(json.encode(plan)))
+}
+
+fn read_raid(player: Player, venue: Venue) -> Raid { player.api.get_json<Raid>(venue.path()) }
+
 // In another guild's raid on the same giant, just those who won a piece are refused. This tries the
 // last 20 raiders, of whom the very last has too little credit to win one.
-fn check_bonds(leader: web.Client, members: [web.Client], shares: [Share], giant_id: Str) {
-  (guild, raid) = start_raid(leader, giant_id)
-  for raider in raiders - 20..raiders {
-    member = members[raider]
-    _ = leader.request("/guilds/{guild}/invitations/raider{raider}", web.Request { method: "PUT" })
-    _ = member.post("/guilds/{guild}/members", :empty)
+fn check_bonds(leader: Player, members: [Player], shares: [Share], giant_id: Str) {
+  venue = start_raid(leader, giant_id)
+  for member in members.last_items(20) {
+    leader.recruit(venue.guild, member)
     plan = json.encode(Plan { actions: [:climb(Climb { part: long_name(1) })] })
-    call = web.Request { method: "POST", body: :json(plan) }
-    :response(reply) =
-      member.send("/guilds/{guild}/raids/{raid}/visits", call) else panic("no reply")
-    has_won = shares.any(share => share.member == "raider{raider}" and not share.pieces.is_empty())
-    if reply.status != (if has_won { 409 } else { 201 }) { panic("the wrong raiders are bound") }
-    _ = leader.request("/guilds/{guild}/members/raider{raider}", web.Request { method: "DELETE" })
+    status =
+      member.status_of("{venue.path()}/visits", web.Request { method: "POST", body: :json(plan) })
+    has_won = shares.any(share => share.member == member.name and not share.pieces.is_empty())
+    if status != (if has_won { 409 } else { 201 }) { panic("the wrong raiders are bound") }
+    leader.remove(venue.guild, member)
   }
 }
 
-// Founds a guild. Returns its id, and its raid's.
-fn start_raid(leader: web.Client, giant_id: Str) -> (Text, Text) {
-  guild = leader.post_json<Made>("/guilds", `{"name": "Everyone"}`).id
-  body = json.object().put("giant_id", giant_id).finish()
-  raid = leader.post_json<Made>("/guilds/{guild}/raids", body).id
-  (guild, raid)
+// Each party route saves the whole raid again, so both are tried when that's at its largest. This
+// uses the leader's place, since those who have visited can't give theirs up.
+fn check_party_routes(leader: Player, venue: Venue) {
+  for method in ["DELETE", "PUT"] {
+    _ = leader.api.request("{venue.path()}/party/{leader.name}", web.Request { method })
+  }
 }
 
 // With the leader, these make a party of 100, whose loot grows to 5,000 pieces. The first
-// `strikers` of them visit, and then the leader fells the giant with less credit than any. Returns
-// the ids of their guild and its raid.
-fn raid_as_party(
-  leader: web.Client,
-  members: [web.Client],
-  hoard: Hoard,
-  strikers: Int = 99,
-) -> (Text, Text) {
+// `strikers` of them visit, and then the leader fells the giant with less credit than any.
+fn raid_as_party(leader: Player, members: [Player], hoard: Hoard, strikers: Int = 99) -> Venue {
   design = json.encode(Giant { ..largest_giant(), loot: hoard, made_for: 20 })
-  giant_id = leader.post_json<Made>("/giants", design).id
-  guild = leader.post_json<Made>("/guilds", `{"name": "Party"}`).id
-  for raider, member in members {
-    _ = leader.request("/guilds/{guild}/invitations/raider{raider}", web.Request { method: "PUT" })
-    _ = member.post("/guilds/{guild}/members", :empty)
-  }
+  venue = start_raid(leader, leader.create("/giants", design), party: members)
+  for raider, member in members[..strikers] { visit(member, venue, plan_for(raider)) }
+  check_party_routes(leader, venue)
 
-  names = List.filled_by(members.size, raider => "raider{raider}") + ["operator"]
-  body = json.object().put("giant_id", giant_id).put("party", names).finish()
-  raid = leader.post_json<Made>("/guilds/{guild}/raids", body).id
-  for raider, member in members[..strikers] {
-    _ = member.post("/guilds/{guild}/raids/{raid}/visits", :json(json.encode(plan_for(raider))))
-  }
-
-  _ = leader.request("/guilds/{guild}/raids/{raid}/party/operator", web.Request {
-    method: "DELETE",
-  })
-
-  _ = leader.request("/guilds/{guild}/raids/{raid}/party/operator", web.Request { method: "PUT" })
   sent = Clock.monotonic()
-  _ = leader.post("/guilds/{guild}/raids/{raid}/visits", :json(json.encode(plan_for(raiders - 1))))
+  visit(leader, venue, plan_for(raiders - 1))
   took = Clock.monotonic() - sent
   Console.print("the felling blow took {took}")
   if took >= 1s { panic("the felling blow is too slow") }
-  (guild, raid)
+  venue
 }
 
 // Checks that there's one trophy, and whether the feller has it.
-fn check_trophy(
-  leader: web.Client,
-  members: [web.Client],
-  hoard: Hoard,
-  strikers: Int,
-  is_won: Bool,
-) {
-  (guild, raid) = raid_as_party(leader, members, hoard, strikers)
-  fallen = leader.get_json<Raid>("/guilds/{guild}/raids/{raid}")
+fn check_trophy(leader: Player, members: [Player], hoard: Hoard, strikers: Int, is_won: Bool) {
+  fallen = read_raid(leader, raid_as_party(leader, members, hoard, strikers))
   check_shares(fallen, strikers + 1, 5_000)
   winners = fallen.shares.flat_map(
     share => share.pieces.filter(piece => piece.trophy).map(_ => share.member)
   )
-  if winners.size != 1 or (winners[0] == "operator") != is_won { panic("the trophy went astray") }
+  if winners.size != 1 or (winners[0] == leader.name) != is_won { panic("the trophy went astray") }
 }
 
-fn check_trophies(leader: web.Client, members: [web.Client]) {
+fn check_trophies(leader: Player, members: [Player]) {
   // Each of the 99 who are ahead has to match the best piece.
   var hoard = largest_giant().loot
   hoard[0].trophy = true
@@ -217,42 +179,35 @@ fn check_trophies(leader: web.Client, members: [web.Client]) {
 
 fn main() {
   var server = start()
-  leader = sign_in("/login", "operator")
-  giant_id = leader.post_json<Made>("/giants", json.encode(largest_giant())).id
-  (guild, raid) = start_raid(leader, giant_id)
+  leader = log_in_as_operator()
+  giant_id = leader.create("/giants", json.encode(largest_giant()))
+  venue = start_raid(leader, giant_id)
 
-  var members = List<web.Client>()
+  var members = List<Player>()
   for raider in 0..raiders {
     // A roster holds 100, so the longest-serving raider makes room.
-    if raider >= 99 {
-      _ = leader.request("/guilds/{guild}/members/raider{raider - 99}", web.Request {
-        method: "DELETE",
-      })
-    }
-
-    if raider == raiders - 1
-        and leader.get_json<Raid>("/guilds/{guild}/raids/{raid}").openings.size != 998 {
+    if raider >= 99 { leader.remove(venue.guild, members[raider - 99]) }
+    if raider == raiders - 1 and read_raid(leader, venue).openings.size != 998 {
       panic("an opening is lost")
     }
 
-    member = sign_in("/join", "raider{raider}")
-    _ = leader.request("/guilds/{guild}/invitations/raider{raider}", web.Request { method: "PUT" })
-    _ = member.post("/guilds/{guild}/members", :empty)
-    _ = member.post("/guilds/{guild}/raids/{raid}/visits", :json(json.encode(plan_for(raider))))
+    member = sign_up("raider{raider}")
+    leader.recruit(venue.guild, member)
+    visit(member, venue, plan_for(raider))
     members.push(member)
   }
 
-  (party_guild, party_raid) = raid_as_party(leader, members[..99], largest_giant().loot)
+  party_venue = raid_as_party(leader, members[..99], largest_giant().loot)
   check_trophies(leader, members[..99])
 
   // The awards are really on the disk.
   _ = exec.stop(server, :kill, 0s)
   server = start()
-  fallen = leader.get_json<Raid>("/guilds/{guild}/raids/{raid}")
+  fallen = read_raid(leader, venue)
   check_shares(fallen, raiders, 1_000)
-  check_shares(leader.get_json<Raid>("/guilds/{party_guild}/raids/{party_raid}"), 100, 5_000)
+  check_shares(read_raid(leader, party_venue), 100, 5_000)
   check_bonds(leader, members, fallen.shares, giant_id)
-  _ = leader.get("/guilds/{guild}/raids/{raid}/visits?limit=200")
+  _ = leader.api.get("{venue.path()}/visits?limit=200")
 
   // On Windows, :term is a kill.
   stopped = exec.stop(server, :term, 10s)
