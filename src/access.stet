@@ -1,5 +1,5 @@
-// Who may see and do what. A guild's tables are private to this module, and its other parts give
-// their rows only to a Viewer, who is one of its members. This part makes Viewers, and decides who
+// Who may see and do what. A guild's tables are private to this module, and apart from a player's
+// own awards, its other parts show them only to a Viewer. This part makes Viewers, and decides who
 // gets onto a roster and off it.
 part of state
 

@@ -1,6 +1,6 @@
 // The Weeklong Giant: a guild raid for members who are never online together.
 //
-// What must never happen, and what stops it:
+// What must never happen, and what stops it (`State.rules` is in rules.stet):
 // - Credit is made or lost. Fight has a claim on its total, and `Fight.visit` on each blow.
 // - A helper goes unpaid. `blow.land` has claims on each helper's credit.
 // - An expired or used opening helps someone. `Fight.visit` and Board have claims against that.

@@ -42,7 +42,7 @@ fn State.is_over(self, raid: Raid, now: Moment) -> Bool {
   not raid.fight.is_underway_at(now) or @is_left_behind(raid)
 }
 
-// Only this one can be underway, since a raid has to be over before the next starts.
+// A raid has to be over before the next starts, so only a guild's latest can be underway.
 fn State.latest_raid_id(self, guild_id: Str) -> Text? {
   (_, id) = try @raids.all().under(guild_id).reversed().limit(1).keys().first()
   id
