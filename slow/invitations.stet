@@ -27,7 +27,7 @@ fn invite_within_a_minute(leader: Player, guild: Str, name: Str) {
 }
 
 fn main() {
-  var server = start()
+  var server = start(shows_log: false)  // It would have a line for each request.
   with Http = client.new_pool() {
     invitees = List.filled_by(99, at => sign_up("invitee{at}"))
     strangers = List.filled_by(200, at => sign_up("stranger{at}"))
@@ -56,7 +56,7 @@ fn main() {
 
     for invitee in invitees[1..] { invitee.delete_account() }
     _ = exec.stop(server, :kill, 0s)
-    server = start()
+    server = start(shows_log: false)
     invite_within_a_minute(ann, second, "stranger199")
 
     // Filling them all again would take as long as before, so this tries one of each stranger's.

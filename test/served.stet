@@ -12,11 +12,11 @@ data Session is Json { token: Text }
 data Made is Json { id: Text }
 
 // Starts the server, and waits until it says that it's ready.
-pub fn start() -> exec.Child {
+pub fn start(shows_log: Bool = true) -> exec.Child {
   program = settings.program("PROGRAM") else panic("PROGRAM isn't set")
   options = exec.Start {
     output: :pipe,
-    error: :inherit,
+    error: if shows_log { :inherit } else { :default },
     overrides: exec.any_environment(),
     settings: [
       exec.EnvVar { name: "OPERATOR_NAME", value: operator },
