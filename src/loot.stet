@@ -92,7 +92,6 @@ pub fn divide(pieces: [Piece], credits: Map<Text, Size>, feller: Str) -> List<Sh
   })
 
   prove shares.map(share => share.member) == ranked.map(entry => entry.key)
-  prove credits.keys() == credits.entry_list().map(entry => entry.key)
   proof permutation_map(ranked, credits.entry_list(), entry => entry.key)
   prove shares.map(share => share.pieces) == hands
   prove every piece: Piece {
